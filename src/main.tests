@@ -1,0 +1,92 @@
+// These tests run the real main on a simulated network, disk and clock. Everyone in them is
+// invented.
+import json
+import server/scenarios { checkpoint, power_loss, send_sigterm, set_disk_fault, start, write_bytes }
+
+with scenarios
+
+const arguments: List<Text> = ["--listen", "127.0.0.1:8090", "--data", "data"]
+
+fn with_broker(scene: fn()) {
+  scenarios.run(main, settings: arguments.map(it => it[..]), scene)
+}
+
+// Sends a request on the named connection, which stays open, and returns the lines that come back.
+fn send(connection: Str, request: Str) -> Text {
+  write_bytes(connection, "{request}\n", 10s).bytes().utf8_lossy().trim_end()
+}
+
+fn error_code(reply: Str) -> Text {
+  json.parse(reply).at("code").text() catch _ { "not an error: {reply}" }
+}
+
+fn publish(connection: Str, id: Str, person: Str) -> Text {
+  send(connection, `{"type":"publish","source":"A list","id":"` + id + `","person":` + person + "}")
+}
+
+fn published(number: Int) -> Text { `{"type":"published","entry":` + "{number}}" }
+
+const chaja = `{"given_names":["Chaja"],"surname":"Szwarc"}`
+const lejb = `{"given_names":["Lejb"],"surname":"Moskowicz"}`
+
+// ## Publishing
+
+test "an entry is published once, and is kept through a power failure" {
+  with_broker(() => {
+    expect publish("ida", "line-1", chaja) == published(1)
+    power_loss()
+    start([])
+    expect publish("ida again", "line-2", lejb) == published(2)
+    expect publish("ida again", "line-1", chaja) == published(1)
+    expect error_code(publish("ida again", "line-1", lejb)) == "id_taken"
+  })
+}
+
+test "a faulty entry is refused, and the connection stays open" {
+  with_broker(() => {
+    for (person, field) in [
+      (`{"given_names":["Chaja"]}`, "surname"),
+      (`{"surname":""}`, "surname"),
+      (`{"surname":"Szwarc","former_surname":["Blum"]}`, "former_surname"),
+      (`{"surname":"Szwarc","born":{"year":0}}`, "year"),
+      (`{"surname":"Szwarc","born":{"year":9999}}`, "year"),
+      (`{"surname":"Szwarc","born":{"year":1921,"give_or_take":-1}}`, "give_or_take"),
+      (`{"surname":"Szwarc","places":["a","b","c","d","e","f","g","h","i"]}`, "places"),
+    ] {
+      reply = publish("ida", "line-1", person)
+      expect error_code(reply) == "invalid" and reply.contains(field)
+    }
+
+    expect publish("ida", "line-1", chaja) == published(1)
+  })
+}
+
+test "a full disk is reported, and the entry can be sent again" {
+  with_broker(() => {
+    expect publish("ida", "line-1", chaja) == published(1)
+    set_disk_fault(:full)
+    expect error_code(publish("ida", "line-2", lejb)) == "try_later"
+    set_disk_fault(:ok)
+    expect publish("ida", "line-2", lejb) == published(2)
+  })
+}
+
+// ## Connections
+
+test "a line that isn't JSON, or is too long, closes the connection" {
+  with_broker(() => {
+    reply = write_bytes("ida", "{each("HELLO", "x".repeat(70_000))}\n\{}\n", 1s)
+    expect error_code(reply.bytes().utf8_lossy()) == "not_a_request"
+    expect reply.is_closed()
+  })
+}
+
+test "a shutdown doesn't wait for an idle client" {
+  with_broker(() => {
+    expect publish("ida", "line-1", chaja) == published(1)
+    since = checkpoint()
+    send_sigterm()
+    expect since.exit_codes() == [0]
+    expect checkpoint().at - since.at < 1000
+  })
+}

@@ -1,0 +1,38 @@
+// The messages on the wire. Each is one line of JSON, and README.md has examples.
+import json { Json }
+import ./records { Entry, EntryNumber }
+
+pub type Request = publish(Entry)
+
+pub Request is Json { tag = :member("type") }
+
+pub type Reply = published(Published) | error(Refusal)
+
+pub Reply is Json { tag = :member("type") }
+
+pub data Published { entry: EntryNumber }
+
+// Why a request wasn't carried out.
+pub data Refusal { code: Code, message: Text }
+
+pub type Code =
+  | not_a_request  // The line isn't JSON, or is too long. The connection is closed.
+  | invalid        // A field is missing, unknown or out of range.
+  | id_taken       // The client has used this id for something else.
+  | try_later      // Nothing was done.
+  | unconfirmed    // The change may or may not have been saved.
+
+pub fn refusal(code: Code, message: Str) -> Refusal { Refusal { code, message } }
+
+// Unknown fields are refused, since a misspelled "former_surnames" would otherwise lose matches
+// without anyone noticing.
+pub fn parse(line: [u8]) -> Request fails Refusal {
+  _ = json.parse(line) catch _ {
+    fail refusal(:not_a_request, "a request is one line of JSON")
+  }
+
+  // allow(mass-assignment): these records hold only what their sender is meant to choose.
+  json.decode_strict<Request>(line) catch e { fail refusal(:invalid, "{e}") }
+}
+
+pub fn Reply.line(self) -> Text { "{json.encode(self)}\n" }
