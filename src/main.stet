@@ -7,6 +7,7 @@ import tasks
 import server/listener
 import server/saved_state
 import server/saved_state_disk
+import ./access { Staff }
 import ./state { database }
 import ./talk
 
@@ -20,18 +21,19 @@ data Options is cli.Cli {
 fn main() {
   system.private_file_modes()  // so that this machine's other users can't read what it saves
   options = cli.read<Options>("name-watch")
+  staff = access.staff_from_env()
   with saved_state.Store = saved_state_disk.open_in(database, options.data.path()) {
-    database.upkeep().run(() => serve(options.listen))
+    database.upkeep().run(() => serve(options.listen, staff))
   }
 }
 
-fn serve(address: net.Address) {
+fn serve(address: net.Address, staff: Staff) {
   has_listened = listener.serve(
     address.host,
     address.port,
     talk.options,
     port => Console.line("listening on {address.line_with_port(port)}"),
-    connection => talk.handle_connection(edit connection),
+    connection => talk.handle_connection(edit connection, staff),
     talk.send_goodbye,
   )
   if not has_listened { tasks.quit(1) }

@@ -5,10 +5,15 @@ import server/scenarios { checkpoint, power_loss, send_sigterm, set_disk_fault, 
 
 with scenarios
 
-const arguments: List<Text> = ["--listen", "127.0.0.1:8090", "--data", "data"]
-
+// Ann and Bo are caseworkers, and Ida and Jan are archivists.
 fn with_broker(scene: fn()) {
-  scenarios.run(main, settings: arguments.map(it => it[..]), scene)
+  settings: List<Str> = [
+    "CASEWORKERS=ann:ann-0123456789abcdef,bo:bo-0123456789abcdef",
+    "ARCHIVISTS=ida:ida-0123456789abcdef,jan:jan-0123456789abcdef",
+    "--listen=127.0.0.1:8090",
+    "--data=data",
+  ]
+  scenarios.run(main, settings: settings, scene)
 }
 
 // Sends a request on the named connection, which stays open, and returns the lines that come back.
@@ -20,6 +25,15 @@ fn error_code(reply: Str) -> Text {
   json.parse(reply).at("code").text() catch _ { "not an error: {reply}" }
 }
 
+fn sign_in_request(user: Str) -> Text {
+  `{"type":"sign_in","token":"` + user + `-0123456789abcdef"}`
+}
+
+// Opens a new connection, for the user that its name begins with.
+fn sign_in(connection: Str) {
+  expect send(connection, sign_in_request(connection.cut(' ').0)).contains("signed_in")
+}
+
 fn publish(connection: Str, id: Str, person: Str) -> Text {
   send(connection, `{"type":"publish","source":"A list","id":"` + id + `","person":` + person + "}")
 }
@@ -29,13 +43,58 @@ fn published(number: Int) -> Text { `{"type":"published","entry":` + "{number}}"
 const chaja = `{"given_names":["Chaja"],"surname":"Szwarc"}`
 const lejb = `{"given_names":["Lejb"],"surname":"Moskowicz"}`
 
+// ## Signing in
+
+test "a token gives a name and a role" {
+  with_broker(() => {
+    expect send("a", sign_in_request("ann"))
+      == `{"type":"signed_in","name":"ann","role":"caseworker"}`
+    expect send("b", sign_in_request("ida"))
+      == `{"type":"signed_in","name":"ida","role":"archivist"}`
+    expect error_code(send("a", sign_in_request("bo"))) == "not_allowed"
+    expect error_code(publish("a", "line-1", chaja)) == "not_allowed"
+  })
+}
+
+test "a connection that doesn't begin with a valid token is closed" {
+  with_broker(() => {
+    first = each(
+      sign_in_request("eve"),
+      `{"type":"sign_in","token":""}`,
+      `{"type":"publish","id":"1","source":"A list","person":{"surname":"Szwarc"}}`,
+    )
+    reply = write_bytes("eve", "{first}\n{sign_in_request("ann")}\n", 1s)
+    expect error_code(reply.bytes().utf8_lossy()) == "not_signed_in"
+    expect reply.is_closed()
+  })
+}
+
+test "the broker won't start if one token has both roles" {
+  with_broker(() => {
+    send_sigterm()
+    since = checkpoint()
+    start(["ARCHIVISTS=ida:ann-0123456789abcdef"])
+    expect since.exit_codes() == [2]
+  })
+}
+
 // ## Publishing
+
+test "each archivist has their own ids" {
+  with_broker(() => {
+    for archivist in ["ida", "jan"] { sign_in(archivist) }
+    expect publish("ida", "line-1", chaja) == published(1)
+    expect publish("jan", "line-1", lejb) == published(2)
+  })
+}
 
 test "an entry is published once, and is kept through a power failure" {
   with_broker(() => {
+    sign_in("ida")
     expect publish("ida", "line-1", chaja) == published(1)
     power_loss()
     start([])
+    sign_in("ida again")
     expect publish("ida again", "line-2", lejb) == published(2)
     expect publish("ida again", "line-1", chaja) == published(1)
     expect error_code(publish("ida again", "line-1", lejb)) == "id_taken"
@@ -44,6 +103,7 @@ test "an entry is published once, and is kept through a power failure" {
 
 test "a faulty entry is refused, and the connection stays open" {
   with_broker(() => {
+    sign_in("ida")
     for (person, field) in [
       (`{"given_names":["Chaja"]}`, "surname"),
       (`{"surname":""}`, "surname"),
@@ -63,6 +123,7 @@ test "a faulty entry is refused, and the connection stays open" {
 
 test "a full disk is reported, and the entry can be sent again" {
   with_broker(() => {
+    sign_in("ida")
     expect publish("ida", "line-1", chaja) == published(1)
     set_disk_fault(:full)
     expect error_code(publish("ida", "line-2", lejb)) == "try_later"
@@ -75,6 +136,7 @@ test "a full disk is reported, and the entry can be sent again" {
 
 test "a line that isn't JSON, or is too long, closes the connection" {
   with_broker(() => {
+    sign_in("ida")
     reply = write_bytes("ida", "{each("HELLO", "x".repeat(70_000))}\n\{}\n", 1s)
     expect error_code(reply.bytes().utf8_lossy()) == "not_a_request"
     expect reply.is_closed()
@@ -83,6 +145,7 @@ test "a line that isn't JSON, or is too long, closes the connection" {
 
 test "a shutdown doesn't wait for an idle client" {
   with_broker(() => {
+    sign_in("ida")
     expect publish("ida", "line-1", chaja) == published(1)
     since = checkpoint()
     send_sigterm()

@@ -2,14 +2,18 @@
 import json { Json }
 import ./records { Entry, EntryNumber }
 
-pub type Request = publish(Entry)
+pub type Request = sign_in(SignIn) | publish(Entry)
 
 pub Request is Json { tag = :member("type") }
 
-pub type Reply = published(Published) | error(Refusal)
+pub data SignIn { token: Text }
+
+pub type Reply = signed_in(SignedIn) | published(Published) | error(Refusal)
 
 pub Reply is Json { tag = :member("type") }
 
+pub type Role = caseworker | archivist
+pub data SignedIn { name: Text, role: Role }
 pub data Published { entry: EntryNumber }
 
 // Why a request wasn't carried out.
@@ -17,6 +21,8 @@ pub data Refusal { code: Code, message: Text }
 
 pub type Code =
   | not_a_request  // The line isn't JSON, or is too long. The connection is closed.
+  | not_signed_in  // The first request didn't give a valid token. The connection is closed.
+  | not_allowed    // The request isn't for this client's role, or it has signed in already.
   | invalid        // A field is missing, unknown or out of range.
   | id_taken       // The client has used this id for something else.
   | try_later      // Nothing was done.

@@ -32,3 +32,5 @@ pub data Entry is Json { id: Id, source: Source, person: Person, notes: Notes = 
 
 // Entries are numbered from 1, in the order that they were published.
 pub type EntryNumber = Int where 1 <= it
+
+pub data Publication is Json { archivist: Text, entry: Entry }

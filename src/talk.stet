@@ -4,11 +4,13 @@ import net
 import tasks
 import server/listener
 import server/rules
-import ./protocol { Published, Refusal, Reply, Request, refusal }
+import ./access { Staff, User }
+import ./protocol { Published, Refusal, Reply, Request, SignedIn, refusal }
 import ./state { database }
 
 // The largest entry fits, even with every byte written as a \u escape.
 const max_line_size = 64 << 10
+const max_sign_in_size = 1 << 10
 
 pub const options: listener.Options = listener.Options {
   idle_timeout: 10m,
@@ -18,10 +20,33 @@ pub const options: listener.Options = listener.Options {
   memory_per_connection: 4 * max_line_size,
 }
 
-pub fn handle_connection(edit connection: listener.Connection) {
+pub fn handle_connection(edit connection: listener.Connection, staff: Staff) {
+  connection.mark_idle()
+  line = connection.read_line(max_sign_in_size)
+  user = sign_in(connection.socket, line, staff) catch reason {
+    return connection.send(Reply.error(reason).line())
+  }
+
+  connection.send(welcome(user).line())
+  serve_requests(edit connection, user)
+}
+
+fn sign_in(socket: net.Conn, line: [u8], staff: Staff) -> User {
+  :sign_in(request) = protocol.parse(line) else fail refusal(:not_signed_in, "sign in first")
+  staff.sign_in(socket, request.token)
+}
+
+fn welcome(user: User) -> Reply {
+  :signed_in(match user {
+    :caseworker(caseworker) => SignedIn { name: caseworker.name, role: :caseworker }
+    :archivist(archivist) => SignedIn { name: archivist.name, role: :archivist }
+  })
+}
+
+fn serve_requests(edit connection: listener.Connection, user: User) {
   loop {
     connection.mark_idle()
-    reply = respond(connection.read_line(max_line_size))
+    reply = respond(user, connection.read_line(max_line_size))
     connection.send(reply.line())
 
     // The client may be speaking another protocol, so its later lines mustn't run as requests.
@@ -29,8 +54,8 @@ pub fn handle_connection(edit connection: listener.Connection) {
   }
 }
 
-fn respond(line: [u8]) -> Reply {
-  carry_out(protocol.parse(line)) catch e {
+fn respond(user: User, line: [u8]) -> Reply {
+  carry_out(user, protocol.parse(line)) catch e {
     match e {
       Refusal(reason) => :error(reason)
       error.Error(failure) => :error(storage_refusal(failure))
@@ -38,10 +63,12 @@ fn respond(line: [u8]) -> Reply {
   }
 }
 
-fn carry_out(request: Request) -> Reply {
+fn carry_out(user: User, request: Request) -> Reply {
   match request {
+    :sign_in(_) => fail refusal(:not_allowed, "you've signed in already")
     :publish(entry) => {
-      number = database.change(rules.no_caller(), (state, _) => state.publish(entry))
+      archivist = user.as_archivist()
+      number = database.change(rules.no_caller(), (state, _) => state.publish(archivist, entry))
       :published(Published { entry: number })
     }
   }
