@@ -1,0 +1,119 @@
+import ./samples
+
+fn sorted_codes(sounds: Sounds, name: Str) -> Text { sounds.codes(name).keys().sorted().join(" ") }
+
+fn sound_alike(sounds: Sounds, a: Str, b: Str) -> Bool {
+  sounds.codes_by_word(a).has_any(sounds.codes_by_word(b))
+}
+
+// These are the well-known Daitch-Mokotoff codes, without the zeros that pad them.
+test "names get a code for each branch" {
+  sounds = samples.sounds()
+  for (name, codes) in [
+    ("Moskowitz", "64574"),
+    ("Lipshitz", "8744"),
+    ("Kleinman", "58666"),
+    ("Auerbach", "0974 0975"),
+    ("Peters", "734 7394"),
+    ("Jackson", "14546 1546 44546 4546"),
+    ("Schwarzenegger", "474659 479465"),
+    ("?", ""),
+  ] {
+    expect sorted_codes(sounds, name) == codes
+  }
+}
+
+test "a name is recognized across languages, scripts and ways of dividing it" {
+  sounds = samples.sounds()
+  for (a, b) in [
+    ("Szwarc", "Schwartz"),
+    ("Шварц", "Schwarz"),
+    ("Chaja", "Haya"),
+    ("Dąbrowski", "Dombrovsky"),
+    ("Dąbrowski", "Dabrowski"),
+    ("Weiß", "VAJS"),
+    ("Rosen-Blum", "Rozenblum"),
+    ("Rosen-Blum", "Bloom"),
+    ("van Dam", "Vandamm"),
+    ("כהן", "כֹּהֵן"),
+  ] {
+    expect sound_alike(sounds, a, b)
+  }
+
+  for (a, b) in [
+    ("Szwarc", "Blum"),
+    ("van Dam", "van Gelder"),
+    ("Chaja M.", "Rywka M."),
+    ("כהן", "לוי"),
+    ("?", "?"),
+  ] {
+    expect not sound_alike(sounds, a, b)
+  }
+}
+
+test "a name that branches at every letter has few codes" {
+  expect samples.sounds().codes("cj".repeat(100)).size < 200
+}
+
+fn small_file(rules: Str) -> RuleFile {
+  json.decode_strict<RuleFile>(`{"code_length":3,"vowels":"a","rules":[` + rules + "]}")
+}
+
+fn rule(letters: Str, branches: Str) -> Text {
+  `{"letters":["`
+    + letters
+    + `"],"at_start":["0"],"before_vowel":["0"],"elsewhere":`
+    + branches
+    + "}"
+}
+
+test "faulty rules are refused" {
+  expect small_file(
+    each(rule("CH", `["4"]`), rule("", `["4"]`), rule("c", "[]"), rule("c", `["k"]`))
+  ) fails json.Error { .. }
+  expect Sounds(small_file(rule("c", `["4"]`) + "," + rule("c", `["5"]`))) fails RepeatedRule {
+    letters: "c",
+  }
+}
+
+const model_rules = `{"letters":["a"],"at_start":["0"],"before_vowel":[""],"elsewhere":[""]},`
+  + `{"letters":["b"],"at_start":["1","2"],"before_vowel":["2"],"elsewhere":["","2"]},`
+  + `{"letters":["c"],"at_start":["3"],"before_vowel":["3","12"],"elsewhere":["3"]},`
+  + `{"letters":["cb"],"at_start":["4"],"before_vowel":["4"],"elsewhere":["4","2"]}`
+
+// Follows every branch of `model_rules` to the end of the word, with no merging.
+fn model_codes(rest: Str, code: Str, last: Str, is_start: Bool) -> List<Text> {
+  if rest.is_empty() { return [code.first_bytes(3)] }
+  letters = if rest.starts_with("cb") { "cb" } else { rest[..1] }
+  after = rest[letters.size..]
+  branches: List<Text> = match (letters, is_start, after.starts_with("a")) {
+    ("a", true, _) => ["0"]
+    ("a", _, _) => [""]
+    ("b", true, _) => ["1", "2"]
+    ("b", _, true) => ["2"]
+    ("b", _, _) => ["", "2"]
+    ("c", false, true) => ["3", "12"]
+    ("c", _, _) => ["3"]
+    (_, false, false) => ["4", "2"]
+    else => ["4"]
+  }
+
+  branches.flat_map(sound => {
+    model_codes(after, if last.ends_with(sound) { "{code}" } else { code + sound }, sound, false)
+  })
+}
+
+test "merging readings loses no branch, in any word of up to seven letters" {
+  sounds = Sounds(small_file(model_rules))
+  var words: List<Text> = [""]
+  for _ in 0..7 {
+    words = words.flat_map(word => ["a", "b", "c"].map(letter => word + letter))
+    for word in words {
+      expect sounds.codes(word) == Set.of(model_codes(word, "", "", true))
+    }
+  }
+}
+
+test "any name with a letter has a code" (name: Text) {
+  expect samples.sounds().codes_by_word(name).is_empty() == spelling.key(name).is_empty()
+}
