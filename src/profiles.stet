@@ -1,0 +1,82 @@
+// A person's details, prepared for comparing, and the ways in which two names can be alike.
+import ./records { Birth, Name, Person }
+import ./sounds { Sounds }
+import ./spelling
+import ./towns { TownId, Towns }
+
+// All that the operator supplies for comparing names.
+pub data Lexicon { sounds: Sounds, towns: Towns }
+
+pub table Kind   | label: Str {
+  given_name     | "given name"
+  surname        | "surname"
+  former_surname | "former surname"
+  place          | "place"
+}
+
+// One name of a person or a place. Only `written` is ever shown.
+pub data Term {
+  written: Name,
+  kind: Kind,
+  spelling: Text,
+  codes: Set<Text>,
+  towns: Set<TownId>,
+  is_shortened: Bool,
+}
+
+// `surnames` has the former ones too. A name with no letters, such as "?", is left out, so that it
+// counts as missing and not as a conflict.
+pub data Profile { surnames: List<Term>, given_names: List<Term>, places: List<Term>, born: Birth? }
+
+pub fn Lexicon.profile(self, person: Person) -> Profile {
+  Profile {
+    surnames: @terms(:surname, [person.surname]) + @terms(:former_surname, person.former_surnames),
+    given_names: @terms(:given_name, person.given_names),
+    places: @terms(:place, person.places),
+    born: person.born,
+  }
+}
+
+fn Lexicon.terms(self, kind: Kind, names: [Name]) -> List<Term> {
+  names.map(name => @term(kind, name)).filter(term => not term.spelling.is_empty())
+}
+
+fn Lexicon.term(self, kind: Kind, name: Name) -> Term {
+  key = spelling.key(name)
+  is_place = kind is :place
+  Term {
+    written: name,
+    kind,
+    spelling: key,
+    codes: if is_place {
+      @sounds.codes(towns.without_region(name))
+    } else {
+      @sounds.codes_by_word(name)
+    },
+    towns: if is_place { @towns.named(name) } else { Set() },
+    is_shortened: kind is :given_name and (key.char_count() == 1 or name.ends_with(".")),
+  }
+}
+
+// The closest comes first.
+pub table Likeness | phrase: Str {
+  same_letters     | "has the same letters as"
+  same_town        | "can be the same town as"
+  sounds_alike     | "sounds like"
+  same_start       | "begins the same way as"
+}
+
+pub fn likeness(a: Term, b: Term) -> Likeness? {
+  if a.spelling == b.spelling { return :same_letters }
+  if a.towns.has_any(b.towns) { return :same_town }
+
+  // The table knows these as different towns, however alike they sound.
+  if not a.towns.is_empty() and not b.towns.is_empty() { return none }
+
+  if a.codes.has_any(b.codes) { return :sounds_alike }
+  if is_short_for(a, b) or is_short_for(b, a) { :same_start } else { none }
+}
+
+fn is_short_for(short: Term, long: Term) -> Bool {
+  short.is_shortened and long.spelling.starts_with(short.spelling)
+}

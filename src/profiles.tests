@@ -1,0 +1,52 @@
+import ./samples
+
+fn check_likenesses(kind: Kind, cases: [(Name, Name, Likeness?)]) {
+  lexicon = samples.lexicon()
+  for (a, b, expected) in cases {
+    expect likeness(lexicon.term(kind, a), lexicon.term(kind, b)) == expected
+    expect likeness(lexicon.term(kind, b), lexicon.term(kind, a)) == expected
+  }
+}
+
+test "places are compared by the table first, and then by sound" {
+  check_likenesses(:place, [
+    ("Łódź", "LODZ", :same_letters),
+    ("Lwów", "Lemberg", :same_town),
+    ("Lwów, Poland", "Львов", :same_town),
+    ("Lemberg", "Lembergh", :sounds_alike),
+    ("Zabludow (Poland)", "Zabludove", :sounds_alike),
+    ("Lwów, Poland", "Kraków, Poland", none),
+    ("Nowy Sącz", "Nowy Targ", none),
+    ("Tarnów", "Turnov", none),
+  ])
+}
+
+test "a name that two towns share agrees with both, and doesn't join them" {
+  check_likenesses(:place, [
+    ("Brześć", "Brisk", :same_town),
+    ("Brześć", "Brisk Kuyavsk", :same_town),
+    ("Brisk", "Brisk Kuyavsk", none),
+    ("Frankfurt (Oder)", "Frankfurt (Main)", none),
+  ])
+}
+
+test "only a given name can be shortened" {
+  check_likenesses(:given_name, [
+    ("M", "Mojżesz", :same_start),
+    ("Ch.", "Chaim", :same_start),
+    ("Ch.", "Lejb", none),
+    ("Mo", "Mojżesz", none),
+  ])
+  check_likenesses(:surname, [
+    ("M.", "Moskowicz", none),
+    ("Wien", "Vienna", :sounds_alike),
+    ("Lemberg", "Lwów", none),
+  ])
+}
+
+test "a name with no letters is left out of a profile" {
+  person = Person { given_names: ["?"], surname: "—", former_surnames: [" Blüm"], places: ["..."] }
+  profile = samples.lexicon().profile(person)
+  expect profile.surnames.map(term => term.written) == [" Blüm"]
+  expect profile.given_names.is_empty() and profile.places.is_empty()
+}
