@@ -1,0 +1,81 @@
+// Decides what agrees between an inquiry and an entry, and whether they're a possible match.
+import ./profiles { Profile, Term, likeness }
+import ./records { Birth }
+
+// Recorded ages were often wrong, by accident or on purpose, so even dates that are given as exact
+// may be this many years apart.
+pub const years_of_slack = 2
+
+// `unknown` means that one side doesn't say, or that neither does.
+pub type Outcome = agrees | conflicts | unknown
+
+pub data Comparison { surname: Outcome, given_name: Outcome, place: Outcome, birth_year: Outcome }
+
+pub fn compare(asked: Profile, found: Profile) -> Comparison {
+  // **Missing dates.** A missing date is never a conflict.
+  claim (result.birth_year is :unknown) == (asked.born is none or found.born is none)
+
+  Comparison {
+    surname: compare_terms(asked.surnames, found.surnames),
+    given_name: compare_terms(asked.given_names, found.given_names),
+    place: compare_terms(asked.places, found.places),
+    birth_year: compare_births(asked.born, found.born),
+  }
+}
+
+// One pair that's alike is enough, since people had several names and lived in several places.
+fn compare_terms(asked: [Term], found: [Term]) -> Outcome {
+  if asked.is_empty() or found.is_empty() { return :unknown }
+  if asked.any(a => found.any(b => likeness(a, b) is not none)) { :agrees } else { :conflicts }
+}
+
+fn compare_births(asked: Birth?, found: Birth?) -> Outcome {
+  // Dates that both allow some year never conflict.
+  claim every year: Int {
+    if allows(asked, year) and allows(found, year) { result is not :conflicts }
+  }
+
+  a = asked else return :unknown
+  b = found else return :unknown
+  allowed_gap = a.give_or_take + b.give_or_take + years_of_slack
+  if (a.year - b.year).abs() <= allowed_gap { :agrees } else { :conflicts }
+}
+
+spec fn allows(born: Birth?, year: Int) -> Bool {
+  birth = born else return true
+  birth.year - birth.give_or_take <= year <= birth.year + birth.give_or_take
+}
+
+// A missed relative costs more than a false lead. So a whole name that agrees is always enough, and
+// a surname is enough with one conflict, as for a sibling or someone who took a new given name.
+pub fn Comparison.is_possible_match(self) -> Bool {
+  claim if result { @surname is :agrees }
+
+  conflicts = [@given_name, @place, @birth_year].count(outcome => outcome is :conflicts)
+  @surname is :agrees and (@given_name is :agrees or conflicts <= 1)
+}
+
+// A match is still a match if the date is missing from either side, or from both.
+pub proof fn a_missing_date_costs_no_match(asked: Profile, found: Profile) {
+  require compare(asked, found).is_possible_match()
+
+  claim compare(Profile { ..asked, born: none }, found).is_possible_match()
+  claim compare(asked, Profile { ..found, born: none }).is_possible_match()
+}
+
+// If a surname and a given name each share a code with the other side's, no place or date can stop
+// the match. People's names, unlike places, are in no town.
+pub proof fn a_name_that_sounds_alike_is_a_match(asked: Profile, found: Profile) {
+  require share_a_code(asked.surnames, found.surnames)
+  require share_a_code(asked.given_names, found.given_names)
+
+  claim compare(asked, found).is_possible_match()
+}
+
+spec fn share_a_code(asked: [Term], found: [Term]) -> Bool {
+  any a in asked {
+    any b in found {
+      a.towns.is_empty() and any code in a.codes { b.codes.has(code) }
+    }
+  }
+}
