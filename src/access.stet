@@ -40,3 +40,8 @@ pub fn User.as_archivist(self) -> Archivist fails Refusal {
   :archivist(archivist) = self else fail refusal(:not_allowed, "only an archivist can do that")
   archivist
 }
+
+pub fn User.as_caseworker(self) -> Caseworker fails Refusal {
+  :caseworker(caseworker) = self else fail refusal(:not_allowed, "only a caseworker can do that")
+  caseworker
+}

@@ -1,6 +1,7 @@
 // These tests run the real main on a simulated network, disk and clock. Everyone in them is
 // invented.
 import json
+import tasks
 import server/scenarios { checkpoint, power_loss, send_sigterm, set_disk_fault, start, write_bytes }
 
 with scenarios
@@ -40,6 +41,16 @@ fn publish(connection: Str, id: Str, person: Str) -> Text {
 
 fn published(number: Int) -> Text { `{"type":"published","entry":` + "{number}}" }
 
+fn register(connection: Str, id: Str, person: Str) -> Text {
+  send(connection, `{"type":"register","id":"` + id + `","person":` + person + "}")
+}
+
+fn inquiry_ids(connection: Str) -> List<Text> {
+  page = json.parse(send(connection, `{"type":"list"}`))
+  page.at("inquiries").items().map(inquiry => inquiry.at("id").text())
+}
+
+const ok = `{"type":"ok"}`
 const chaja = `{"given_names":["Chaja"],"surname":"Szwarc"}`
 const lejb = `{"given_names":["Lejb"],"surname":"Moskowicz"}`
 
@@ -53,6 +64,8 @@ test "a token gives a name and a role" {
       == `{"type":"signed_in","name":"ida","role":"archivist"}`
     expect error_code(send("a", sign_in_request("bo"))) == "not_allowed"
     expect error_code(publish("a", "line-1", chaja)) == "not_allowed"
+    expect error_code(register("b", "case-1", chaja)) == "not_allowed"
+    expect error_code(send("b", `{"type":"list"}`)) == "not_allowed"
   })
 }
 
@@ -107,6 +120,7 @@ test "a faulty entry is refused, and the connection stays open" {
     for (person, field) in [
       (`{"given_names":["Chaja"]}`, "surname"),
       (`{"surname":""}`, "surname"),
+      (`{"surname":"?","former_surnames":["-"]}`, "surname"),
       (`{"surname":"Szwarc","former_surname":["Blum"]}`, "former_surname"),
       (`{"surname":"Szwarc","born":{"year":0}}`, "year"),
       (`{"surname":"Szwarc","born":{"year":9999}}`, "year"),
@@ -129,6 +143,38 @@ test "a full disk is reported, and the entry can be sent again" {
     expect error_code(publish("ida", "line-2", lejb)) == "try_later"
     set_disk_fault(:ok)
     expect publish("ida", "line-2", lejb) == published(2)
+  })
+}
+
+// ## Inquiries
+
+test "each caseworker has their own inquiries, which are kept through a power failure" {
+  with_broker(() => {
+    for caseworker in ["ann", "bo"] { sign_in(caseworker) }
+    expect register("ann", "case-1", chaja) == ok
+    expect register("ann", "case-1", chaja) == ok
+    expect register("ann", "case-2", chaja) == ok
+    expect error_code(register("ann", "case-1", lejb)) == "id_taken"
+    expect error_code(register("ann", "case-3", `{"surname":"?"}`)) == "invalid"
+    expect register("bo", "case-1", lejb) == ok
+
+    power_loss()
+    start([])
+    for connection in ["ann again", "bo again"] { sign_in(connection) }
+    expect inquiry_ids("ann again") == ["case-1", "case-2"]
+    expect inquiry_ids("bo again") == ["case-1"]
+  })
+}
+
+test "of two different inquiries that are sent at once with one id, only one is taken" {
+  with_broker(() => {
+    for connection in ["ann 0", "ann 1"] { sign_in(connection) }
+    replies = simulate(
+      only: [],
+      () => tasks.map_index(2, i => register("ann {i}", "case-1", [chaja, lejb][i])),
+    )
+    expect replies.count(reply => reply == ok) == 1
+    expect replies.count(reply => error_code(reply) == "id_taken") == 1
   })
 }
 

@@ -1,20 +1,27 @@
 // The messages on the wire. Each is one line of JSON, and README.md has examples.
 import json { Json }
-import ./records { Entry, EntryNumber }
+import ./records { Entry, EntryNumber, Id, Inquiry }
 
-pub type Request = sign_in(SignIn) | publish(Entry)
+pub type Request = sign_in(SignIn) | publish(Entry) | register(Inquiry) | list(Listing)
 
 pub Request is Json { tag = :member("type") }
 
 pub data SignIn { token: Text }
+pub data Listing { after: Id? = none }
 
-pub type Reply = signed_in(SignedIn) | published(Published) | error(Refusal)
+pub type Reply =
+  | signed_in(SignedIn)
+  | published(Published)
+  | ok
+  | inquiries(InquiryPage)
+  | error(Refusal)
 
 pub Reply is Json { tag = :member("type") }
 
 pub type Role = caseworker | archivist
 pub data SignedIn { name: Text, role: Role }
 pub data Published { entry: EntryNumber }
+pub data InquiryPage { inquiries: List<Inquiry>, has_more: Bool }
 
 // Why a request wasn't carried out.
 pub data Refusal { code: Code, message: Text }
@@ -25,6 +32,7 @@ pub type Code =
   | not_allowed    // The request isn't for this client's role, or it has signed in already.
   | invalid        // A field is missing, unknown or out of range.
   | id_taken       // The client has used this id for something else.
+  | too_many       // The caseworker has as many inquiries as they may.
   | try_later      // Nothing was done.
   | unconfirmed    // The change may or may not have been saved.
 

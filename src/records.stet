@@ -1,6 +1,7 @@
 // What clients tell the broker. Each limit is part of a type, so it's checked once, where a request
 // is read.
 import json { Json }
+import ./spelling
 
 // A client's own label for something that it sends.
 pub type Id = Text where 1 <= it.size <= 64, "must be 1 to 64 bytes"
@@ -23,6 +24,15 @@ pub data Person is Json {
   places: Names = [],
   born: Birth? = none,
 }
+
+// Without one, a person could never be matched.
+pub fn Person.has_readable_surname(self) -> Bool {
+  not spelling.key(@surname).is_empty()
+    or @former_surnames.any(name => not spelling.key(name).is_empty())
+}
+
+// Someone whom a caseworker is looking for.
+pub data Inquiry is Json { id: Id, person: Person }
 
 pub type Source = Text where 1 <= it.size <= 1_000, "must be 1 to 1000 bytes"
 pub type Notes = Text where it.size <= 4_000, "may be at most 4000 bytes"

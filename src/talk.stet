@@ -71,6 +71,12 @@ fn carry_out(user: User, request: Request) -> Reply {
       number = database.change(rules.no_caller(), (state, _) => state.publish(archivist, entry))
       :published(Published { entry: number })
     }
+    :register(inquiry) => {
+      caseworker = user.as_caseworker()
+      database.change(rules.no_caller(), (state, _) => state.register(caseworker, inquiry))
+      :ok
+    }
+    :list(listing) => :inquiries(database.state().inquiry_page(user.as_caseworker(), listing.after))
   }
 }
 
