@@ -2,18 +2,26 @@
 // answer. README.md describes the protocol.
 import cli
 import net
+import settings
 import system
 import tasks
+import server/config
 import server/listener
+import server/rules
 import server/saved_state
 import server/saved_state_disk
 import ./access { Staff }
+import ./profiles { Lexicon }
+import ./sounds { RuleFile, Sounds }
 import ./state { database }
 import ./talk
+import ./towns { TownFile, Towns }
 
 data Options is cli.Cli {
   listen: net.Address,  // where clients connect
   data: cli.File,       // the folder that the broker keeps its data in
+  sounds: cli.File,     // the sound-alike rules
+  towns: cli.File,      // the table of town names
 }
 
 // The exit code is 2 for a bad setting, 3 if the data is in use, 4 if it's damaged, and 1 for any
@@ -22,18 +30,41 @@ fn main() {
   system.private_file_modes()  // so that this machine's other users can't read what it saves
   options = cli.read<Options>("name-watch")
   staff = access.staff_from_env()
+  lexicon = read_lexicon(options)
   with saved_state.Store = saved_state_disk.open_in(database, options.data.path()) {
-    database.upkeep().run(() => serve(options.listen, staff))
+    database.upkeep().run(() => {
+      restore_profiles(lexicon)
+      serve(options.listen, staff, lexicon)
+    })
   }
 }
 
-fn serve(address: net.Address, staff: Staff) {
+fn read_lexicon(options: Options) -> Lexicon {
+  rule_file = settings.json_file<RuleFile>(options.sounds.path())
+  sounds = Sounds(rule_file) catch repeated {
+    fail config.exit_error(
+      2,
+      "the sound-alike rules have more than one rule for {repeated.letters}",
+    )
+  }
+
+  Lexicon { sounds, towns: Towns(settings.json_file<TownFile>(options.towns.path())) }
+}
+
+// There's a change for each caseworker, so that none is too large.
+fn restore_profiles(lexicon: Lexicon) {
+  for name in database.state().caseworker_names() {
+    database.change(rules.no_caller(), (state, _) => state.restore_profiles(lexicon, name))
+  }
+}
+
+fn serve(address: net.Address, staff: Staff, lexicon: Lexicon) {
   has_listened = listener.serve(
     address.host,
     address.port,
     talk.options,
     port => Console.line("listening on {address.line_with_port(port)}"),
-    connection => talk.handle_connection(edit connection, staff),
+    connection => talk.handle_connection(edit connection, staff, lexicon),
     talk.send_goodbye,
   )
   if not has_listened { tasks.quit(1) }

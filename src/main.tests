@@ -2,7 +2,10 @@
 // invented.
 import json
 import tasks
-import server/scenarios { checkpoint, power_loss, send_sigterm, set_disk_fault, start, write_bytes }
+import server/scenarios {
+  checkpoint, power_loss, send_sigterm, set_disk_fault, start, write_bytes, write_file,
+}
+import ./samples
 
 with scenarios
 
@@ -13,8 +16,14 @@ fn with_broker(scene: fn()) {
     "ARCHIVISTS=ida:ida-0123456789abcdef,jan:jan-0123456789abcdef",
     "--listen=127.0.0.1:8090",
     "--data=data",
+    "--sounds=sounds.json",
+    "--towns=towns.json",
   ]
-  scenarios.run(main, settings: settings, scene)
+  files: List<(Str, [u8])> = [
+    ("sounds.json", samples.sounds_file),
+    ("towns.json", samples.towns_file),
+  ]
+  scenarios.run(main, settings: settings, files: files, scene)
 }
 
 // Sends a request on the named connection, which stays open, and returns the lines that come back.
@@ -87,6 +96,22 @@ test "the broker won't start if one token has both roles" {
     send_sigterm()
     since = checkpoint()
     start(["ARCHIVISTS=ida:ann-0123456789abcdef"])
+    expect since.exit_codes() == [2]
+  })
+}
+
+test "the broker won't start with faulty rules" {
+  with_broker(() => {
+    send_sigterm()
+    since = checkpoint()
+    rule = `{"letters":["a","a"],"at_start":["0"],"before_vowel":[""],"elsewhere":[""]}`
+    (file, contents) = each(
+      ("sounds.json", `{"code_length":6,"vowels":"a","rules":[` + rule + "]}"),
+      ("sounds.json", Text("[]")),
+      ("towns.json", Text(`[["Wien","?"]]`)),
+    )
+    write_file(file, contents)
+    start([])
     expect since.exit_codes() == [2]
   })
 }

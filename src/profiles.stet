@@ -37,6 +37,17 @@ pub fn Lexicon.profile(self, person: Person) -> Profile {
   }
 }
 
+// Two profiles whose surnames are alike have one of these in common.
+pub fn Profile.surname_keys(self) -> Set<Text> {
+  var keys = Set<Text>()
+  for term in @surnames {
+    keys.add(term.spelling)
+    keys.add_all(term.codes)
+  }
+
+  keys
+}
+
 fn Lexicon.terms(self, kind: Kind, names: [Name]) -> List<Term> {
   names.map(name => @term(kind, name)).filter(term => not term.spelling.is_empty())
 }

@@ -2,6 +2,8 @@
 import server/saved_state
 import server/store
 import ./access { Archivist, Caseworker }
+import ./comparison
+import ./profiles { Lexicon, Profile }
 import ./protocol { InquiryPage, refusal }
 import ./records { Entry, EntryNumber, Id, Inquiry, Person, Publication }
 
@@ -12,11 +14,22 @@ const inquiries_per_page = 50
 // A caseworker's name, and their id for the inquiry.
 type InquiryKey = (Text, Id)
 
+// A caseworker's name, an entry and one of their inquiries. So each caseworker's matches are
+// together, oldest first, and no number counts anyone else's.
+type MatchKey = (Text, EntryNumber, Id)
+
+// A match's key says all that's needed. Its report is written when it's sent, which keeps the
+// change small when one entry matches many inquiries.
+data Unacknowledged {}
+
 pub type State {
-  // The archive only grows, so it's kept on disk.
+  // The entries and the matches have no limit, so they're kept on disk.
   entries: store.Table<EntryNumber, Publication, store.OnDisk, EntryIndexes> = store.Table(),
-  entry_count: Size = 0,
+  matches: store.Table<MatchKey, Unacknowledged, store.OnDisk> = store.Table(),
   inquiries: store.Table<InquiryKey, Person> = store.Table(),
+
+  // Each inquiry's profile. These depend on the operator's rules, so each start makes them afresh.
+  profiles: store.Table<InquiryKey, Profile, store.Unsaved, ProfileIndexes> = store.Table(),
 }
 
 pub State is store.Tables
@@ -26,6 +39,14 @@ data EntryIndexes { id: store.Index<(Text, Id)> }  // by archivist and id
 EntryIndexes is store.Indexes<EntryNumber, Publication> {
   fn add_keys(edit self, _number: EntryNumber, publication: Publication) {
     @id.add_unique((publication.archivist, publication.entry.id))
+  }
+}
+
+data ProfileIndexes { surname: store.Index<Text> }
+
+ProfileIndexes is store.Indexes<InquiryKey, Profile> {
+  fn add_keys(edit self, _key: InquiryKey, profile: Profile) {
+    for key in profile.surname_keys() { @surname.add(key) }
   }
 }
 
@@ -47,7 +68,7 @@ fn check_surname(person: Person) {
 // ## Inquiries
 
 // Sending the same inquiry again changes nothing.
-pub fn State.register(edit self, caseworker: Caseworker, inquiry: Inquiry) {
+pub fn State.register(edit self, lexicon: Lexicon, caseworker: Caseworker, inquiry: Inquiry) {
   check_surname(inquiry.person)
   key: InquiryKey = (caseworker.name, inquiry.id)
   if @inquiries.get(key) is some(earlier) {
@@ -63,6 +84,20 @@ pub fn State.register(edit self, caseworker: Caseworker, inquiry: Inquiry) {
   }
 
   @inquiries.insert(key, inquiry.person)
+  @profiles.insert(key, lexicon.profile(inquiry.person))
+}
+
+// Makes the profiles of one caseworker's saved inquiries. Call it for everyone before any entry is
+// published.
+pub fn State.restore_profiles(edit self, lexicon: Lexicon, name: Str) {
+  for (key, person) in @inquiries.all().under(name).to_list() {
+    @profiles.put(key, lexicon.profile(person))
+  }
+}
+
+// Everyone who has an inquiry, even if they can't sign in at present.
+pub fn State.caseworker_names(self) -> Set<Text> {
+  Set.of(@inquiries.all().map(row => row.key().0))
 }
 
 // Lists a caseworker's inquiries in the order of their ids.
@@ -79,9 +114,14 @@ pub fn State.inquiry_page(self, caseworker: Caseworker, after: Id?) -> InquiryPa
 
 // ## Entries
 
-// Returns the entry's number. Sending the same entry again changes nothing, so a client that got no
-// reply can safely retry.
-pub fn State.publish(edit self, archivist: Archivist, entry: Entry) -> EntryNumber {
+// Saves an entry along with its matches, and returns its number. Sending the same entry again
+// changes nothing, so a client that got no reply can safely retry.
+pub fn State.publish(
+  edit self,
+  lexicon: Lexicon,
+  archivist: Archivist,
+  entry: Entry,
+) -> EntryNumber {
   check_surname(entry.person)
   if @entries.find(it => it.id, (archivist.name, entry.id)) is some((number, earlier)) {
     if earlier.entry != entry {
@@ -91,8 +131,52 @@ pub fn State.publish(edit self, archivist: Archivist, entry: Entry) -> EntryNumb
     return number
   }
 
-  number = @entry_count + 1
-  @entry_count = number
+  number = (@entries.all().reversed().limit(1).keys().first() else 0) + 1
   @entries.insert(number, Publication { archivist: archivist.name, entry })
+  for (name, id) in @inquiries_matching(lexicon.profile(entry.person)) {
+    @matches.insert((name, number, id), Unacknowledged {})
+  }
+
   number
+}
+
+fn State.inquiries_matching(self, found: Profile) -> List<InquiryKey> {
+  var compared = Set<InquiryKey>(), matching = List<InquiryKey>()
+  for surname in found.surname_keys() {
+    for row in @profiles.all_with_key(it => it.surname, surname) {
+      if compared.add(row.key()) and comparison.compare(row.value(), found).is_possible_match() {
+        matching.push(row.key())
+      }
+    }
+  }
+
+  matching
+}
+
+// ## Matches
+
+pub data Match { inquiry: Inquiry, number: EntryNumber, publication: Publication }
+
+// A place among one caseworker's matches. The default comes before them all.
+pub data Position { entry: EntryNumber = 1, inquiry: Text = "" }
+
+pub fn Match.position(self) -> Position { Position { entry: @number, inquiry: @inquiry.id } }
+
+// Returns a caseworker's next matches. An entry's are all saved at once, so a new match always
+// comes after the position of any earlier one.
+pub fn State.matches_after(
+  self,
+  caseworker: Caseworker,
+  position: Position,
+  limit: Size,
+) -> List<Match> {
+  start: (Text, EntryNumber, Text) = (caseworker.name, position.entry, position.inquiry)
+  var found = List<Match>()
+  for (_, number, id) in @matches.all().under(caseworker.name).after(start).limit(limit).keys() {
+    person = @inquiries.get((caseworker.name, id)) else panic("a match's inquiry is kept")
+    publication = @entries.get(number) else panic("an entry is never removed")
+    found.push(Match { inquiry: Inquiry { id, person }, number, publication })
+  }
+
+  found
 }

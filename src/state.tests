@@ -1,30 +1,162 @@
 import ./protocol { Refusal }
+import ./samples
 
 fn inquiry(number: Int) -> Inquiry {
   Inquiry { id: number.zero_pad(4), person: Person { surname: "Szwarc" } }
 }
 
 test "one caseworker's full quota doesn't affect another" {
+  lexicon = samples.lexicon()
   var state = State {}
-  for number in 0..5_000 { state.register(access.caseworker("ann"), inquiry(number)) }
-  expect state.register(access.caseworker("ann"), inquiry(5_000)) fails Refusal {
+  for number in 0..5_000 {
+    state.register(lexicon, access.caseworker("ann"), inquiry(number))
+  }
+
+  expect state.register(lexicon, access.caseworker("ann"), inquiry(5_000)) fails Refusal {
     code: :too_many,
     ..,
   }
 
-  state.register(access.caseworker("ann"), inquiry(0))
-  state.register(access.caseworker("anna"), inquiry(5_000))
+  state.register(lexicon, access.caseworker("ann"), inquiry(0))
+  state.register(lexicon, access.caseworker("anna"), inquiry(5_000))
 }
 
 test "inquiries are listed 50 at a time, and a page never runs into the next caseworker's" {
+  lexicon = samples.lexicon()
   var state = State {}
   ann = access.caseworker("ann")
-  for number in 0..100 { state.register(ann, inquiry(number)) }
-  for other in ["an", "anna"] { state.register(access.caseworker(other), inquiry(500)) }
+  for number in 0..100 { state.register(lexicon, ann, inquiry(number)) }
+  for other in ["an", "anna"] {
+    state.register(lexicon, access.caseworker(other), inquiry(500))
+  }
 
   expect state.inquiry_page(ann, none)
     == InquiryPage { inquiries: List.filled_by(50, i => inquiry(i)), has_more: true }
   expect state.inquiry_page(ann, "0049")
     == InquiryPage { inquiries: List.filled_by(50, i => inquiry(50 + i)), has_more: false }
   expect state.inquiry_page(ann, "0099") == InquiryPage { inquiries: [], has_more: false }
+}
+
+// ## A model of matching
+
+// The model doesn't use the rules. It's told which names are alike by their groups here.
+table Surname | spelling: Str | group: Int {
+  szwarc      | "Szwarc"      | 1
+  schwartz    | "Schwartz"    | 1
+  chajt       | "Chajt"       | 2
+  hait        | "Hait"        | 2
+  blum        | "Blum"        | 3
+}
+
+table Given | spelling: Str | group: Int {
+  chaja     | "Chaja"       | 1
+  haya      | "Haya"        | 1
+  lejb      | "Lejb"        | 2
+}
+
+table Town | spelling: Str | group: Int {
+  lwow     | "Lwów"        | 1
+  lemberg  | "Lemberg"     | 1
+  wien     | "Wien"        | 2
+}
+
+type NearYear = Int where 1920 <= it <= 1925
+data Sketch { surname: Surname, former: Surname?, given: Given?, town: Town?, year: NearYear? }
+
+fn Sketch.person(self) -> Person {
+  var person = Person { surname: @surname.spelling }
+  if @former is some(former) { person.former_surnames = [former.spelling] }
+  if @given is some(given) { person.given_names = [given.spelling] }
+  if @town is some(town) { person.places = [town.spelling] }
+  if @year is some(year) { person.born = records.Birth { year } }
+  person
+}
+
+fn Sketch.groups(self) -> List<Int> { [@surname.group, (@former else @surname).group] }
+
+fn model_matches(a: Sketch, b: Sketch) -> Bool {
+  if not a.groups().any(group => b.groups().has(group)) { return false }
+  var conflicts = 0
+  if a.given is some(x) and b.given is some(y) {
+    if x.group == y.group { return true }
+    conflicts += 1
+  }
+
+  if a.town is some(x) and b.town is some(y) and x.group != y.group { conflicts += 1 }
+  if a.year is some(x) and b.year is some(y) and (x - y).abs() > 2 { conflicts += 1 }
+  conflicts < 2
+}
+
+// One name begins with the other, to show up any lookup by prefix.
+type Worker = ann | anna
+type Case = first | second
+type Step = register(Worker, Case, Sketch) | publish(Sketch)
+
+data Model {
+  inquiries: Map<(Worker, Case), Sketch> = Map(),
+  entries: List<Sketch> = [],
+  matches: List<(Worker, Int, Case)> = [],
+}
+
+fn Model.take_step(edit self, step: Step) {
+  match step {
+    :register(worker, case, sketch) => _ = @inquiries.get_or_insert((worker, case), sketch)
+    :publish(sketch) => {
+      @entries.push(sketch)
+      for worker in Worker.all {
+        for case in Case.all {
+          asked = @inquiries.get((worker, case)) else continue
+          if model_matches(asked, sketch) { @matches.push((worker, @entries.size, case)) }
+        }
+      }
+    }
+  }
+}
+
+fn State.take_step(edit self, lexicon: Lexicon, step: Step, id: Id) {
+  match step {
+    :register(worker, case, sketch) => {
+      @register(lexicon, access.caseworker(worker.name), Inquiry {
+        id: case.name,
+        person: sketch.person(),
+      })
+    }
+    :publish(sketch) => {
+      _ = @publish(lexicon, access.archivist("ida"), Entry {
+        id,
+        source: "A list",
+        person: sketch.person(),
+      })
+    }
+  }
+}
+
+// Reads two at a time, to try the positions too.
+fn State.all_matches(self, caseworker: Caseworker) -> List<Match> {
+  var found = List<Match>()
+  loop {
+    next = @matches_after(caseworker, found.last()?.position() else Position {}, 2)
+    if next.is_empty() { return found }
+    found.append(next)
+  }
+}
+
+test "each caseworker has just the matches that a plain model gives them" (steps: List<Step>) {
+  lexicon = samples.lexicon()
+  var state = State {}, model = Model {}
+  for at, step in steps {
+    model.take_step(step)
+    state.take_step(lexicon, step, "{at}") catch Refusal { code: :id_taken, .. } {}
+  }
+
+  for worker in Worker.all {
+    expected = model.matches.filter(((owner, _, _)) => owner == worker)
+    found = state.all_matches(access.caseworker(worker.name))
+    expect found.size == expected.size
+    for at, (_, number, case) in expected {
+      expect found[at].number == number and found[at].inquiry.id == case.name
+      expect found[at].inquiry.person == model.inquiries.get((worker, case))?.person()
+      expect found[at].publication.entry.person == model.entries[number - 1].person()
+    }
+  }
 }

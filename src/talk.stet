@@ -5,6 +5,7 @@ import tasks
 import server/listener
 import server/rules
 import ./access { Staff, User }
+import ./profiles { Lexicon }
 import ./protocol { Published, Refusal, Reply, Request, SignedIn, refusal }
 import ./state { database }
 
@@ -20,7 +21,7 @@ pub const options: listener.Options = listener.Options {
   memory_per_connection: 4 * max_line_size,
 }
 
-pub fn handle_connection(edit connection: listener.Connection, staff: Staff) {
+pub fn handle_connection(edit connection: listener.Connection, staff: Staff, lexicon: Lexicon) {
   connection.mark_idle()
   line = connection.read_line(max_sign_in_size)
   user = sign_in(connection.socket, line, staff) catch reason {
@@ -28,7 +29,7 @@ pub fn handle_connection(edit connection: listener.Connection, staff: Staff) {
   }
 
   connection.send(welcome(user).line())
-  serve_requests(edit connection, user)
+  serve_requests(edit connection, user, lexicon)
 }
 
 fn sign_in(socket: net.Conn, line: [u8], staff: Staff) -> User {
@@ -43,10 +44,10 @@ fn welcome(user: User) -> Reply {
   })
 }
 
-fn serve_requests(edit connection: listener.Connection, user: User) {
+fn serve_requests(edit connection: listener.Connection, user: User, lexicon: Lexicon) {
   loop {
     connection.mark_idle()
-    reply = respond(user, connection.read_line(max_line_size))
+    reply = respond(user, lexicon, connection.read_line(max_line_size))
     connection.send(reply.line())
 
     // The client may be speaking another protocol, so its later lines mustn't run as requests.
@@ -54,8 +55,8 @@ fn serve_requests(edit connection: listener.Connection, user: User) {
   }
 }
 
-fn respond(user: User, line: [u8]) -> Reply {
-  carry_out(user, protocol.parse(line)) catch e {
+fn respond(user: User, lexicon: Lexicon, line: [u8]) -> Reply {
+  carry_out(user, lexicon, protocol.parse(line)) catch e {
     match e {
       Refusal(reason) => :error(reason)
       error.Error(failure) => :error(storage_refusal(failure))
@@ -63,17 +64,18 @@ fn respond(user: User, line: [u8]) -> Reply {
   }
 }
 
-fn carry_out(user: User, request: Request) -> Reply {
+fn carry_out(user: User, lexicon: Lexicon, request: Request) -> Reply {
   match request {
     :sign_in(_) => fail refusal(:not_allowed, "you've signed in already")
     :publish(entry) => {
       archivist = user.as_archivist()
-      number = database.change(rules.no_caller(), (state, _) => state.publish(archivist, entry))
+      number =
+        database.change(rules.no_caller(), (state, _) => state.publish(lexicon, archivist, entry))
       :published(Published { entry: number })
     }
     :register(inquiry) => {
       caseworker = user.as_caseworker()
-      database.change(rules.no_caller(), (state, _) => state.register(caseworker, inquiry))
+      database.change(rules.no_caller(), (state, _) => state.register(lexicon, caseworker, inquiry))
       :ok
     }
     :list(listing) => :inquiries(database.state().inquiry_page(user.as_caseworker(), listing.after))
