@@ -3,7 +3,7 @@
 import json
 import tasks
 import server/scenarios {
-  checkpoint, power_loss, send_sigterm, set_disk_fault, start, write_bytes, write_file,
+  checkpoint, power_loss, send_sigterm, set_disk_fault, start, wait, write_bytes, write_file,
 }
 import ./samples
 
@@ -59,6 +59,29 @@ fn inquiry_ids(connection: Str) -> List<Text> {
   page.at("inquiries").items().map(inquiry => inquiry.at("id").text())
 }
 
+fn receive(connection: Str) -> Text {
+  write_bytes(connection, "", 1s).bytes().utf8_lossy().trim_end()
+}
+
+// The inquiry and the entry of each match in these lines, as in "case-1/3".
+fn matches_in(lines: [Str]) -> List<Text> {
+  lines.map(line => {
+    message = json.parse(line)
+    expect message.at("type").text() == "possible_match"
+    "{message.at("inquiry").text()}/{message.at("entry").int()}"
+  })
+}
+
+fn new_matches(connection: Str) -> List<Text> { matches_in(receive(connection).lines()) }
+
+// Signs in and watches, and returns the matches that were waiting.
+fn watch(connection: Str) -> List<Text> {
+  sign_in(connection)
+  lines = send(connection, `{"type":"watch"}`)
+  expect lines.lines()[0] == ok
+  matches_in(lines.lines()[1..])
+}
+
 const ok = `{"type":"ok"}`
 const chaja = `{"given_names":["Chaja"],"surname":"Szwarc"}`
 const lejb = `{"given_names":["Lejb"],"surname":"Moskowicz"}`
@@ -75,6 +98,7 @@ test "a token gives a name and a role" {
     expect error_code(publish("a", "line-1", chaja)) == "not_allowed"
     expect error_code(register("b", "case-1", chaja)) == "not_allowed"
     expect error_code(send("b", `{"type":"list"}`)) == "not_allowed"
+    expect error_code(send("b", `{"type":"watch"}`)) == "not_allowed"
   })
 }
 
@@ -203,6 +227,129 @@ test "of two different inquiries that are sent at once with one id, only one is 
   })
 }
 
+// ## Matches
+
+// Ann asks about Chaja as case-1, and Ida is ready to publish.
+fn with_inquiry(scene: fn()) {
+  with_broker(() => {
+    for user in ["ann", "ida"] { sign_in(user) }
+    expect register("ann", "case-1", chaja) == ok
+    scene()
+  })
+}
+
+test "a match is sent as a possibility, with its agreements and conflicts" {
+  with_broker(() => {
+    sign_in("ida")
+    expect watch("ann").is_empty()
+    expect register(
+      "ann",
+      "case-1",
+      `{"given_names":["Chaja"],"surname":"Szwarc","places":["Lwów"],"born":{"year":1921}}`,
+    ) == ok
+    expect publish("ida", "line-1", lejb) == published(1)
+    expect receive("ann") == ""
+
+    person = `{"given_names":["Lejb"],"surname":"KATZ","former_surnames":["Schwartz"],"places":["Lemberg"]}`
+    expect publish("ida", "line-2", person) == published(2)
+    expect receive("ann")
+      == `{"type":"possible_match",`
+        + `"notice":"This is only a possibility. Check the original record before you tell the family.",`
+        + `"inquiry":"case-1","entry":2,"archivist":"ida",`
+        + `"transcription":{"id":"line-2","source":"A list","person":`
+        + person
+        + `,"notes":""},`
+        + `"report":{"agreements":[`
+        + `{"about":"surname","explanation":"The entry's former surname “Schwartz” sounds like the inquiry's surname “Szwarc”."},`
+        + `{"about":"place","explanation":"The entry's place “Lemberg” can be the same town as the inquiry's place “Lwów”."}`
+        + `],"conflicts":[`
+        + `{"about":"given_name","explanation":"The entry has “Lejb”, but the inquiry has “Chaja”."}`
+        + `],"not_compared":["birth_year"]}}`
+  })
+}
+
+test "names arrive byte for byte, after a restart too" {
+  with_inquiry(() => {
+    names: List<Text> = [" cHAJA  ", "Mu\u{308}ller", "Müller", "חיה", "Ry[w?]ka \"R\"\n\\", "?"]
+    person = `{"surname":" SZWARĆ","given_names":` + json.encode(names) + "}"
+    expect publish("ida", "line-1", person) == published(1)
+    power_loss()
+    start([])
+    sign_in("ann again")
+    message = json.parse(send("ann again", `{"type":"watch"}`).lines()[1])
+    sent = message.at("transcription").at("person")
+    expect sent.at("surname").text() == " SZWARĆ"
+    expect sent.at("given_names").decode<List<Text>>() == names
+  })
+}
+
+test "matches wait in order for a caseworker who is away, and each is sent once" {
+  with_inquiry(() => {
+    for number in 1..=40 {
+      expect publish("ida", "line-{number}", chaja) == published(number)
+    }
+
+    expect publish("ida", "line-1", chaja) == published(1)
+    expect watch("ann later") == List.filled_by(40, i => "case-1/{i + 1}")
+
+    wait(24h)
+    sign_in("jan")
+    expect publish("jan", "line-1", chaja) == published(41)
+    expect new_matches("ann later") == ["case-1/41"]
+  })
+}
+
+test "an inquiry isn't matched with entries that came before it" {
+  with_inquiry(() => {
+    expect publish("ida", "line-1", lejb) == published(1)
+    expect register("ann", "case-2", lejb) == ok
+    expect watch("ann later").is_empty()
+  })
+}
+
+test "new rules apply to old inquiries, and a match that was waiting is still sent" {
+  with_inquiry(() => {
+    expect publish("ida", "line-1", `{"surname":"Schwartz"}`) == published(1)
+    send_sigterm()
+    rule = `{"letters":["s","b"],"at_start":["7"],"before_vowel":["7"],"elsewhere":["7"]}`
+    write_file("sounds.json", `{"code_length":2,"vowels":"a","rules":[` + rule + "]}")
+    start([])
+    sign_in("jan")
+    expect publish("jan", "line-1", `{"surname":"Bzik"}`) == published(2)
+    expect publish("jan", "line-2", `{"surname":"Schwartz"}`) == published(3)
+    expect watch("ann again") == ["case-1/1", "case-1/2"]
+  })
+}
+
+test "when archivists publish at once, every watcher gets each match once and in order" {
+  with_inquiry(() => {
+    sign_in("jan")
+    expect watch("ann 0").is_empty()
+    simulate(only: [], () => {
+      (_, _, waiting) = tasks.all(
+        () => publish("ida", "line-1", chaja),
+        () => publish("jan", "line-1", chaja),
+        () => watch("ann 1"),
+      )
+      expect new_matches("ann 0") == ["case-1/1", "case-1/2"]
+      expect waiting + new_matches("ann 1") == ["case-1/1", "case-1/2"]
+    })
+  })
+}
+
+// This runs many times, with a crash, a power loss or a disk fault at each write in turn.
+test "whatever fails, a confirmed entry has its match, and a retry doesn't double it" {
+  with_inquiry(() => {
+    reply = simulate(() => publish("ida", "line-1", chaja))
+    waiting = watch("ann again")
+    expect waiting == ["case-1/1"] or (waiting.is_empty() and reply != published(1))
+
+    sign_in("ida again")
+    expect publish("ida again", "line-1", chaja) == published(1)
+    expect waiting + new_matches("ann again") == ["case-1/1"]
+  })
+}
+
 // ## Connections
 
 test "a line that isn't JSON, or is too long, closes the connection" {
@@ -218,6 +365,7 @@ test "a shutdown doesn't wait for an idle client" {
   with_broker(() => {
     sign_in("ida")
     expect publish("ida", "line-1", chaja) == published(1)
+    expect watch("ann").is_empty()
     since = checkpoint()
     send_sigterm()
     expect since.exit_codes() == [0]

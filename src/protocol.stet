@@ -1,8 +1,9 @@
 // The messages on the wire. Each is one line of JSON, and README.md has examples.
 import json { Json }
 import ./records { Entry, EntryNumber, Id, Inquiry }
+import ./report { Report }
 
-pub type Request = sign_in(SignIn) | publish(Entry) | register(Inquiry) | list(Listing)
+pub type Request = sign_in(SignIn) | publish(Entry) | register(Inquiry) | list(Listing) | watch
 
 pub Request is Json { tag = :member("type") }
 
@@ -14,6 +15,7 @@ pub type Reply =
   | published(Published)
   | ok
   | inquiries(InquiryPage)
+  | possible_match(PossibleMatch)  // This isn't a reply to any one request, but follows `watch`.
   | error(Refusal)
 
 pub Reply is Json { tag = :member("type") }
@@ -22,6 +24,15 @@ pub type Role = caseworker | archivist
 pub data SignedIn { name: Text, role: Role }
 pub data Published { entry: EntryNumber }
 pub data InquiryPage { inquiries: List<Inquiry>, has_more: Bool }
+
+pub data PossibleMatch {
+  notice: Text,
+  inquiry: Id,
+  entry: EntryNumber,
+  archivist: Text,
+  transcription: Entry,
+  report: Report,
+}
 
 // Why a request wasn't carried out.
 pub data Refusal { code: Code, message: Text }

@@ -4,14 +4,17 @@ import net
 import tasks
 import server/listener
 import server/rules
-import ./access { Staff, User }
+import server/store
+import ./access { Caseworker, Staff, User }
+import ./delivery
 import ./profiles { Lexicon }
 import ./protocol { Published, Refusal, Reply, Request, SignedIn, refusal }
-import ./state { database }
+import ./state { Position, database }
 
 // The largest entry fits, even with every byte written as a \u escape.
 const max_line_size = 64 << 10
 const max_sign_in_size = 1 << 10
+const matches_per_batch = 16
 
 pub const options: listener.Options = listener.Options {
   idle_timeout: 10m,
@@ -44,10 +47,13 @@ fn welcome(user: User) -> Reply {
   })
 }
 
-fn serve_requests(edit connection: listener.Connection, user: User, lexicon: Lexicon) {
+// A client that has signed in. `sent` is the last match that it was sent, or none until it watches.
+data Session { user: User, sent: Position? = none }
+
+fn serve_requests(edit connection: listener.Connection, take user: User, lexicon: Lexicon) {
+  var session = Session { user }
   loop {
-    connection.mark_idle()
-    reply = respond(user, lexicon, connection.read_line(max_line_size))
+    reply = respond(edit session, lexicon, next_line(edit connection, edit session, lexicon))
     connection.send(reply.line())
 
     // The client may be speaking another protocol, so its later lines mustn't run as requests.
@@ -55,8 +61,56 @@ fn serve_requests(edit connection: listener.Connection, user: User, lexicon: Lex
   }
 }
 
-fn respond(user: User, lexicon: Lexicon, line: [u8]) -> Reply {
-  carry_out(user, lexicon, protocol.parse(line)) catch e {
+// Waits for the client's next line, and meanwhile sends a caseworker who is watching their matches.
+fn next_line(
+  edit connection: listener.Connection,
+  edit session: Session,
+  lexicon: Lexicon,
+) -> List<u8> {
+  if session.user is :caseworker(caseworker) and edit session.sent is some(sent) {
+    return watch_until_line(
+      edit connection,
+      caseworker,
+      edit sent,
+      lexicon,
+    ) catch error.Error(failure) {
+      Log.line("can't read a caseworker's matches: {failure}")
+      fail listener.EndReason.aborted
+    }
+  }
+
+  connection.mark_idle()
+  connection.read_line(max_line_size)
+}
+
+// The matches wait in the store, so a slow client holds up nobody and needs no outbox.
+fn watch_until_line(
+  edit connection: listener.Connection,
+  caseworker: Caseworker,
+  edit sent: Position,
+  lexicon: Lexicon,
+) -> List<u8> {
+  connection.idle_timeout = forever  // The next match may be years away.
+  loop {
+    news = database.watch(state => not state.matches_after(caseworker, sent, 1).is_empty())
+    connection.mark_idle()
+    if connection.read_line_or(max_line_size, news.key, () => news.is_due()) is some(line) {
+      return line
+    }
+
+    batch = store.read_state(
+      database.state(),
+      state => state.matches_after(caseworker, sent, matches_per_batch),
+    )
+    for waiting in batch {
+      connection.send(delivery.line(lexicon, waiting))
+      sent = waiting.position()
+    }
+  }
+}
+
+fn respond(edit session: Session, lexicon: Lexicon, line: [u8]) -> Reply {
+  carry_out(edit session, lexicon, protocol.parse(line)) catch e {
     match e {
       Refusal(reason) => :error(reason)
       error.Error(failure) => :error(storage_refusal(failure))
@@ -64,21 +118,27 @@ fn respond(user: User, lexicon: Lexicon, line: [u8]) -> Reply {
   }
 }
 
-fn carry_out(user: User, lexicon: Lexicon, request: Request) -> Reply {
+fn carry_out(edit session: Session, lexicon: Lexicon, request: Request) -> Reply {
   match request {
     :sign_in(_) => fail refusal(:not_allowed, "you've signed in already")
     :publish(entry) => {
-      archivist = user.as_archivist()
+      archivist = session.user.as_archivist()
       number =
         database.change(rules.no_caller(), (state, _) => state.publish(lexicon, archivist, entry))
       :published(Published { entry: number })
     }
     :register(inquiry) => {
-      caseworker = user.as_caseworker()
+      caseworker = session.user.as_caseworker()
       database.change(rules.no_caller(), (state, _) => state.register(lexicon, caseworker, inquiry))
       :ok
     }
-    :list(listing) => :inquiries(database.state().inquiry_page(user.as_caseworker(), listing.after))
+    :list(listing) =>
+      :inquiries(database.state().inquiry_page(session.user.as_caseworker(), listing.after))
+    :watch => {
+      _ = session.user.as_caseworker()
+      session.sent = Position {}
+      :ok
+    }
   }
 }
 

@@ -1,0 +1,28 @@
+// Writes a match as its caseworker is sent it.
+import json
+import ./profiles { Lexicon }
+import ./protocol { PossibleMatch, Reply }
+import ./report
+import ./state { Match }
+
+const notice = "This is only a possibility. Check the original record before you tell the family."
+
+pub fn line(lexicon: Lexicon, waiting: Match) -> Text {
+  // **Names, and possibilities.** Whoever reads the line finds a possible match, with the notice
+  // and with the entry exactly as it was published.
+  claim json.try_decode<Reply>(result) is some(:possible_match(sent))
+    and sent.notice == notice
+    and sent.transcription == waiting.publication.entry
+
+  entry = waiting.publication.entry
+  message = PossibleMatch {
+    notice,
+    inquiry: waiting.inquiry.id,
+    entry: waiting.number,
+    archivist: waiting.publication.archivist,
+    transcription: entry,
+    report: report.explain(lexicon.profile(waiting.inquiry.person), lexicon.profile(entry.person)),
+  }
+
+  Reply.possible_match(message).line()
+}
