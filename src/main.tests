@@ -82,6 +82,14 @@ fn watch(connection: Str) -> List<Text> {
   matches_in(lines.lines()[1..])
 }
 
+fn acknowledge(connection: Str, inquiry: Str, entry: Int) -> Text {
+  send(connection, `{"type":"acknowledge","inquiry":"` + inquiry + `","entry":` + "{entry}}")
+}
+
+fn withdraw(connection: Str, id: Str) -> Text {
+  send(connection, `{"type":"withdraw","id":"` + id + `"}`)
+}
+
 const ok = `{"type":"ok"}`
 const chaja = `{"given_names":["Chaja"],"surname":"Szwarc"}`
 const lejb = `{"given_names":["Lejb"],"surname":"Moskowicz"}`
@@ -99,6 +107,8 @@ test "a token gives a name and a role" {
     expect error_code(register("b", "case-1", chaja)) == "not_allowed"
     expect error_code(send("b", `{"type":"list"}`)) == "not_allowed"
     expect error_code(send("b", `{"type":"watch"}`)) == "not_allowed"
+    expect error_code(acknowledge("b", "case-1", 1)) == "not_allowed"
+    expect error_code(withdraw("b", "case-1")) == "not_allowed"
   })
 }
 
@@ -348,6 +358,95 @@ test "whatever fails, a confirmed entry has its match, and a retry doesn't doubl
     expect publish("ida again", "line-1", chaja) == published(1)
     expect waiting + new_matches("ann again") == ["case-1/1"]
   })
+}
+
+// ## Acknowledging and withdrawing
+
+test "a match is sent to each new watcher until it's acknowledged" {
+  with_inquiry(() => {
+    for number in 1..=3 {
+      expect publish("ida", "line-{number}", chaja) == published(number)
+    }
+
+    expect watch("ann 1") == ["case-1/1", "case-1/2", "case-1/3"]
+    expect acknowledge("ann 1", "case-1", 2) == ok
+    expect error_code(acknowledge("ann 1", "case-1", 2)) == "not_found"
+    expect publish("ida", "line-2", chaja) == published(2)
+
+    power_loss()
+    start([])
+    expect watch("ann 2") == ["case-1/1", "case-1/3"]
+  })
+}
+
+test "a withdrawn inquiry takes its matches with it, and its id can be used again" {
+  with_inquiry(() => {
+    expect register("ann", "case-2", chaja) == ok
+    expect publish("ida", "line-1", chaja) == published(1)
+    expect withdraw("ann", "case-1") == ok
+    expect error_code(withdraw("ann", "case-1")) == "not_found"
+    expect register("ann", "case-1", lejb) == ok
+    expect publish("ida", "line-2", chaja) == published(2)
+    expect publish("ida", "line-3", lejb) == published(3)
+    expect watch("ann 1") == ["case-2/1", "case-2/2", "case-1/3"]
+  })
+}
+
+test "an inquiry that's withdrawn as an entry is published leaves no match" {
+  with_inquiry(() => {
+    replies = simulate(
+      only: [],
+      () => tasks.all(() => withdraw("ann", "case-1"), () => publish("ida", "line-1", chaja)),
+    )
+    expect replies == (ok, published(1))
+    expect watch("ann 1").is_empty()
+  })
+}
+
+test "whatever fails, an inquiry is withdrawn with its match or keeps it and goes on matching" {
+  with_inquiry(() => {
+    expect publish("ida", "line-1", chaja) == published(1)
+    reply = simulate(() => withdraw("ann", "case-1"))
+    for connection in ["ann again", "ida again"] { sign_in(connection) }
+    expect publish("ida again", "line-2", chaja) == published(2)
+    if inquiry_ids("ann again").is_empty() {
+      expect watch("ann 1").is_empty()
+    } else {
+      expect reply != ok and watch("ann 1") == ["case-1/1", "case-1/2"]
+    }
+  })
+}
+
+// ## Privacy
+
+// Returns all that Bo and Ida are sent, and all that's logged, as they probe for Ann's inquiry.
+fn seen_by_others(does_ann_ask: Bool) -> List<Text> {
+  var seen = List<Text>()
+  with_broker(() => {
+    since = checkpoint()
+    for user in ["ann", "bo", "ida"] { sign_in(user) }
+    if does_ann_ask { expect register("ann", "case-1", chaja) == ok }
+    seen = [
+      publish("ida", "line-1", chaja),
+      send("bo", `{"type":"watch"}`),
+      send("bo", `{"type":"list"}`),
+      acknowledge("bo", "case-1", 1),
+      withdraw("bo", "case-1"),
+      register("bo", "case-1", `{"surname":"Schwartz"}`),
+      publish("ida", "line-2", chaja),
+      receive("bo"),
+      acknowledge("bo", "case-1", 2),
+      withdraw("bo", "case-1"),
+    ]
+    seen.append(since.log_lines())
+    if does_ann_ask { expect watch("ann 1") == ["case-1/1", "case-1/2"] }
+  })
+
+  seen
+}
+
+test "nobody else can tell that Ann has an inquiry, or can disturb it" {
+  expect seen_by_others(true) == seen_by_others(false)
 }
 
 // ## Connections

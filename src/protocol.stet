@@ -3,12 +3,21 @@ import json { Json }
 import ./records { Entry, EntryNumber, Id, Inquiry }
 import ./report { Report }
 
-pub type Request = sign_in(SignIn) | publish(Entry) | register(Inquiry) | list(Listing) | watch
+pub type Request =
+  | sign_in(SignIn)
+  | publish(Entry)
+  | register(Inquiry)
+  | list(Listing)
+  | watch
+  | acknowledge(Acknowledgment)
+  | withdraw(Withdrawal)
 
 pub Request is Json { tag = :member("type") }
 
 pub data SignIn { token: Text }
 pub data Listing { after: Id? = none }
+pub data Acknowledgment { inquiry: Id, entry: EntryNumber }
+pub data Withdrawal { id: Id }
 
 pub type Reply =
   | signed_in(SignedIn)
@@ -43,6 +52,7 @@ pub type Code =
   | not_allowed    // The request isn't for this client's role, or it has signed in already.
   | invalid        // A field is missing, unknown or out of range.
   | id_taken       // The client has used this id for something else.
+  | not_found      // The caseworker has no such inquiry or match.
   | too_many       // The caseworker has as many inquiries as they may.
   | try_later      // Nothing was done.
   | unconfirmed    // The change may or may not have been saved.

@@ -25,7 +25,7 @@ data Unacknowledged {}
 pub type State {
   // The entries and the matches have no limit, so they're kept on disk.
   entries: store.Table<EntryNumber, Publication, store.OnDisk, EntryIndexes> = store.Table(),
-  matches: store.Table<MatchKey, Unacknowledged, store.OnDisk> = store.Table(),
+  matches: store.Table<MatchKey, Unacknowledged, store.OnDisk, MatchIndexes> = store.Table(),
   inquiries: store.Table<InquiryKey, Person> = store.Table(),
 
   // Each inquiry's profile. These depend on the operator's rules, so each start makes them afresh.
@@ -42,6 +42,12 @@ EntryIndexes is store.Indexes<EntryNumber, Publication> {
   }
 }
 
+data MatchIndexes { inquiry: store.Index<InquiryKey> }
+
+MatchIndexes is store.Indexes<MatchKey, Unacknowledged> {
+  fn add_keys(edit self, key: MatchKey, _row: Unacknowledged) { @inquiry.add((key.0, key.2)) }
+}
+
 data ProfileIndexes { surname: store.Index<Text> }
 
 ProfileIndexes is store.Indexes<InquiryKey, Profile> {
@@ -56,6 +62,16 @@ pub State is saved_state.Stored {
   fn rules(before: State, after: State, edit tx: saved_state.Tx) {
     entries_are_fixed = after.entries.all_old_rows(before.entries, _ => false)
     tx.guard_rule("a published entry is never changed or removed", entries_are_fixed)
+
+    matches_have_inquiries = after.matches.all_changes(
+      before.matches,
+      ((name, _, id), _, row) => row is none or after.inquiries.has((name, id)),
+    )
+      and after.inquiries.all_changes(
+        before.inquiries,
+        (key, _, row) => row is not none or after.matches.count_by(it => it.inquiry, key) == 0,
+      )
+    tx.guard_rule("a match is for an inquiry of its own caseworker's", matches_have_inquiries)
   }
 }
 
@@ -85,6 +101,21 @@ pub fn State.register(edit self, lexicon: Lexicon, caseworker: Caseworker, inqui
 
   @inquiries.insert(key, inquiry.person)
   @profiles.insert(key, lexicon.profile(inquiry.person))
+}
+
+// Removes up to `limit` of an inquiry's matches, and the inquiry too once it has none. Returns
+// whether the inquiry is gone. A broad one can have more matches than one change should remove.
+pub fn State.withdraw_part(edit self, caseworker: Caseworker, id: Id, limit: Size) -> Bool {
+  key: InquiryKey = (caseworker.name, id)
+  if not @inquiries.has(key) { fail refusal(:not_found, "you have no inquiry with this id") }
+
+  waiting = @matches.all_with_key(it => it.inquiry, key).limit(limit + 1).keys()
+  for match_key in waiting.first_items(limit) { @matches.remove(match_key) }
+  if waiting.size > limit { return false }
+
+  @inquiries.remove(key)
+  @profiles.remove(key)
+  true
 }
 
 // Makes the profiles of one caseworker's saved inquiries. Call it for everyone before any entry is
@@ -179,4 +210,10 @@ pub fn State.matches_after(
   }
 
   found
+}
+
+pub fn State.acknowledge(edit self, caseworker: Caseworker, inquiry: Id, entry: EntryNumber) {
+  key: MatchKey = (caseworker.name, entry, inquiry)
+  if not @matches.has(key) { fail refusal(:not_found, "you have no such match waiting") }
+  @matches.remove(key)
 }

@@ -37,6 +37,44 @@ test "inquiries are listed 50 at a time, and a page never runs into the next cas
   expect state.inquiry_page(ann, "0099") == InquiryPage { inquiries: [], has_more: false }
 }
 
+// Ann has one inquiry, which has matched this many entries.
+fn state_with_matches(count: Size) -> State {
+  lexicon = samples.lexicon()
+  var state = State {}
+  state.register(lexicon, access.caseworker("ann"), inquiry(0))
+  for number in 0..count {
+    entry = Entry { id: "{number}", source: "A list", person: inquiry(0).person }
+    _ = state.publish(lexicon, access.archivist("ida"), entry)
+  }
+
+  state
+}
+
+test "an inquiry stands until the last part of its withdrawal" {
+  var state = state_with_matches(6)
+  for (is_gone, left) in [(false, 4), (false, 2), (true, 0)] {
+    expect state.withdraw_part(access.caseworker("ann"), "0000", 2) == is_gone
+    expect state.matches.size() == left and (state.inquiries.size() == 0) == is_gone
+  }
+}
+
+fn is_allowed(make_edit: fn(edit State)) -> Bool {
+  before = state_with_matches(1)
+  var after = copy before, tx = saved_state.fake_tx("", Moment.epoch())
+  make_edit(edit after)
+  saved_state.run_rules(before, after, edit tx)
+  tx.broken_rule is none
+}
+
+test "the store refuses to change an entry, or to keep a match without its owner's inquiry" {
+  expect is_allowed(state => state.matches.remove(("ann", 1, "0000")))
+  expect not is_allowed(
+    state => _ = state.entries.update(1, row => row.entry.person.surname = "Schwartz")
+  )
+  expect not is_allowed(state => state.matches.put(("bo", 1, "0000"), Unacknowledged {}))
+  expect not is_allowed(state => state.inquiries.remove(("ann", "0000")))
+}
+
 // ## A model of matching
 
 // The model doesn't use the rules. It's told which names are alike by their groups here.
@@ -90,7 +128,13 @@ fn model_matches(a: Sketch, b: Sketch) -> Bool {
 // One name begins with the other, to show up any lookup by prefix.
 type Worker = ann | anna
 type Case = first | second
-type Step = register(Worker, Case, Sketch) | publish(Sketch)
+type EarlyEntry = Int where 1 <= it <= 3
+
+type Step =
+  | register(Worker, Case, Sketch)
+  | publish(Sketch)
+  | withdraw(Worker, Case)
+  | acknowledge(Worker, Case, EarlyEntry)
 
 data Model {
   inquiries: Map<(Worker, Case), Sketch> = Map(),
@@ -101,6 +145,12 @@ data Model {
 fn Model.take_step(edit self, step: Step) {
   match step {
     :register(worker, case, sketch) => _ = @inquiries.get_or_insert((worker, case), sketch)
+    :withdraw(worker, case) => {
+      @inquiries.swap_remove((worker, case))
+      @matches.retain(((owner, _, inquiry)) => (owner, inquiry) != (worker, case))
+    }
+    :acknowledge(worker, case, entry) =>
+      @matches.retain(waiting => waiting != (worker, Int(entry), case))
     :publish(sketch) => {
       @entries.push(sketch)
       for worker in Worker.all {
@@ -121,6 +171,13 @@ fn State.take_step(edit self, lexicon: Lexicon, step: Step, id: Id) {
         person: sketch.person(),
       })
     }
+    :withdraw(worker, case) => while not @withdraw_part(
+      access.caseworker(worker.name),
+      case.name,
+      1,
+    ) {}
+    :acknowledge(worker, case, entry) =>
+      @acknowledge(access.caseworker(worker.name), case.name, entry)
     :publish(sketch) => {
       _ = @publish(lexicon, access.archivist("ida"), Entry {
         id,
@@ -146,7 +203,7 @@ test "each caseworker has just the matches that a plain model gives them" (steps
   var state = State {}, model = Model {}
   for at, step in steps {
     model.take_step(step)
-    state.take_step(lexicon, step, "{at}") catch Refusal { code: :id_taken, .. } {}
+    state.take_step(lexicon, step, "{at}") catch Refusal { code: :id_taken | :not_found, .. } {}
   }
 
   for worker in Worker.all {

@@ -9,12 +9,14 @@ import ./access { Caseworker, Staff, User }
 import ./delivery
 import ./profiles { Lexicon }
 import ./protocol { Published, Refusal, Reply, Request, SignedIn, refusal }
+import ./records { Id }
 import ./state { Position, database }
 
 // The largest entry fits, even with every byte written as a \u escape.
 const max_line_size = 64 << 10
 const max_sign_in_size = 1 << 10
 const matches_per_batch = 16
+const removals_per_change = 2_000
 
 pub const options: listener.Options = listener.Options {
   idle_timeout: 10m,
@@ -139,6 +141,33 @@ fn carry_out(edit session: Session, lexicon: Lexicon, request: Request) -> Reply
       session.sent = Position {}
       :ok
     }
+    :acknowledge(seen) => {
+      caseworker = session.user.as_caseworker()
+      database.change(
+        rules.no_caller(),
+        (state, _) => state.acknowledge(caseworker, seen.inquiry, seen.entry),
+      )
+      :ok
+    }
+    :withdraw(withdrawal) => {
+      withdraw(session.user.as_caseworker(), withdrawal.id)
+      :ok
+    }
+  }
+}
+
+fn withdraw(caseworker: Caseworker, id: Id) {
+  var has_begun = false
+  loop {
+    is_gone = database.change(
+      rules.no_caller(),
+      (state, _) => state.withdraw_part(caseworker, id, removals_per_change),
+    ) catch error.Error(failure) {
+      fail if has_begun { failure.as_partly_done() } else { failure }
+    }
+
+    if is_gone { return }
+    has_begun = true
   }
 }
 
