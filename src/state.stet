@@ -133,6 +133,9 @@ pub fn State.caseworker_names(self) -> Set<Text> {
 
 // Lists a caseworker's inquiries in the order of their ids.
 pub fn State.inquiry_page(self, caseworker: Caseworker, after: Id?) -> InquiryPage {
+  // **Privacy.** A caseworker is shown only their own inquiries.
+  claim every inquiry in result.inquiries { @has_inquiry(caseworker, inquiry) }
+
   start: (Text, Text) = (caseworker.name, if after is some(id) { id } else { "" })
   rows =
     @inquiries.all().under(caseworker.name).after(start).limit(inquiries_per_page + 1).to_list()
@@ -141,6 +144,10 @@ pub fn State.inquiry_page(self, caseworker: Caseworker, after: Id?) -> InquiryPa
       .map((((_, id), person)) => Inquiry { id, person }),
     has_more: rows.size > inquiries_per_page,
   }
+}
+
+spec fn State.has_inquiry(self, caseworker: Caseworker, inquiry: Inquiry) -> Bool {
+  @inquiries.row((caseworker.name, inquiry.id)) == inquiry.person
 }
 
 // ## Entries
@@ -153,6 +160,9 @@ pub fn State.publish(
   archivist: Archivist,
   entry: Entry,
 ) -> EntryNumber {
+  // **Names.** A new entry is saved just as it was sent.
+  claim if succeeds and (old @entries).row(result) is none { @entries.row(result)?.entry == entry }
+
   check_surname(entry.person)
   if @entries.find(it => it.id, (archivist.name, entry.id)) is some((number, earlier)) {
     if earlier.entry != entry {
@@ -201,6 +211,14 @@ pub fn State.matches_after(
   position: Position,
   limit: Size,
 ) -> List<Match> {
+  // **Privacy, and names.** Each match is this caseworker's, for an inquiry of their own, and has
+  // the entry as it was saved.
+  claim every waiting in result {
+    @matches.row((caseworker.name, waiting.number, waiting.inquiry.id)) is not none
+      and @has_inquiry(caseworker, waiting.inquiry)
+      and @entries.row(waiting.number) == waiting.publication
+  }
+
   start: (Text, EntryNumber, Text) = (caseworker.name, position.entry, position.inquiry)
   var found = List<Match>()
   for (_, number, id) in @matches.all().under(caseworker.name).after(start).limit(limit).keys() {
@@ -213,6 +231,9 @@ pub fn State.matches_after(
 }
 
 pub fn State.acknowledge(edit self, caseworker: Caseworker, inquiry: Id, entry: EntryNumber) {
+  // **Waiting.** Acknowledging a match leaves every other one waiting.
+  claim @matches.differs_only_at(old @matches, (caseworker.name, entry, inquiry))
+
   key: MatchKey = (caseworker.name, entry, inquiry)
   if not @matches.has(key) { fail refusal(:not_found, "you have no such match waiting") }
   @matches.remove(key)
