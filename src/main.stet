@@ -13,7 +13,7 @@ import server/saved_state_disk
 import ./access { Staff }
 import ./profiles { Lexicon }
 import ./sounds { RuleFile, Sounds }
-import ./state { database }
+import ./state { InquiryKey, database }
 import ./talk
 import ./towns { TownFile, Towns }
 
@@ -24,6 +24,10 @@ data Options is cli.Cli {
   towns: cli.File,      // the table of town names
 }
 
+// An entry is saved with all of its matches, which the caseworkers' quotas already limit. A second
+// limit would let enough inquiries about one name keep an entry from ever being published.
+const store_options = saved_state.Options { max_change_bytes: system.no_limit }
+
 // The exit code is 2 for a bad setting, 3 if the data is in use, 4 if it's damaged, and 1 for any
 // other failure.
 fn main() {
@@ -31,7 +35,7 @@ fn main() {
   options = cli.read<Options>("name-watch")
   staff = access.staff_from_env()
   lexicon = read_lexicon(options)
-  with saved_state.Store = saved_state_disk.open_in(database, options.data.path()) {
+  with saved_state.Store = saved_state_disk.open_in(database, options.data.path(), store_options) {
     database.upkeep().run(() => {
       restore_profiles(lexicon)
       serve(options.listen, staff, lexicon)
@@ -51,10 +55,11 @@ fn read_lexicon(options: Options) -> Lexicon {
   Lexicon { sounds, towns: Towns(settings.json_file<TownFile>(options.towns.path())) }
 }
 
-// There's a change for each caseworker, so that none is too large.
 fn restore_profiles(lexicon: Lexicon) {
-  for name in database.state().caseworker_names() {
-    database.change(rules.no_caller(), (state, _) => state.restore_profiles(lexicon, name))
+  var after: InquiryKey? = none
+  loop {
+    after = database.change(rules.no_caller(), (state, _) => state.restore_profiles(lexicon, after))
+    if after is none { return }
   }
 }
 

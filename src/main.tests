@@ -331,6 +331,20 @@ test "new rules apply to old inquiries, and a match that was waiting is still se
   })
 }
 
+test "every inquiry still matches after a restart, however many there are" {
+  with_inquiry(() => {
+    sign_in("bo")
+    ids = List.filled_by(120, i => i.zero_pad(3))
+    for id in ids { expect register("bo", id, chaja) == ok }
+    send_sigterm()
+    start([])
+    sign_in("jan")
+    expect publish("jan", "line-1", chaja) == published(1)
+    expect watch("ann again") == ["case-1/1"]
+    expect watch("bo again") == ids.map(id => "{id}/1")
+  })
+}
+
 test "when archivists publish at once, every watcher gets each match once and in order" {
   with_inquiry(() => {
     sign_in("jan")

@@ -10,9 +10,10 @@ import ./records { Entry, EntryNumber, Id, Inquiry, Person, Publication }
 // Each caseworker has their own quota, since a shared one would tell them about the others.
 const max_inquiries = 5_000
 const inquiries_per_page = 50
+const profiles_per_change = 50
 
 // A caseworker's name, and their id for the inquiry.
-type InquiryKey = (Text, Id)
+pub type InquiryKey = (Text, Id)
 
 // A caseworker's name, an entry and one of their inquiries. So each caseworker's matches are
 // together, oldest first, and no number counts anyone else's.
@@ -118,17 +119,12 @@ pub fn State.withdraw_part(edit self, caseworker: Caseworker, id: Id, limit: Siz
   true
 }
 
-// Makes the profiles of one caseworker's saved inquiries. Call it for everyone before any entry is
-// published.
-pub fn State.restore_profiles(edit self, lexicon: Lexicon, name: Str) {
-  for (key, person) in @inquiries.all().under(name).to_list() {
-    @profiles.put(key, lexicon.profile(person))
-  }
-}
-
-// Everyone who has an inquiry, even if they can't sign in at present.
-pub fn State.caseworker_names(self) -> Set<Text> {
-  Set.of(@inquiries.all().map(row => row.key().0))
+// Makes the profiles of the next few saved inquiries. Returns the key to go on after, or none once
+// they're all made, which has to be before any entry is published.
+pub fn State.restore_profiles(edit self, lexicon: Lexicon, after: InquiryKey?) -> InquiryKey? {
+  rows = @inquiries.all().after(after).limit(profiles_per_change).to_list()
+  for (key, person) in rows { @profiles.put(key, lexicon.profile(person)) }
+  rows.last()?.0
 }
 
 // Lists a caseworker's inquiries in the order of their ids.
