@@ -1,0 +1,139 @@
+// Runs the built broker on real sockets, with the largest entry and a full quota of inquiries.
+//
+// It starts in an empty folder, with the program's path in PROGRAM and a free port in PORT.
+import exec
+import io
+import json
+import net
+import settings
+import tasks
+import server/listener
+
+const sounds: [u8] = embed "../rules/sounds.json"
+const towns: [u8] = embed "../rules/towns.json"
+const quota = 5_000
+
+fn main() {
+  port = settings.port("PORT") else panic("PORT isn't set")
+  io.save("sounds.json", sounds)
+  io.save("towns.json", towns)
+
+  first = start_broker(port)
+  register_full_quota(port)
+  publish_largest_entry(port)
+  _ = exec.stop(first, :kill, 10s)
+
+  second = start_broker(port)
+  receive_largest_entry(port)
+  work_through_backlog(port)
+  require_that(exec.stop(second, :term, 10s) is :exited(0), "the broker stops cleanly")
+}
+
+fn require_that(holds: Bool, what: Literal) {
+  if not holds { panic("it isn't so that {what}") }
+}
+
+fn start_broker(port: net.Port) -> exec.Child {
+  program = Env.get("PROGRAM") else panic("PROGRAM isn't set")
+  command = exec.any_program(program, [
+    "--listen=127.0.0.1:{port}",
+    "--data=data",
+    "--sounds=sounds.json",
+    "--towns=towns.json",
+  ])
+  options = exec.Start {
+    output: :pipe,
+    error: :inherit,
+    env: [
+      exec.Variable {
+        name: "CASEWORKERS",
+        value: "ann:ann-0123456789abcdef,bo:bo-0123456789abcdef",
+      },
+      exec.Variable { name: "ARCHIVISTS", value: "ida:ida-0123456789abcdef" },
+    ],
+  }
+
+  :started(broker) = exec.start(command, options) else panic("the broker didn't start")
+  require_that(Exec.stream(broker, :output)?.next() is not none, "the broker starts")
+  broker
+}
+
+fn as_user<E>(port: net.Port, name: Str, work: fn(edit listener.Connection) fails E) {
+  socket = net.connect("127.0.0.1", port)
+  var client = listener.wrap_outgoing(socket.id(), 60s)
+  ask(edit client, `{"type":"sign_in","token":"` + name + `-0123456789abcdef"}`, "signed_in")
+  work(edit client)
+}
+
+fn receive(edit client: listener.Connection) -> Text { client.read_line(1 << 20).utf8_lossy() }
+
+fn ask(edit client: listener.Connection, request: Str, expected: Str) {
+  client.send("{request}\n")
+  reply = receive(edit client)
+  if not reply.contains(expected) { panic("expected {expected}, but got {reply}") }
+}
+
+fn register(id: Str, person: Str) -> Text {
+  `{"type":"register","id":"` + id + `","person":` + person + "}"
+}
+
+// ## The largest entry
+
+// A JSON string of this many bytes, each written in the longest way.
+fn escaped(size: Size) -> Text { "\"" + `\u0063\u006a`.repeat(size / 2) + "\"" }
+
+fn largest_person() -> Text {
+  names = "[" + List.filled(8, escaped(200)).join(",") + "]"
+  "\{\"given_names\":{names},\"surname\":{escaped(200)},\"former_surnames\":{names},\"places\":{names},"
+    + `"born":{"year":2100,"give_or_take":100}}`
+}
+
+fn publish_largest_entry(port: net.Port) {
+  as_user(port, "bo", bo => ask(edit bo, register("largest", largest_person()), `"ok"`))
+  fields = "\"id\":{escaped(64)},\"source\":{escaped(1_000)},\"notes\":{escaped(4_000)}"
+  request = `{"type":"publish",` + fields + `,"person":` + largest_person() + "}"
+  as_user(port, "ida", ida => ask(edit ida, request, `"published"`))
+}
+
+fn receive_largest_entry(port: net.Port) {
+  as_user(port, "bo", bo => {
+    ask(edit bo, `{"type":"watch"}`, `"ok"`)
+    line = receive(edit bo)
+    message = json.parse(line)
+    person = message.at("transcription").at("person")
+    require_that(person.at("places").item(7).text() == "cj".repeat(100), "names arrive whole")
+    require_that(message.at("report").at("agreements").items().count() == 26, "everything agrees")
+  })
+}
+
+// ## A full quota
+
+fn register_full_quota(port: net.Port) {
+  person = `{"surname":"Szwarc"}`
+  _ = tasks.map_index(50, client => as_user(port, "ann", ann => {
+    for i in 0..quota / 50 { ask(edit ann, register("{client}-{i}", person), `"ok"`) }
+  }))
+
+  as_user(port, "ann", ann => ask(edit ann, register("one more", person), `"too_many"`))
+}
+
+// Ann acknowledges each match as it arrives, so both sides write at once.
+fn work_through_backlog(port: net.Port) {
+  request = `{"type":"publish","id":"1","source":"A list","person":{"surname":"Schwartz"}}`
+  as_user(port, "ida", ida => ask(edit ida, request, `"published"`))
+  as_user(port, "ann", ann => {
+    ask(edit ann, `{"type":"watch"}`, `"ok"`)
+    var matched = Set<Text>(), acknowledged = 0
+    while acknowledged < quota {
+      line = receive(edit ann)
+      if line == `{"type":"ok"}` {
+        acknowledged += 1
+        continue
+      }
+
+      inquiry = json.parse(line).at("inquiry").text()
+      require_that(matched.add(inquiry), "each match is sent once")
+      ann.send(`{"type":"acknowledge","entry":2,"inquiry":"` + inquiry + "\"}\n")
+    }
+  })
+}
