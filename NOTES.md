@@ -19,3 +19,24 @@
    of the rules and under any former surname, I'm told of it.
 6. A match waits for me until I acknowledge it or withdraw its inquiry, even if I'm away for years
    or the broker loses power.
+
+## Other rules
+- An entry is never changed or removed, so a correction is published under a new id. To change an
+  inquiry, withdraw it and register it again.
+- An id that's sent again with different details is refused. Acknowledging or withdrawing something
+  a second time gets `not_found`.
+- An archivist isn't told whether an entry matched.
+- A field that the broker doesn't know is refused, and not skipped.
+- A name with no letters, such as "?", counts as missing. Within a name, anything but a letter is
+  ignored, so a mark for an illegible letter isn't a wildcard.
+- A letter that has no sound rule only sounds like itself.
+- Unless the table has the whole of a place, it's looked up without what follows a comma, a slash or
+  an opening parenthesis.
+- The rule files and the tokens are read at startup. New rules apply to every standing inquiry, but
+  only for entries that come later. A match that was waiting is still sent, with a report by the new
+  rules.
+- Inquiries belong to a caseworker's name, and go on collecting matches while that name has no token.
+- A withdrawal that's cut short may have removed some of the matches while the inquiry still stands.
+  A withdrawn inquiry can stay in the store's files for a day.
+- A connection is closed after a failed sign-in, a line that isn't JSON, or ten idle minutes. One
+  that's watching may stay idle forever.
