@@ -82,7 +82,7 @@ such as "van" don't count as words by themselves. Both files are samples, to rep
 ## What's proved, and what isn't
 
 These are proved, taking the store's library on trust:
-- A new entry is saved as it was read, a match is given the saved entry, and the line that's written
+- A published entry is saved as it was read, a match is given the saved entry, and the line that's written
   for the match reads back as exactly that entry, labeled as a possibility and with the notice.
 - If either date is missing, the report lists the birth year as not compared, and not as a conflict.
   Taking a date away never turns a match into a non-match. Dates that allow a common year never
@@ -96,7 +96,7 @@ Two rules are checked at every change: a published entry never changes, and a sa
 inquiry of its own caseworker's.
 
 The rest is only tested. That includes working out the sound codes and the towns, finding the
-inquiries to compare, the explanations' wording, signing in, sending each match to the right
+inquiries to compare, the explanations' wording, signing in, sending every match and to the right
 connection, surviving crashes, and that others get the same replies whether or not an inquiry
 exists. How long a reply takes isn't hidden, and does depend on everyone's inquiries.
 

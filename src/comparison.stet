@@ -15,6 +15,11 @@ pub fn compare(asked: Profile, found: Profile) -> Comparison {
   // **Missing dates.** A missing date is never a conflict.
   claim (result.birth_year is :unknown) == (asked.born is none or found.born is none)
 
+  // Dates that both allow some year never conflict.
+  claim every year: Int {
+    if allows(asked.born, year) and allows(found.born, year) { result.birth_year is not :conflicts }
+  }
+
   Comparison {
     surname: compare_terms(asked.surnames, found.surnames),
     given_name: compare_terms(asked.given_names, found.given_names),
@@ -30,11 +35,6 @@ fn compare_terms(asked: [Term], found: [Term]) -> Outcome {
 }
 
 fn compare_births(asked: Birth?, found: Birth?) -> Outcome {
-  // Dates that both allow some year never conflict.
-  claim every year: Int {
-    if allows(asked, year) and allows(found, year) { result is not :conflicts }
-  }
-
   a = asked else return :unknown
   b = found else return :unknown
   allowed_gap = a.give_or_take + b.give_or_take + years_of_slack

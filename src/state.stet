@@ -156,8 +156,8 @@ pub fn State.publish(
   archivist: Archivist,
   entry: Entry,
 ) -> EntryNumber {
-  // **Names.** A new entry is saved just as it was sent.
-  claim if succeeds and (old @entries).row(result) is none { @entries.row(result)?.entry == entry }
+  // **Names.** The entry that has this number is just what was sent.
+  claim if succeeds { @entries.row(result)?.entry == entry }
 
   check_surname(entry.person)
   if @entries.find(it => it.id, (archivist.name, entry.id)) is some((number, earlier)) {
