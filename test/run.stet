@@ -26,6 +26,7 @@ fn main() {
   second = start_broker(port)
   receive_largest_entry(port)
   work_through_backlog(port)
+  withdraw_broad_inquiry(port)
   require_that(exec.stop(second, :term, 10s) is :exited(0), "the broker stops cleanly")
 }
 
@@ -135,5 +136,26 @@ fn work_through_backlog(port: net.Port) {
       require_that(matched.add(inquiry), "each match is sent once")
       ann.send(`{"type":"acknowledge","entry":2,"inquiry":"` + inquiry + "\"}\n")
     }
+  })
+}
+
+// ## A broad inquiry
+
+// It has more matches than one change removes.
+fn withdraw_broad_inquiry(port: net.Port) {
+  person = `{"surname":"Blum"}`
+  as_user(port, "bo", bo => ask(edit bo, register("broad", person), `"ok"`))
+  _ = tasks.map_index(50, client => as_user(port, "ida", ida => {
+    for i in 0..100 {
+      request =
+        `{"type":"publish","source":"A list","person":` + person + ",\"id\":\"{client}-{i}\"}"
+      ask(edit ida, request, `"published"`)
+    }
+  }))
+
+  as_user(port, "bo", bo => {
+    ask(edit bo, `{"type":"withdraw","id":"broad"}`, `"ok"`)
+    ask(edit bo, `{"type":"withdraw","id":"broad"}`, `"not_found"`)
+    ask(edit bo, `{"type":"acknowledge","inquiry":"broad","entry":5002}`, `"not_found"`)
   })
 }
