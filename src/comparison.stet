@@ -20,6 +20,17 @@ pub fn compare(asked: Profile, found: Profile) -> Comparison {
     if allows(asked.born, year) and allows(found.born, year) { result.birth_year is not :conflicts }
   }
 
+  // Dates agree only if they allow years that are at most two apart.
+  claim if asked.born is some(a) and found.born is some(b) and result.birth_year is :agrees {
+    a.year - a.give_or_take <= b.year + b.give_or_take + 2
+      and b.year - b.give_or_take <= a.year + a.give_or_take + 2
+  }
+
+  // Each kind of name is judged by the two sides' names of that kind.
+  claim is_outcome_for(result.surname, asked.surnames, found.surnames)
+  claim is_outcome_for(result.given_name, asked.given_names, found.given_names)
+  claim is_outcome_for(result.place, asked.places, found.places)
+
   Comparison {
     surname: compare_terms(asked.surnames, found.surnames),
     given_name: compare_terms(asked.given_names, found.given_names),
@@ -39,6 +50,13 @@ fn compare_births(asked: Birth?, found: Birth?) -> Outcome {
   b = found else return :unknown
   allowed_gap = a.give_or_take + b.give_or_take + years_of_slack
   if (a.year - b.year).abs() <= allowed_gap { :agrees } else { :conflicts }
+}
+
+pub spec fn is_outcome_for(outcome: Outcome, asked: [Term], found: [Term]) -> Bool {
+  (outcome is :unknown) == (asked.is_empty() or found.is_empty())
+    and (outcome is :agrees) == any a in asked {
+      any b in found { likeness(a, b) is not none }
+    }
 }
 
 spec fn allows(born: Birth?, year: Int) -> Bool {

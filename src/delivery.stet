@@ -1,5 +1,6 @@
 // Writes a match as its caseworker is sent it.
 import json
+import ./comparison
 import ./profiles { Lexicon }
 import ./protocol { PossibleMatch, Reply }
 import ./report
@@ -13,6 +14,19 @@ pub fn line(lexicon: Lexicon, waiting: Match) -> Text {
   claim json.try_decode<Reply>(result) is some(:possible_match(sent))
     and sent.notice == notice
     and sent.transcription == waiting.publication.entry
+
+  // **The report.** The line says which inquiry and entry it's about, and its report shows how
+  // those two compare.
+  claim json.try_decode<Reply>(result) is some(:possible_match(sent))
+    and sent.inquiry == waiting.inquiry.id
+    and sent.entry == waiting.number
+    and sent.archivist == waiting.publication.archivist
+    and sent.report.shows(
+      comparison.compare(
+        lexicon.profile(waiting.inquiry.person),
+        lexicon.profile(waiting.publication.entry.person),
+      )
+    )
 
   entry = waiting.publication.entry
   message = PossibleMatch {

@@ -1,6 +1,6 @@
 // Spells out a comparison for the caseworker.
 import json { Json }
-import ./comparison { Outcome }
+import ./comparison { Comparison, Outcome }
 import ./profiles { Profile, Term, likeness }
 import ./records { Birth }
 
@@ -22,6 +22,9 @@ pub fn explain(asked: Profile, found: Profile) -> Report {
       and every finding in result.conflicts { finding.about is not :birth_year }
   }
 
+  // **The report.** Each topic is under the heading that the comparison gives it, and no other.
+  claim result.shows(comparison.compare(asked, found))
+
   outcomes = comparison.compare(asked, found)
   var report = Report { agreements: [], conflicts: [], not_compared: [] }
   report.add_terms(:surname, outcomes.surname, asked.surnames, found.surnames)
@@ -32,6 +35,9 @@ pub fn explain(asked: Profile, found: Profile) -> Report {
 }
 
 fn Report.add_terms(edit self, about: Topic, outcome: Outcome, asked: [Term], found: [Term]) {
+  proved require comparison.is_outcome_for(outcome, asked, found)
+  claim @adds_topic(old self, about, outcome)
+
   match outcome {
     :agrees => for explanation in found.filter_map(term => closest_likeness(term, asked)) {
       @agreements.push(Finding { about, explanation })
@@ -46,6 +52,8 @@ fn Report.add_terms(edit self, about: Topic, outcome: Outcome, asked: [Term], fo
 
 // Says which of the inquiry's names is most like this one of the entry's, if any is.
 fn closest_likeness(found: Term, asked: [Term]) -> Text? {
+  claim (result is not none) == any term in asked { likeness(term, found) is not none }
+
   alike = asked.filter_map(term => likeness(term, found).map(how => (how, described(term))))
   (how, closest) = try alike.min_by(((how, _)) => Int(how))
   "The entry's {described(found)} {how.phrase} the inquiry's {closest}."
@@ -56,6 +64,9 @@ fn described(term: Term) -> Text { "{term.kind.label} “{term.written}”" }
 fn quoted(terms: [Term]) -> Text { terms.map(term => "“{term.written}”").join(" and ") }
 
 fn Report.add_births(edit self, outcome: Outcome, asked: Birth?, found: Birth?) {
+  proved require (outcome is :unknown) == (asked is none or found is none)
+  claim @adds_topic(old self, :birth_year, outcome)
+
   (some(a), some(b)) = (asked, found) else return @not_compared.push(:birth_year)
   gap = (a.year - b.year).abs()
   relation = if gap == 0 { "the same as" } else { "{gap.with_noun("year", "years")} from" }
@@ -72,5 +83,33 @@ fn years(birth: Birth) -> Text {
     "{birth.year}"
   } else {
     "{birth.year} give or take {birth.give_or_take}"
+  }
+}
+
+// ## Terms for the claims
+
+pub spec fn Report.shows(self, outcomes: Comparison) -> Bool {
+  every heading: Outcome {
+    @has_under(heading, :surname) == (heading == outcomes.surname)
+      and @has_under(heading, :given_name) == (heading == outcomes.given_name)
+      and @has_under(heading, :place) == (heading == outcomes.place)
+      and @has_under(heading, :birth_year) == (heading == outcomes.birth_year)
+  }
+}
+
+spec fn Report.has_under(self, heading: Outcome, topic: Topic) -> Bool {
+  match heading {
+    :agrees => any finding in @agreements { finding.about == topic }
+    :conflicts => any finding in @conflicts { finding.about == topic }
+    :unknown => @not_compared.has(topic)
+  }
+}
+
+spec fn Report.adds_topic(self, earlier: Report, about: Topic, outcome: Outcome) -> Bool {
+  every heading: Outcome {
+    every topic: Topic {
+      @has_under(heading, topic)
+        == (earlier.has_under(heading, topic) or (heading == outcome and topic == about))
+    }
   }
 }
