@@ -28,6 +28,13 @@ pub fn line(lexicon: Lexicon, waiting: Match) -> Text {
       )
     )
 
+  // **Names.** The report quotes the names of that inquiry and that entry.
+  claim json.try_decode<Reply>(result) is some(:possible_match(sent))
+    and sent.report.quotes_from(
+      lexicon.profile(waiting.inquiry.person),
+      lexicon.profile(waiting.publication.entry.person),
+    )
+
   entry = waiting.publication.entry
   message = PossibleMatch {
     notice,

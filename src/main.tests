@@ -293,6 +293,31 @@ test "names arrive byte for byte, after a restart too" {
   })
 }
 
+test "a report quotes each name byte for byte" {
+  with_inquiry(() => {
+    (surname, given) = (" SZWARC\u{301}\t", "Le[j?]b \"Mu\u{308}\"\n")
+    person = `{"surname":` + json.encode(surname) + `,"given_names":` + json.encode([given]) + "}"
+    expect publish("ida", "line-1", person) == published(1)
+    report = json.parse(send("ann", `{"type":"watch"}`).lines()[1]).at("report")
+    expect report.at("agreements").item(0).at("explanation").text().contains("“{surname}”")
+    expect report.at("conflicts").item(0).at("explanation").text().contains("“{given}”")
+  })
+}
+
+// Reading any of these would mean changing a name, or dropping one.
+test "a name that can't be kept exactly is refused" {
+  with_inquiry(() => {
+    (fields, code) = each(
+      (concat([`"surname":"Szwarc M`, [0xFC], `ller"`]), "not_a_request"),  // Latin-1
+      (concat([`"surname":"Szwarc\ud800"`]), "invalid"),
+      (concat([`"surname":"Szwarc","surname":"Blum"`]), "not_a_request"),
+    )
+    line = concat([`{"type":"publish","id":"1","source":"A list","person":{`, fields, "}}\n"])
+    expect error_code(write_bytes("ida", line, 1s).bytes().utf8_lossy()) == code
+    expect watch("ann 1").is_empty()
+  })
+}
+
 test "matches wait in order for a caseworker who is away, and each is sent once" {
   with_inquiry(() => {
     for number in 1..=40 {

@@ -29,12 +29,35 @@ pub data Term {
 pub data Profile { surnames: List<Term>, given_names: List<Term>, places: List<Term>, born: Birth? }
 
 pub fn Lexicon.profile(self, person: Person) -> Profile {
+  // **Names.** A profile has each of the person's names that has a letter, as it was written, and
+  // no others.
+  claim has_just(result.surnames, [person.surname] + person.former_surnames)
+  claim has_just(result.given_names, person.given_names)
+  claim has_just(result.places, person.places)
+  claim result.born == person.born
+
+  // **Sounds.** Each surname and given name has all of its codes, and is in no town.
+  claim every term in result.surnames + result.given_names {
+    term.codes == @sounds.codes_by_word(term.written) and term.towns.is_empty()
+  }
+
+  claim every term in result.surnames { not term.is_shortened }
+
   Profile {
     surnames: @terms(:surname, [person.surname]) + @terms(:former_surname, person.former_surnames),
     given_names: @terms(:given_name, person.given_names),
     places: @terms(:place, person.places),
     born: person.born,
   }
+}
+
+spec fn has_just(terms: [Term], names: [Name]) -> Bool {
+  (every term in terms {
+    names.has(term.written) and not spelling.key(term.written).is_empty()
+  })
+    and every name in names {
+      spelling.key(name).is_empty() or any term in terms { term.written == name }
+    }
 }
 
 // Two profiles whose surnames are alike have one of these in common.

@@ -25,6 +25,9 @@ pub fn explain(asked: Profile, found: Profile) -> Report {
   // **The report.** Each topic is under the heading that the comparison gives it, and no other.
   claim result.shows(comparison.compare(asked, found))
 
+  // **Names.** Each finding quotes both sides' names for its topic, just as they were written.
+  claim result.quotes_from(asked, found)
+
   outcomes = comparison.compare(asked, found)
   var report = Report { agreements: [], conflicts: [], not_compared: [] }
   report.add_terms(:surname, outcomes.surname, asked.surnames, found.surnames)
@@ -37,6 +40,17 @@ pub fn explain(asked: Profile, found: Profile) -> Report {
 fn Report.add_terms(edit self, about: Topic, outcome: Outcome, asked: [Term], found: [Term]) {
   proved require comparison.is_outcome_for(outcome, asked, found)
   claim @adds_topic(old self, about, outcome)
+  claim every finding in @agreements {
+    (old @agreements).has(finding)
+      or (finding.about == about and quotes_alike(finding.explanation, asked, found))
+  }
+
+  claim every finding in @conflicts {
+    (old @conflicts).has(finding)
+      or (finding.about == about
+        and quotes_all(finding.explanation, asked)
+        and quotes_all(finding.explanation, found))
+  }
 
   match outcome {
     :agrees => for explanation in found.filter_map(term => closest_likeness(term, asked)) {
@@ -53,19 +67,38 @@ fn Report.add_terms(edit self, about: Topic, outcome: Outcome, asked: [Term], fo
 // Says which of the inquiry's names is most like this one of the entry's, if any is.
 fn closest_likeness(found: Term, asked: [Term]) -> Text? {
   claim (result is not none) == any term in asked { likeness(term, found) is not none }
+  claim if result is some(text) {
+    quotes(text, found)
+      and any term in asked { likeness(term, found) is not none and quotes(text, term) }
+  }
 
   alike = asked.filter_map(term => likeness(term, found).map(how => (how, described(term))))
   (how, closest) = try alike.min_by(((how, _)) => Int(how))
   "The entry's {described(found)} {how.phrase} the inquiry's {closest}."
 }
 
-fn described(term: Term) -> Text { "{term.kind.label} “{term.written}”" }
+fn described(term: Term) -> Text {
+  claim quotes(result, term)
 
-fn quoted(terms: [Term]) -> Text { terms.map(term => "“{term.written}”").join(" and ") }
+  "{term.kind.label} “{term.written}”"
+}
+
+fn quoted(terms: [Term]) -> Text {
+  claim quotes_all(result, terms)
+
+  terms.map(term => "“{term.written}”").join(" and ")
+}
 
 fn Report.add_births(edit self, outcome: Outcome, asked: Birth?, found: Birth?) {
   proved require (outcome is :unknown) == (asked is none or found is none)
   claim @adds_topic(old self, :birth_year, outcome)
+  claim every finding in @agreements {
+    (old @agreements).has(finding) or finding.about is :birth_year
+  }
+
+  claim every finding in @conflicts {
+    (old @conflicts).has(finding) or finding.about is :birth_year
+  }
 
   (some(a), some(b)) = (asked, found) else return @not_compared.push(:birth_year)
   gap = (a.year - b.year).abs()
@@ -113,3 +146,41 @@ spec fn Report.adds_topic(self, earlier: Report, about: Topic, outcome: Outcome)
     }
   }
 }
+
+pub spec fn Report.quotes_from(self, asked: Profile, found: Profile) -> Bool {
+  (every finding in @agreements {
+    finding.about is :birth_year
+      or quotes_alike(
+        finding.explanation,
+        terms_about(asked, finding.about),
+        terms_about(found, finding.about),
+      )
+  })
+    and every finding in @conflicts {
+      quotes_all(finding.explanation, terms_about(asked, finding.about))
+        and quotes_all(finding.explanation, terms_about(found, finding.about))
+    }
+}
+
+spec fn terms_about(profile: Profile, topic: Topic) -> [Term] {
+  match topic {
+    :surname => profile.surnames
+    :given_name => profile.given_names
+    :place => profile.places
+    :birth_year => []
+  }
+}
+
+spec fn quotes_alike(text: [u8], asked: [Term], found: [Term]) -> Bool {
+  any a in asked {
+    any b in found {
+      likeness(a, b) is not none and quotes(text, a) and quotes(text, b)
+    }
+  }
+}
+
+spec fn quotes_all(text: [u8], terms: [Term]) -> Bool {
+  every term in terms { quotes(text, term) }
+}
+
+spec fn quotes(text: [u8], term: Term) -> Bool { text.contains("“{term.written}”") }
