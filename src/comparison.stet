@@ -1,6 +1,7 @@
 // Decides what agrees between an inquiry and an entry, and whether they're a possible match.
-import ./profiles { Profile, Term, likeness }
-import ./records { Birth }
+import ./profiles { Lexicon, Profile, Term, likeness }
+import ./records { Birth, Name, Person }
+import ./spelling
 
 // Recorded ages were often wrong, by accident or on purpose, so even dates that are given as exact
 // may be this many years apart.
@@ -96,4 +97,37 @@ spec fn share_a_code(asked: [Term], found: [Term]) -> Bool {
       a.towns.is_empty() and any code in a.codes { b.codes.has(code) }
     }
   }
+}
+
+// **Sounds.** The same, from the names as they were sent: any surname or former surname will do on
+// either side, and any given name.
+pub proof fn people_whose_names_sound_alike_match(
+  lexicon: Lexicon,
+  asked: Person,
+  found: Person,
+  surnames: (Name, Name),
+  given_names: (Name, Name),
+) {
+  require asked.surname == surnames.0 or asked.former_surnames.has(surnames.0)
+  require found.surname == surnames.1 or found.former_surnames.has(surnames.1)
+  require asked.given_names.has(given_names.0) and found.given_names.has(given_names.1)
+  require sound_alike(lexicon, surnames.0, surnames.1)
+  require sound_alike(lexicon, given_names.0, given_names.1)
+
+  claim compare(lexicon.profile(asked), lexicon.profile(found)).is_possible_match()
+
+  (a, b) = (lexicon.profile(asked), lexicon.profile(found))
+  prove any term in a.surnames { term.written == surnames.0 }
+  prove any term in b.surnames { term.written == surnames.1 }
+  prove any term in a.given_names { term.written == given_names.0 }
+  prove any term in b.given_names { term.written == given_names.1 }
+  prove share_a_code(a.surnames, b.surnames)
+  prove share_a_code(a.given_names, b.given_names)
+  a_name_that_sounds_alike_is_a_match(a, b)
+}
+
+spec fn sound_alike(lexicon: Lexicon, a: Name, b: Name) -> Bool {
+  not spelling.key(a).is_empty()
+    and not spelling.key(b).is_empty()
+    and any code in lexicon.sounds.codes_by_word(a) { lexicon.sounds.codes_by_word(b).has(code) }
 }

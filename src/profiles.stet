@@ -37,11 +37,8 @@ pub fn Lexicon.profile(self, person: Person) -> Profile {
   claim result.born == person.born
 
   // **Sounds.** Each surname and given name has all of its codes, and is in no town.
-  claim every term in result.surnames + result.given_names {
-    term.codes == @sounds.codes_by_word(term.written) and term.towns.is_empty()
-  }
-
-  claim every term in result.surnames { not term.is_shortened }
+  claim every term in result.surnames { @has_all_codes(term) and not term.is_shortened }
+  claim every term in result.given_names { @has_all_codes(term) }
 
   Profile {
     surnames: @terms(:surname, [person.surname]) + @terms(:former_surname, person.former_surnames),
@@ -49,6 +46,10 @@ pub fn Lexicon.profile(self, person: Person) -> Profile {
     places: @terms(:place, person.places),
     born: person.born,
   }
+}
+
+spec fn Lexicon.has_all_codes(self, term: Term) -> Bool {
+  identical(term.codes, @sounds.codes_by_word(term.written)) and term.towns.is_empty()
 }
 
 spec fn has_just(terms: [Term], names: [Name]) -> Bool {

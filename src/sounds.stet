@@ -37,8 +37,16 @@ pub type Sounds {
   longest_rule: Size,
   letters_with_rules: Set<Char>,
 }
+  claim every letters, _ in @rules { letters.size <= @longest_rule }
 
 pub fn Sounds.new(file: RuleFile) -> Sounds fails RepeatedRule {
+  // **Sounds.** No rule in the file is left out.
+  claim if succeeds {
+    every rule in file.rules {
+      every letters in rule.letters { result.rules.get(letters.char_list()) == rule }
+    }
+  }
+
   var rules = Map<List<Char>, Rule>(), longest_rule: Size = 0, letters_with_rules = Set<Char>()
   for rule in file.rules {
     for letters in rule.letters {
@@ -63,6 +71,14 @@ pub fn Sounds.new(file: RuleFile) -> Sounds fails RepeatedRule {
 // The codes of a person's name, both as one word and word by word, so that Rosen-Blum is found by
 // Rosenblum and by Blum. A particle such as "van" or an initial says too little to count by itself.
 pub fn Sounds.codes_by_word(self, name: Str) -> Set<Text> {
+  // **Sounds.** It has the codes of the whole name, and of each word that counts.
+  claim every code in @codes(name) { result.has(code) }
+  claim every word in spelling.words(name) {
+    if spelling.key(word).char_count() > 1 and not @particles.has(spelling.key(word)) {
+      every code in @codes(word) { result.has(code) }
+    }
+  }
+
   var codes = @codes(name)
   for word in spelling.words(name) {
     key = spelling.key(word)
@@ -78,32 +94,82 @@ data Reading { code: Text, last_sound: Text }
 // The codes of a name that's read as one word. Readings that agree are merged as they arise, and
 // one ends when its code is full, so a long name doesn't take exponential time.
 pub fn Sounds.codes(self, name: Str) -> Set<Text> {
+  // **Sounds.** Whichever branch is taken at each rule, the code that it leads to is here.
+  claim every heard: Text {
+    if not @letters_of(name).is_empty() and @can_hear(@letters_of(name), 0, "", "", heard) {
+      @has_code_for(result, heard)
+    }
+  }
+
   letters = @letters_of(name)
   var codes = Set<Text>()
   if letters.is_empty() { return codes }
 
   var readings = Set.of([Reading { code: "", last_sound: "" }]), at: Size = 0
   while at < letters.size and not readings.is_empty() {
-    (size, branches) = @sounds_at(letters, at)
-    var next = Set<Reading>()
-    for reading in readings {
-      for sound in branches {
-        // A sound that's written twice in a row is heard once.
-        code = if reading.last_sound.ends_with(sound) { reading.code } else { reading.code + sound }
-        if code.char_count() >= @code_length {
-          codes.add(first_chars(code, @code_length))
-        } else {
-          next.add(Reading { code, last_sound: sound })
+    invariant every reading in readings { not @is_full(reading.code) }
+    invariant every heard: Text {
+      if @can_hear(letters, 0, "", "", heard) {
+        (@is_full(heard) and @has_code_for(codes, heard)) or any reading in readings {
+          @can_hear(letters, at, reading.code, reading.last_sound, heard)
         }
       }
     }
 
-    readings = next
+    (size, branches) = @sounds_at(letters, at)
+    readings = @read_on(readings, branches, edit codes)
     at += size
   }
 
+  spec full_codes = codes
   for reading in readings { codes.add(reading.code) }
+  prove every code in full_codes { codes.has(code) }
+  prove every reading in readings { codes.has(reading.code) }
   codes
+}
+
+// Takes each reading down each branch. Returns those that go on, and adds the full ones to `codes`.
+fn Sounds.read_on(
+  self,
+  readings: Set<Reading>,
+  branches: [Text],
+  edit codes: Set<Text>,
+) -> Set<Reading> {
+  claim every code in old codes { codes.has(code) }
+  claim every reading in result { not @is_full(reading.code) }
+  claim every reading in readings {
+    every sound in branches {
+      if not @is_full(with_sound(reading.code, reading.last_sound, sound)) {
+        any kept in result {
+          kept.code == with_sound(reading.code, reading.last_sound, sound)
+            and kept.last_sound == sound
+        }
+      }
+    }
+  }
+
+  claim every reading in readings {
+    every sound in branches {
+      if @is_full(with_sound(reading.code, reading.last_sound, sound)) {
+        @has_code_for(codes, with_sound(reading.code, reading.last_sound, sound))
+      }
+    }
+  }
+
+  var next = Set<Reading>()
+  for reading in readings {
+    for sound in branches {
+      // A sound that's written twice in a row is heard once.
+      code = if reading.last_sound.ends_with(sound) { reading.code } else { reading.code + sound }
+      if code.char_count() >= @code_length {
+        codes.add(first_chars(code, @code_length))
+      } else {
+        next.add(Reading { code, last_sound: sound })
+      }
+    }
+  }
+
+  next
 }
 
 // An accented letter loses its accent, unless it has a rule of its own.
@@ -123,6 +189,22 @@ fn Sounds.letters_of(self, name: Str) -> List<Char> {
 // Finds the longest rule that applies here, and returns how many letters it covers and their
 // sounds. A letter with no rule stands for itself, or all names in its script would sound alike.
 fn Sounds.sounds_at(self, letters: [Char], at: Size) -> (Size, List<Text>) {
+  require at < letters.size
+  claim 1 <= result.0 <= letters.size - at
+
+  // No longer rule applies, and a rule gives all of its branches for this position.
+  claim every size in result.0 + 1..=letters.size - at { not @rules.has(letters[at..at + size]) }
+  claim if @rules.get(letters[at..at + result.0]) is some(rule) {
+    result.1
+      == if at == 0 {
+        rule.at_start
+      } else if letters.get(at + result.0) is some(next) and @vowels.has(next) {
+        rule.before_vowel
+      } else {
+        rule.elsewhere
+      }
+  }
+
   for size in reverse 1..=min(@longest_rule, letters.size - at) {
     rule = @rules.get(letters[at..at + size]) else continue
     is_before_vowel = letters.get(at + size) is some(next) and @vowels.has(next)
@@ -134,7 +216,52 @@ fn Sounds.sounds_at(self, letters: [Char], at: Size) -> (Size, List<Text>) {
 }
 
 fn first_chars(text: Str, count: Size) -> Text {
+  claim if text.char_count() >= count { is_start(result, text, count) }
+
   var start = ""
-  for char in text.char_list().first_items(count) { start.push_char(char) }
+  for at, char in text.char_list().first_items(count) {
+    invariant utf8_chars(start) == utf8_chars(text)[..at]
+
+    start.push_char(char)
+  }
+
   start
+}
+
+// ## Terms for the claims
+
+// Whether some choice of branches for the letters from `at` on takes `so_far` to `heard`. This
+// follows each branch by itself, and merges none.
+spec fn Sounds.can_hear(
+  self,
+  letters: [Char],
+  at: Size,
+  so_far: [u8],
+  last_sound: [u8],
+  heard: [u8],
+) -> Bool {
+  decreases letters.size - at
+
+  if @is_full(so_far) or at >= letters.size { return heard == so_far }
+  (size, branches) = @sounds_at(letters, at)
+  any sound in branches {
+    @can_hear(letters, at + size, with_sound(so_far, last_sound, sound), sound, heard)
+  }
+}
+
+spec fn with_sound(so_far: [u8], last_sound: [u8], sound: [u8]) -> [u8] {
+  if last_sound.ends_with(sound) { so_far } else { so_far + sound }
+}
+
+spec fn Sounds.is_full(self, heard: [u8]) -> Bool { heard.char_count() >= @code_length }
+
+// Whether one of the codes is what was heard, cut to a code's length.
+spec fn Sounds.has_code_for(self, codes: Set<Text>, heard: [u8]) -> Bool {
+  any code in codes {
+    if @is_full(heard) { is_start(code, heard, @code_length) } else { code == heard }
+  }
+}
+
+spec fn is_start(start: [u8], text: [u8], count: Int) -> Bool {
+  utf8_chars(start).is_prefix_of(utf8_chars(text)) and utf8_chars(start).size == count
 }
