@@ -131,3 +131,21 @@ spec fn sound_alike(lexicon: Lexicon, a: Name, b: Name) -> Bool {
     and not spelling.key(b).is_empty()
     and any code in lexicon.sounds.codes_by_word(a) { lexicon.sounds.codes_by_word(b).has(code) }
 }
+
+// This is why the index of surnames misses no match.
+pub proof fn a_match_shares_a_surname_key(asked: Profile, found: Profile) {
+  require asked.has_plain_surnames() and found.has_plain_surnames()
+  require compare(asked, found).is_possible_match()
+
+  claim any key: Text { asked.has_surname_key(key) and found.has_surname_key(key) }
+
+  if asked.surnames.first_where(a => found.surnames.any(b => likeness(a, b) is not none))
+      is some(a) {
+    if found.surnames.first_where(b => likeness(a, b) is not none) is some(b) {
+      prove asked.has_surname_key(a.spelling) and found.has_surname_key(b.spelling)
+      prove every code in a.codes { asked.has_surname_key(code) }
+      prove every code in b.codes { found.has_surname_key(code) }
+      prove a.spelling == b.spelling or any code in b.codes { a.codes.has(code) }
+    }
+  }
+}

@@ -356,6 +356,16 @@ test "new rules apply to old inquiries, and a match that was waiting is still se
   })
 }
 
+// ﷺ is three bytes that stand for fifteen letters, and a key in the store's index has a limit.
+test "a surname that grows the most when it's normalized still matches" {
+  with_inquiry(() => {
+    person = `{"surname":"` + "ﷺ".repeat(66) + `"}`
+    expect register("ann", "case-2", person) == ok
+    expect publish("ida", "line-1", person) == published(1)
+    expect watch("ann 1") == ["case-2/1"]
+  })
+}
+
 test "every inquiry still matches after a restart, however many there are" {
   with_inquiry(() => {
     sign_in("bo")

@@ -37,8 +37,9 @@ pub fn Lexicon.profile(self, person: Person) -> Profile {
   claim result.born == person.born
 
   // **Sounds.** Each surname and given name has all of its codes, and is in no town.
-  claim every term in result.surnames { @has_all_codes(term) and not term.is_shortened }
+  claim every term in result.surnames { @has_all_codes(term) }
   claim every term in result.given_names { @has_all_codes(term) }
+  claim result.has_plain_surnames()
 
   Profile {
     surnames: @terms(:surname, [person.surname]) + @terms(:former_surname, person.former_surnames),
@@ -52,6 +53,15 @@ spec fn Lexicon.has_all_codes(self, term: Term) -> Bool {
   identical(term.codes, @sounds.codes_by_word(term.written)) and term.towns.is_empty()
 }
 
+// Whether its surnames can only be alike by their letters or their codes.
+pub spec fn Profile.has_plain_surnames(self) -> Bool {
+  every term in @surnames { term.towns.is_empty() and not term.is_shortened }
+}
+
+pub spec fn Profile.has_surname_key(self, key: Text) -> Bool {
+  any term in @surnames { term.spelling == key or term.codes.has(key) }
+}
+
 spec fn has_just(terms: [Term], names: [Name]) -> Bool {
   (every term in terms {
     names.has(term.written) and not spelling.key(term.written).is_empty()
@@ -63,6 +73,8 @@ spec fn has_just(terms: [Term], names: [Name]) -> Bool {
 
 // Two profiles whose surnames are alike have one of these in common.
 pub fn Profile.surname_keys(self) -> Set<Text> {
+  claim every key: Text { result.has(key) == @has_surname_key(key) }
+
   var keys = Set<Text>()
   for term in @surnames {
     keys.add(term.spelling)

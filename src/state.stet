@@ -53,6 +53,10 @@ data ProfileIndexes { surname: store.Index<Text> }
 
 ProfileIndexes is store.Indexes<InquiryKey, Profile> {
   fn add_keys(edit self, _key: InquiryKey, profile: Profile) {
+    claim every key: Text {
+      @surname.has(key) == ((old @surname).has(key) or profile.has_surname_key(key))
+    }
+
     for key in profile.surname_keys() { @surname.add(key) }
   }
 }
@@ -178,16 +182,65 @@ pub fn State.publish(
 }
 
 fn State.inquiries_matching(self, found: Profile) -> List<InquiryKey> {
+  proved require found.has_plain_surnames()
+
+  // **Matching.** The index finds just what comparing with every profile would.
+  claim every key in result { @is_match(key, found) }
+  claim every key: InquiryKey {
+    if @is_match(key, found) and @profiles.row(key) is some(asked) and asked.has_plain_surnames() {
+      result.has(key)
+    }
+  }
+
   var compared = Set<InquiryKey>(), matching = List<InquiryKey>()
-  for surname in found.surname_keys() {
+  surnames = found.surname_keys().keys()
+  for at, surname in surnames {
+    invariant every key in matching { @is_match(key, found) }
+    invariant every key in compared {
+      if @is_match(key, found) { matching.has(key) }
+    }
+
+    invariant every done in surnames[..at] {
+      every key: InquiryKey {
+        if @has_surname_key(key, done) { compared.has(key) }
+      }
+    }
+
+    spec earlier = compared
     for row in @profiles.all_with_key(it => it.surname, surname) {
+      invariant every key in matching { @is_match(key, found) }
+      invariant every key in compared {
+        if @is_match(key, found) { matching.has(key) }
+      }
+
+      invariant every key in earlier { compared.has(key) }
+      invariant every key: InquiryKey {
+        if @has_surname_key(key, surname) { compared.has(key) or _rest.rows_left().has(key) }
+      }
+
       if compared.add(row.key()) and comparison.compare(row.value(), found).is_possible_match() {
         matching.push(row.key())
       }
     }
   }
 
+  prove every key: InquiryKey {
+    if @is_match(key, found) and @profiles.row(key) is some(asked) and asked.has_plain_surnames() {
+      compared.has(key)
+    }
+  } by {
+    if @profiles.row(key) is some(asked) { comparison.a_match_shares_a_surname_key(asked, found) }
+  }
+
   matching
+}
+
+spec fn State.is_match(self, key: InquiryKey, found: Profile) -> Bool {
+  @profiles.row(key) is some(asked) and comparison.compare(asked, found).is_possible_match()
+}
+
+spec fn State.has_surname_key(self, key: InquiryKey, surname: Text) -> Bool {
+  @profiles.row(key) is some(asked) and asked.has_surname_key(surname)
 }
 
 // ## Matches
