@@ -77,6 +77,13 @@ pub State is saved_state.Stored {
         (key, _, row) => row is not none or after.matches.count_by(it => it.inquiry, key) == 0,
       )
     tx.guard_rule("a match is for an inquiry of its own caseworker's", matches_have_inquiries)
+
+    // An inquiry with no profile would miss the entry for good.
+    profiles_are_ready = after.entries.all_changes(
+      before.entries,
+      (_, _, _) => before.profiles.size() == before.inquiries.size(),
+    )
+    tx.guard_rule("an entry isn't published until every inquiry has a profile", profiles_are_ready)
   }
 }
 
@@ -90,6 +97,10 @@ fn check_surname(person: Person) {
 
 // Sending the same inquiry again changes nothing.
 pub fn State.register(edit self, lexicon: Lexicon, caseworker: Caseworker, inquiry: Inquiry) {
+  // **Matching.** The inquiry is saved as it was sent, and with its profile.
+  claim if succeeds { @has_inquiry(caseworker, inquiry) }
+  claim if (old self).is_profiled(lexicon) { @is_profiled(lexicon) }
+
   check_surname(inquiry.person)
   key: InquiryKey = (caseworker.name, inquiry.id)
   if @inquiries.get(key) is some(earlier) {
@@ -111,6 +122,11 @@ pub fn State.register(edit self, lexicon: Lexicon, caseworker: Caseworker, inqui
 // Removes up to `limit` of an inquiry's matches, and the inquiry too once it has none. Returns
 // whether the inquiry is gone. A broad one can have more matches than one change should remove.
 pub fn State.withdraw_part(edit self, caseworker: Caseworker, id: Id, limit: Size) -> Bool {
+  // **Matching.** An inquiry keeps its profile for as long as it stands.
+  claim every lexicon: Lexicon {
+    if (old self).is_profiled(lexicon) { @is_profiled(lexicon) }
+  }
+
   key: InquiryKey = (caseworker.name, id)
   if not @inquiries.has(key) { fail refusal(:not_found, "you have no inquiry with this id") }
 
@@ -126,8 +142,31 @@ pub fn State.withdraw_part(edit self, caseworker: Caseworker, id: Id, limit: Siz
 // Makes the profiles of the next few saved inquiries. Returns the key to go on after, or none once
 // they're all made, which has to be before any entry is published.
 pub fn State.restore_profiles(edit self, lexicon: Lexicon, after: InquiryKey?) -> InquiryKey? {
+  // **Matching.** These calls skip no inquiry.
+  claim if (old self).is_profiled_through(lexicon, after) {
+    if result is none { @is_profiled(lexicon) } else { @is_profiled_through(lexicon, result) }
+  }
+
   rows = @inquiries.all().after(after).limit(profiles_per_change).to_list()
-  for (key, person) in rows { @profiles.put(key, lexicon.profile(person)) }
+  prove every key: InquiryKey {
+    if @inquiries.row(key) is not none
+        and not (after is some(start) and key <= start)
+        and (rows.size == 0 or key <= rows[rows.size - 1].0) {
+      any row in rows { row.0 == key }
+    }
+  }
+
+  for at, (key, person) in rows {
+    invariant identical(@inquiries, old @inquiries)
+    invariant every other: InquiryKey {
+      if (old self).has_profile(lexicon, other) { @has_profile(lexicon, other) }
+    }
+
+    invariant every row in rows[..at] { @has_profile(lexicon, row.0) }
+
+    @profiles.put(key, lexicon.profile(person))
+  }
+
   rows.last()?.0
 }
 
@@ -163,6 +202,25 @@ pub fn State.publish(
   // **Names.** The entry that has this number is just what was sent.
   claim if succeeds { @entries.row(result)?.entry == entry }
 
+  // **Matching.** A new entry gets a match for each inquiry that it could answer, and for no other.
+  claim if succeeds and (old self).is_profiled(lexicon) and (old @entries).row(result) is none {
+    every key: MatchKey {
+      @is_waiting(key)
+        == ((old self).is_waiting(key)
+          or (key.1 == result and @asks_about(lexicon, (key.0, key.2), entry.person)))
+    }
+  }
+
+  // **Waiting.** It leaves every inquiry as it was, and the matches of every earlier entry.
+  claim identical(@inquiries, old @inquiries) and identical(@profiles, old @profiles)
+  claim if succeeds {
+    every key: MatchKey {
+      if (old self).is_waiting(key) { @is_waiting(key) }
+    }
+  }
+
+  claim if succeeds and (old @entries).row(result) is not none { identical(self, old self) }
+
   check_surname(entry.person)
   if @entries.find(it => it.id, (archivist.name, entry.id)) is some((number, earlier)) {
     if earlier.entry != entry {
@@ -174,11 +232,27 @@ pub fn State.publish(
 
   number = (@entries.all().reversed().limit(1).keys().first() else 0) + 1
   @entries.insert(number, Publication { archivist: archivist.name, entry })
-  for (name, id) in @inquiries_matching(lexicon.profile(entry.person)) {
-    @matches.insert((name, number, id), Unacknowledged {})
+  @add_matches(number, @inquiries_matching(lexicon.profile(entry.person)))
+  number
+}
+
+fn State.add_matches(edit self, number: EntryNumber, inquiries: [InquiryKey]) {
+  claim identical(self, State { ..old self, matches: @matches })
+  claim if succeeds {
+    every key: MatchKey {
+      @is_waiting(key)
+        == ((old self).is_waiting(key) or (key.1 == number and inquiries.has((key.0, key.2))))
+    }
   }
 
-  number
+  for at, (name, id) in inquiries {
+    invariant every key: MatchKey {
+      @is_waiting(key)
+        == ((old self).is_waiting(key) or (key.1 == number and inquiries[..at].has((key.0, key.2))))
+    }
+
+    @matches.insert((name, number, id), Unacknowledged {})
+  }
 }
 
 fn State.inquiries_matching(self, found: Profile) -> List<InquiryKey> {
@@ -286,4 +360,33 @@ pub fn State.acknowledge(edit self, caseworker: Caseworker, inquiry: Id, entry: 
   key: MatchKey = (caseworker.name, entry, inquiry)
   if not @matches.has(key) { fail refusal(:not_found, "you have no such match waiting") }
   @matches.remove(key)
+}
+
+// ## Terms for the claims
+
+spec fn State.is_waiting(self, key: MatchKey) -> Bool { @matches.row(key) is not none }
+
+// Whether this person is a possible match for the inquiry. It doesn't read the saved profiles.
+spec fn State.asks_about(self, lexicon: Lexicon, key: InquiryKey, found: Person) -> Bool {
+  @inquiries.row(key) is some(asked)
+    and comparison.compare(lexicon.profile(asked), lexicon.profile(found)).is_possible_match()
+}
+
+// Whether the profiles are just those of the standing inquiries, by these rules.
+spec fn State.is_profiled(self, lexicon: Lexicon) -> Bool {
+  every key: InquiryKey { @has_profile(lexicon, key) }
+}
+
+// The same, but for the inquiries that come after `last`. With none, it's true at each start.
+spec fn State.is_profiled_through(self, lexicon: Lexicon, last: InquiryKey?) -> Bool {
+  every key: InquiryKey {
+    if @inquiries.row(key) is none or (last is some(end) and key <= end) {
+      @has_profile(lexicon, key)
+    }
+  }
+}
+
+spec fn State.has_profile(self, lexicon: Lexicon, key: InquiryKey) -> Bool {
+  person = @inquiries.row(key) else return @profiles.row(key) is none
+  lexicon.profile(person) returns _ and identical(@profiles.row(key), some(lexicon.profile(person)))
 }

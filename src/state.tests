@@ -59,7 +59,10 @@ test "an inquiry stands until the last part of its withdrawal" {
 }
 
 fn is_allowed(make_edit: fn(edit State)) -> Bool {
-  before = state_with_matches(1)
+  is_allowed_from(state_with_matches(1), make_edit)
+}
+
+fn is_allowed_from(before: State, make_edit: fn(edit State)) -> Bool {
   var after = copy before, tx = saved_state.fake_tx("", Moment.epoch())
   make_edit(edit after)
   saved_state.run_rules(before, after, edit tx)
@@ -73,6 +76,18 @@ test "the store refuses to change an entry, or to keep a match without its owner
   )
   expect not is_allowed(state => state.matches.put(("bo", 1, "0000"), Unacknowledged {}))
   expect not is_allowed(state => state.inquiries.remove(("ann", "0000")))
+}
+
+test "after a start, the store refuses an entry until the profiles have been restored" {
+  lexicon = samples.lexicon()
+  ida = access.archivist("ida")
+  entry = Entry { id: "late", source: "A list", person: inquiry(0).person }
+  var started = state_with_matches(1)
+  started.profiles.clear()
+  expect not is_allowed_from(started, state => _ = state.publish(lexicon, ida, entry))
+
+  _ = started.restore_profiles(lexicon, none)
+  expect is_allowed_from(started, state => _ = state.publish(lexicon, ida, entry))
 }
 
 // ## A model of matching
