@@ -101,6 +101,18 @@ pub fn State.register(edit self, lexicon: Lexicon, caseworker: Caseworker, inqui
   claim if succeeds { @has_inquiry(caseworker, inquiry) }
   claim if (old self).is_profiled(lexicon) { @is_profiled(lexicon) }
 
+  // **Waiting.** It changes no match, no entry and no other inquiry.
+  claim identical(@matches, old @matches) and identical(@entries, old @entries)
+  claim @inquiries.differs_only_at(old @inquiries, (caseworker.name, inquiry.id))
+
+  // Any valid inquiry is accepted, if its id is free and its caseworker has under 5,000.
+  claim succeeds
+    == (inquiry.person.has_readable_surname()
+      and match (old @inquiries).row((caseworker.name, inquiry.id)) {
+        some(earlier) => earlier == inquiry.person
+        none => (old @inquiries).count_in(:under(caseworker.name)) < 5_000
+      })
+
   check_surname(inquiry.person)
   key: InquiryKey = (caseworker.name, inquiry.id)
   if @inquiries.get(key) is some(earlier) {
@@ -127,11 +139,26 @@ pub fn State.withdraw_part(edit self, caseworker: Caseworker, id: Id, limit: Siz
     if (old self).is_profiled(lexicon) { @is_profiled(lexicon) }
   }
 
+  // **Waiting.** It changes no entry, no other inquiry and no other inquiry's matches.
+  claim identical(@entries, old @entries)
+  claim @inquiries.differs_only_at(old @inquiries, (caseworker.name, id))
+  claim every key: MatchKey {
+    if (key.0, key.2) != (caseworker.name, id) { @is_waiting(key) == (old self).is_waiting(key) }
+  }
+
+  // Any standing inquiry can be withdrawn, and it's gone when this says so.
+  claim succeeds == ((old @inquiries).row((caseworker.name, id)) is not none)
+  claim if succeeds { result == (@inquiries.row((caseworker.name, id)) is none) }
+
   key: InquiryKey = (caseworker.name, id)
   if not @inquiries.has(key) { fail refusal(:not_found, "you have no inquiry with this id") }
 
+  // A proof can't see what an index on disk finds, so only the entry's number is taken from it.
   waiting = @matches.all_with_key(it => it.inquiry, key).limit(limit + 1).keys()
-  for match_key in waiting.first_items(limit) { @matches.remove(match_key) }
+  for (_, number, _) in waiting.first_items(limit) {
+    @matches.remove((caseworker.name, number, id))
+  }
+
   if waiting.size > limit { return false }
 
   @inquiries.remove(key)
@@ -147,6 +174,9 @@ pub fn State.restore_profiles(edit self, lexicon: Lexicon, after: InquiryKey?) -
     if result is none { @is_profiled(lexicon) } else { @is_profiled_through(lexicon, result) }
   }
 
+  // **Waiting.** A restart changes nothing that's saved.
+  claim identical(self, State { ..old self, profiles: @profiles })
+
   rows = @inquiries.all().after(after).limit(profiles_per_change).to_list()
   prove every key: InquiryKey {
     if @inquiries.row(key) is not none
@@ -157,7 +187,7 @@ pub fn State.restore_profiles(edit self, lexicon: Lexicon, after: InquiryKey?) -
   }
 
   for at, (key, person) in rows {
-    invariant identical(@inquiries, old @inquiries)
+    invariant identical(self, State { ..old self, profiles: @profiles })
     invariant every other: InquiryKey {
       if (old self).has_profile(lexicon, other) { @has_profile(lexicon, other) }
     }
@@ -220,6 +250,14 @@ pub fn State.publish(
   }
 
   claim if succeeds and (old @entries).row(result) is not none { identical(self, old self) }
+
+  // Entries are numbered in order, and no earlier one is changed.
+  claim if succeeds { @entries.differs_only_at(old @entries, result) }
+  claim if succeeds and (old @entries).row(result) is none {
+    (result == 1 or (old @entries).row(result - 1) is not none) and every number: EntryNumber {
+      if (old @entries).row(number) is not none { number < result }
+    }
+  }
 
   check_surname(entry.person)
   if @entries.find(it => it.id, (archivist.name, entry.id)) is some((number, earlier)) {
@@ -356,6 +394,11 @@ pub fn State.matches_after(
 pub fn State.acknowledge(edit self, caseworker: Caseworker, inquiry: Id, entry: EntryNumber) {
   // **Waiting.** Acknowledging a match leaves every other one waiting.
   claim @matches.differs_only_at(old @matches, (caseworker.name, entry, inquiry))
+  claim identical(self, State { ..old self, matches: @matches })
+
+  // Any waiting match can be acknowledged, and then it's gone.
+  claim succeeds == (old self).is_waiting((caseworker.name, entry, inquiry))
+  claim not @is_waiting((caseworker.name, entry, inquiry))
 
   key: MatchKey = (caseworker.name, entry, inquiry)
   if not @matches.has(key) { fail refusal(:not_found, "you have no such match waiting") }
