@@ -205,9 +205,31 @@ pub fn State.inquiry_page(self, caseworker: Caseworker, after: Id?) -> InquiryPa
   // **Privacy.** A caseworker is shown only their own inquiries.
   claim every inquiry in result.inquiries { @has_inquiry(caseworker, inquiry) }
 
-  start: (Text, Text) = (caseworker.name, if after is some(id) { id } else { "" })
+  // **Nothing is skipped.** They're the next ones in order, and only a full page has more after it.
+  claim every inquiry in result.inquiries { follows(inquiry.id, after) }
+  claim every i in 1..result.inquiries.size { result.inquiries[i - 1].id < result.inquiries[i].id }
+  claim if result.has_more { result.inquiries.size == 50 }
+  claim every id: Id {
+    if @inquiries.row((caseworker.name, id)) is not none and follows(id, after) {
+      (any inquiry in result.inquiries { inquiry.id == id })
+        or (result.has_more and every inquiry in result.inquiries { inquiry.id < id })
+    }
+  }
+
+  start: InquiryKey? = if after is some(id) { (caseworker.name, id) } else { none }
   rows =
     @inquiries.all().under(caseworker.name).after(start).limit(inquiries_per_page + 1).to_list()
+  prove every row in rows { row.0.0 == caseworker.name }
+  prove every j in 0..rows.size {
+    every i in 0..j { rows[i].0.1 < rows[j].0.1 }
+  }
+
+  prove every id: Id {
+    if @inquiries.row((caseworker.name, id)) is not none and follows(id, after) {
+      (any row in rows { row.0.1 == id }) or (rows.size == 51 and rows[50].0.1 < id)
+    }
+  }
+
   InquiryPage {
     inquiries: rows.first_items(inquiries_per_page)
       .map((((_, id), person)) => Inquiry { id, person }),
@@ -360,9 +382,14 @@ spec fn State.has_surname_key(self, key: InquiryKey, surname: Text) -> Bool {
 pub data Match { inquiry: Inquiry, number: EntryNumber, publication: Publication }
 
 // A place among one caseworker's matches. The default comes before them all.
-pub data Position { entry: EntryNumber = 1, inquiry: Text = "" }
+pub data Position { last: (EntryNumber, Id)? = none }
 
-pub fn Match.position(self) -> Position { Position { entry: @number, inquiry: @inquiry.id } }
+fn Position.key(self, name: Text) -> MatchKey? {
+  (number, id) = try @last
+  (name, number, id)
+}
+
+pub fn Match.position(self) -> Position { Position { last: (@number, @inquiry.id) } }
 
 // Returns a caseworker's next matches. An entry's are all saved at once, so a new match always
 // comes after the position of any earlier one.
@@ -380,9 +407,49 @@ pub fn State.matches_after(
       and @entries.row(waiting.number) == waiting.publication
   }
 
-  start: (Text, EntryNumber, Text) = (caseworker.name, position.entry, position.inquiry)
+  // **Nothing is skipped.** They're the next ones in order, and fewer than `limit` only at the end.
+  // The prover doesn't know that `after` is `>` for keys of three parts, so that's only tested.
+  spec later = @matches.all().after(position.key(caseworker.name)).rows_left()
+  claim result.size <= limit
+  claim every waiting in result {
+    later.has((caseworker.name, waiting.number, waiting.inquiry.id))
+  }
+
+  claim every i in 1..result.size {
+    (result[i - 1].number, result[i - 1].inquiry.id) < (result[i].number, result[i].inquiry.id)
+  }
+
+  claim every key: MatchKey {
+    if @is_waiting(key) and key.0 == caseworker.name and (position.last is none or later.has(key)) {
+      (any waiting in result { waiting.number == key.1 and waiting.inquiry.id == key.2 })
+        or (result.size == limit
+          and every waiting in result { (waiting.number, waiting.inquiry.id) < (key.1, key.2) })
+    }
+  }
+
   var found = List<Match>()
-  for (_, number, id) in @matches.all().under(caseworker.name).after(start).limit(limit).keys() {
+  keys =
+    @matches.all().after(position.key(caseworker.name)).under(caseworker.name).limit(limit).keys()
+  prove every key in keys { key.0 == caseworker.name and @is_waiting(key) }
+  prove every key in keys { later.has(key) }
+  prove every i in 1..keys.size { keys[i - 1] < keys[i] }
+  prove every key: MatchKey {
+    if @is_waiting(key) and key.0 == caseworker.name and (position.last is none or later.has(key)) {
+      keys.has(key) or (keys.size == limit and every earlier in keys { earlier < key })
+    }
+  }
+
+  for at, (_, number, id) in keys {
+    invariant found.size == at
+    invariant every i in 0..at {
+      found[i].number == keys[i].1 and found[i].inquiry.id == keys[i].2
+    }
+
+    invariant every waiting in found {
+      @has_inquiry(caseworker, waiting.inquiry)
+        and @entries.row(waiting.number) == waiting.publication
+    }
+
     person = @inquiries.get((caseworker.name, id)) else panic("a match's inquiry is kept")
     publication = @entries.get(number) else panic("an entry is never removed")
     found.push(Match { inquiry: Inquiry { id, person }, number, publication })
@@ -433,3 +500,5 @@ spec fn State.has_profile(self, lexicon: Lexicon, key: InquiryKey) -> Bool {
   person = @inquiries.row(key) else return @profiles.row(key) is none
   lexicon.profile(person) returns _ and identical(@profiles.row(key), some(lexicon.profile(person)))
 }
+
+spec fn follows(id: Id, after: Id?) -> Bool { not (after is some(last) and id <= last) }
