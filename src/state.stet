@@ -66,7 +66,19 @@ pub const database = saved_state.Database<State>.new()
 pub State is saved_state.Stored {
   fn rules(before: State, after: State, edit tx: saved_state.Tx) {
     entries_are_fixed = after.entries.all_old_rows(before.entries, _ => false)
-    tx.guard_rule("a published entry is never changed or removed", entries_are_fixed)
+    kept_entries_are_fixed =
+      tx.keeps_rule("a published entry is never changed or removed", entries_are_fixed)
+    proved require kept_entries_are_fixed
+
+    // A watcher only looks past the last match that it sent, so it would miss one that came late.
+    matches_come_with_entries = after.matches.all_changes(
+      before.matches,
+      ((_, number, _), _, row) => row is none
+        or (after.entries.has(number) and not before.entries.has(number)),
+    )
+    kept_matches_come_with_entries =
+      tx.keeps_rule("a match is only saved along with its entry", matches_come_with_entries)
+    proved require kept_matches_come_with_entries
 
     matches_have_inquiries = after.matches.all_changes(
       before.matches,
@@ -77,6 +89,15 @@ pub State is saved_state.Stored {
         (key, _, row) => row is not none or after.matches.count_by(it => it.inquiry, key) == 0,
       )
     tx.guard_rule("a match is for an inquiry of its own caseworker's", matches_have_inquiries)
+
+    // Its profile and its waiting matches would no longer be about the same person.
+    inquiries_are_fixed = after.inquiries.all_changes(
+      before.inquiries,
+      (_, earlier, row) => earlier is none or row is none,
+    )
+    kept_inquiries_are_fixed =
+      tx.keeps_rule("a standing inquiry is never changed", inquiries_are_fixed)
+    proved require kept_inquiries_are_fixed
 
     // An inquiry with no profile would miss the entry for good.
     profiles_are_ready = after.entries.all_changes(
@@ -143,7 +164,8 @@ pub fn State.withdraw_part(edit self, caseworker: Caseworker, id: Id, limit: Siz
   claim identical(@entries, old @entries)
   claim @inquiries.differs_only_at(old @inquiries, (caseworker.name, id))
   claim every key: MatchKey {
-    if (key.0, key.2) != (caseworker.name, id) { @is_waiting(key) == (old self).is_waiting(key) }
+    identical(@matches.row(key), (old @matches).row(key))
+      or ((key.0, key.2) == (caseworker.name, id) and not @is_waiting(key))
   }
 
   // Any standing inquiry can be withdrawn, and it's gone when this says so.

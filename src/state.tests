@@ -106,6 +106,16 @@ test "the store refuses to change an entry, or to keep a match without its owner
   expect not is_allowed(state => state.inquiries.remove(("ann", "0000")))
 }
 
+test "the store refuses to change an inquiry, or to give an old entry a new match" {
+  expect not is_allowed(
+    state => _ = state.inquiries.update(("ann", "0000"), row => row.surname = "Blum")
+  )
+  expect not is_allowed(state => {
+    state.register(samples.lexicon(), access.caseworker("ann"), inquiry(1))
+    state.matches.put(("ann", 1, "0001"), Unacknowledged {})
+  })
+}
+
 test "after a start, the store refuses an entry until the profiles have been restored" {
   lexicon = samples.lexicon()
   ida = access.archivist("ida")
