@@ -17,6 +17,9 @@ import ./state { InquiryKey, database }
 import ./talk
 import ./towns { TownFile, Towns }
 
+// **Waiting.** Once it has started, only a client's request changes anything, so nothing expires.
+claim never uses saved_state.Database.change except [talk.carry_out, restore_profiles]
+
 data Options is cli.Cli {
   listen: net.Address,  // where clients connect
   data: cli.File,       // the folder that the broker keeps its data in

@@ -10,7 +10,7 @@ import ./delivery
 import ./profiles { Lexicon }
 import ./protocol { Published, Refusal, Reply, Request, SignedIn, refusal }
 import ./records { Id }
-import ./state { Position, database }
+import ./state { Match, Position, State, database }
 
 // The largest entry fits, even with every byte written as a \u escape.
 const max_line_size = 64 << 10
@@ -27,6 +27,13 @@ pub const options: listener.Options = listener.Options {
 }
 
 pub fn handle_connection(edit connection: listener.Connection, staff: Staff, lexicon: Lexicon) {
+  // **Privacy.** Whatever is read or changed for a caseworker is for the one who signed in here.
+  claim before State.inquiry_page(_, caseworker, _) { is_signed_in(caseworker) }
+  claim before State.matches_after(_, caseworker, _, _) { is_signed_in(caseworker) }
+  claim before State.register(_, _, caseworker, _) { is_signed_in(caseworker) }
+  claim before State.acknowledge(_, caseworker, _, _) { is_signed_in(caseworker) }
+  claim before State.withdraw_part(_, caseworker, _, _) { is_signed_in(caseworker) }
+
   connection.mark_idle()
   line = connection.read_line(max_sign_in_size)
   user = sign_in(connection.socket, line, staff) catch reason {
@@ -35,6 +42,10 @@ pub fn handle_connection(edit connection: listener.Connection, staff: Staff, lex
 
   connection.send(welcome(user).line())
   serve_requests(edit connection, user, lexicon)
+}
+
+spec fn is_signed_in(caseworker: Caseworker) -> Bool {
+  any Staff.sign_in(_, _, _) returned :caseworker(owner) { owner.name == caseworker.name }
 }
 
 fn sign_in(socket: net.Conn, line: [u8], staff: Staff) -> User {
@@ -104,10 +115,36 @@ fn watch_until_line(
       database.state(),
       state => state.matches_after(caseworker, sent, matches_per_batch),
     )
-    for waiting in batch {
-      connection.send(delivery.line(lexicon, waiting))
-      sent = waiting.position()
+    send_matches(edit connection, lexicon, batch, edit sent)
+  }
+}
+
+fn send_matches(
+  edit connection: listener.Connection,
+  lexicon: Lexicon,
+  batch: [Match],
+  edit sent: Position,
+) {
+  // **Nothing is skipped.** Each match's line is sent, and the watcher goes on from the last.
+  claim if succeeds {
+    every waiting in batch {
+      any listener.Connection.send(_, line) returned _ {
+        line == delivery.line(lexicon, waiting).bytes
+      }
     }
+  }
+
+  claim if succeeds {
+    if batch.last() is some(waiting) {
+      sent.last == some((waiting.number, waiting.inquiry.id))
+    } else {
+      sent == old sent
+    }
+  }
+
+  for waiting in batch {
+    connection.send(delivery.line(lexicon, waiting))
+    sent = waiting.position()
   }
 }
 
@@ -121,6 +158,25 @@ fn respond(edit session: Session, lexicon: Lexicon, line: [u8]) -> Reply {
 }
 
 fn carry_out(edit session: Session, lexicon: Lexicon, request: Request) -> Reply {
+  // **Waiting.** A match is only removed by a request to acknowledge it or to withdraw its inquiry.
+  claim before State.acknowledge(_, caseworker, inquiry, entry) {
+    old session.user == :caseworker(caseworker)
+      and request is :acknowledge(seen)
+      and seen.inquiry == inquiry
+      and seen.entry == entry
+  }
+
+  claim before State.withdraw_part(_, _, id, _) {
+    request is :withdraw(withdrawal) and withdrawal.id == id
+  }
+
+  // **Names.** What's saved is what the request held.
+  claim before State.register(_, _, caseworker, inquiry) {
+    old session.user == :caseworker(caseworker) and request == :register(inquiry)
+  }
+
+  claim before State.publish(_, _, _, entry) { request == :publish(entry) }
+
   match request {
     :sign_in(_) => fail refusal(:not_allowed, "you've signed in already")
     :publish(entry) => {
