@@ -1,10 +1,12 @@
 // The saved data, and the rules that every change to it has to follow.
+part privacy
+
 import server/saved_state
 import server/store
 import ./access { Archivist, Caseworker }
 import ./comparison
 import ./profiles { Lexicon, Profile }
-import ./protocol { InquiryPage, refusal }
+import ./protocol { InquiryPage, Refusal, refusal }
 import ./records { Entry, EntryNumber, Id, Inquiry, Person, Publication }
 
 // Each caseworker has their own quota, since a shared one would tell them about the others.
@@ -109,6 +111,8 @@ pub State is saved_state.Stored {
 }
 
 fn check_surname(person: Person) {
+  claim succeeds == person.has_readable_surname()
+
   if not person.has_readable_surname() {
     fail refusal(:invalid, "a surname or a former surname needs at least one letter")
   }
@@ -229,8 +233,17 @@ pub fn State.inquiry_page(self, caseworker: Caseworker, after: Id?) -> InquiryPa
 
   // **Nothing is skipped.** They're the next ones in order, and only a full page has more after it.
   claim every inquiry in result.inquiries { follows(inquiry.id, after) }
-  claim every i in 1..result.inquiries.size { result.inquiries[i - 1].id < result.inquiries[i].id }
-  claim if result.has_more { result.inquiries.size == 50 }
+  claim every j in 0..result.inquiries.size {
+    every i in 0..j { result.inquiries[i].id < result.inquiries[j].id }
+  }
+
+  claim result.inquiries.size <= 50
+  claim if result.has_more {
+    result.inquiries.size == 50 and any id: Id {
+      @inquiries.row((caseworker.name, id)) is not none and result.inquiries[49].id < id
+    }
+  }
+
   claim every id: Id {
     if @inquiries.row((caseworker.name, id)) is not none and follows(id, after) {
       (any inquiry in result.inquiries { inquiry.id == id })
@@ -275,6 +288,17 @@ pub fn State.publish(
 ) -> EntryNumber {
   // **Names.** The entry that has this number is just what was sent.
   claim if succeeds { @entries.row(result)?.entry == entry }
+  claim if succeeds { @entries.row(result)?.archivist == archivist.name }
+
+  // Any valid entry is accepted, unless its archivist has used its id for a different one.
+  claim if fails and entry.person.has_readable_surname() {
+    any number: EntryNumber {
+      @entries.row(number) is some(earlier)
+        and earlier.archivist == archivist.name
+        and earlier.entry.id == entry.id
+        and earlier.entry != entry
+    }
+  }
 
   // **Matching.** A new entry gets a match for each inquiry that it could answer, and for no other.
   claim if succeeds and (old self).is_profiled(lexicon) and (old @entries).row(result) is none {
@@ -294,6 +318,7 @@ pub fn State.publish(
   }
 
   claim if succeeds and (old @entries).row(result) is not none { identical(self, old self) }
+  claim if fails { identical(self, old self) }
 
   // Entries are numbered in order, and no earlier one is changed.
   claim if succeeds { @entries.differs_only_at(old @entries, result) }
@@ -303,8 +328,30 @@ pub fn State.publish(
     }
   }
 
+  number = number_for(@entries, archivist, entry)
+  if @entries.has(number) { return number }
+
+  @entries.insert(number, Publication { archivist: archivist.name, entry })
+  @add_matches(number, @inquiries_matching(lexicon.profile(entry.person)))
+  number
+}
+
+// Returns the number that this entry has already, or else the next one. It isn't given the rest of
+// the state, so the number can't depend on anyone's inquiries.
+fn number_for(
+  entries: store.Table<EntryNumber, Publication, store.OnDisk, EntryIndexes>,
+  archivist: Archivist,
+  entry: Entry,
+) -> EntryNumber {
   check_surname(entry.person)
-  if @entries.find(it => it.id, (archivist.name, entry.id)) is some((number, earlier)) {
+
+  // This isn't `find`, whose answers on disk a proof can't compare.
+  if entries.all_with_key(it => it.id, (archivist.name, entry.id)).keys().first() is some(number) {
+    earlier = entries.get(number) else panic("an index finds only saved rows")
+    if (earlier.archivist, earlier.entry.id) != (archivist.name, entry.id) {
+      panic("an index finds only the rows that have the key")
+    }
+
     if earlier.entry != entry {
       fail refusal(:id_taken, "you've published a different entry with this id")
     }
@@ -312,10 +359,7 @@ pub fn State.publish(
     return number
   }
 
-  number = (@entries.all().reversed().limit(1).keys().first() else 0) + 1
-  @entries.insert(number, Publication { archivist: archivist.name, entry })
-  @add_matches(number, @inquiries_matching(lexicon.profile(entry.person)))
-  number
+  (entries.all().reversed().limit(1).keys().first() else 0) + 1
 }
 
 fn State.add_matches(edit self, number: EntryNumber, inquiries: [InquiryKey]) {
@@ -437,8 +481,10 @@ pub fn State.matches_after(
     later.has((caseworker.name, waiting.number, waiting.inquiry.id))
   }
 
-  claim every i in 1..result.size {
-    (result[i - 1].number, result[i - 1].inquiry.id) < (result[i].number, result[i].inquiry.id)
+  claim every j in 0..result.size {
+    every i in 0..j {
+      (result[i].number, result[i].inquiry.id) < (result[j].number, result[j].inquiry.id)
+    }
   }
 
   claim every key: MatchKey {
@@ -454,7 +500,10 @@ pub fn State.matches_after(
     @matches.all().after(position.key(caseworker.name)).under(caseworker.name).limit(limit).keys()
   prove every key in keys { key.0 == caseworker.name and @is_waiting(key) }
   prove every key in keys { later.has(key) }
-  prove every i in 1..keys.size { keys[i - 1] < keys[i] }
+  prove every j in 0..keys.size {
+    every i in 0..j { keys[i] < keys[j] }
+  }
+
   prove every key: MatchKey {
     if @is_waiting(key) and key.0 == caseworker.name and (position.last is none or later.has(key)) {
       keys.has(key) or (keys.size == limit and every earlier in keys { earlier < key })

@@ -1,0 +1,177 @@
+// Proves that nothing that a client is told depends on another caseworker's inquiries or matches.
+// Nothing calls this code, and a new kind of request needs a function here, or a case of `Change`.
+//
+// Take two states that look alike to a caseworker, and differ in any other way. Each of their
+// requests gets the same reply or refusal in both, and each change leaves the two looking alike.
+part of state
+
+type Outcome<T> = replied(T) | refused(Refusal)
+
+fn outcome<T>(request: fn() -> T fails Refusal) -> Outcome<T> {
+  :replied(request() catch reason { return :refused(reason) })
+}
+
+// Whether the two have the same entries, and this caseworker has the same inquiries and matches.
+spec fn look_alike_to(name: Text, a: State, b: State) -> Bool {
+  (every number: EntryNumber { a.entries.row(number) == b.entries.row(number) })
+    and a.inquiries.count_in(:under(name)) == b.inquiries.count_in(:under(name))
+    and (every id: Id { a.inquiries.row((name, id)) == b.inquiries.row((name, id)) })
+    and every key: MatchKey {
+      if key.0 == name { a.is_waiting(key) == b.is_waiting(key) }
+    }
+}
+
+pub type Change = register(Inquiry) | acknowledge(Id, EntryNumber) | withdraw_part(Id, Size)
+
+fn State.apply(edit self, lexicon: Lexicon, caseworker: Caseworker, change: Change) fails Refusal {
+  match change {
+    :register(inquiry) => @register(lexicon, caseworker, inquiry)
+    :acknowledge(id, entry) => @acknowledge(caseworker, id, entry)
+    :withdraw_part(id, limit) => _ = @withdraw_part(caseworker, id, limit)
+  }
+}
+
+// **Privacy.** What one caseworker does makes no difference to how the state looks to another.
+pub fn a_change_is_hidden_from_others(
+  edit state: State,
+  lexicon: Lexicon,
+  asker: Caseworker,
+  change: Change,
+  other: Text,
+) -> ProofOnly<Bool> fails nothing {
+  claim result
+
+  spec before = state
+  state.apply(lexicon, asker, change) catch _ {}
+  proof_only(other == asker.name or look_alike_to(other, before, state))
+}
+
+// **Privacy.** A caseworker's change is accepted in both, or refused in the same words.
+// - That a withdrawal removes the same matches from both, in as many parts, is only tested, since
+//   a proof can't see what an index on disk finds.
+pub fn a_change_tells_nothing(
+  edit a: State,
+  edit b: State,
+  lexicon: Lexicon,
+  caller: Caseworker,
+  change: Change,
+) -> ProofOnly<Bool> fails nothing {
+  claim result
+
+  spec were_alike = look_alike_to(caller.name, a, b)
+  in_a = outcome(() => a.apply(lexicon, caller, change))
+  in_b = outcome(() => b.apply(lexicon, caller, change))
+  proof_only(
+    if were_alike {
+      in_a == in_b and (change is :withdraw_part(_, _) or look_alike_to(caller.name, a, b))
+    }
+  )
+}
+
+// **Privacy.** An archivist's number or refusal is worked out from the entries alone.
+pub fn publishing_tells_nothing(
+  edit state: State,
+  lexicon: Lexicon,
+  caller: Archivist,
+  entry: Entry,
+) -> Bool fails nothing {
+  claim result
+
+  from_entries_alone = outcome(() => number_for(state.entries, caller, entry))
+  outcome(() => state.publish(lexicon, caller, entry)) == from_entries_alone
+}
+
+// **Privacy.** Which matches an entry gives a caseworker doesn't depend on anyone else's inquiries.
+pub fn publishing_keeps_them_alike(
+  edit a: State,
+  edit b: State,
+  lexicon: Lexicon,
+  caller: Archivist,
+  entry: Entry,
+  name: Text,
+) -> ProofOnly<Bool> fails nothing {
+  claim result
+
+  spec were_alike = look_alike_to(name, a, b) and a.is_profiled(lexicon) and b.is_profiled(lexicon)
+  in_a = a.publish(lexicon, caller, entry) catch _ { return proof_only(true) }
+  in_b = b.publish(lexicon, caller, entry) catch _ { return proof_only(true) }
+  proof_only(if were_alike and in_a == in_b { look_alike_to(name, a, b) })
+}
+
+// **Privacy.** A page of inquiries is the same in both, and so is whether more follow.
+pub fn listing_tells_nothing(a: State, b: State, caller: Caseworker, after: Id?) -> ProofOnly<Bool>
+    fails nothing {
+  claim result
+
+  in_a = a.inquiry_page(caller, after)
+  in_b = b.inquiry_page(caller, after)
+  prove if look_alike_to(caller.name, a, b) { in_a == in_b } by {
+    (xs, ys) = (in_a.inquiries, in_b.inquiries)
+    prove every i in 0..min(xs.size, ys.size) { xs[i].id == ys[i].id }
+    prove xs.size == ys.size
+    prove every i in 0..xs.size { xs[i] == ys[i] }
+    prove in_a.has_more == in_b.has_more
+  }
+
+  proof_only(if look_alike_to(caller.name, a, b) { in_a == in_b })
+}
+
+// **Privacy.** The next matches to send are the same in both.
+pub fn watching_tells_nothing(
+  a: State,
+  b: State,
+  caller: Caseworker,
+  position: Position,
+  limit: Size,
+) -> ProofOnly<Bool> fails nothing {
+  claim result
+
+  in_a = a.matches_after(caller, position, limit)
+  in_b = b.matches_after(caller, position, limit)
+  prove if look_alike_to(caller.name, a, b) { in_a == in_b } by {
+    later_a = a.matches.all().after(position.key(caller.name)).rows_left()
+    later_b = b.matches.all().after(position.key(caller.name)).rows_left()
+    prove every key: MatchKey {
+      if key.0 == caller.name { later_a.has(key) == later_b.has(key) }
+    }
+
+    prove every waiting in in_a {
+      b.is_waiting((caller.name, waiting.number, waiting.inquiry.id))
+        and later_b.has((caller.name, waiting.number, waiting.inquiry.id))
+    }
+
+    prove every waiting in in_b {
+      a.is_waiting((caller.name, waiting.number, waiting.inquiry.id))
+        and later_a.has((caller.name, waiting.number, waiting.inquiry.id))
+    }
+
+    prove every i in 0..min(in_a.size, in_b.size) {
+      in_a[i].number == in_b[i].number and in_a[i].inquiry.id == in_b[i].inquiry.id
+    }
+
+    if in_b.get(in_a.size) is some(extra) {
+      prove a.is_waiting((caller.name, extra.number, extra.inquiry.id))
+        and later_a.has((caller.name, extra.number, extra.inquiry.id))
+      prove every i in 0..in_a.size {
+        (in_a[i].number, in_a[i].inquiry.id) < (extra.number, extra.inquiry.id)
+      }
+
+      prove in_a.size == limit
+    }
+
+    if in_a.get(in_b.size) is some(extra) {
+      prove b.is_waiting((caller.name, extra.number, extra.inquiry.id))
+        and later_b.has((caller.name, extra.number, extra.inquiry.id))
+      prove every i in 0..in_b.size {
+        (in_b[i].number, in_b[i].inquiry.id) < (extra.number, extra.inquiry.id)
+      }
+
+      prove in_b.size == limit
+    }
+
+    prove in_a.size == in_b.size
+    prove every i in 0..in_a.size { in_a[i] == in_b[i] }
+  }
+
+  proof_only(if look_alike_to(caller.name, a, b) { in_a == in_b })
+}
