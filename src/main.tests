@@ -498,6 +498,116 @@ test "nobody else can tell that Ann has an inquiry, or can disturb it" {
   expect seen_by_others(true) == seen_by_others(false)
 }
 
+// There are few of each, so that Ann and Bo often use the same id and ask about the same person.
+type Caseworker = ann | bo
+type Case = first | second
+type EarlyEntry = Int where 1 <= it <= 3
+
+table Someone | json: Str {
+  chaja       | chaja
+  haya        | `{"given_names":["Haya"],"surname":"Katz","former_surnames":["Schwartz"]}`
+  lejb        | lejb
+}
+
+type Ask = register(Case, Someone) | list | watch | acknowledge(Case, EarlyEntry) | withdraw(Case)
+type Step = ask(Caseworker, Ask) | publish(EarlyEntry, Someone) | restart
+type Steps = List<Step> where it.size <= 12
+
+fn ask(connection: Str, request: Ask) -> Text {
+  match request {
+    :register(case, someone) => register(connection, case.name, someone.json)
+    :list => send(connection, `{"type":"list"}`)
+    :watch => send(connection, `{"type":"watch"}`)
+    :acknowledge(case, entry) => acknowledge(connection, case.name, entry)
+    :withdraw(case) => withdraw(connection, case.name)
+  }
+}
+
+// Returns all that `viewer` and Ida are sent. Unless `has_company`, the other caseworker does
+// nothing.
+fn seen_by(viewer: Caseworker, steps: [Step], has_company: Bool) -> List<Text> {
+  var seen = List<Text>(), restarts = 0
+  with_broker(() => {
+    for user in ["ann", "bo", "ida"] { sign_in("{user} 0") }
+    for step in steps {
+      match step {
+        :ask(caseworker, request) => if caseworker == viewer or has_company {
+          reply = ask("{caseworker.name} {restarts}", request)
+          if caseworker == viewer { seen.push(reply) }
+        }
+        :publish(id, someone) => seen.push(publish("ida {restarts}", "{id}", someone.json))
+        :restart => {
+          power_loss()
+          start([])
+          restarts += 1
+          for user in ["ann", "bo", "ida"] { sign_in("{user} {restarts}") }
+        }
+      }
+
+      seen.push(receive("{viewer.name} {restarts}"))
+    }
+
+    // Whatever the steps were, the viewer ends by looking, and by trying for each kind of refusal.
+    var probes: List<Ask> = [:list, :watch]
+    for case in Case.all {
+      probes.append([
+        :register(case, :lejb),
+        :register(case, :chaja),
+        :withdraw(case),
+        :withdraw(case),
+        :acknowledge(case, 1),
+      ])
+    }
+
+    for probe in probes { seen.push(ask("{viewer.name} {restarts}", probe)) }
+  })
+
+  seen
+}
+
+test "whatever one caseworker does, the others are sent the same bytes" (
+  viewer: Caseworker,
+  steps: Steps,
+) {
+  set_time_limit(120s)
+
+  // Few short runs would reach a match by themselves.
+  opening: List<Step> = [
+    :ask(:ann, :register(:first, :chaja)),
+    :ask(:bo, :register(:first, :haya)),
+    :publish(1, :chaja),
+  ]
+  expect seen_by(viewer, opening + steps, true) == seen_by(viewer, opening + steps, false)
+}
+
+test "another's full page of inquiries and batches of matches don't show either" {
+  (other, viewer) = each(("ann", "bo"), ("bo", "ann"))
+  seen = [true, false].map(has_company => {
+    var lines = List<Text>()
+    with_broker(() => {
+      for user in [other, viewer, "ida"] { sign_in(user) }
+      if has_company {
+        for i in 0..60 { expect register(other, "case-{i}", chaja) == ok }
+      }
+
+      lines = [
+        register(viewer, "case-1", chaja),
+        publish("ida", "line-1", chaja),
+        publish("ida", "line-2", chaja),
+        ask(viewer, :list),
+        ask(viewer, :watch),
+        withdraw(viewer, "case-1"),
+        ask(viewer, :watch),
+      ]
+      if has_company { expect watch("{other} 1").size == 120 }
+    })
+
+    lines
+  })
+
+  expect seen[0] == seen[1]
+}
+
 // ## Connections
 
 test "a line that isn't JSON, or is too long, closes the connection" {
