@@ -121,8 +121,6 @@ pub proof fn people_whose_names_sound_alike_match(
   prove any term in b.surnames { term.written == surnames.1 }
   prove any term in a.given_names { term.written == given_names.0 }
   prove any term in b.given_names { term.written == given_names.1 }
-  prove share_a_code(a.surnames, b.surnames)
-  prove share_a_code(a.given_names, b.given_names)
   a_name_that_sounds_alike_is_a_match(a, b)
 }
 
@@ -145,7 +143,6 @@ pub proof fn a_match_shares_a_surname_key(asked: Profile, found: Profile) {
       prove asked.has_surname_key(a.spelling) and found.has_surname_key(b.spelling)
       prove every code in a.codes { asked.has_surname_key(code) }
       prove every code in b.codes { found.has_surname_key(code) }
-      prove a.spelling == b.spelling or any code in b.codes { a.codes.has(code) }
     }
   }
 }

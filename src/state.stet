@@ -213,7 +213,6 @@ pub fn State.restore_profiles(edit self, lexicon: Lexicon, after: InquiryKey?) -
   }
 
   for at, (key, person) in rows {
-    invariant identical(self, State { ..old self, profiles: @profiles })
     invariant every other: InquiryKey {
       if (old self).has_profile(lexicon, other) { @has_profile(lexicon, other) }
     }
@@ -371,14 +370,7 @@ fn State.add_matches(edit self, number: EntryNumber, inquiries: [InquiryKey]) {
     }
   }
 
-  for at, (name, id) in inquiries {
-    invariant every key: MatchKey {
-      @is_waiting(key)
-        == ((old self).is_waiting(key) or (key.1 == number and inquiries[..at].has((key.0, key.2))))
-    }
-
-    @matches.insert((name, number, id), Unacknowledged {})
-  }
+  for (name, id) in inquiries { @matches.insert((name, number, id), Unacknowledged {}) }
 }
 
 fn State.inquiries_matching(self, found: Profile) -> List<InquiryKey> {
@@ -409,9 +401,6 @@ fn State.inquiries_matching(self, found: Profile) -> List<InquiryKey> {
     spec earlier = compared
     for row in @profiles.all_with_key(it => it.surname, surname) {
       invariant every key in matching { @is_match(key, found) }
-      invariant every key in compared {
-        if @is_match(key, found) { matching.has(key) }
-      }
 
       invariant every key in earlier { compared.has(key) }
       invariant every key: InquiryKey {
