@@ -73,10 +73,12 @@ pub State is saved_state.Stored {
     proved require kept_entries_are_fixed
 
     // A watcher only looks past the last match that it sent, so it would miss one that came late.
+    // The entries are read once and not for each match, which made publishing 15% slower.
+    newest = newest_number(before.entries)
+    is_publishing = after.entries.has(newest + 1)
     matches_come_with_entries = after.matches.all_changes(
       before.matches,
-      ((_, number, _), _, row) => row is none
-        or (after.entries.has(number) and not before.entries.has(number)),
+      ((_, number, _), _, row) => row is none or (is_publishing and number == newest + 1),
     )
     kept_matches_come_with_entries =
       tx.keeps_rule("a match is only saved along with its entry", matches_come_with_entries)
@@ -358,7 +360,18 @@ fn number_for(
     return number
   }
 
-  (entries.all().reversed().limit(1).keys().first() else 0) + 1
+  newest_number(entries) + 1
+}
+
+fn newest_number(
+  entries: store.Table<EntryNumber, Publication, store.OnDisk, EntryIndexes>,
+) -> Int {
+  claim result == 0 or (result > 0 and entries.row(result) is not none)
+  claim every number: EntryNumber {
+    if entries.row(number) is not none { number <= result }
+  }
+
+  entries.all().reversed().limit(1).keys().first() else 0
 }
 
 fn State.add_matches(edit self, number: EntryNumber, inquiries: [InquiryKey]) {

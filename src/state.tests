@@ -106,7 +106,8 @@ test "the store refuses to change an entry, or to keep a match without its owner
   expect not is_allowed(state => state.inquiries.remove(("ann", "0000")))
 }
 
-test "the store refuses to change an inquiry, or to give an old entry a new match" {
+test "the store refuses to change an inquiry, or to save a match without a new entry" {
+  expect not is_allowed(state => state.matches.put(("ann", 2, "0000"), Unacknowledged {}))
   expect not is_allowed(
     state => _ = state.inquiries.update(("ann", "0000"), row => row.surname = "Blum")
   )
