@@ -205,6 +205,11 @@ fn Sounds.sounds_at(self, letters: [Char], at: Size) -> (Size, List<Text>) {
       }
   }
 
+  // With no rule, one letter stands for itself.
+  claim if not @rules.has(letters[at..at + result.0]) {
+    result.0 == 1 and result.1 == ["{letters[at]}"]
+  }
+
   for size in reverse 1..=min(@longest_rule, letters.size - at) {
     rule = @rules.get(letters[at..at + size]) else continue
     is_before_vowel = letters.get(at + size) is some(next) and @vowels.has(next)
