@@ -9,6 +9,9 @@
   than one thing conflicts. A common surname will bring many leads.
 - **What about a person with no known surname,** such as a hidden child? Matching starts from a
   surname, so such an inquiry or entry is refused, and isn't kept where it could never match.
+- **Does rule 4 cover how long a reply takes?** An entry that matches many inquiries is slower to
+  publish, and holds up other changes, so someone who times replies could guess that a name is asked
+  about. Hiding that would mean delaying every reply, so the broker doesn't.
 
 ## Rules that must always hold
 1. I get every name exactly as it was transcribed.

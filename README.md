@@ -81,24 +81,61 @@ such as "van" don't count as words by themselves. Both files are samples, to rep
 
 ## What's proved, and what isn't
 
-These are proved, taking the store's library on trust:
-- A published entry is saved as it was read, a match is given the saved entry, and the line that's written
-  for the match reads back as exactly that entry, labeled as a possibility and with the notice.
-- If either date is missing, the report lists the birth year as not compared, and not as a conflict.
-  Taking a date away never turns a match into a non-match. Dates that allow a common year never
-  conflict.
-- The comparison finds a match whenever a surname and a given name each share a sound code with the
-  other side's, and never without a surname that agrees.
-- The inquiries and the matches that are looked up for a caseworker are all their own.
-- Acknowledging a match leaves every other one waiting.
+These are numbered as the rules in NOTES.md are. The proofs take the store's library on trust, and
+are about calls that return.
 
-Two rules are checked at every change: a published entry never changes, and a saved match is for an
-inquiry of its own caseworker's.
+**1. Names.**
+- Proved: an entry or an inquiry is saved as its request held it, an entry is never changed or
+  removed, and a standing inquiry is never changed. A match is given the saved entry, and its line
+  reads back as exactly that entry. Each agreement about names quotes one from each side that are
+  alike, and each conflict quotes all of that kind that have a letter, just as they were written.
+- Only tested: reading a request from its line, and the rest of the explanations' wording.
 
-The rest is only tested. That includes working out the sound codes and the towns, finding the
-inquiries to compare, the explanations' wording, signing in, sending every match and to the right
-connection, surviving crashes, and that others get the same replies whether or not an inquiry
-exists. How long a reply takes isn't hidden, and does depend on everyone's inquiries.
+**2. Possibilities.**
+- Proved: a match's line is labeled as a possibility and has the notice. Its report has each topic
+  under agreements, conflicts or not compared, as the comparison found it, and under no other.
+- Only tested: the notice's words, and that each name which agrees gets its own finding.
+
+**3. Missing dates.**
+- Proved: if either date is missing, the birth year is reported as not compared. Taking a date away
+  never turns a match into a non-match. Dates that allow a common year never conflict, and dates
+  that are further apart than both margins and two years never agree.
+
+**4. Privacy.**
+- Proved: a connection reads and changes inquiries and matches only for the caseworker who signed in
+  on it. Nobody else's inquiries or matches make any difference to their pages of inquiries, to
+  their next matches, to which matches an entry gives them, or to whether a change of theirs is
+  refused and in what words. An archivist's entry number or refusal is worked out from the entries
+  alone. The proof is in src/privacy.stet, and stops at what the saved state answers.
+- Only tested: signing in, how many parts a withdrawal takes, and that the bytes on the wire are the
+  same too.
+- Not hidden: how long a reply takes, and a refusal for want of memory or disk, which everyone
+  shares.
+
+**5. Names that sound alike.**
+- Proved: every rule in the file is loaded, the longest that fits is used, and a name has the code
+  of every choice of branches, as a whole and word by word. Two people match if any of their
+  surnames or former surnames share a code and any of their given names do, and never without a
+  surname that agrees. A new entry is saved with a match for each standing inquiry that it could
+  answer, and for no other, provided that each inquiry has its profile. Every request keeps that so,
+  and the steps that make the profiles at startup skip none.
+- Checked at every change: no entry is published until there are as many profiles as inquiries.
+- Only tested: that startup runs all of those steps, reducing a name to its letters and words, the
+  towns, initials, and how many conflicts a match may have.
+
+**6. Waiting.**
+- Proved: publishing, registering and restoring the profiles remove no match. Acknowledging removes
+  just the one that the request names, and withdrawing only those of its inquiry. Once the broker
+  has started, only a request changes anything. A match is only saved along with its entry, whose
+  number is higher than any before it. The lookups of inquiries and of matches give the next ones in
+  order and skip none, and each match of a batch is written to the connection.
+- Checked at every change: a saved match is for a standing inquiry of its own caseworker's, so a
+  withdrawal leaves none behind.
+- Only tested: that the store resumes right after the last match that was sent, waking a watcher and
+  fetching batch after batch, recognizing an entry that's sent again, and surviving crashes.
+
+It's also proved that the broker's own rules accept a valid inquiry, entry, acknowledgment or
+withdrawal, unless its id is taken or not found, or the caseworker's quota is full.
 
 With 100,000 inquiries, the broker took 200 MB, started in a few seconds and published about 900
 entries a second. An entry that matched all of them held up other changes for 0.7 s.
