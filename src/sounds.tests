@@ -31,6 +31,8 @@ test "a name is recognized across languages, scripts and ways of dividing it" {
     ("Chaja", "Haya"),
     ("Dąbrowski", "Dombrovsky"),
     ("Dąbrowski", "Dabrowski"),
+    ("Ščerba", "Szczerba"),
+    ("Ščerba", "Щерба"),
     ("Weiß", "VAJS"),
     ("Rosen-Blum", "Rozenblum"),
     ("Rosen-Blum", "Bloom"),
