@@ -40,10 +40,10 @@ pub type Sounds {
   claim every letters, _ in @rules { letters.size <= @longest_rule }
 
 pub fn Sounds.new(file: RuleFile) -> Sounds fails RepeatedRule {
-  // **Sounds.** No rule in the file is left out.
+  // **Sounds.** No rule in the file is left out, and a name that has just its letters finds it.
   claim if succeeds {
     every rule in file.rules {
-      every letters in rule.letters { result.rules.get(letters.char_list()) == rule }
+      every letters in rule.letters { result.rules.get(result.letters_of(letters)) == rule }
     }
   }
 

@@ -116,6 +116,69 @@ test "merging readings loses no branch, in any word of up to seven letters" {
   }
 }
 
+table Letter | written: Str | bare: Str {
+  a          | "a"          | "a"
+  a_acute    | "á"          | "a"
+  s          | "s"          | "s"
+  s_caron    | "š"          | "s"
+  s_acute    | "ś"          | "s"
+}
+
+type Word = List<Letter> where 1 <= it.size <= 3
+type FewWords = List<Word> where it.size <= 5
+
+fn written(word: [Letter]) -> Text { word.map(letter => letter.written).join("") }
+
+// Each of these rules has a digit of its own, and adds a 9 before a vowel.
+fn numbered_rules(rules: [Text], vowel: Letter) -> Sounds {
+  Sounds(RuleFile {
+    code_length: 8,
+    vowels: vowel.written,
+    rules: List.filled_by(rules.size, i => Rule {
+      letters: [rules[i]],
+      at_start: ["{i}"],
+      before_vowel: ["{i}9"],
+      elsewhere: ["{i}"],
+    }),
+  })
+}
+
+// The code that `numbered_rules` should give a word.
+fn model_code(rules: [Text], vowel: Letter, word: [Letter]) -> Text {
+  plain = word.map(letter => if rules.has(letter.written) { letter.written } else { letter.bare })
+  var code = "", last = "", at: Size = 0
+  while at < word.size {
+    var sound: Text = plain[at], next: Size = at + 1
+    for end in at + 1..=word.size {
+      number =
+        rules.find(written(word[at..end])) else rules.find(plain[at..end].join("")) else continue
+      is_before_vowel = end < word.size and (word[end] == vowel or plain[end] == vowel.written)
+      sound = if at > 0 and is_before_vowel { "{number}9" } else { "{number}" }
+      next = end
+    }
+
+    if not last.ends_with(sound) { code.add(sound) }
+    last = sound
+    at = next
+  }
+
+  code
+}
+
+test "a rule or a vowel fits letters as they're written, or else without their accents" (
+  words: FewWords,
+  vowel: Letter,
+  start: Word,
+) {
+  rules = Set.of(words.map(word => written(word))).keys()
+  sounds = numbered_rules(rules, vowel)
+  for word in words + [start] {
+    for name in [word, start[..1] + word] {
+      expect sounds.codes(written(name)) == Set.of([model_code(rules, vowel, name)])
+    }
+  }
+}
+
 test "any name with a letter has a code" (name: Text) {
   expect samples.sounds().codes_by_word(name).is_empty() == spelling.key(name).is_empty()
 }
