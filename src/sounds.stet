@@ -2,7 +2,7 @@
 // words sound alike if they share one. A rule may give several sounds for the same letters, as "ch"
 // has in Chaim and in Charles, and then the word has a code for each branch.
 import json { Json }
-import text_search
+import ./alphabet { Alphabet }
 import ./spelling
 
 // The rules as the operator supplies them.
@@ -35,7 +35,7 @@ pub type Sounds {
   particles: Set<Text>,
   rules: Map<List<Char>, Rule>,
   longest_rule: Size,
-  letters_with_rules: Set<Char>,
+  alphabet: Alphabet,
 }
   claim every letters, _ in @rules { letters.size <= @longest_rule }
 
@@ -43,28 +43,31 @@ pub fn Sounds.new(file: RuleFile) -> Sounds fails RepeatedRule {
   // **Sounds.** No rule in the file is left out, and a name that has just its letters finds it.
   claim if succeeds {
     every rule in file.rules {
-      every letters in rule.letters { result.rules.get(result.letters_of(letters)) == rule }
+      every letters in rule.letters {
+        result.rules.get(result.alphabet.letters_of(letters)) == rule
+      }
     }
   }
 
-  var rules = Map<List<Char>, Rule>(), longest_rule: Size = 0, letters_with_rules = Set<Char>()
+  vowels = spelling.words(file.vowels).join("")
+  known = Alphabet(file.rules.flat_map(rule => rule.letters), vowels)
+  var rules = Map<List<Char>, Rule>(), longest_rule: Size = 0
   for rule in file.rules {
     for letters in rule.letters {
-      chars = letters.char_list()
+      chars = known.letters_of(letters)
       if rules.has(chars) { fail RepeatedRule { letters } }
       rules[chars] = rule
       longest_rule = max(longest_rule, chars.size)
-      if chars is [letter] { letters_with_rules.add(letter) }
     }
   }
 
   Sounds {
     code_length: file.code_length,
-    vowels: Set.of(file.vowels.char_list()),
+    vowels: Set.of(vowels.char_list()),
     particles: Set.of(file.particles.map(particle => spelling.key(particle))),
     rules,
     longest_rule,
-    letters_with_rules,
+    alphabet: known,
   }
 }
 
@@ -96,12 +99,13 @@ data Reading { code: Text, last_sound: Text }
 pub fn Sounds.codes(self, name: Str) -> Set<Text> {
   // **Sounds.** Whichever branch is taken at each rule, the code that it leads to is here.
   claim every heard: Text {
-    if not @letters_of(name).is_empty() and @can_hear(@letters_of(name), 0, "", "", heard) {
+    if not @alphabet.letters_of(name).is_empty()
+        and @can_hear(@alphabet.letters_of(name), 0, "", "", heard) {
       @has_code_for(result, heard)
     }
   }
 
-  letters = @letters_of(name)
+  letters = @alphabet.letters_of(name)
   var codes = Set<Text>()
   if letters.is_empty() { return codes }
 
@@ -172,20 +176,6 @@ fn Sounds.read_on(
   next
 }
 
-// An accented letter loses its accent, unless it has a rule of its own.
-fn Sounds.letters_of(self, name: Str) -> List<Char> {
-  var letters = List<Char>()
-  for letter in spelling.words(name).join("").chars {
-    if @letters_with_rules.has(letter) {
-      letters.push(letter)
-    } else {
-      letters.extend(text_search.fold("{letter}").char_list())
-    }
-  }
-
-  letters
-}
-
 // Finds the longest rule that applies here, and returns how many letters it covers and their
 // sounds. A letter with no rule stands for itself, or all names in its script would sound alike.
 fn Sounds.sounds_at(self, letters: [Char], at: Size) -> (Size, List<Text>) {
@@ -193,12 +183,12 @@ fn Sounds.sounds_at(self, letters: [Char], at: Size) -> (Size, List<Text>) {
   claim 1 <= result.0 <= letters.size - at
 
   // No longer rule applies, and a rule gives all of its branches for this position.
-  claim every size in result.0 + 1..=letters.size - at { not @rules.has(letters[at..at + size]) }
-  claim if @rules.get(letters[at..at + result.0]) is some(rule) {
+  claim every size in result.0 + 1..=letters.size - at { @rule_for(letters[at..at + size]) is none }
+  claim if @rule_for(letters[at..at + result.0]) is some(rule) {
     result.1
       == if at == 0 {
         rule.at_start
-      } else if letters.get(at + result.0) is some(next) and @vowels.has(next) {
+      } else if letters.get(at + result.0) is some(next) and @is_vowel(next) {
         rule.before_vowel
       } else {
         rule.elsewhere
@@ -206,18 +196,27 @@ fn Sounds.sounds_at(self, letters: [Char], at: Size) -> (Size, List<Text>) {
   }
 
   // With no rule, one letter stands for itself.
-  claim if not @rules.has(letters[at..at + result.0]) {
-    result.0 == 1 and result.1 == ["{letters[at]}"]
+  claim if @rule_for(letters[at..at + result.0]) is none {
+    result.0 == 1 and result.1 == ["{@alphabet.plain(letters[at])}"]
   }
 
   for size in reverse 1..=min(@longest_rule, letters.size - at) {
-    rule = @rules.get(letters[at..at + size]) else continue
-    is_before_vowel = letters.get(at + size) is some(next) and @vowels.has(next)
+    rule = @rule_for(letters[at..at + size]) else continue
+    is_before_vowel = letters.get(at + size) is some(next) and @is_vowel(next)
     if at == 0 { return (size, rule.at_start) }
     return (size, if is_before_vowel { rule.before_vowel } else { rule.elsewhere })
   }
 
-  (1, ["{letters[at]}"])
+  (1, ["{@alphabet.plain(letters[at])}"])
+}
+
+// The rule for these letters as they're written, or else for their plain forms.
+fn Sounds.rule_for(self, letters: [Char]) -> read Rule? {
+  @rules.get(letters) else @rules.get(letters.map(letter => @alphabet.plain(letter)))
+}
+
+fn Sounds.is_vowel(self, letter: Char) -> Bool {
+  @vowels.has(letter) or @vowels.has(@alphabet.plain(letter))
 }
 
 fn first_chars(text: Str, count: Size) -> Text {

@@ -145,14 +145,21 @@ fn numbered_rules(rules: [Text], vowel: Letter) -> Sounds {
 
 // The code that `numbered_rules` should give a word.
 fn model_code(rules: [Text], vowel: Letter, word: [Letter]) -> Text {
+  mentioned = rules.join("") + vowel.written
+  exact = word.map(letter => if mentioned.contains(letter.written) {
+    letter.written
+  } else {
+    letter.bare
+  })
+
   plain = word.map(letter => if rules.has(letter.written) { letter.written } else { letter.bare })
   var code = "", last = "", at: Size = 0
   while at < word.size {
     var sound: Text = plain[at], next: Size = at + 1
     for end in at + 1..=word.size {
       number =
-        rules.find(written(word[at..end])) else rules.find(plain[at..end].join("")) else continue
-      is_before_vowel = end < word.size and (word[end] == vowel or plain[end] == vowel.written)
+        rules.find(exact[at..end].join("")) else rules.find(plain[at..end].join("")) else continue
+      is_before_vowel = end < word.size and [exact[end], plain[end]].has(vowel.written)
       sound = if at > 0 and is_before_vowel { "{number}9" } else { "{number}" }
       next = end
     }
@@ -176,6 +183,17 @@ test "a rule or a vowel fits letters as they're written, or else without their a
     for name in [word, start[..1] + word] {
       expect sounds.codes(written(name)) == Set.of([model_code(rules, vowel, name)])
     }
+  }
+}
+
+test "a rule may have a letter that stands for two, and the vowels may be capitals" {
+  rules = [
+    Rule { letters: ["ßt"], at_start: ["1"], before_vowel: ["2"], elsewhere: ["3"] },
+    Rule { letters: ["s"], at_start: ["4"], before_vowel: ["4"], elsewhere: ["4"] },
+  ]
+  sounds = Sounds(RuleFile { code_length: 6, vowels: "A", rules })
+  for (name, codes) in [("ßt", "1"), ("Aßta", "a2a"), ("ASST", "a3"), ("Aß", "a4")] {
+    expect sorted_codes(sounds, name) == codes
   }
 }
 
