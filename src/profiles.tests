@@ -44,6 +44,12 @@ test "only a given name can be shortened" {
   ])
 }
 
+test "a word is recognized without its accents, even one that has a sound rule of its own" {
+  check_likenesses(:surname, [("geb. Kořínek", "Korinek", :sounds_alike)])
+  check_likenesses(:given_name, [("Bedřich Josef", "Bedrich", :sounds_alike)])
+  check_likenesses(:place, [("Přerov, Moravia", "Prerov", :sounds_alike)])
+}
+
 test "a name with no letters is left out of a profile" {
   person = Person { given_names: ["?"], surname: "—", former_surnames: [" Blüm"], places: ["..."] }
   profile = samples.lexicon().profile(person)
