@@ -56,3 +56,29 @@ test "a name with no letters is left out of a profile" {
   expect profile.surnames.map(term => term.written) == [" Blüm"]
   expect profile.given_names.is_empty() and profile.places.is_empty()
 }
+
+type Picks = List<u8> where 2 <= it.size <= 5
+
+// Its letters include each accent that has a rule. No particle ends in "k".
+fn word_from(picks: [u8]) -> Text {
+  letters = "aąbcčćeęhklnrřsšśtţțzаеёийї".char_list()
+  picks.map(pick => "{letters[Int(pick) % letters.size]}").join("") + "k"
+}
+
+test "names that agree still do when one has another word, or a place has its region" (
+  picks: Picks,
+  other: Picks,
+) {
+  lexicon = samples.lexicon()
+  (word, extra) = (word_from(picks), word_from(other))
+  bare = spelling.key(word)
+  for (a, b) in [(word, bare), (bare, word)] {
+    for (kind, longer) in [
+      (Kind.surname, "{a}-{extra}"),
+      (Kind.given_name, "{extra} {a}"),
+      (Kind.place, "{a}, {extra}"),
+    ] {
+      expect likeness(lexicon.term(kind, longer), lexicon.term(kind, b)) is not none
+    }
+  }
+}
