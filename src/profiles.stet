@@ -96,7 +96,7 @@ fn Lexicon.term(self, kind: Kind, name: Name) -> Term {
     kind,
     spelling: key,
     codes: if is_place {
-      @sounds.codes(towns.without_region(name))
+      @sounds.codes_and_letters(towns.without_region(name))
     } else {
       @sounds.codes_by_word(name)
     },

@@ -75,19 +75,32 @@ pub fn Sounds.new(file: RuleFile) -> Sounds fails RepeatedRule {
 // Rosenblum and by Blum. A particle such as "van" or an initial says too little to count by itself.
 pub fn Sounds.codes_by_word(self, name: Str) -> Set<Text> {
   // **Sounds.** It has the codes of the whole name, and of each word that counts.
-  claim every code in @codes(name) { result.has(code) }
+  claim every code in @codes_and_letters(name) { result.has(code) }
   claim every word in spelling.words(name) {
     if spelling.key(word).char_count() > 1 and not @particles.has(spelling.key(word)) {
-      every code in @codes(word) { result.has(code) }
+      every code in @codes_and_letters(word) { result.has(code) }
     }
   }
 
-  var codes = @codes(name)
+  var codes = @codes_and_letters(name)
   for word in spelling.words(name) {
     key = spelling.key(word)
-    if key.char_count() > 1 and not @particles.has(key) { codes.add_all(@codes(word)) }
+    if key.char_count() > 1 and not @particles.has(key) { codes.add_all(@codes_and_letters(word)) }
   }
 
+  codes
+}
+
+// A name's letters count as one more code, since an accent can change all the others, and Kořínek
+// still has to be found by Korinek.
+pub fn Sounds.codes_and_letters(self, name: Str) -> Set<Text> {
+  // **Sounds.** It has every code of the name, and its letters if it has any.
+  claim every code in @codes(name) { result.has(code) }
+  claim spelling.key(name).is_empty() or result.has(spelling.key(name))
+
+  var codes = @codes(name)
+  key = spelling.key(name)
+  if not key.is_empty() { codes.add(key) }
   codes
 }
 
@@ -96,7 +109,7 @@ data Reading { code: Text, last_sound: Text }
 
 // The codes of a name that's read as one word. Readings that agree are merged as they arise, and
 // one ends when its code is full, so a long name doesn't take exponential time.
-pub fn Sounds.codes(self, name: Str) -> Set<Text> {
+fn Sounds.codes(self, name: Str) -> Set<Text> {
   // **Sounds.** Whichever branch is taken at each rule, the code that it leads to is here.
   claim every heard: Text {
     if not @alphabet.letters_of(name).is_empty()
