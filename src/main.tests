@@ -1,7 +1,9 @@
 // These tests run the real main on a simulated network, disk and clock. Everyone in them is
 // invented.
 import json
+import net
 import tasks
+import server/listener
 import server/scenarios {
   checkpoint, power_loss, send_sigterm, set_disk_fault, start, wait, write_bytes, write_file,
 }
@@ -616,6 +618,28 @@ test "a line that isn't JSON, or is too long, closes the connection" {
     reply = write_bytes("ida", "{each("HELLO", "x".repeat(70_000))}\n\{}\n", 1s)
     expect error_code(reply.bytes().utf8_lossy()) == "not_a_request"
     expect reply.is_closed()
+  })
+}
+
+// Sends these requests and then the end of its input, as `nc -N` does with a file. Returns every
+// line that comes back after the sign-in.
+fn send_and_finish(user: Str, requests: [Text]) -> List<Text> {
+  socket = net.connect("127.0.0.1", scenarios.port)
+  var client = listener.wrap_outgoing(socket.id(), 10s), lines = List<Text>()
+  for request in [sign_in_request(user)] + requests { client.send("{request}\n") }
+  client.flush()
+  Net.shutdown(socket.id())
+  loop {
+    line = client.read_line(1 << 20) catch :closed { return lines.split_off(1) }
+    lines.push(line.utf8_lossy())
+  }
+}
+
+test "a watcher that has finished sending still gets the matches that are waiting" {
+  with_inquiry(() => {
+    expect publish("ida", "line-1", chaja) == published(1)
+    lines = send_and_finish("ann", [`{"type":"watch"}`])
+    expect lines[0] == ok and matches_in(lines[1..]) == ["case-1/1"]
   })
 }
 
