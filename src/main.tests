@@ -46,14 +46,22 @@ fn sign_in(connection: Str) {
   expect send(connection, sign_in_request(connection.cut(' ').0)).contains("signed_in")
 }
 
+fn publish_request(id: Str, person: Str) -> Text {
+  `{"type":"publish","source":"A list","id":"` + id + `","person":` + person + "}"
+}
+
 fn publish(connection: Str, id: Str, person: Str) -> Text {
-  send(connection, `{"type":"publish","source":"A list","id":"` + id + `","person":` + person + "}")
+  send(connection, publish_request(id, person))
 }
 
 fn published(number: Int) -> Text { `{"type":"published","entry":` + "{number}}" }
 
+fn register_request(id: Str, person: Str) -> Text {
+  `{"type":"register","id":"` + id + `","person":` + person + "}"
+}
+
 fn register(connection: Str, id: Str, person: Str) -> Text {
-  send(connection, `{"type":"register","id":"` + id + `","person":` + person + "}")
+  send(connection, register_request(id, person))
 }
 
 fn inquiry_ids(connection: Str) -> List<Text> {
@@ -84,13 +92,17 @@ fn watch(connection: Str) -> List<Text> {
   matches_in(lines.lines()[1..])
 }
 
-fn acknowledge(connection: Str, inquiry: Str, entry: Int) -> Text {
-  send(connection, `{"type":"acknowledge","inquiry":"` + inquiry + `","entry":` + "{entry}}")
+fn acknowledge_request(inquiry: Str, entry: Int) -> Text {
+  `{"type":"acknowledge","inquiry":"` + inquiry + `","entry":` + "{entry}}"
 }
 
-fn withdraw(connection: Str, id: Str) -> Text {
-  send(connection, `{"type":"withdraw","id":"` + id + `"}`)
+fn acknowledge(connection: Str, inquiry: Str, entry: Int) -> Text {
+  send(connection, acknowledge_request(inquiry, entry))
 }
+
+fn withdraw_request(id: Str) -> Text { `{"type":"withdraw","id":"` + id + `"}` }
+
+fn withdraw(connection: Str, id: Str) -> Text { send(connection, withdraw_request(id)) }
 
 const ok = `{"type":"ok"}`
 const chaja = `{"given_names":["Chaja"],"surname":"Szwarc"}`
@@ -515,15 +527,17 @@ type Ask = register(Case, Someone) | list | watch | acknowledge(Case, EarlyEntry
 type Step = ask(Caseworker, Ask) | publish(EarlyEntry, Someone) | restart
 type Steps = List<Step> where it.size <= 12
 
-fn ask(connection: Str, request: Ask) -> Text {
-  match request {
-    :register(case, someone) => register(connection, case.name, someone.json)
-    :list => send(connection, `{"type":"list"}`)
-    :watch => send(connection, `{"type":"watch"}`)
-    :acknowledge(case, entry) => acknowledge(connection, case.name, entry)
-    :withdraw(case) => withdraw(connection, case.name)
+fn Ask.line(self) -> Text {
+  match self {
+    :register(case, someone) => register_request(case.name, someone.json)
+    :list => `{"type":"list"}`
+    :watch => `{"type":"watch"}`
+    :acknowledge(case, entry) => acknowledge_request(case.name, entry)
+    :withdraw(case) => withdraw_request(case.name)
   }
 }
+
+fn ask(connection: Str, request: Ask) -> Text { send(connection, request.line()) }
 
 // Returns all that `viewer` and Ida are sent. Unless `has_company`, the other caseworker does
 // nothing.
@@ -640,6 +654,29 @@ test "a watcher that has finished sending still gets the matches that are waitin
     expect publish("ida", "line-1", chaja) == published(1)
     lines = send_and_finish("ann", [`{"type":"watch"}`])
     expect lines[0] == ok and matches_in(lines[1..]) == ["case-1/1"]
+  })
+}
+
+type Backlog = Int where 0 <= it <= 40  // up to three batches
+type FewAsks = List<Ask> where it.size <= 4
+
+test "a client that sends everything and finishes gets each reply, and each match that's left" (
+  backlog: Backlog,
+  asks: FewAsks,
+) {
+  set_time_limit(120s)
+  with_broker(() => {
+    sign_in("ann")
+    expect ask("ann", :register(:first, :chaja)) == ok
+    entries = List.filled_by(backlog, i => publish_request("{i}", chaja))
+    expect send_and_finish("ida", entries) == List.filled_by(backlog, i => published(i + 1))
+
+    lines = send_and_finish("ann", ([Ask.watch] + asks).map(request => request.line()))
+    matches = matches_in(lines.filter(line => line.contains("possible_match")))
+    expect lines.size - matches.size == 1 + asks.size
+
+    left = watch("ann 1")
+    expect matches.filter(sent => left.has(sent)).last_items(left.size) == left
   })
 }
 
