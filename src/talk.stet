@@ -107,16 +107,34 @@ fn watch_until_line(
   loop {
     news = database.watch(state => not state.matches_after(caseworker, sent, 1).is_empty())
     connection.mark_idle()
-    if connection.read_line_or(max_line_size, news.key, () => news.is_due()) is some(line) {
-      return line
+    line = connection.read_line_or(max_line_size, news.key, () => news.is_due()) catch :closed {
+      // A client that has finished sending may still be reading, and would take silence to mean
+      // that nothing has matched.
+      while send_next_batch(edit connection, caseworker, edit sent, lexicon) {}
+      connection.flush()
+      connection.mark_idle()  // or the listener would take it for half a reply, and reset it
+      fail listener.EndReason.closed
     }
 
-    batch = store.read_state(
-      database.state(),
-      state => state.matches_after(caseworker, sent, matches_per_batch),
-    )
-    send_matches(edit connection, lexicon, batch, edit sent)
+    // Requests go first, or a client that acknowledges as it reads could block in its own write.
+    if line is some(request) { return request }
+    _ = send_next_batch(edit connection, caseworker, edit sent, lexicon)
   }
+}
+
+// Returns false if no match was waiting.
+fn send_next_batch(
+  edit connection: listener.Connection,
+  caseworker: Caseworker,
+  edit sent: Position,
+  lexicon: Lexicon,
+) -> Bool {
+  batch = store.read_state(
+    database.state(),
+    state => state.matches_after(caseworker, sent, matches_per_batch),
+  )
+  send_matches(edit connection, lexicon, batch, edit sent)
+  not batch.is_empty()
 }
 
 fn send_matches(
