@@ -1,9 +1,10 @@
 // Who is calling. Only a valid token makes a Caseworker or an Archivist, and the state can't be
 // read or changed for a client without one.
 import net
+import server/auth
 import server/auth_throttle
 import server/config
-import ./protocol { Refusal, refusal }
+import ./protocol { Refusal, Role, refusal }
 
 pub check Caseworker { pub name: Text }
 pub check Archivist { pub name: Text }
@@ -22,18 +23,22 @@ pub fn staff_from_env() -> Staff {
   Staff { caseworkers, archivists }
 }
 
+// Both lists are searched in one attempt, or an archivist's token would count as a wrong guess at a
+// caseworker's.
 pub fn Staff.sign_in(self, socket: net.Conn, token: Str) -> User fails Refusal {
-  if owner(socket, token, @caseworkers) is some(name) { return :caseworker(Caseworker { name }) }
-  if owner(socket, token, @archivists) is some(name) { return :archivist(Archivist { name }) }
-  fail refusal(:not_signed_in, "that token isn't valid")
-}
-
-fn owner(socket: net.Conn, token: Str, tokens: config.Tokens) -> Text? fails Refusal {
-  match auth_throttle.verify_token_text(socket, token, tokens) {
-    :valid(name) => name
-    :invalid => none
+  source = auth_throttle.from_conn(socket).unless_long_token_text(token)
+  match auth_throttle.attempt(source, () => @owner(token)) {
+    :valid((:caseworker, name)) => :caseworker(Caseworker { name })
+    :valid((:archivist, name)) => :archivist(Archivist { name })
+    :invalid => fail refusal(:not_signed_in, "that token isn't valid")
     :try_later => fail refusal(:try_later, "too many wrong tokens have come from this address")
   }
+}
+
+fn Staff.owner(self, token: Str) -> (Role, Text)? {
+  if auth.verify_token_text(token, @caseworkers) is some(owner) { return (:caseworker, owner.id) }
+  if auth.verify_token_text(token, @archivists) is some(owner) { return (:archivist, owner.id) }
+  none
 }
 
 pub fn User.as_archivist(self) -> Archivist fails Refusal {
