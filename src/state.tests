@@ -1,4 +1,6 @@
+import random
 import ./protocol { Refusal }
+import ./records { Name }
 import ./samples
 
 fn inquiry(number: Int) -> Inquiry {
@@ -127,6 +129,60 @@ test "after a start, the store refuses an entry until the profiles have been res
 
   _ = started.restore_profiles(lexicon, none)
   expect is_allowed_from(started, state => _ = state.publish(lexicon, ida, entry))
+}
+
+// ## The size of an inquiry
+
+// Polish names branch the most, and this has as many of them as an inquiry may.
+const fullest_person = Person {
+  given_names: [
+    "Chaja Cywia", "Jochewet Jachet", "Cecylia Rachela", "Czarna Chana", "Jadwiga Krzysztofa",
+    "Bracha Necha", "Małgorzata Józefa", "Cyrla Michla",
+  ],
+  surname: "Jackowska-Czechowicz",
+  former_surnames: [
+    "Rajchman vel Cukierkorn",
+    "Wajcberg-Dąbrowska",
+    "Chęcińska-Jędrzejczak",
+    "Herszkowicz-Lachs",
+    "Majerczyk-Rzeszowska",
+    "Ajchenbaum-Cwajgenberg",
+    "Zacharjasz-Jachimowicz",
+    "Szwarc-Wierzbicka",
+  ],
+  places: [
+    "Częstochowa",
+    "Jędrzejów",
+    "Ciechocinek",
+    "Międzyrzec Podlaski",
+    "Chęciny",
+    "Sochaczew",
+    "Dąbrowa Górnicza",
+    "Ostrowiec Świętokrzyski",
+  ],
+}
+
+// Each of these words branches at nearly every letter, and in its own way.
+fn branching_name(seed: Int) -> Name {
+  var rng = random.new(seed)
+  parts = ["cj", "rs", "ck", "ą", "ţ", "d", "l", "m"]
+  List.filled_by(18, _ => List.filled_by(5, _ => parts[rng.below(parts.size)]).join("")).join(" ")
+}
+
+fn branching_person() -> Person {
+  names = List.filled_by(8, i => branching_name(i))
+  Person { given_names: names, surname: branching_name(8), former_surnames: names, places: names }
+}
+
+test "an inquiry whose names branch thousands of ways is refused, and the fullest real one isn't" {
+  lexicon = samples.lexicon()
+  ann = access.caseworker("ann")
+  var state = State {}
+  state.register(lexicon, ann, Inquiry { id: "real", person: fullest_person })
+  expect state.register(lexicon, ann, Inquiry {
+    id: "huge",
+    person: branching_person(),
+  }) fails Refusal { code: :invalid, .. }
 }
 
 // ## A model of matching
