@@ -71,6 +71,13 @@ spec fn has_just(terms: [Term], names: [Name]) -> Bool {
     }
 }
 
+// Each code takes memory, and time to compare. A name can have hundreds, if it's made to branch.
+pub fn Profile.code_count(self) -> Int {
+  count_codes(@surnames) + count_codes(@given_names) + count_codes(@places)
+}
+
+fn count_codes(terms: [Term]) -> Int { terms.sum(term => term.codes.size) }
+
 // Two profiles whose surnames are alike have one of these in common.
 pub fn Profile.surname_keys(self) -> Set<Text> {
   claim every key: Text { result.has(key) == @has_surname_key(key) }

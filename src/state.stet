@@ -132,6 +132,13 @@ pub fn State.register(edit self, lexicon: Lexicon, caseworker: Caseworker, inqui
   claim identical(@matches, old @matches) and identical(@entries, old @entries)
   claim @inquiries.differs_only_at(old @inquiries, (caseworker.name, inquiry.id))
 
+  // **Size.** It adds no profile of more than 500 codes, since everyone shares the memory.
+  claim every key: InquiryKey {
+    if (old @profiles).row(key) is none and @profiles.row(key) is some(added) {
+      added.code_count() <= 500
+    }
+  }
+
   // Any valid inquiry is accepted, if its id is free and its caseworker has under 5,000.
   claim succeeds
     == (inquiry.person.has_readable_surname()
