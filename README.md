@@ -59,6 +59,8 @@ Each `watch` sends it again, until she acknowledges it:
   each) and `born`. Leave out what isn't known, since a word such as "unknown" is taken for a name.
 - A name may have 200 bytes, an id 64, a source 1,000, notes 4,000 and a line 64 KiB. A year is from
   1800 to 2100, give or take up to 100. A caseworker may have 5,000 inquiries.
+- A new inquiry's names may have 500 sound codes between them, since each takes memory that everyone
+  shares. A usual one has about 10, and one with 25 long Polish names has 255. Entries have no limit.
 - Ids are each user's own. A change is on disk before its reply, and it's safe to send one again.
 - Requests are answered before more matches are sent. A watcher that closes its sending side, as
   `nc -N` does, is sent the rest of its waiting matches, and then the connection is closed.

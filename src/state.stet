@@ -11,6 +11,7 @@ import ./records { Entry, EntryNumber, Id, Inquiry, Person, Publication }
 
 // Each caseworker has their own quota, since a shared one would tell them about the others.
 const max_inquiries = 5_000
+const max_codes = 500  // in one inquiry. 25 long Polish names have about half as many.
 const inquiries_per_page = 50
 const profiles_per_change = 50
 
@@ -139,12 +140,13 @@ pub fn State.register(edit self, lexicon: Lexicon, caseworker: Caseworker, inqui
     }
   }
 
-  // Any valid inquiry is accepted, if its id is free and its caseworker has under 5,000.
+  // Any other valid inquiry is accepted, if its id is free and its caseworker has under 5,000.
   claim succeeds
     == (inquiry.person.has_readable_surname()
       and match (old @inquiries).row((caseworker.name, inquiry.id)) {
         some(earlier) => earlier == inquiry.person
         none => (old @inquiries).count_in(:under(caseworker.name)) < 5_000
+          and lexicon.profile(inquiry.person).code_count() <= 500
       })
 
   check_surname(inquiry.person)
@@ -161,8 +163,13 @@ pub fn State.register(edit self, lexicon: Lexicon, caseworker: Caseworker, inqui
     fail refusal(:too_many, "a caseworker may have {max_inquiries} inquiries")
   }
 
+  profile = lexicon.profile(inquiry.person)
+  if profile.code_count() > max_codes {
+    fail refusal(:invalid, "these names can be read in too many ways, so use several inquiries")
+  }
+
   @inquiries.insert(key, inquiry.person)
-  @profiles.insert(key, lexicon.profile(inquiry.person))
+  @profiles.insert(key, profile)
 }
 
 // Removes up to `limit` of an inquiry's matches, and the inquiry too once it has none. Returns

@@ -185,6 +185,17 @@ test "an inquiry whose names branch thousands of ways is refused, and the fulles
   }) fails Refusal { code: :invalid, .. }
 }
 
+test "a saved inquiry that has too many codes by today's rules goes on matching" {
+  lexicon = samples.lexicon()
+  (ann, person) = (access.caseworker("ann"), branching_person())
+  var state = State {}
+  state.inquiries.put(("ann", "old"), person)
+  _ = state.restore_profiles(lexicon, none)
+  state.register(lexicon, ann, Inquiry { id: "old", person })
+  _ = state.publish(lexicon, access.archivist("ida"), Entry { id: "1", source: "A list", person })
+  expect state.all_matches(ann).size == 1
+}
+
 // ## A model of matching
 
 // The model doesn't use the rules. It's told which names are alike by their groups here.

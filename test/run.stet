@@ -80,19 +80,29 @@ fn register(id: Str, person: Str) -> Text {
 
 // ## The largest entry
 
-// A JSON string of this many bytes, each written in the longest way.
-fn escaped(size: Size) -> Text { "\"" + `\u0063\u006a`.repeat(size / 2) + "\"" }
+// Two letters, each written in the longest way. "cj" branches at both, and "kz" is one way to read
+// it.
+const cj = `\u0063\u006a`
+const kz = `\u006b\u007a`
 
-fn largest_person() -> Text {
-  names = "[" + List.filled(8, escaped(200)).join(",") + "]"
-  "\{\"given_names\":{names},\"surname\":{escaped(200)},\"former_surnames\":{names},\"places\":{names},"
+// A JSON string of this many bytes.
+fn escaped(size: Size, pair: Str = cj) -> Text { "\"" + pair.repeat(size / 2) + "\"" }
+
+fn largest_person(pair: Str) -> Text {
+  name = escaped(200, pair)
+  names = "[" + List.filled(8, name).join(",") + "]"
+  "\{\"given_names\":{names},\"surname\":{name},\"former_surnames\":{names},\"places\":{names},"
     + `"born":{"year":2100,"give_or_take":100}}`
 }
 
 fn publish_largest_entry(port: net.Port) {
-  as_user(port, "bo", bo => ask(edit bo, register("largest", largest_person()), `"ok"`))
+  as_user(port, "bo", bo => {
+    ask(edit bo, register("largest", largest_person(cj)), "too many ways")
+    ask(edit bo, register("largest", largest_person(kz)), `"ok"`)
+  })
+
   fields = "\"id\":{escaped(64)},\"source\":{escaped(1_000)},\"notes\":{escaped(4_000)}"
-  request = `{"type":"publish",` + fields + `,"person":` + largest_person() + "}"
+  request = `{"type":"publish",` + fields + `,"person":` + largest_person(cj) + "}"
   as_user(port, "ida", ida => ask(edit ida, request, `"published"`))
 }
 
