@@ -225,6 +225,9 @@ fn Sounds.sounds_at(self, letters: [Char], at: Size) -> (Size, List<Text>) {
 
 // The rule for these letters as they're written, or else for their plain forms.
 fn Sounds.rule_for(self, letters: [Char]) -> read Rule? {
+  // The claims of `sounds_at` use this too, so they wouldn't notice if it passed over a rule.
+  claim if @rules.has(letters) { result == @rules.get(letters) }
+
   @rules.get(letters) else @rules.get(letters.map(letter => @alphabet.plain(letter)))
 }
 
