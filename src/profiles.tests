@@ -34,6 +34,8 @@ test "only a given name can be shortened" {
   check_likenesses(:given_name, [
     ("M", "Mojżesz", :same_start),
     ("Ch.", "Chaim", :same_start),
+    ("Ch. ", "Chaim", :same_start),
+    ("[Ch.]", "Chaim", :same_start),
     ("Ch.", "Lejb", none),
     ("Mo", "Mojżesz", none),
   ])
