@@ -84,3 +84,30 @@ test "names that agree still do when one has another word, or a place has its re
     }
   }
 }
+
+table Mark | written: Str {
+  space    | " "
+  tab      | "\t"
+  no_break | "\u{a0}"
+  opening  | "["
+  closing  | "]"
+  query    | "?"
+  quote    | "\""
+  dash     | "-"
+}
+
+type Marks = List<Mark> where it.size <= 3
+
+test "spaces and marks around a name make no difference to how it's compared" (
+  before: Marks,
+  after: Marks,
+) {
+  lexicon = samples.lexicon()
+  for name in ["Ch.", "M", "Mo", "Chaja Sura", "van Dam", "Ščerba", "Lwów, Poland"] {
+    marked =
+      before.map(mark => mark.written).join("") + name + after.map(mark => mark.written).join("")
+    for kind in Kind.all {
+      expect Term { ..lexicon.term(kind, marked), written: name } == lexicon.term(kind, name)
+    }
+  }
+}
