@@ -108,8 +108,13 @@ fn Lexicon.term(self, kind: Kind, name: Name) -> Term {
       @sounds.codes_by_word(name)
     },
     towns: if is_place { @towns.named(name) } else { Set() },
-    is_shortened: kind is :given_name and (key.char_count() == 1 or name.ends_with(".")),
+    is_shortened: kind is :given_name and (key.char_count() == 1 or ends_in_period(name)),
   }
+}
+
+// Other marks may follow it, as in "[Ch.]".
+fn ends_in_period(name: Str) -> Bool {
+  name.cut_last('.').1 is some(rest) and spelling.key(rest).is_empty()
 }
 
 // The closest comes first.
