@@ -11,7 +11,17 @@
   surname, so such an inquiry or entry is refused, and isn't kept where it could never match.
 - **Does rule 4 cover how long a reply takes?** An entry that matches many inquiries is slower to
   publish, and holds up other changes, so someone who times replies could guess that a name is asked
-  about. Hiding that would mean delaying every reply, so the broker doesn't.
+  about. Over 2,000 tries each, an archivist's median wait was 256 µs with no match, 273 µs with one
+  and 610 µs with 50. A caseworker's own `register` showed no difference. Hiding it would mean
+  delaying every reply, so the broker doesn't.
+- **Are 500 sound codes enough for one inquiry?** The limit keeps one caseworker from using up the
+  memory. Rules that branch much more than the samples do would need a higher one.
+- **Should someone who knows the languages check the sample rules?** They give "Хая" no code in
+  common with "Chaja", nor "Иоффе" with "Jofe", so such entries are missed. More rules in the file
+  would mend that. The spec has the rules supplied, so they're left as samples.
+- **Should initials stand for any word of a given name?** They're compared only with its start, so
+  "S." and "Ch. S." both conflict with "Chaja Sura". Listing "Chaja" and "Sura" as two given names
+  lets either initial agree. Comparing word by word would bring more leads.
 
 ## Rules that must always hold
 1. I get every name exactly as it was transcribed.

@@ -120,15 +120,17 @@ are about calls that return.
   shares.
 
 **5. Names that sound alike.**
-- Proved: every rule in the file is loaded, the longest that fits is used, and a name has the code
-  of every choice of branches, as a whole and word by word. Two people match if any of their
-  surnames or former surnames share a code and any of their given names do, and never without a
-  surname that agrees. A new entry is saved with a match for each standing inquiry that it could
+- Proved: every rule in the file is loaded, and a name that has just its letters finds it. No longer
+  rule fits as it's written than the one that's used. A name has the code of every choice of
+  branches, and its own letters as one more, as a whole and word by word. Two people match if any of
+  their surnames or former surnames share a code and any of their given names do, and never without
+  a surname that agrees. A new entry is saved with a match for each standing inquiry that it could
   answer, and for no other, provided that each inquiry has its profile. Every request keeps that so,
   and the steps that make the profiles at startup skip none.
 - Checked at every change: no entry is published until there are as many profiles as inquiries.
-- Only tested: that startup runs all of those steps, reducing a name to its letters and words, the
-  towns, initials, and how many conflicts a match may have.
+- Only tested: that startup runs all of those steps, reducing a name to its letters and words,
+  trying a rule without accents, the vowels, the towns, initials, and how many conflicts a match may
+  have.
 
 **6. Waiting.**
 - Proved: publishing, registering and restoring the profiles remove no match. Acknowledging removes
@@ -139,10 +141,14 @@ are about calls that return.
 - Checked at every change: a saved match is for a standing inquiry of its own caseworker's, so a
   withdrawal leaves none behind.
 - Only tested: that the store resumes right after the last match that was sent, waking a watcher and
-  fetching batch after batch, recognizing an entry that's sent again, and surviving crashes.
+  fetching batch after batch, sending the rest at the end of a client's input, recognizing an entry
+  that's sent again, and surviving crashes.
 
-It's also proved that the broker's own rules accept a valid inquiry, entry, acknowledgment or
-withdrawal, unless its id is taken or not found, or the caseworker's quota is full.
+It's also proved that no inquiry is registered with over 500 codes, and that a valid inquiry, entry,
+acknowledgment or withdrawal is accepted, unless its id is taken or not found, it has too many codes
+or the caseworker's quota is full. That it then passes the two checks that are made at every change
+is only tested, and so is counting the codes.
 
 With 100,000 inquiries, the broker took 200 MB, started in a few seconds and published about 900
-entries a second. An entry that matched all of them held up other changes for 0.7 s.
+entries a second. An entry that matched all of them held up other changes for 0.7 s. One
+caseworker's full quota of the largest inquiries took 500 MB, and added 20 s to a start.
