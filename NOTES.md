@@ -14,8 +14,10 @@
   about. Over 2,000 tries each, an archivist's median wait was 256 µs with no match, 273 µs with one
   and 610 µs with 50. A caseworker's own `register` showed no difference. Hiding it would mean
   delaying every reply, so the broker doesn't.
-- **Are 500 sound codes enough for one inquiry?** The limit keeps one caseworker from using up the
-  memory. Rules that branch much more than the samples do would need a higher one.
+- **How much may one caseworker cost?** An inquiry may have 500 sound codes, and rules that branch
+  much more than the samples would need more. Even so, a hostile caseworker can take about 800 MB and
+  add 90 s to a start. Fewer inquiries or shorter names would lower that. Once memory is full, nobody
+  can register, and an entry that matches very many inquiries resets its archivist's connection.
 - **Should someone who knows the languages check the sample rules?** They give "Хая" no code in
   common with "Chaja", nor "Иоффе" with "Jofe", so such entries are missed. More rules in the file
   would mend that. The spec has the rules supplied, so they're left as samples.
@@ -42,7 +44,9 @@
 - A field that the broker doesn't know is refused, and not skipped.
 - A name with no letters, such as "?", counts as missing. Within a name, anything but a letter is
   ignored, so a mark for an illegible letter isn't a wildcard.
-- A letter that has no sound rule only sounds like itself.
+- A letter that has no sound rule only sounds like itself. One that stands for two, such as "ß", is
+  spelled out unless it has a rule of its own, so rules for both "ßt" and "sst" are refused as repeats.
+- The limit on sound codes doesn't touch an inquiry that's already saved, even under new rules.
 - Unless the table has the whole of a place, it's looked up without what follows a comma, a slash or
   an opening parenthesis.
 - The rule files and the tokens are read at startup. New rules apply to every standing inquiry, but

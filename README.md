@@ -60,7 +60,8 @@ Each `watch` sends it again, until she acknowledges it:
 - A name may have 200 bytes, an id 64, a source 1,000, notes 4,000 and a line 64 KiB. A year is from
   1800 to 2100, give or take up to 100. A caseworker may have 5,000 inquiries.
 - A new inquiry's names may have 500 sound codes between them, since each takes memory that everyone
-  shares. A usual one has about 10, and one with 25 long Polish names has 255. Entries have no limit.
+  shares. A usual one has about 10, and one with 25 long Polish names has 255. An entry may have
+  any number.
 - Ids are each user's own. A change is on disk before its reply, and it's safe to send one again.
 - Requests are answered before more matches are sent. A watcher that closes its sending side, as
   `nc -N` does, is sent the rest of its waiting matches, and then the connection is closed.
@@ -151,4 +152,5 @@ is only tested, and so is counting the codes.
 
 With 100,000 inquiries, the broker took 200 MB, started in a few seconds and published about 900
 entries a second. An entry that matched all of them held up other changes for 0.7 s. One
-caseworker's full quota of the largest inquiries took 500 MB, and added 20 s to a start.
+caseworker's full quota of inquiries with 25 names of 200 bytes took 500 MB, and added 20 s to a
+start. With names made of ligatures that stand for many letters, it was 800 MB and 90 s.
