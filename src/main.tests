@@ -423,6 +423,85 @@ test "whatever fails, a confirmed entry has its match, and a retry doesn't doubl
   })
 }
 
+// ## Shortened names and other spellings
+
+// Ann is watching, and Ida is ready to publish.
+fn with_watcher(scene: fn()) {
+  with_broker(() => {
+    sign_in("ida")
+    expect watch("ann").is_empty()
+    scene()
+  })
+}
+
+// Publishes a person, and returns the lines that Ann is sent.
+fn sent_for(id: Str, person: Str) -> Text {
+  expect publish("ida", id, person).contains("published")
+  receive("ann")
+}
+
+fn named(given_name: Str, surname: Str) -> Text {
+  `{"given_names":["` + given_name + `"],"surname":"` + surname + `"}`
+}
+
+// Whether a match's report has just these topics under each heading.
+fn reports(line: Str, agreements: Str, conflicts: Str, not_compared: Str) -> Bool {
+  report = json.parse(line).at("report")
+  report.at("agreements").items().map(item => item.at("about").text()).join(" ") == agreements
+    and report.at("conflicts").items().map(item => item.at("about").text()).join(" ") == conflicts
+    and report.at("not_compared").decode<List<Text>>().join(" ") == not_compared
+}
+
+const chaja_sura = `{"given_names":["Chaja Sura"],"surname":"Szwarc","places":["Lwów"]}`
+
+// The place conflicts with Chaja Sura's, so the given name decides whether it's a match.
+fn schwartz_of_wien(given_name: Str) -> Text {
+  `{"given_names":["` + given_name + `"],"surname":"Schwartz","places":["Wien"]}`
+}
+
+test "a double name is found by the initials of either of its words" {
+  with_watcher(() => {
+    expect register("ann", "a", chaja_sura) == ok
+    for at, name in ["Ch. S.", "Ch.S.", "S."] {
+      line = sent_for(name, schwartz_of_wien(name))
+      expect matches_in(line.lines()) == ["a/{at + 1}"]
+      expect reports(line, "surname given_name", "place", "birth_year")
+      expect line.contains(
+        "\"The entry's given name “{name}” has a word that begins the same way as one in the "
+          + "inquiry's given name “Chaja Sura”.\""
+      )
+    }
+
+    for name in ["R. L.", "Su"] { expect sent_for(name, schwartz_of_wien(name)) == "" }
+  })
+}
+
+test "a shortened word is explained differently from a whole name that's shortened" {
+  with_watcher(() => {
+    expect register("ann", "b", named("Chaim", "Fuks")) == ok
+    for (name, phrase) in [
+      ("Ch. Mosze", "has a word that begins the same way as one in"),
+      ("Ch.", "begins the same way as"),
+    ] {
+      line = sent_for(name, named(name, "Fuchs"))
+      expect reports(line, "surname given_name", "", "place birth_year")
+      expect line.contains(
+        "The entry's given name “{name}” {phrase} the inquiry's given name “Chaim”."
+      )
+    }
+  })
+}
+
+test "an initial doesn't stand for a particle" {
+  with_watcher(() => {
+    expect register("ann", "c", named("B.", "Adler")) == ok
+    with_particle = sent_for("line-1", named("Mosze ben Abram", "Adler"))
+    expect reports(with_particle, "surname", "given_name", "place birth_year")
+    with_name = sent_for("line-2", named("Mosze Ber", "Adler"))
+    expect reports(with_name, "surname given_name", "", "place birth_year")
+  })
+}
+
 // ## Acknowledging and withdrawing
 
 test "a match is sent to each new watcher until it's acknowledged" {
