@@ -111,3 +111,59 @@ test "spaces and marks around a name make no difference to how it's compared" (
     }
   }
 }
+
+// ## Shortened words
+
+// Some of these begin others, and some are inside others or at their end.
+table Part | written: Str | bare: Str  | is_particle: Bool {
+  a        | "A"          | "a"        | false
+  abram    | "ABRAM"      | "abram"    | false
+  b        | "b"          | "b"        | false
+  ben      | "ben"        | "ben"      | true
+  benjamin | "Benjamin"   | "benjamin" | false
+  ch       | "Ch"         | "ch"       | false
+  chaja    | "Chaja"      | "chaja"    | false
+  l        | "Ł"          | "l"        | false
+  laja     | "Łaja"       | "laja"     | false
+  lejb     | "Lejb"       | "lejb"     | false
+  n        | "N"          | "n"        | false
+  nee      | "née"        | "nee"      | true
+  ram      | "Ram"        | "ram"      | false
+}
+
+// What follows a word.
+table Gap   | written: Str | has_period: Bool {
+  space     | " "          | false
+  dash      | "-"          | false
+  comma     | ", "         | false
+  period    | "."          | true
+  spaced    | " . "        | true
+  bracketed | "].["        | true
+}
+
+type Parts = List<(Part, Gap)> where 1 <= it.size <= 3
+
+fn name_from(parts: Parts) -> Name {
+  parts.map(((part, gap)) => part.written + gap.written).join("")
+}
+
+// Whether a shortened word of `short` begins a word of `long` that isn't a particle.
+fn model_begins_a_word(short: Parts, long: Parts) -> Bool {
+  short.any(((part, gap)) => {
+    (part.bare.size == 1 or gap.has_period)
+      and long.any(((other, _)) => not other.is_particle and other.bare.starts_with(part.bare))
+  })
+}
+
+test "given names agree if a shortened word of either begins any word of the other" (
+  a: Parts,
+  b: Parts,
+) {
+  lexicon = samples.lexicon()
+  if model_begins_a_word(a, b) or model_begins_a_word(b, a) {
+    expect likeness(
+      lexicon.term(:given_name, name_from(a)),
+      lexicon.term(:given_name, name_from(b)),
+    ) is not none
+  }
+}
