@@ -21,9 +21,6 @@
 - **Should someone who knows the languages check the sample rules?** They give "Хая" no code in
   common with "Chaja", nor "Иоффе" with "Jofe", so such entries are missed. More rules in the file
   would mend that. The spec has the rules supplied, so they're left as samples.
-- **Should initials stand for any word of a given name?** They're compared only with its start, so
-  "S." and "Ch. S." both conflict with "Chaja Sura". Listing "Chaja" and "Sura" as two given names
-  lets either initial agree. Comparing word by word would bring more leads.
 
 ## Rules that must always hold
 1. I get every name exactly as it was transcribed.
@@ -34,6 +31,10 @@
    of the rules and under any former surname, I'm told of it.
 6. A match waits for me until I acknowledge it or withdraw its inquiry, even if I'm away for years
    or the broker loses power.
+7. A given name never conflicts with one that has its initial or its shortened form, in any word,
+   particles aside.
+8. Under the same rule files, a new version of the broker still matches the people that the last
+   one did.
 
 ## Other rules
 - An entry is never changed or removed, so a correction is published under a new id. To change an
@@ -44,6 +45,11 @@
 - A field that the broker doesn't know is refused, and not skipped.
 - A name with no letters, such as "?", counts as missing. Within a name, anything but a letter is
   ignored, so a mark for an illegible letter isn't a wildcard.
+- Any mark but an apostrophe ends a word, so the "w" of "Ry[w?]ka" is an initial. One shared initial
+  is enough, so "Chaja M." agrees with "Rywka M.". A particle with a period can be short for a name,
+  as "Ben." is for Benjamin.
+- An agreement is explained by the first of these that holds: the same letters, the same town, the
+  sound, the start of the whole name, and the start of a word.
 - A letter that has no sound rule only sounds like itself. One that stands for two, such as "ß", is
   spelled out unless it has a rule of its own, so rules for both "ßt" and "sst" are refused as repeats.
 - The limit on sound codes doesn't touch an inquiry that's already saved, even under new rules.

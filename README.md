@@ -73,7 +73,11 @@ A surname has to agree, current or former on either side. Then either a given na
 most one of the given name, the place and the birth year conflicts. What's missing never conflicts.
 
 - **Names** agree if they have the same letters, whatever the case and accents, or share a sound
-  code, as a whole or in any word. A given name also agrees with an initial or a form such as "Ch.".
+  code, as a whole or in any word.
+- **Given names** also agree if one is an initial or a form such as "Ch." that begins the other, or
+  if a shortened word of either begins any word of the other but a particle. So "Ch. S." and "S."
+  agree with "Chaja Sura". A word is shortened if it has one letter, or if a period comes between it
+  and the next word or the name's end. Surnames and places are never shortened.
 - **Places** agree if they have the same letters, or the table gives them to one town. They also
   agree if they sound alike, unless the table knows them as different towns.
 - **Birth years** agree if they're no further apart than both margins and two years more.

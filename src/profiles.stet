@@ -3,6 +3,7 @@ import ./records { Birth, Name, Person }
 import ./sounds { Sounds }
 import ./spelling
 import ./towns { TownId, Towns }
+import ./word_list { WordList }
 
 // All that the operator supplies for comparing names.
 pub data Lexicon { sounds: Sounds, towns: Towns }
@@ -22,6 +23,10 @@ pub data Term {
   codes: Set<Text>,
   towns: Set<TownId>,
   is_shortened: Bool,
+
+  // Only a given name has these.
+  main_words: WordList,
+  shortened_words: WordList,
 }
 
 // `surnames` has the former ones too. A name with no letters, such as "?", is left out, so that it
@@ -55,7 +60,9 @@ spec fn Lexicon.has_all_codes(self, term: Term) -> Bool {
 
 // Whether its surnames can only be alike by their letters or their codes.
 pub spec fn Profile.has_plain_surnames(self) -> Bool {
-  every term in @surnames { term.towns.is_empty() and not term.is_shortened }
+  every term in @surnames {
+    term.towns.is_empty() and not term.is_shortened and term.shortened_words.words.is_empty()
+  }
 }
 
 pub spec fn Profile.has_surname_key(self, key: Text) -> Bool {
@@ -98,6 +105,7 @@ fn Lexicon.terms(self, kind: Kind, names: [Name]) -> List<Term> {
 fn Lexicon.term(self, kind: Kind, name: Name) -> Term {
   key = spelling.key(name)
   is_place = kind is :place
+  is_given = kind is :given_name
   Term {
     written: name,
     kind,
@@ -108,7 +116,9 @@ fn Lexicon.term(self, kind: Kind, name: Name) -> Term {
       @sounds.codes_by_word(name)
     },
     towns: if is_place { @towns.named(name) } else { Set() },
-    is_shortened: kind is :given_name and (key.char_count() == 1 or ends_in_period(name)),
+    is_shortened: is_given and (key.char_count() == 1 or ends_in_period(name)),
+    main_words: WordList(if is_given { @sounds.main_words(name) } else { [] }),
+    shortened_words: WordList(if is_given { spelling.shortened_words(name) } else { [] }),
   }
 }
 
@@ -123,6 +133,7 @@ pub table Likeness | phrase: Str {
   same_town        | "can be the same town as"
   sounds_alike     | "sounds like"
   same_start       | "begins the same way as"
+  same_word_start  | "has a word that begins the same way as one in"
 }
 
 pub fn likeness(a: Term, b: Term) -> Likeness? {
@@ -133,9 +144,14 @@ pub fn likeness(a: Term, b: Term) -> Likeness? {
   if not a.towns.is_empty() and not b.towns.is_empty() { return none }
 
   if a.codes.has_any(b.codes) { return :sounds_alike }
-  if is_short_for(a, b) or is_short_for(b, a) { :same_start } else { none }
+  if is_short_for(a, b) or is_short_for(b, a) { return :same_start }
+  if begins_a_word(a, b) or begins_a_word(b, a) { :same_word_start } else { none }
 }
 
 fn is_short_for(short: Term, long: Term) -> Bool {
   short.is_shortened and long.spelling.starts_with(short.spelling)
+}
+
+fn begins_a_word(short: Term, long: Term) -> Bool {
+  short.shortened_words.begins_any(long.main_words)
 }

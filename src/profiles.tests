@@ -38,9 +38,18 @@ test "only a given name can be shortened" {
     ("[Ch.]", "Chaim", :same_start),
     ("Ch.", "Lejb", none),
     ("Mo", "Mojżesz", none),
+    ("Ch. S.", "Chaja Sura", :same_word_start),
+    ("Chaja M.", "Rywka M.", :same_word_start),
+    ("Ben. Lejb", "Benjamin", :same_word_start),
+    ("ΚΩΣ. Μ.", "Κωστής", :same_word_start),
+    ("Mo Le.", "Mojżesz", none),
+    ("B.", "ben Abram", :same_start),
+    ("B.", "Mosze ben Abram", none),
   ])
+  check_likenesses(:place, [("N. Targ", "Nowy Sącz", none)])
   check_likenesses(:surname, [
     ("M.", "Moskowicz", none),
+    ("M. Blum", "Moskowicz", none),
     ("Wien", "Vienna", :sounds_alike),
     ("Lemberg", "Lwów", none),
   ])

@@ -91,6 +91,11 @@ pub fn Sounds.codes_by_word(self, name: Str) -> Set<Text> {
   codes
 }
 
+// The keys of a name's words, apart from particles such as "ben".
+pub fn Sounds.main_words(self, name: Str) -> List<Text> {
+  spelling.words(name).map(word => spelling.key(word)).filter(key => not @particles.has(key))
+}
+
 // A name's letters count as one more code, since an accent can change all the others, and Kořínek
 // still has to be found by Korinek.
 pub fn Sounds.codes_and_letters(self, name: Str) -> Set<Text> {

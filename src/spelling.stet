@@ -22,6 +22,14 @@ pub fn words(name: Str) -> List<Text> {
   found
 }
 
+// The keys of the words that have one letter, or that a period follows before any other word.
+pub fn shortened_words(name: Str) -> List<Text> {
+  initials = words(name).filter(word => word.char_count() == 1)
+  pieces = name.split('.').list()
+  before_periods = pieces[..pieces.size - 1].filter_map(piece => words(piece).last())
+  (initials + before_periods).map(word => key(word))
+}
+
 fn is_silent(char: Char) -> Bool {
   char is '\'' | '’' or unicode.category(char) is :nonspacing_mark | :modifier_letter | :format
 }
@@ -30,3 +38,4 @@ expect key(" Łódź ") == "lodz"
 expect key("ROSEN-Blüm") == "rosenblum"
 expect key("[?] ...") == ""
 expect words("Ya'akov  Da\u{328}b-Mu\u{ad}ller") == ["yaakov", "dąb", "muller"]
+expect shortened_words(".Sura [Ch].. Æ Mo Łaj.") == ["ae", "ch", "laj"]
