@@ -130,6 +130,32 @@ spec fn sound_alike(lexicon: Lexicon, a: Name, b: Name) -> Bool {
     and any code in lexicon.sounds.codes_by_word(a) { lexicon.sounds.codes_by_word(b).has(code) }
 }
 
+// **Initials.** If a shortened word of any given name begins a word of any on the other side, the
+// given names agree, whatever other words and names there are.
+pub proof fn a_shortened_word_never_conflicts(
+  lexicon: Lexicon,
+  asked: Person,
+  found: Person,
+  names: (Name, Name),
+) {
+  require asked.given_names.has(names.0) and found.given_names.has(names.1)
+  require shortens_a_word(lexicon, names.0, names.1) or shortens_a_word(lexicon, names.1, names.0)
+
+  claim compare(lexicon.profile(asked), lexicon.profile(found)).given_name is :agrees
+
+  (a, b) = (lexicon.profile(asked), lexicon.profile(found))
+  prove any term in a.given_names { term.written == names.0 }
+  prove any term in b.given_names { term.written == names.1 }
+}
+
+spec fn shortens_a_word(lexicon: Lexicon, short: Name, long: Name) -> Bool {
+  not spelling.key(short).is_empty()
+    and not spelling.key(long).is_empty()
+    and any start in spelling.shortened_words(short) {
+      any word in lexicon.sounds.main_words(long) { word.starts_with(start) }
+    }
+}
+
 // This is why the index of surnames misses no match.
 pub proof fn a_match_shares_a_surname_key(asked: Profile, found: Profile) {
   require asked.has_plain_surnames() and found.has_plain_surnames()

@@ -46,6 +46,9 @@ pub fn Lexicon.profile(self, person: Person) -> Profile {
   claim every term in result.given_names { @has_all_codes(term) }
   claim result.has_plain_surnames()
 
+  // **Initials.** Each given name has its shortened words, and each word that they might begin.
+  claim every term in result.given_names { @has_all_words(term) }
+
   Profile {
     surnames: @terms(:surname, [person.surname]) + @terms(:former_surname, person.former_surnames),
     given_names: @terms(:given_name, person.given_names),
@@ -56,6 +59,11 @@ pub fn Lexicon.profile(self, person: Person) -> Profile {
 
 spec fn Lexicon.has_all_codes(self, term: Term) -> Bool {
   identical(term.codes, @sounds.codes_by_word(term.written)) and term.towns.is_empty()
+}
+
+spec fn Lexicon.has_all_words(self, term: Term) -> Bool {
+  (every word in spelling.shortened_words(term.written) { term.shortened_words.words.has(word) })
+    and every word in @sounds.main_words(term.written) { term.main_words.words.has(word) }
 }
 
 // Whether its surnames can only be alike by their letters or their codes.

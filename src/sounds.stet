@@ -93,6 +93,11 @@ pub fn Sounds.codes_by_word(self, name: Str) -> Set<Text> {
 
 // The keys of a name's words, apart from particles such as "ben".
 pub fn Sounds.main_words(self, name: Str) -> List<Text> {
+  // **Initials.** No other word is left out.
+  claim every word in spelling.words(name) {
+    @particles.has(spelling.key(word)) or result.has(spelling.key(word))
+  }
+
   spelling.words(name).map(word => spelling.key(word)).filter(key => not @particles.has(key))
 }
 
