@@ -473,6 +473,8 @@ test "a double name is found by the initials of either of its words" {
     }
 
     for name in ["R. L.", "Su"] { expect sent_for(name, schwartz_of_wien(name)) == "" }
+    expect sent_for("Хая", schwartz_of_wien("Хая"))
+      .contains("The entry's given name “Хая” sounds like the inquiry's given name “Chaja Sura”.")
   })
 }
 
@@ -499,6 +501,22 @@ test "an initial doesn't stand for a particle" {
     expect reports(with_particle, "surname", "given_name", "place birth_year")
     with_name = sent_for("line-2", named("Mosze Ber", "Adler"))
     expect reports(with_name, "surname given_name", "", "place birth_year")
+  })
+}
+
+fn surnamed(surname: Str) -> Text { `{"surname":"` + surname + `"}` }
+
+test "a surname is found in another script or spelling" {
+  with_watcher(() => {
+    for (id, name) in [("d", "Goldstein"), ("e", "Иоффе"), ("f", "Kohn")] {
+      expect register("ann", id, surnamed(name)) == ok
+    }
+
+    for (name, sent) in [("Гольдштейн", "d/1"), ("Jofe", "e/2"), ("Cohen", "f/3")] {
+      expect matches_in(sent_for(name, surnamed(name)).lines()) == [sent]
+    }
+
+    expect sent_for("Goldberg", surnamed("Goldberg")) == ""
   })
 }
 

@@ -53,6 +53,24 @@ test "a name is recognized across languages, scripts and ways of dividing it" {
   }
 }
 
+test "everyday spellings of a name sound alike" {
+  (a, b) = each(
+    ("Chaja", "Хая"),
+    ("Haya", "Хая"),
+    ("Majer", "Маер"),
+    ("Bojarski", "Боярский"),
+    ("Josef", "Иосиф"),
+    ("Jofe", "Иоффе"),
+    ("Goldstein", "Гольдштейн"),
+    ("Rotsztajn", "Ротштейн"),
+    ("Kohn", "Cohen"),
+    ("Ester", "Esther"),
+    ("Itzhak", "Yitzhak"),
+  )
+  sounds = samples.sounds()
+  expect sound_alike(sounds, a, b) and sound_alike(sounds, b, a)
+}
+
 test "a name that branches at every letter has few codes" {
   expect samples.sounds().codes("cj".repeat(100)).size < 200
 }
