@@ -71,6 +71,45 @@ test "everyday spellings of a name sound alike" {
   expect sound_alike(sounds, a, b) and sound_alike(sounds, b, a)
 }
 
+// Each list has ways to write the same sounds. The rules don't mind if a name mixes scripts.
+const name_starts: List<List<Text>> = [
+  ["I", "Yi", "И"],
+  ["Je", "Ye", "Ie", "Е", "Ие"],
+  ["Jo", "Yo", "Io", "Ио", "Іо"],
+  ["Ju", "Yu", "Iu", "Ю", "Иу"],
+  ["Cha", "Ha", "Ха"],
+]
+
+const name_middles: List<List<Text>> = [
+  ["aja", "aya", "ая"],
+  ["aje", "aye", "ае", "ає", "айе"],
+  ["aju", "ayu", "аю"],
+  ["eja", "eya", "ея"],
+  ["eje", "eye", "ее", "ейе", "эйе"],
+  ["oja", "oya", "оя"],
+  ["ojo", "oyo", "оё"],
+  ["uje", "uye", "уе"],
+  ["ahe", "ah", "аэ"],
+  ["ohe", "oh", "оэ"],
+  ["este", "esthe", "есте"],
+  ["odste", "odszte", "odshte", "odschte", "одште"],
+  ["otste", "otszte", "otshte", "otschte", "othste", "отште"],
+  ["odsche", "odsze", "odshe", "одше"],
+  ["otschi", "otszi", "otshi", "отши"],
+]
+
+test "made-up names sound alike, however each of their parts is spelled" {
+  sounds = samples.sounds()
+  for starts in name_starts {
+    for middles in name_middles {
+      names = starts.flat_map(start => middles.map(middle => "{start}l{middle}n"))
+      for a in names {
+        expect (a, names.filter(b => not sound_alike(sounds, a, b))) == (a, [])
+      }
+    }
+  }
+}
+
 test "a name that branches at every letter has few codes" {
   expect samples.sounds().codes("cj".repeat(100)).size < 200
 }
