@@ -18,9 +18,6 @@
   much more than the samples would need more. Even so, a hostile caseworker can take about 800 MB and
   add 90 s to a start. Fewer inquiries or shorter names would lower that. Once memory is full, nobody
   can register, and an entry that matches very many inquiries resets its archivist's connection.
-- **Should someone who knows the languages check the sample rules?** They give "Хая" no code in
-  common with "Chaja", nor "Иоффе" with "Jofe", so such entries are missed. More rules in the file
-  would mend that. The spec has the rules supplied, so they're left as samples.
 
 ## Rules that must always hold
 1. I get every name exactly as it was transcribed.
@@ -52,6 +49,8 @@
   sound, the start of the whole name, and the start of a word.
 - A letter that has no sound rule only sounds like itself. One that stands for two, such as "ß", is
   spelled out unless it has a rule of its own, so rules for both "ßt" and "sst" are refused as repeats.
+- The shipped sound rules only gain readings. src/first_sounds.json has the first ones, for the test
+  of that. A new branch can change an agreement's wording, so that "El." sounds like "Eliahu".
 - The limit on sound codes doesn't touch an inquiry that's already saved, even under new rules.
 - Unless the table has the whole of a place, it's looked up without what follows a comma, a slash or
   an opening parenthesis.

@@ -88,6 +88,9 @@ the sounds of its `letters` at the start of a word, before a vowel and elsewhere
 list is a branch, and `""` is silence. A code keeps its first `code_length` digits, and `particles`
 such as "van" don't count as words by themselves. Both files are samples, to replace with your own.
 
+No table finds every spelling. These sound rules still miss some, such as "Иаков" for Jakob, and have
+none for Hebrew script. Have them checked by someone who knows the languages.
+
 An accent counts only if the file has it. A rule such as "šč" fits those letters as they're written.
 Where none does, they're tried without their accents, apart from any letter that has its own rule.
 

@@ -110,6 +110,20 @@ test "made-up names sound alike, however each of their parts is spelled" {
   }
 }
 
+// A rule for more letters takes them from the shorter rules, so adding one can lose a reading.
+const first_sounds_file: [u8] = embed "first_sounds.json"
+
+test "the shipped rules keep every reading of the first ones that were shipped" {
+  set_time_limit(120s)
+  (first, sounds) = (Sounds(json.decode_strict<RuleFile>(first_sounds_file)), samples.sounds())
+  (letters, longest) = each(("aeijuy", 6), ("abcdhstz", 5), ("абеийуя", 6), ("еёєіїйою", 4))
+  var words: List<Text> = [""]
+  for _ in 0..longest {
+    words = words.flat_map(word => letters.char_list().map(letter => "{word}{letter}"))
+    expect words.first_where(word => not sounds.codes(word).has_all(first.codes(word))) is none
+  }
+}
+
 test "a name that branches at every letter has few codes" {
   expect samples.sounds().codes("cj".repeat(100)).size < 200
 }
