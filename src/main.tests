@@ -251,6 +251,15 @@ test "of two different inquiries that are sent at once with one id, only one is 
   })
 }
 
+test "an inquiry is refused for the codes of its given names" {
+  with_broker(() => {
+    sign_in("ann")
+    names = List.filled(8, Text("cjrsdcjrsl cjrsmcjrsd"))
+    person = `{"surname":"Lewin","given_names":` + json.encode(names) + "}"
+    expect error_code(register("ann", "g", person)) == "invalid"
+  })
+}
+
 // ## Matches
 
 // Ann asks about Chaja as case-1, and Ida is ready to publish.

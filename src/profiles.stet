@@ -88,6 +88,9 @@ spec fn has_just(terms: [Term], names: [Name]) -> Bool {
 
 // Each code takes memory, and time to compare. A name can have hundreds, if it's made to branch.
 pub fn Profile.code_count(self) -> Int {
+  // **Size.** Every name counts, of whatever kind.
+  claim result == (@surnames + @given_names + @places).sum(term => term.codes.size)
+
   count_codes(@surnames) + count_codes(@given_names) + count_codes(@places)
 }
 

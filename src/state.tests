@@ -1,7 +1,9 @@
+import json
 import random
 import ./protocol { Refusal }
 import ./records { Name }
 import ./samples
+import ./sounds { RuleFile, Sounds }
 
 fn inquiry(number: Int) -> Inquiry {
   Inquiry { id: number.zero_pad(4), person: Person { surname: "Szwarc" } }
@@ -183,6 +185,37 @@ test "an inquiry whose names branch thousands of ways is refused, and the fulles
     id: "huge",
     person: branching_person(),
   }) fails Refusal { code: :invalid, .. }
+}
+
+// The name "a" has 100 codes: a branch for each of 99 sounds, and its letter. "b" has 101.
+fn counting_lexicon() -> Lexicon {
+  rules = [("a", 99), ("b", 100)].map(((letter, count)) => {
+    branches = json.encode(List.filled_by(count, i => "{i}"))
+    "\{\"letters\":[\"{letter}\"],\"at_start\":{branches},"
+      + `"before_vowel":[""],"elsewhere":[""]}`
+  })
+
+  file = `{"code_length":2,"vowels":"","rules":[` + rules.join(",") + "]}"
+  Lexicon { ..samples.lexicon(), sounds: Sounds(json.decode_strict<RuleFile>(file)) }
+}
+
+test "an inquiry may have 500 codes and not 501, whichever kinds of name have them" {
+  (lexicon, ann) = (counting_lexicon(), access.caseworker("ann"))
+  var state = State {}
+  for given in 0..=4 {
+    for former in 0..=4 - given {
+      person = Person {
+        given_names: List.filled(given, "a"),
+        surname: "a",
+        former_surnames: List.filled(former, "a"),
+        places: List.filled(4 - given - former, "a"),
+      }
+
+      state.register(lexicon, ann, Inquiry { id: "{given} {former}", person })
+      over = Inquiry { id: "over", person: Person { ..person, surname: "b" } }
+      expect state.register(lexicon, ann, over) fails Refusal { code: :invalid, .. }
+    }
+  }
 }
 
 test "a saved inquiry that has too many codes by today's rules goes on matching" {
