@@ -513,6 +513,14 @@ test "an initial doesn't stand for a particle" {
   })
 }
 
+test "an initial doesn't stand for a letter inside a name" {
+  with_watcher(() => {
+    expect register("ann", "h", named("Chaja", "Katz")) == ok
+    line = sent_for("line-1", named("A.", "Katz"))
+    expect reports(line, "surname", "given_name", "place birth_year")
+  })
+}
+
 fn surnamed(surname: Str) -> Text { `{"surname":"` + surname + `"}` }
 
 test "a surname is found in another script or spelling" {

@@ -164,15 +164,30 @@ fn model_begins_a_word(short: Parts, long: Parts) -> Bool {
   })
 }
 
-test "given names agree if a shortened word of either begins any word of the other" (
+// Whether the whole of `short` is shortened, and begins the whole of `long`.
+fn model_begins_the_name(short: Parts, long: Parts) -> Bool {
+  start = short.map(((part, _)) => part.bare).join("")
+  (start.size == 1 or short[short.size - 1].1.has_period)
+    and long.map(((part, _)) => part.bare).join("").starts_with(start)
+}
+
+test "given names that don't sound alike agree just if a shortened name or word is a start" (
   a: Parts,
   b: Parts,
 ) {
   lexicon = samples.lexicon()
-  if model_begins_a_word(a, b) or model_begins_a_word(b, a) {
-    expect likeness(
-      lexicon.term(:given_name, name_from(a)),
-      lexicon.term(:given_name, name_from(b)),
-    ) is not none
+  (x, y) = (lexicon.term(:given_name, name_from(a)), lexicon.term(:given_name, name_from(b)))
+  expected: Likeness? = if x.spelling == y.spelling {
+    :same_letters
+  } else if x.codes.has_any(y.codes) {
+    :sounds_alike
+  } else if model_begins_the_name(a, b) or model_begins_the_name(b, a) {
+    :same_start
+  } else if model_begins_a_word(a, b) or model_begins_a_word(b, a) {
+    :same_word_start
+  } else {
+    none
   }
+
+  expect likeness(x, y) == expected
 }
