@@ -537,6 +537,13 @@ test "a surname is found in another script or spelling" {
   })
 }
 
+test "a word of a surname is found across a curly apostrophe" {
+  with_watcher(() => {
+    expect register("ann", "i", surnamed("Jakob")) == ok
+    expect matches_in(sent_for("line-1", surnamed("Ben Ya’akov")).lines()) == ["i/1"]
+  })
+}
+
 // ## Acknowledging and withdrawing
 
 test "a match is sent to each new watcher until it's acknowledged" {

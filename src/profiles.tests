@@ -121,6 +121,23 @@ test "spaces and marks around a name make no difference to how it's compared" (
   }
 }
 
+// These are a straight, a curly and a modifier apostrophe, a soft hyphen, and an accent that has no
+// combined form.
+test "an apostrophe or a silent mark anywhere in a name makes no difference to how it's compared" {
+  lexicon = samples.lexicon()
+  mark = each("'", "’", "\u{2bc}", "\u{ad}", "\u{359}")
+  for name in ["Ben Yaakov", "Ch. S.", "Lwów, Poland"] {
+    for at in 0..=name.char_count() {
+      var chars = name.char_list().map(char => "{char}")
+      chars.insert(at, mark)
+      for kind in Kind.all {
+        expect Term { ..lexicon.term(kind, chars.join("")), written: name }
+          == lexicon.term(kind, name)
+      }
+    }
+  }
+}
+
 // ## Shortened words
 
 // Some of these begin others, and some are inside others or at their end.
