@@ -1,23 +1,9 @@
 # Notes
 
 ## Open questions
-- **Should a new inquiry search the entries that are already published?** The spec speaks only of
-  newly transcribed entries, so it doesn't. A page that was published a minute before the inquiry
-  was registered is never sent.
-- **How much may conflict in a possible match?** The spec doesn't say. Since a missed relative costs
-  more than a false lead, a surname has to agree, and then either a given name agrees too or no more
-  than one thing conflicts. A common surname will bring many leads.
-- **What about a person with no known surname,** such as a hidden child? Matching starts from a
-  surname, so such an inquiry or entry is refused, and isn't kept where it could never match.
-- **Does rule 4 cover how long a reply takes?** An entry that matches many inquiries is slower to
-  publish, and holds up other changes, so someone who times replies could guess that a name is asked
-  about. Over 2,000 tries each, an archivist's median wait was 256 µs with no match, 273 µs with one
-  and 610 µs with 50. A caseworker's own `register` showed no difference. Hiding it would mean
-  delaying every reply, so the broker doesn't.
-- **How much may one caseworker cost?** An inquiry may have 500 sound codes, and rules that branch
-  much more than the samples would need more. Even so, a hostile caseworker can take about 800 MB and
-  add 90 s to a start. Fewer inquiries or shorter names would lower that. Once memory is full, nobody
-  can register, and an entry that matches very many inquiries resets its archivist's connection.
+- **Is ‘ an apostrophe?** It's often written in names such as "Ya‘akov", but only ' and ’ are taken
+  for one, so "Ben Ya‘akov" misses Jakob. Joining those words would lose the matches that each half
+  has today, against rule 8, so it still ends a word.
 
 ## Rules that must always hold
 1. I get every name exactly as it was transcribed.
@@ -38,13 +24,14 @@
   inquiry, withdraw it and register it again.
 - An id that's sent again with different details is refused. Acknowledging or withdrawing something
   a second time gets `not_found`.
+- An inquiry or an entry with no readable surname, current or former, is refused.
 - An archivist isn't told whether an entry matched.
 - A field that the broker doesn't know is refused, and not skipped.
 - A name with no letters, such as "?", counts as missing. Within a name, anything but a letter is
   ignored, so a mark for an illegible letter isn't a wildcard.
-- Any mark but an apostrophe ends a word, so the "w" of "Ry[w?]ka" is an initial. One shared initial
-  is enough, so "Chaja M." agrees with "Rywka M.". A particle with a period can be short for a name,
-  as "Ben." is for Benjamin.
+- Any punctuation but an apostrophe ends a word, so the "w" of "Ry[w?]ka" is an initial. One shared
+  initial is enough, so "Chaja M." agrees with "Rywka M.". A particle with a period can be short for
+  a name, as "Ben." is for Benjamin.
 - An agreement is explained by the first of these that holds: the same letters, the same town, the
   sound, the start of the whole name, and the start of a word.
 - A letter that has no sound rule only sounds like itself. One that stands for two, such as "ß", is

@@ -72,6 +72,8 @@ Each `watch` sends it again, until she acknowledges it:
 A surname has to agree, current or former on either side. Then either a given name agrees too, or at
 most one of the given name, the place and the birth year conflicts. What's missing never conflicts.
 
+A new inquiry doesn't search the entries that are already published. It only gets later ones.
+
 - **Names** agree if they have the same letters, whatever the case and accents, or share a sound
   code, as a whole or in any word.
 - **Given names** also agree if one is an initial or a form such as "Ch." that begins the other, or
@@ -125,7 +127,7 @@ are about calls that return.
 - Only tested: signing in, how many parts a withdrawal takes, and that the bytes on the wire are the
   same too.
 - Not hidden: how long a reply takes, and a refusal for want of memory or disk, which everyone
-  shares.
+  shares. An entry that matches many inquiries is slower to publish.
 
 **5. Names that sound alike.**
 - Proved: every rule in the file is loaded, and a name that has just its letters finds it. No longer
@@ -137,8 +139,8 @@ are about calls that return.
   and the steps that make the profiles at startup skip none.
 - Checked at every change: no entry is published until there are as many profiles as inquiries.
 - Only tested: that startup runs all of those steps, reducing a name to its letters and words,
-  trying a rule without accents, the vowels, the towns, initials, and how many conflicts a match may
-  have.
+  trying a rule without accents, the vowels, the towns, which spellings the shipped rules find, and
+  how many conflicts a match may have.
 
 **6. Waiting.**
 - Proved: publishing, registering and restoring the profiles remove no match. Acknowledging removes
@@ -152,12 +154,29 @@ are about calls that return.
   fetching batch after batch, sending the rest at the end of a client's input, recognizing an entry
   that's sent again, and surviving crashes.
 
-It's also proved that no inquiry is registered with over 500 codes, and that a valid inquiry, entry,
-acknowledgment or withdrawal is accepted, unless its id is taken or not found, it has too many codes
-or the caseworker's quota is full. That it then passes the two checks that are made at every change
-is only tested, and so is counting the codes.
+**7. Initials.**
+- Proved: if a word that was found to be shortened, in any given name on either side, begins a word
+  of one on the other side that isn't a particle, the given names agree.
+- Only tested: finding the words and which of them are shortened, a name that's shortened as a whole,
+  and that nothing but a start agrees in these ways.
+
+**8. Earlier matches.**
+- Only tested, by examples and by models of the rules. Another test compares the shipped sound rules
+  with the first ones on short words, and finds that no reading is lost.
+
+It's also proved that no inquiry is registered with over 500 codes among all its names, and that a
+valid inquiry, entry, acknowledgment or withdrawal is accepted, unless its id is taken or not found,
+it has too many codes or the caseworker's quota is full. That it then passes the two checks that are
+made at every change is only tested.
+
+## What it costs
 
 With 100,000 inquiries, the broker took 200 MB, started in a few seconds and published about 900
 entries a second. An entry that matched all of them held up other changes for 0.7 s. One
 caseworker's full quota of inquiries with 25 names of 200 bytes took 500 MB, and added 20 s to a
-start. With names made of ligatures that stand for many letters, it was 800 MB and 90 s.
+start. With names made of ligatures that stand for many letters, it was 800 MB and 90 s. Given
+names of 66 initials each take about 220 MB more than they otherwise would, and held up an entry
+like them for 0.4 s. Names that are made to branch at every letter take 0.6 s for one person.
+
+The limits allow all that because caseworkers are trusted staff. Once memory is full, nobody can
+register, and an entry that matches very many inquiries resets its archivist's connection.
