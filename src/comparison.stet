@@ -120,7 +120,7 @@ pub proof fn people_whose_names_sound_alike_match(
   prove any term in a.surnames { term.written == surnames.0 }
   prove any term in b.surnames { term.written == surnames.1 }
   prove any term in a.given_names { term.written == given_names.0 }
-  prove any term in b.given_names { term.written == given_names.1 }
+  prove any term in b.given_names { term.written == given_names.1 }  // So all four have a term.
   a_name_that_sounds_alike_is_a_match(a, b)
 }
 

@@ -414,6 +414,7 @@ fn State.inquiries_matching(self, found: Profile) -> List<InquiryKey> {
   var compared = Set<InquiryKey>(), matching = List<InquiryKey>()
   surnames = found.surname_keys().keys()
   for at, surname in surnames {
+    // Only matches are kept, and none that was compared is left out.
     invariant every key in matching { @is_match(key, found) }
     invariant every key in compared {
       if @is_match(key, found) { matching.has(key) }
