@@ -157,8 +157,8 @@ are about calls that return.
 **7. Initials.**
 - Proved: if a word that was found to be shortened, in any given name on either side, begins a word
   of one on the other side that isn't a particle, the given names agree.
-- Only tested: finding the words and which of them are shortened, a name that's shortened as a whole,
-  and that nothing but a start agrees in these ways.
+- Only tested: finding the words, telling which are shortened or are particles, a name that's
+  shortened as a whole, and that nothing but a start agrees in these ways.
 
 **8. Earlier matches.**
 - Only tested, by examples and by models of the rules. Another test compares the shipped sound rules
