@@ -1,9 +1,7 @@
 # Notes
 
 ## Open questions
-- **Is ‘ an apostrophe?** It's often written in names such as "Ya‘akov", but only ' and ’ are taken
-  for one, so "Ben Ya‘akov" misses Jakob. Joining those words would lose the matches that each half
-  has today, against rule 8, so it still ends a word.
+None.
 
 ## Rules that must always hold
 1. I get every name exactly as it was transcribed.
@@ -18,6 +16,10 @@
    particles aside.
 8. Under the same rule files, a new version of the broker still matches the people that the last
    one did.
+9. Once my inquiry is confirmed, I get the same matches with the same reports, under the same rule
+   files, whether it or the entries came first.
+10. A match that I acknowledge never comes back, unless I withdraw its inquiry.
+11. Nothing that anyone else is sent depends on my searches or my acknowledgments.
 
 ## Other rules
 - An entry is never changed or removed, so a correction is published under a new id. To change an
@@ -42,10 +44,19 @@
 - Unless the table has the whole of a place, it's looked up without what follows a comma, a slash or
   an opening parenthesis.
 - The rule files and the tokens are read at startup. New rules apply to every standing inquiry, but
-  only for entries that come later. A match that was waiting is still sent, with a report by the new
-  rules.
+  to earlier entries only once it's searched again. A match that was waiting is still sent, with a
+  report by the new rules, and no search removes it.
+- A search's `entries` and `waiting` are counted as it finishes. So they include what was published
+  during it, and `added` doesn't.
+- A connection is sent no matches while its own search runs. They follow the reply.
+- A `register` or a `search` that fails once it has saved something gets `unconfirmed`. The inquiry
+  then stands, and gets new entries.
 - Inquiries belong to a caseworker's name, and go on collecting matches while that name has no token.
 - A withdrawal that's cut short may have removed some of the matches while the inquiry still stands.
-  A withdrawn inquiry can stay in the store's files for a day.
+  It has ended any search that was running, and forgotten no acknowledgment. A new search brings
+  those matches back.
+- A withdrawn inquiry can stay in the store's files for a day. If the withdrawal was cut short at its
+  very end, its id and the numbers that were acknowledged stay until that id is withdrawn or
+  registered again.
 - A connection is closed after a failed sign-in, a line that isn't JSON, or ten idle minutes. One
   that's watching may stay idle forever.
