@@ -13,12 +13,16 @@ import server/saved_state_disk
 import ./access { Staff }
 import ./profiles { Lexicon }
 import ./sounds { RuleFile, Sounds }
-import ./state { InquiryKey, database }
+import ./state { InquiryKey, MatchKey, database }
 import ./talk
 import ./towns { TownFile, Towns }
 
 // **Waiting.** Once it has started, only a client's request changes anything, so nothing expires.
-claim never uses saved_state.Database.change except [talk.carry_out, restore_profiles]
+claim never uses saved_state.Database.change except [
+  talk.carry_out,
+  restore_profiles,
+  queue_old_matches,
+]
 
 data Options is cli.Cli {
   listen: net.Address,  // where clients connect
@@ -40,6 +44,7 @@ fn main() {
   lexicon = read_lexicon(options)
   with saved_state.Store = saved_state_disk.open_in(database, options.data.path(), store_options) {
     database.upkeep().run(() => {
+      queue_old_matches()
       restore_profiles(lexicon)
       serve(options.listen, staff, lexicon)
     })
@@ -56,6 +61,14 @@ fn read_lexicon(options: Options) -> Lexicon {
   }
 
   Lexicon { sounds, towns: Towns(settings.json_file<TownFile>(options.towns.path())) }
+}
+
+fn queue_old_matches() {
+  var after: MatchKey? = none
+  loop {
+    after = database.change(rules.no_caller(), (state, _) => state.queue_old_matches(after))
+    if after is none { return }
+  }
 }
 
 fn restore_profiles(lexicon: Lexicon) {

@@ -12,7 +12,9 @@ import ./samples
 with scenarios
 
 // Ann and Bo are caseworkers, and Ida and Jan are archivists.
-fn with_broker(scene: fn()) {
+fn with_broker(scene: fn()) { with_broker_on([], scene) }
+
+fn with_broker_on(data: [(Str, [u8])], scene: fn()) {
   settings: List<Str> = [
     "CASEWORKERS=ann:ann-0123456789abcdef,bo:bo-0123456789abcdef",
     "ARCHIVISTS=ida:ida-0123456789abcdef,jan:jan-0123456789abcdef",
@@ -25,7 +27,7 @@ fn with_broker(scene: fn()) {
     ("sounds.json", samples.sounds_file),
     ("towns.json", samples.towns_file),
   ]
-  scenarios.run(main, settings: settings, files: files, scene)
+  scenarios.run(main, settings: settings, files: files + data, scene)
 }
 
 // Sends a request on the named connection, which stays open, and returns the lines that come back.
@@ -598,6 +600,28 @@ test "whatever fails, an inquiry is withdrawn with its match or keeps it and goe
     } else {
       expect reply != ok and watch("ann 1") == ["case-1/1", "case-1/2"]
     }
+  })
+}
+
+// ## Existing data
+
+// The last broker that couldn't search wrote this. Bo registered "y" and "x", both Kohn. Then came
+// entry 1, Kohn, Ann's "e", Cohen, and entry 2, Kon.
+const old_journal: [u8] = embed "before_searches.journal"
+
+fn with_old_data(scene: fn()) { with_broker_on([("data/state.1", old_journal)], scene) }
+
+test "an old folder's matches wait in their order, ahead of any new one" {
+  with_old_data(() => {
+    expect watch("bo") == ["x/1", "y/1", "x/2", "y/2"]
+    expect acknowledge("bo", "y", 1) == ok
+    power_loss()
+    start([])
+    sign_in("ida")
+    expect publish("ida", "line-3", surnamed("Kohn")) == published(3)
+    expect watch("bo again") == ["x/1", "x/2", "y/2", "x/3", "y/3"]
+    expect withdraw("bo again", "x") == ok
+    expect watch("bo 1") == ["y/2", "y/3"]
   })
 }
 

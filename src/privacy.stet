@@ -16,8 +16,12 @@ spec fn look_alike_to(name: Text, a: State, b: State) -> Bool {
   (every number: EntryNumber { a.entries.row(number) == b.entries.row(number) })
     and a.inquiries.count_in(:under(name)) == b.inquiries.count_in(:under(name))
     and (every id: Id { a.inquiries.row((name, id)) == b.inquiries.row((name, id)) })
-    and every key: MatchKey {
-      if key.0 == name { a.is_waiting(key) == b.is_waiting(key) }
+    and a.turns.row(name) == b.turns.row(name)
+    and (every key: MatchKey {
+      if key.0 == name { a.matches.row(key) == b.matches.row(key) }
+    })
+    and every key: QueueKey {
+      if key.0 == name { (a.queue.row(key) is none) == (b.queue.row(key) is none) }
     }
 }
 
@@ -129,42 +133,34 @@ pub fn watching_tells_nothing(
   in_a = a.matches_after(caller, position, limit)
   in_b = b.matches_after(caller, position, limit)
   prove if look_alike_to(caller.name, a, b) { in_a == in_b } by {
-    later_a = a.matches.all().after(position.key(caller.name)).rows_left()
-    later_b = b.matches.all().after(position.key(caller.name)).rows_left()
-    prove every key: MatchKey {
+    later_a = a.queue.all().after(position.key(caller.name)).rows_left()
+    later_b = b.queue.all().after(position.key(caller.name)).rows_left()
+    prove every key: QueueKey {
       if key.0 == caller.name { later_a.has(key) == later_b.has(key) }
     }
 
     prove every waiting in in_a {
-      b.is_waiting((caller.name, waiting.number, waiting.inquiry.id))
-        and later_b.has((caller.name, waiting.number, waiting.inquiry.id))
+      b.is_in_queue_of(caller, waiting.key(caller.name)) and later_b.has(waiting.key(caller.name))
     }
 
     prove every waiting in in_b {
-      a.is_waiting((caller.name, waiting.number, waiting.inquiry.id))
-        and later_a.has((caller.name, waiting.number, waiting.inquiry.id))
+      a.is_in_queue_of(caller, waiting.key(caller.name)) and later_a.has(waiting.key(caller.name))
     }
 
     prove every i in 0..min(in_a.size, in_b.size) {
-      in_a[i].number == in_b[i].number and in_a[i].inquiry.id == in_b[i].inquiry.id
+      in_a[i].key(caller.name) == in_b[i].key(caller.name)
     }
 
     if in_b.get(in_a.size) is some(extra) {
-      prove a.is_waiting((caller.name, extra.number, extra.inquiry.id))
-        and later_a.has((caller.name, extra.number, extra.inquiry.id))
-      prove every i in 0..in_a.size {
-        (in_a[i].number, in_a[i].inquiry.id) < (extra.number, extra.inquiry.id)
-      }
+      prove a.is_in_queue_of(caller, extra.key(caller.name)) and later_a.has(extra.key(caller.name))
+      prove every i in 0..in_a.size { in_a[i].key(caller.name) < extra.key(caller.name) }
 
       prove in_a.size == limit
     }
 
     if in_a.get(in_b.size) is some(extra) {
-      prove b.is_waiting((caller.name, extra.number, extra.inquiry.id))
-        and later_b.has((caller.name, extra.number, extra.inquiry.id))
-      prove every i in 0..in_b.size {
-        (in_b[i].number, in_b[i].inquiry.id) < (extra.number, extra.inquiry.id)
-      }
+      prove b.is_in_queue_of(caller, extra.key(caller.name)) and later_b.has(extra.key(caller.name))
+      prove every i in 0..in_b.size { in_b[i].key(caller.name) < extra.key(caller.name) }
 
       prove in_b.size == limit
     }

@@ -14,29 +14,44 @@ const max_inquiries = 5_000
 const max_codes = 500  // in one inquiry. 25 long Polish names have about half as many.
 const inquiries_per_page = 50
 const profiles_per_change = 50
+const old_matches_per_change = 5_000
 
 // A caseworker's name, and their id for the inquiry.
 pub type InquiryKey = (Text, Id)
 
-// A caseworker's name, an entry and one of their inquiries. So each caseworker's matches are
-// together, oldest first, and no number counts anyone else's.
-type MatchKey = (Text, EntryNumber, Id)
+// A caseworker's name, one of their inquiries and an entry.
+pub type MatchKey = (Text, Id, EntryNumber)
 
-// A match's key says all that's needed. Its report is written when it's sent, which keeps the
-// change small when one entry matches many inquiries.
-data Unacknowledged {}
+// Each caseworker's matches wait in turns, and within a turn by entry and then by inquiry. A new
+// entry has the highest number, so its matches can join the latest turn. An earlier one's need a
+// new turn. No number counts anyone else's.
+pub type Turn = Int where 0 <= it
+type QueueKey = (Text, Turn, EntryNumber, Id)
+
+// A match's report is written when it's sent, which keeps the change small when one entry matches
+// many inquiries.
+data Unacknowledged { turn: Turn = 0 }
+
+// The row of a table whose keys say all that's needed.
+data Mark {}
 
 pub type State {
   // The entries and the matches have no limit, so they're kept on disk.
   entries: store.Table<EntryNumber, Publication, store.OnDisk, EntryIndexes> = store.Table(),
-  matches: store.Table<MatchKey, Unacknowledged, store.OnDisk, MatchIndexes> = store.Table(),
+  matches: store.Table<MatchKey, Unacknowledged, store.OnDisk> = store.Table(),
   inquiries: store.Table<InquiryKey, Person> = store.Table(),
+
+  // The same matches, in the order that they're sent. A proof couldn't see into an index on disk.
+  queue: store.Table<QueueKey, Mark, store.OnDisk> = store.Table(),
+  turns: store.Table<Text, Turn> = store.Table(),  // each caseworker's latest, unless it's 0
 
   // Each inquiry's profile. These depend on the operator's rules, so each start makes them afresh.
   profiles: store.Table<InquiryKey, Profile, store.Unsaved, ProfileIndexes> = store.Table(),
 }
 
-pub State is store.Tables
+pub State is store.Tables { matches as store.key_version(2, by: inquiry_first) }
+
+fn inquiry_first(key: (Text, EntryNumber, Id)) -> MatchKey? { (key.0, key.2, key.1) }
 
 data EntryIndexes { id: store.Index<(Text, Id)> }  // by archivist and id
 
@@ -44,12 +59,6 @@ EntryIndexes is store.Indexes<EntryNumber, Publication> {
   fn add_keys(edit self, _number: EntryNumber, publication: Publication) {
     @id.add_unique((publication.archivist, publication.entry.id))
   }
-}
-
-data MatchIndexes { inquiry: store.Index<InquiryKey> }
-
-MatchIndexes is store.Indexes<MatchKey, Unacknowledged> {
-  fn add_keys(edit self, key: MatchKey, _row: Unacknowledged) { @inquiry.add((key.0, key.2)) }
 }
 
 data ProfileIndexes { surname: store.Index<Text> }
@@ -73,25 +82,45 @@ pub State is saved_state.Stored {
       tx.keeps_rule("a published entry is never changed or removed", entries_are_fixed)
     proved require kept_entries_are_fixed
 
-    // A watcher only looks past the last match that it sent, so it would miss one that came late.
+    // A watcher only looks past the last match that it sent, so it would miss one that came in
+    // earlier, and be sent one again that moved.
     // The entries are read once and not for each match, which made publishing 15% slower.
     newest = newest_number(before.entries)
     is_publishing = after.entries.has(newest + 1)
-    matches_come_with_entries = after.matches.all_changes(
+    matches_come_last = after.matches.all_changes(
       before.matches,
-      ((_, number, _), _, row) => row is none or (is_publishing and number == newest + 1),
+      ((name, _, number), earlier, row) => row is none
+        or (earlier is none
+          and row?.turn == after.turn(name)
+          and (after.turn(name) > before.turn(name) or (is_publishing and number == newest + 1))),
     )
-    kept_matches_come_with_entries =
-      tx.keeps_rule("a match is only saved along with its entry", matches_come_with_entries)
-    proved require kept_matches_come_with_entries
+      and after.turns.all_changes(
+        before.turns,
+        (name, _, _) => after.turn(name) > before.turn(name),
+      )
+    kept_matches_come_last =
+      tx.keeps_rule("a match begins to wait behind all the others", matches_come_last)
+    proved require kept_matches_come_last
+
+    queue_has_the_matches = after.matches.all_changes(
+      before.matches,
+      ((name, id, number), earlier, row) => (row else earlier) is some(waiting)
+        and after.queue.has((name, waiting.turn, number, id)) == (row is not none),
+    )
+      and after.queue.all_changes(
+        before.queue,
+        ((name, turn, number, id), _, row) => (after.matches.get((name, id, number))?.turn == turn)
+          == (row is not none),
+      )
+    tx.guard_rule("the queue has just the matches that are waiting", queue_has_the_matches)
 
     matches_have_inquiries = after.matches.all_changes(
       before.matches,
-      ((name, _, id), _, row) => row is none or after.inquiries.has((name, id)),
+      ((name, id, _), _, row) => row is none or after.inquiries.has((name, id)),
     )
       and after.inquiries.all_changes(
         before.inquiries,
-        (key, _, row) => row is not none or after.matches.count_by(it => it.inquiry, key) == 0,
+        (key, _, row) => row is not none or after.matches.count_under(key) == 0,
       )
     tx.guard_rule("a match is for an inquiry of its own caseworker's", matches_have_inquiries)
 
@@ -130,7 +159,7 @@ pub fn State.register(edit self, lexicon: Lexicon, caseworker: Caseworker, inqui
   claim if (old self).is_profiled(lexicon) { @is_profiled(lexicon) }
 
   // **Waiting.** It changes no match, no entry and no other inquiry.
-  claim identical(@matches, old @matches) and identical(@entries, old @entries)
+  claim identical(self, State { ..old self, inquiries: @inquiries, profiles: @profiles })
   claim @inquiries.differs_only_at(old @inquiries, (caseworker.name, inquiry.id))
 
   // **Size.** It adds no profile of more than 500 codes, since everyone shares the memory.
@@ -185,8 +214,10 @@ pub fn State.withdraw_part(edit self, caseworker: Caseworker, id: Id, limit: Siz
   claim @inquiries.differs_only_at(old @inquiries, (caseworker.name, id))
   claim every key: MatchKey {
     identical(@matches.row(key), (old @matches).row(key))
-      or ((key.0, key.2) == (caseworker.name, id) and not @is_waiting(key))
+      or ((key.0, key.1) == (caseworker.name, id) and not @is_waiting(key))
   }
+
+  claim if (old self).is_queued() { @is_queued() }
 
   // Any standing inquiry can be withdrawn, and it's gone when this says so.
   claim succeeds == ((old @inquiries).row((caseworker.name, id)) is not none)
@@ -195,10 +226,9 @@ pub fn State.withdraw_part(edit self, caseworker: Caseworker, id: Id, limit: Siz
   key: InquiryKey = (caseworker.name, id)
   if not @inquiries.has(key) { fail refusal(:not_found, "you have no inquiry with this id") }
 
-  // A proof can't see what an index on disk finds, so only the entry's number is taken from it.
-  waiting = @matches.all_with_key(it => it.inquiry, key).limit(limit + 1).keys()
-  for (_, number, _) in waiting.first_items(limit) {
-    @matches.remove((caseworker.name, number, id))
+  waiting = @matches.all().under(key).limit(limit + 1).to_list()
+  for ((_, _, number), row) in waiting.first_items(limit) {
+    @remove_match((caseworker.name, id, number), row.turn)
   }
 
   if waiting.size > limit { return false }
@@ -320,7 +350,7 @@ pub fn State.publish(
     every key: MatchKey {
       @is_waiting(key)
         == ((old self).is_waiting(key)
-          or (key.1 == result and @asks_about(lexicon, (key.0, key.2), entry.person)))
+          or (key.2 == result and @asks_about(lexicon, (key.0, key.1), entry.person)))
     }
   }
 
@@ -332,6 +362,7 @@ pub fn State.publish(
     }
   }
 
+  claim if (old self).is_queued() { @is_queued() }
   claim if succeeds and (old @entries).row(result) is not none { identical(self, old self) }
   claim if fails { identical(self, old self) }
 
@@ -389,15 +420,16 @@ fn newest_number(
 }
 
 fn State.add_matches(edit self, number: EntryNumber, inquiries: [InquiryKey]) {
-  claim identical(self, State { ..old self, matches: @matches })
+  claim identical(self, State { ..old self, matches: @matches, queue: @queue })
+  claim if (old self).is_queued() { @is_queued() }
   claim if succeeds {
     every key: MatchKey {
       @is_waiting(key)
-        == ((old self).is_waiting(key) or (key.1 == number and inquiries.has((key.0, key.2))))
+        == ((old self).is_waiting(key) or (key.2 == number and inquiries.has((key.0, key.1))))
     }
   }
 
-  for (name, id) in inquiries { @matches.insert((name, number, id), Unacknowledged {}) }
+  for (name, id) in inquiries { @add_match((name, id, number)) }
 }
 
 fn State.inquiries_matching(self, found: Profile) -> List<InquiryKey> {
@@ -462,20 +494,48 @@ spec fn State.has_surname_key(self, key: InquiryKey, surname: Text) -> Bool {
 
 // ## Matches
 
-pub data Match { inquiry: Inquiry, number: EntryNumber, publication: Publication }
+pub data Match { inquiry: Inquiry, number: EntryNumber, publication: Publication, turn: Turn }
 
 // A place among one caseworker's matches. The default comes before them all.
-pub data Position { last: (EntryNumber, Id)? = none }
+pub data Position { last: (Turn, EntryNumber, Id)? = none }
 
-fn Position.key(self, name: Text) -> MatchKey? {
-  (number, id) = try @last
-  (name, number, id)
+fn Position.key(self, name: Text) -> QueueKey? {
+  (turn, number, id) = try @last
+  (name, turn, number, id)
 }
 
-pub fn Match.position(self) -> Position { Position { last: (@number, @inquiry.id) } }
+pub fn Match.position(self) -> Position { Position { last: (@turn, @number, @inquiry.id) } }
 
-// Returns a caseworker's next matches. An entry's are all saved at once, so a new match always
-// comes after the position of any earlier one.
+fn State.turn(self, name: Text) -> Turn { @turns.get(name) else 0 }
+
+fn State.add_match(edit self, key: MatchKey) {
+  (name, id, number) = key
+  turn = @turn(name)
+  @matches.insert(key, Unacknowledged { turn })
+  @queue.put((name, turn, number, id), Mark {})
+}
+
+fn State.remove_match(edit self, key: MatchKey, turn: Turn) {
+  (name, id, number) = key
+  @matches.remove(key)
+  @queue.remove((name, turn, number, id))
+}
+
+// Queues the next few matches that were saved before there was a queue. They're all in turn 0,
+// which keeps their order. Returns the key to go on after, or none once they're all there.
+pub fn State.queue_old_matches(edit self, after: MatchKey?) -> MatchKey? {
+  // **Waiting.** It changes nothing but the queue.
+  claim identical(self, State { ..old self, queue: @queue })
+
+  if @queue.size() == @matches.size() { return none }
+
+  rows = @matches.all().after(after).limit(old_matches_per_change).to_list()
+  for ((name, id, number), row) in rows { @queue.put((name, row.turn, number, id), Mark {}) }
+  rows.last()?.0
+}
+
+// Returns a caseworker's next matches. A new match always comes after the position of any earlier
+// one.
 pub fn State.matches_after(
   self,
   caseworker: Caseworker,
@@ -485,54 +545,47 @@ pub fn State.matches_after(
   // **Privacy, and names.** Each match is this caseworker's, for an inquiry of their own, and has
   // the entry as it was saved.
   claim every waiting in result {
-    @matches.row((caseworker.name, waiting.number, waiting.inquiry.id)) is not none
+    @queue.row(waiting.key(caseworker.name)) is not none
       and @has_inquiry(caseworker, waiting.inquiry)
       and @entries.row(waiting.number) == waiting.publication
   }
 
   // **Nothing is skipped.** They're the next ones in order, and fewer than `limit` only at the end.
-  // The prover doesn't know that `after` is `>` for keys of three parts, so that's only tested.
-  spec later = @matches.all().after(position.key(caseworker.name)).rows_left()
+  // The prover doesn't know that `after` is `>` for keys of four parts, so that's only tested.
+  spec later = @queue.all().after(position.key(caseworker.name)).rows_left()
   claim result.size <= limit
-  claim every waiting in result {
-    later.has((caseworker.name, waiting.number, waiting.inquiry.id))
-  }
-
+  claim every waiting in result { later.has(waiting.key(caseworker.name)) }
   claim every j in 0..result.size {
     every i in 0..j {
-      (result[i].number, result[i].inquiry.id) < (result[j].number, result[j].inquiry.id)
+      result[i].key(caseworker.name) < result[j].key(caseworker.name)
     }
   }
 
-  claim every key: MatchKey {
-    if @is_waiting(key) and key.0 == caseworker.name and (position.last is none or later.has(key)) {
-      (any waiting in result { waiting.number == key.1 and waiting.inquiry.id == key.2 })
-        or (result.size == limit
-          and every waiting in result { (waiting.number, waiting.inquiry.id) < (key.1, key.2) })
+  claim every key: QueueKey {
+    if @is_in_queue_of(caseworker, key) and (position.last is none or later.has(key)) {
+      (any waiting in result { waiting.key(caseworker.name) == key })
+        or (result.size == limit and every waiting in result { waiting.key(caseworker.name) < key })
     }
   }
 
   var found = List<Match>()
   keys =
-    @matches.all().after(position.key(caseworker.name)).under(caseworker.name).limit(limit).keys()
-  prove every key in keys { key.0 == caseworker.name and @is_waiting(key) }
+    @queue.all().after(position.key(caseworker.name)).under(caseworker.name).limit(limit).keys()
+  prove every key in keys { @is_in_queue_of(caseworker, key) }
   prove every key in keys { later.has(key) }
   prove every j in 0..keys.size {
     every i in 0..j { keys[i] < keys[j] }
   }
 
-  prove every key: MatchKey {
-    if @is_waiting(key) and key.0 == caseworker.name and (position.last is none or later.has(key)) {
+  prove every key: QueueKey {
+    if @is_in_queue_of(caseworker, key) and (position.last is none or later.has(key)) {
       keys.has(key) or (keys.size == limit and every earlier in keys { earlier < key })
     }
   }
 
-  for at, (_, number, id) in keys {
+  for at, (_, turn, number, id) in keys {
     invariant found.size == at
-    invariant every i in 0..at {
-      found[i].number == keys[i].1 and found[i].inquiry.id == keys[i].2
-    }
-
+    invariant every i in 0..at { found[i].key(caseworker.name) == keys[i] }
     invariant every waiting in found {
       @has_inquiry(caseworker, waiting.inquiry)
         and @entries.row(waiting.number) == waiting.publication
@@ -540,7 +593,7 @@ pub fn State.matches_after(
 
     person = @inquiries.get((caseworker.name, id)) else panic("a match's inquiry is kept")
     publication = @entries.get(number) else panic("an entry is never removed")
-    found.push(Match { inquiry: Inquiry { id, person }, number, publication })
+    found.push(Match { inquiry: Inquiry { id, person }, number, publication, turn })
   }
 
   found
@@ -548,21 +601,35 @@ pub fn State.matches_after(
 
 pub fn State.acknowledge(edit self, caseworker: Caseworker, inquiry: Id, entry: EntryNumber) {
   // **Waiting.** Acknowledging a match leaves every other one waiting.
-  claim @matches.differs_only_at(old @matches, (caseworker.name, entry, inquiry))
-  claim identical(self, State { ..old self, matches: @matches })
+  claim @matches.differs_only_at(old @matches, (caseworker.name, inquiry, entry))
+  claim identical(self, State { ..old self, matches: @matches, queue: @queue })
+  claim if (old self).is_queued() { @is_queued() }
 
   // Any waiting match can be acknowledged, and then it's gone.
-  claim succeeds == (old self).is_waiting((caseworker.name, entry, inquiry))
-  claim not @is_waiting((caseworker.name, entry, inquiry))
+  claim succeeds == (old self).is_waiting((caseworker.name, inquiry, entry))
+  claim not @is_waiting((caseworker.name, inquiry, entry))
 
-  key: MatchKey = (caseworker.name, entry, inquiry)
-  if not @matches.has(key) { fail refusal(:not_found, "you have no such match waiting") }
-  @matches.remove(key)
+  key: MatchKey = (caseworker.name, inquiry, entry)
+  waiting = @matches.get(key) else fail refusal(:not_found, "you have no such match waiting")
+  @remove_match(key, waiting.turn)
 }
 
 // ## Terms for the claims
 
 spec fn State.is_waiting(self, key: MatchKey) -> Bool { @matches.row(key) is not none }
+
+// Whether the queue has each waiting match once, and nothing else.
+spec fn State.is_queued(self) -> Bool {
+  every key: QueueKey {
+    (@queue.row(key) is not none) == (@matches.row((key.0, key.3, key.2))?.turn == key.1)
+  }
+}
+
+spec fn State.is_in_queue_of(self, caseworker: Caseworker, key: QueueKey) -> Bool {
+  key.0 == caseworker.name and @queue.row(key) is not none
+}
+
+spec fn Match.key(self, name: Text) -> QueueKey { (name, @turn, @number, @inquiry.id) }
 
 // Whether this person is a possible match for the inquiry. It doesn't read the saved profiles.
 spec fn State.asks_about(self, lexicon: Lexicon, key: InquiryKey, found: Person) -> Bool {

@@ -67,23 +67,24 @@ test "an inquiry stands until the last part of its withdrawal" {
 test "from any position, the matches that come next are those with a greater key" {
   numbers: List<EntryNumber> = [1, 2, 10, 255, 256, 65_536, 1 << 40]
   ids: List<Id> = ["\u{0}", "a", "a\u{0}", "a\u{0}b", "a\u{1}", "ab", "é", "\u{10ffff}"]
-  places = numbers.flat_map(number => ids.map(id => (number, id)))
+  turns: List<Turn> = [0, 1, 256]
+  places = turns.flat_map(turn => numbers.flat_map(number => ids.map(id => (turn, number, id))))
   person = inquiry(0).person
   var state = State {}
-  for (number, id) in places {
+  for (turn, number, id) in places {
     entry = Entry { id: "{number}", source: "A list", person }
     state.entries.put(number, Publication { archivist: "ida", entry })
     for name in ["an", "ann", "ann\u{0}", "anna"] {
       state.inquiries.put((name, id), person)
-      state.matches.put((name, number, id), Unacknowledged {})
+      state.queue.put((name, turn, number, id), Mark {})
     }
   }
 
   ann = access.caseworker("ann")
   for at, last in places {
     for is_acknowledged in [false, true] {
-      if is_acknowledged { state.acknowledge(ann, last.1, last.0) }
-      later = state.matches_after(ann, Position { last }, 100)
+      if is_acknowledged { state.queue.remove(("ann", last.0, last.1, last.2)) }
+      later = state.matches_after(ann, Position { last }, 200)
       expect later.map(waiting => waiting.position())
         == places[at + 1..].map(place => Position { last: place })
     }
@@ -102,23 +103,52 @@ fn is_allowed_from(before: State, make_edit: fn(edit State)) -> Bool {
 }
 
 test "the store refuses to change an entry, or to keep a match without its owner's inquiry" {
-  expect is_allowed(state => state.matches.remove(("ann", 1, "0000")))
+  expect is_allowed(state => state.remove_match(("ann", "0000", 1), 0))
   expect not is_allowed(
     state => _ = state.entries.update(1, row => row.entry.person.surname = "Schwartz")
   )
-  expect not is_allowed(state => state.matches.put(("bo", 1, "0000"), Unacknowledged {}))
+  expect not is_allowed(state => {
+    state.turns.put("bo", 1)
+    state.add_match(("bo", "0000", 1))
+  })
+
   expect not is_allowed(state => state.inquiries.remove(("ann", "0000")))
 }
 
-test "the store refuses to change an inquiry, or to save a match without a new entry" {
-  expect not is_allowed(state => state.matches.put(("ann", 2, "0000"), Unacknowledged {}))
+test "the store refuses to change an inquiry, or to save a match without a new entry or turn" {
+  expect not is_allowed(state => state.add_match(("ann", "0000", 2)))
   expect not is_allowed(
     state => _ = state.inquiries.update(("ann", "0000"), row => row.surname = "Blum")
   )
+  for is_new_turn in [false, true] {
+    expect is_new_turn == is_allowed(state => {
+      state.register(samples.lexicon(), access.caseworker("ann"), inquiry(1))
+      if is_new_turn { state.turns.put("ann", 1) }
+      state.add_match(("ann", "0001", 1))
+    })
+  }
+}
+
+test "the store refuses to move a match, or to let the queue differ from the matches" {
   expect not is_allowed(state => {
-    state.register(samples.lexicon(), access.caseworker("ann"), inquiry(1))
-    state.matches.put(("ann", 1, "0001"), Unacknowledged {})
+    state.remove_match(("ann", "0000", 1), 0)
+    state.turns.put("ann", 1)
+    state.add_match(("ann", "0000", 1))
   })
+
+  expect not is_allowed(state => state.matches.remove(("ann", "0000", 1)))
+  expect not is_allowed(state => state.queue.remove(("ann", 0, 1, "0000")))
+  expect not is_allowed(state => state.queue.put(("ann", 1, 1, "0000"), Mark {}))
+}
+
+test "old matches are all queued, even if a start is cut short" {
+  var state = State {}
+  for number in 1..=12_000 { state.matches.put(("ann", "a", number), Unacknowledged {}) }
+  _ = state.queue_old_matches(none)
+  var after = state.queue_old_matches(none)
+  while after is not none { after = state.queue_old_matches(after) }
+  expect state.queue.count_under(("ann", 0)) == 12_000
+  expect state.queue_old_matches(none) is none
 }
 
 test "after a start, the store refuses an entry until the profiles have been restored" {

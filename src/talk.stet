@@ -154,7 +154,7 @@ fn send_matches(
 
   claim if succeeds {
     if batch.last() is some(waiting) {
-      sent.last == some((waiting.number, waiting.inquiry.id))
+      sent.last == some((waiting.turn, waiting.number, waiting.inquiry.id))
     } else {
       sent == old sent
     }
