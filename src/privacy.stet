@@ -18,20 +18,28 @@ spec fn look_alike_to(name: Text, a: State, b: State) -> Bool {
     and (every id: Id { a.inquiries.row((name, id)) == b.inquiries.row((name, id)) })
     and a.turns.row(name) == b.turns.row(name)
     and (every key: MatchKey {
-      if key.0 == name { a.matches.row(key) == b.matches.row(key) }
+      if key.0 == name {
+        a.matches.row(key) == b.matches.row(key)
+          and a.is_acknowledged(key) == b.is_acknowledged(key)
+      }
     })
     and every key: QueueKey {
       if key.0 == name { (a.queue.row(key) is none) == (b.queue.row(key) is none) }
     }
 }
 
-pub type Change = register(Inquiry) | acknowledge(Id, EntryNumber) | withdraw_part(Id, Size)
+pub type Change =
+  | register(Inquiry)
+  | acknowledge(Id, EntryNumber)
+  | withdraw_part(Id, Size)
+  | forget_part(Id, Size)
 
 fn State.apply(edit self, lexicon: Lexicon, caseworker: Caseworker, change: Change) fails Refusal {
   match change {
     :register(inquiry) => @register(lexicon, caseworker, inquiry)
     :acknowledge(id, entry) => @acknowledge(caseworker, id, entry)
     :withdraw_part(id, limit) => _ = @withdraw_part(caseworker, id, limit)
+    :forget_part(id, limit) => _ = @forget_part(caseworker, id, limit)
   }
 }
 
@@ -67,7 +75,9 @@ pub fn a_change_tells_nothing(
   in_b = outcome(() => b.apply(lexicon, caller, change))
   proof_only(
     if were_alike {
-      in_a == in_b and (change is :withdraw_part(_, _) or look_alike_to(caller.name, a, b))
+      in_a == in_b
+        and (change is :withdraw_part(_, _) | :forget_part(_, _)
+          or look_alike_to(caller.name, a, b))
     }
   )
 }

@@ -45,6 +45,10 @@ pub type State {
   queue: store.Table<QueueKey, Mark, store.OnDisk> = store.Table(),
   turns: store.Table<Text, Turn> = store.Table(),  // each caseworker's latest, unless it's 0
 
+  // These outlast their inquiry until `forget_part` has removed them, so that a withdrawal that's
+  // cut short can't bring a match back.
+  acknowledged: store.Table<MatchKey, Mark, store.OnDisk> = store.Table(),
+
   // Each inquiry's profile. These depend on the operator's rules, so each start makes them afresh.
   profiles: store.Table<InquiryKey, Profile, store.Unsaved, ProfileIndexes> = store.Table(),
 }
@@ -113,6 +117,32 @@ pub State is saved_state.Stored {
           == (row is not none),
       )
     tx.guard_rule("the queue has just the matches that are waiting", queue_has_the_matches)
+
+    acknowledgments_last = after.acknowledged.all_changes(
+      before.acknowledged,
+      ((name, id, _), _, row) => row is not none
+        or not (before.inquiries.has((name, id)) and after.inquiries.has((name, id))),
+    )
+    kept_acknowledgments_last =
+      tx.keeps_rule("an acknowledgment lasts as long as its inquiry", acknowledgments_last)
+    proved require kept_acknowledgments_last
+
+    // Nobody can have acknowledged a new entry, so its matches aren't looked up.
+    acknowledged_stay_away = after.matches.all_changes(
+      before.matches,
+      (key, _, row) => row is none or key.2 > newest or not after.acknowledged.has(key),
+    )
+    kept_acknowledged_stay_away =
+      tx.keeps_rule("an acknowledged match never waits again", acknowledged_stay_away)
+    proved require kept_acknowledged_stay_away
+
+    inquiries_start_afresh = after.inquiries.all_changes(
+      before.inquiries,
+      (key, earlier, _) => earlier is not none or after.acknowledged.count_under(key) == 0,
+    )
+    kept_inquiries_start_afresh =
+      tx.keeps_rule("a new inquiry has no acknowledgments", inquiries_start_afresh)
+    proved require kept_inquiries_start_afresh
 
     matches_have_inquiries = after.matches.all_changes(
       before.matches,
@@ -209,8 +239,9 @@ pub fn State.withdraw_part(edit self, caseworker: Caseworker, id: Id, limit: Siz
     if (old self).is_profiled(lexicon) { @is_profiled(lexicon) }
   }
 
-  // **Waiting.** It changes no entry, no other inquiry and no other inquiry's matches.
-  claim identical(@entries, old @entries)
+  // **Waiting.** It changes no entry, no acknowledgment, no other inquiry and no other inquiry's
+  // matches.
+  claim identical(@entries, old @entries) and identical(@acknowledged, old @acknowledged)
   claim @inquiries.differs_only_at(old @inquiries, (caseworker.name, id))
   claim every key: MatchKey {
     identical(@matches.row(key), (old @matches).row(key))
@@ -236,6 +267,32 @@ pub fn State.withdraw_part(edit self, caseworker: Caseworker, id: Id, limit: Siz
   @inquiries.remove(key)
   @profiles.remove(key)
   true
+}
+
+// Removes up to `limit` of the acknowledgments that a withdrawn inquiry left under this id. Returns
+// whether there are no more, which has to be so before the id is registered again.
+pub fn State.forget_part(edit self, caseworker: Caseworker, id: Id, limit: Size) -> Bool {
+  // **Acknowledging.** It forgets nothing of a standing inquiry's, or of any other id's.
+  claim identical(self, State { ..old self, acknowledged: @acknowledged })
+  claim every key: MatchKey {
+    @is_acknowledged(key) == (old self).is_acknowledged(key)
+      or ((key.0, key.1) == (caseworker.name, id)
+        and @inquiries.row((caseworker.name, id)) is none
+        and not @is_acknowledged(key))
+  }
+
+  claim result
+    == (@inquiries.row((caseworker.name, id)) is not none
+      or @acknowledged.count_in(:under((caseworker.name, id))) == 0)
+
+  key: InquiryKey = (caseworker.name, id)
+  if @inquiries.has(key) { return true }
+
+  for (_, _, number) in @acknowledged.all().under(key).limit(limit).keys() {
+    @acknowledged.remove((caseworker.name, id, number))
+  }
+
+  @acknowledged.count_under(key) == 0
 }
 
 // Makes the profiles of the next few saved inquiries. Returns the key to go on after, or none once
@@ -355,7 +412,7 @@ pub fn State.publish(
   }
 
   // **Waiting.** It leaves every inquiry as it was, and the matches of every earlier entry.
-  claim identical(@inquiries, old @inquiries) and identical(@profiles, old @profiles)
+  claim identical(self, State { ..old self, entries: @entries, matches: @matches, queue: @queue })
   claim if succeeds {
     every key: MatchKey {
       if (old self).is_waiting(key) { @is_waiting(key) }
@@ -602,21 +659,32 @@ pub fn State.matches_after(
 pub fn State.acknowledge(edit self, caseworker: Caseworker, inquiry: Id, entry: EntryNumber) {
   // **Waiting.** Acknowledging a match leaves every other one waiting.
   claim @matches.differs_only_at(old @matches, (caseworker.name, inquiry, entry))
-  claim identical(self, State { ..old self, matches: @matches, queue: @queue })
+  claim @acknowledged.differs_only_at(old @acknowledged, (caseworker.name, inquiry, entry))
+  claim identical(self, State {
+    ..old self,
+    matches: @matches,
+    queue: @queue,
+    acknowledged: @acknowledged,
+  })
+
   claim if (old self).is_queued() { @is_queued() }
 
-  // Any waiting match can be acknowledged, and then it's gone.
+  // Any waiting match can be acknowledged, and then it's gone and remembered.
+  claim if succeeds { @is_acknowledged((caseworker.name, inquiry, entry)) }
   claim succeeds == (old self).is_waiting((caseworker.name, inquiry, entry))
   claim not @is_waiting((caseworker.name, inquiry, entry))
 
   key: MatchKey = (caseworker.name, inquiry, entry)
   waiting = @matches.get(key) else fail refusal(:not_found, "you have no such match waiting")
   @remove_match(key, waiting.turn)
+  @acknowledged.put(key, Mark {})
 }
 
 // ## Terms for the claims
 
 spec fn State.is_waiting(self, key: MatchKey) -> Bool { @matches.row(key) is not none }
+
+spec fn State.is_acknowledged(self, key: MatchKey) -> Bool { @acknowledged.row(key) is not none }
 
 // Whether the queue has each waiting match once, and nothing else.
 spec fn State.is_queued(self) -> Bool {

@@ -62,6 +62,21 @@ test "an inquiry stands until the last part of its withdrawal" {
   }
 }
 
+test "acknowledgments are forgotten in parts, and only once their inquiry is gone" {
+  ann = access.caseworker("ann")
+  var state = state_with_matches(7)
+  for number in 1..=5 { state.acknowledge(ann, "0000", number) }
+  expect not state.withdraw_part(ann, "0000", 1)
+  expect state.forget_part(ann, "0000", 2) and state.acknowledged.size() == 5
+
+  expect state.withdraw_part(ann, "0000", 1)
+  expect state.forget_part(access.caseworker("an"), "0000", 2)
+  expect state.forget_part(ann, "000", 2)
+  for (is_done, left) in [(false, 3), (false, 1), (true, 0)] {
+    expect state.forget_part(ann, "0000", 2) == is_done and state.acknowledged.size() == left
+  }
+}
+
 // The proof of `matches_after` takes this on trust. The numbers differ in length, and the ids and
 // the names begin with one another or hold the bytes that might end a part of a key.
 test "from any position, the matches that come next are those with a greater key" {
@@ -139,6 +154,24 @@ test "the store refuses to move a match, or to let the queue differ from the mat
   expect not is_allowed(state => state.matches.remove(("ann", "0000", 1)))
   expect not is_allowed(state => state.queue.remove(("ann", 0, 1, "0000")))
   expect not is_allowed(state => state.queue.put(("ann", 1, 1, "0000"), Mark {}))
+}
+
+test "the store refuses to undo an acknowledgment, or to pass one on to a new inquiry" {
+  (lexicon, ann) = (samples.lexicon(), access.caseworker("ann"))
+  var seen = state_with_matches(1)
+  seen.acknowledge(ann, "0000", 1)
+  expect not is_allowed_from(seen, state => state.acknowledged.remove(("ann", "0000", 1)))
+  expect not is_allowed_from(seen, state => {
+    state.turns.put("ann", 1)
+    state.add_match(("ann", "0000", 1))
+  })
+
+  expect seen.withdraw_part(ann, "0000", 1)
+  expect not is_allowed_from(seen, state => state.register(lexicon, ann, inquiry(0)))
+  expect is_allowed_from(seen, state => {
+    _ = state.forget_part(ann, "0000", 1)
+    state.register(lexicon, ann, inquiry(0))
+  })
 }
 
 test "old matches are all queued, even if a start is cut short" {

@@ -9,7 +9,7 @@ import ./access { Caseworker, Staff, User }
 import ./delivery
 import ./profiles { Lexicon }
 import ./protocol { Published, Refusal, Reply, Request, SignedIn, refusal }
-import ./records { Id }
+import ./records { Id, Inquiry }
 import ./state { Match, Position, State, database }
 
 // The largest entry fits, even with every byte written as a \u escape.
@@ -33,6 +33,7 @@ pub fn handle_connection(edit connection: listener.Connection, staff: Staff, lex
   claim before State.register(_, _, caseworker, _) { is_signed_in(caseworker) }
   claim before State.acknowledge(_, caseworker, _, _) { is_signed_in(caseworker) }
   claim before State.withdraw_part(_, caseworker, _, _) { is_signed_in(caseworker) }
+  claim before State.forget_part(_, caseworker, _, _) { is_signed_in(caseworker) }
 
   connection.mark_idle()
   line = connection.read_line(max_sign_in_size)
@@ -204,8 +205,7 @@ fn carry_out(edit session: Session, lexicon: Lexicon, request: Request) -> Reply
       :published(Published { entry: number })
     }
     :register(inquiry) => {
-      caseworker = session.user.as_caseworker()
-      database.change(rules.no_caller(), (state, _) => state.register(lexicon, caseworker, inquiry))
+      register(lexicon, session.user.as_caseworker(), inquiry)
       :ok
     }
     :list(listing) =>
@@ -217,10 +217,11 @@ fn carry_out(edit session: Session, lexicon: Lexicon, request: Request) -> Reply
     }
     :acknowledge(seen) => {
       caseworker = session.user.as_caseworker()
-      database.change(
-        rules.no_caller(),
-        (state, _) => state.acknowledge(caseworker, seen.inquiry, seen.entry),
-      )
+      database.change(rules.no_caller(), (state, tx) => {
+        tx.allow_when_full()  // It removes more than it adds.
+        state.acknowledge(caseworker, seen.inquiry, seen.entry)
+      })
+
       :ok
     }
     :withdraw(withdrawal) => {
@@ -230,7 +231,20 @@ fn carry_out(edit session: Session, lexicon: Lexicon, request: Request) -> Reply
   }
 }
 
+fn register(lexicon: Lexicon, caseworker: Caseworker, inquiry: Inquiry) {
+  loop {
+    is_saved = database.change(rules.no_caller(), (state, _) => {
+      if not state.forget_part(caseworker, inquiry.id, removals_per_change) { return false }
+      state.register(lexicon, caseworker, inquiry)
+      true
+    })
+
+    if is_saved { return }
+  }
+}
+
 fn withdraw(caseworker: Caseworker, id: Id) {
+  forget(caseworker, id)  // This may be the retry of one that was cut short at its end.
   var has_begun = false
   loop {
     is_gone = database.change(
@@ -240,9 +254,18 @@ fn withdraw(caseworker: Caseworker, id: Id) {
       fail if has_begun { failure.as_partly_done() } else { failure }
     }
 
-    if is_gone { return }
+    if is_gone { break }
     has_begun = true
   }
+
+  forget(caseworker, id) catch failure { fail failure.as_partly_done() }
+}
+
+fn forget(caseworker: Caseworker, id: Id) {
+  while not database.change(
+    rules.no_caller(),
+    (state, _) => state.forget_part(caseworker, id, removals_per_change),
+  ) {}
 }
 
 fn storage_refusal(failure: error.Error) -> Refusal {
