@@ -12,6 +12,7 @@ import server/saved_state
 import server/saved_state_disk
 import ./access { Staff }
 import ./profiles { Lexicon }
+import ./records { EntryNumber }
 import ./sounds { RuleFile, Sounds }
 import ./state { InquiryKey, MatchKey, database }
 import ./talk
@@ -21,6 +22,7 @@ import ./towns { TownFile, Towns }
 claim never uses saved_state.Database.change except [
   talk.carry_out,
   restore_profiles,
+  restore_surnames,
   queue_old_matches,
 ]
 
@@ -46,6 +48,7 @@ fn main() {
     database.upkeep().run(() => {
       queue_old_matches()
       restore_profiles(lexicon)
+      restore_surnames(lexicon)
       serve(options.listen, staff, lexicon)
     })
   }
@@ -75,6 +78,14 @@ fn restore_profiles(lexicon: Lexicon) {
   var after: InquiryKey? = none
   loop {
     after = database.change(rules.no_caller(), (state, _) => state.restore_profiles(lexicon, after))
+    if after is none { return }
+  }
+}
+
+fn restore_surnames(lexicon: Lexicon) {
+  var after: EntryNumber? = none
+  loop {
+    after = database.change(rules.no_caller(), (state, _) => state.restore_surnames(lexicon, after))
     if after is none { return }
   }
 }

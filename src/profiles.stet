@@ -50,7 +50,7 @@ pub fn Lexicon.profile(self, person: Person) -> Profile {
   claim every term in result.given_names { @has_all_words(term) }
 
   Profile {
-    surnames: @terms(:surname, [person.surname]) + @terms(:former_surname, person.former_surnames),
+    surnames: @surnames(person),
     given_names: @terms(:given_name, person.given_names),
     places: @terms(:place, person.places),
     born: person.born,
@@ -107,6 +107,17 @@ pub fn Profile.surname_keys(self) -> Set<Text> {
   }
 
   keys
+}
+
+// The same keys, without the work of profiling the person's other names.
+pub fn Lexicon.surname_keys(self, person: Person) -> Set<Text> {
+  claim every key: Text { result.has(key) == @profile(person).has_surname_key(key) }
+
+  Profile { surnames: @surnames(person), given_names: [], places: [], born: none }.surname_keys()
+}
+
+fn Lexicon.surnames(self, person: Person) -> List<Term> {
+  @terms(:surname, [person.surname]) + @terms(:former_surname, person.former_surnames)
 }
 
 fn Lexicon.terms(self, kind: Kind, names: [Name]) -> List<Term> {

@@ -1,5 +1,5 @@
 // The saved data, and the rules that every change to it has to follow.
-part privacy
+part privacy, search
 
 import server/saved_state
 import server/store
@@ -49,8 +49,10 @@ pub type State {
   // cut short can't bring a match back.
   acknowledged: store.Table<MatchKey, Mark, store.OnDisk> = store.Table(),
 
-  // Each inquiry's profile. These depend on the operator's rules, so each start makes them afresh.
+  // Each inquiry's profile, and each entry's number under its surnames' keys. These depend on the
+  // operator's rules, so each start makes them afresh.
   profiles: store.Table<InquiryKey, Profile, store.Unsaved, ProfileIndexes> = store.Table(),
+  surnames: store.Table<(Text, EntryNumber), Mark, store.Unsaved> = store.Table(),
 }
 
 pub State is store.Tables { matches as store.key_version(2, by: inquiry_first) }
@@ -411,8 +413,18 @@ pub fn State.publish(
     }
   }
 
+  // **Searching.** A later search can find it.
+  claim if (old self).is_indexed(lexicon) { @is_indexed(lexicon) }
+
   // **Waiting.** It leaves every inquiry as it was, and the matches of every earlier entry.
-  claim identical(self, State { ..old self, entries: @entries, matches: @matches, queue: @queue })
+  claim identical(self, State {
+    ..old self,
+    entries: @entries,
+    matches: @matches,
+    queue: @queue,
+    surnames: @surnames,
+  })
+
   claim if succeeds {
     every key: MatchKey {
       if (old self).is_waiting(key) { @is_waiting(key) }
@@ -435,7 +447,9 @@ pub fn State.publish(
   if @entries.has(number) { return number }
 
   @entries.insert(number, Publication { archivist: archivist.name, entry })
-  @add_matches(number, @inquiries_matching(lexicon.profile(entry.person)))
+  found = lexicon.profile(entry.person)
+  @index_entry(number, found.surname_keys())
+  @add_matches(number, @inquiries_matching(found))
   number
 }
 

@@ -342,6 +342,44 @@ fn model_matches(a: Sketch, b: Sketch) -> Bool {
   conflicts < 2
 }
 
+// Forgets all that isn't saved, and makes it again as a start does.
+fn State.restart(edit self, lexicon: Lexicon) {
+  @profiles.clear()
+  @surnames.clear()
+  var key = @restore_profiles(lexicon, none), number = @restore_surnames(lexicon, none)
+  while key is not none { key = @restore_profiles(lexicon, key) }
+  while number is not none { number = @restore_surnames(lexicon, number) }
+}
+
+test "the index finds just the entries that the model does, after a restart too" (
+  asked: Sketch,
+  entries: List<Sketch>,
+) {
+  lexicon = samples.lexicon()
+  var state = State {}
+  for at, sketch in entries {
+    entry = Entry { id: "{at}", source: "A list", person: sketch.person() }
+    _ = state.publish(lexicon, access.archivist("ida"), entry)
+  }
+
+  expected = List
+    .filled_by(entries.size, at => EntryNumber(at + 1))
+    .filter(number => model_matches(asked, entries[number - 1]))
+  profile = lexicon.profile(asked.person())
+  for _ in 0..2 {
+    expect state.entries_matching(lexicon, profile, 1, 1_000) == expected
+    expect state.entries_matching(lexicon, profile, 2, 4) == expected.filter(n => 2 <= n <= 4)
+    state.restart(lexicon)
+  }
+}
+
+test "a start indexes every entry, however many there are" {
+  lexicon = samples.lexicon()
+  var state = state_with_matches(250)
+  state.restart(lexicon)
+  expect state.entries_matching(lexicon, lexicon.profile(inquiry(0).person), 1, 250).size == 250
+}
+
 // One name begins with the other, to show up any lookup by prefix.
 type Worker = ann | anna
 type Case = first | second
