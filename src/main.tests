@@ -106,6 +106,20 @@ fn withdraw_request(id: Str) -> Text { `{"type":"withdraw","id":"` + id + `"}` }
 
 fn withdraw(connection: Str, id: Str) -> Text { send(connection, withdraw_request(id)) }
 
+fn search_request(id: Str) -> Text { `{"type":"search","id":"` + id + `"}` }
+
+fn search(connection: Str, id: Str) -> Text { send(connection, search_request(id)) }
+
+fn searched(entries: Int, added: Int, waiting: Int) -> Text {
+  "\{\"type\":\"searched\",\"entries\":{entries},\"added\":{added},\"waiting\":{waiting}}"
+}
+
+// The matches that follow the first of these lines, which has to be this reply.
+fn matches_after(reply: Str, lines: Str) -> List<Text> {
+  expect lines.lines()[0] == reply
+  matches_in(lines.lines()[1..])
+}
+
 const ok = `{"type":"ok"}`
 const chaja = `{"given_names":["Chaja"],"surname":"Szwarc"}`
 const lejb = `{"given_names":["Lejb"],"surname":"Moskowicz"}`
@@ -125,6 +139,7 @@ test "a token gives a name and a role" {
     expect error_code(send("b", `{"type":"watch"}`)) == "not_allowed"
     expect error_code(acknowledge("b", "case-1", 1)) == "not_allowed"
     expect error_code(withdraw("b", "case-1")) == "not_allowed"
+    expect error_code(search("b", "case-1")) == "not_allowed"
   })
 }
 
@@ -622,6 +637,23 @@ test "an old folder's matches wait in their order, ahead of any new one" {
     expect watch("bo again") == ["x/1", "x/2", "y/2", "x/3", "y/3"]
     expect withdraw("bo again", "x") == ok
     expect watch("bo 1") == ["y/2", "y/3"]
+  })
+}
+
+test "an old folder's inquiry isn't searched until it's asked for" {
+  with_old_data(() => {
+    listing = `{"type":"inquiries","inquiries":[{"id":"e","person":{"given_names":[],`
+      + `"surname":"Cohen","former_surnames":[],"places":[]},"searched":false}],"has_more":false}`
+    expect watch("ann") == ["e/2"]
+    expect ask("ann", :list) == listing
+    expect matches_after(searched(2, 1, 2), search("ann", "e")) == ["e/1"]
+    expect ask("ann", :list) == listing.replace(`"searched":false`, `"searched":true`)
+    expect watch("ann 1") == ["e/2", "e/1"]
+
+    power_loss()
+    start([])
+    expect watch("ann 2") == ["e/2", "e/1"]
+    expect ask("ann 2", :list).contains(`"searched":true`)
   })
 }
 

@@ -16,6 +16,7 @@ spec fn look_alike_to(name: Text, a: State, b: State) -> Bool {
   (every number: EntryNumber { a.entries.row(number) == b.entries.row(number) })
     and a.inquiries.count_in(:under(name)) == b.inquiries.count_in(:under(name))
     and (every id: Id { a.inquiries.row((name, id)) == b.inquiries.row((name, id)) })
+    and (every id: Id { a.searches.row((name, id)) == b.searches.row((name, id)) })
     and a.turns.row(name) == b.turns.row(name)
     and (every key: MatchKey {
       if key.0 == name {

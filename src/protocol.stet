@@ -1,12 +1,13 @@
 // The messages on the wire. Each is one line of JSON, and README.md has examples.
 import json { Json }
-import ./records { Entry, EntryNumber, Id, Inquiry }
+import ./records { Entry, EntryNumber, Id, Inquiry, Person }
 import ./report { Report }
 
 pub type Request =
   | sign_in(SignIn)
   | publish(Entry)
   | register(Inquiry)
+  | search(SearchRequest)
   | list(Listing)
   | watch
   | acknowledge(Acknowledgment)
@@ -15,6 +16,7 @@ pub type Request =
 pub Request is Json { tag = :member("type") }
 
 pub data SignIn { token: Text }
+pub data SearchRequest { id: Id }
 pub data Listing { after: Id? = none }
 pub data Acknowledgment { inquiry: Id, entry: EntryNumber }
 pub data Withdrawal { id: Id }
@@ -23,6 +25,7 @@ pub type Reply =
   | signed_in(SignedIn)
   | published(Published)
   | ok
+  | searched(Searched)
   | inquiries(InquiryPage)
   | possible_match(PossibleMatch)  // This isn't a reply to any one request, but follows `watch`.
   | error(Refusal)
@@ -32,7 +35,9 @@ pub Reply is Json { tag = :member("type") }
 pub type Role = caseworker | archivist
 pub data SignedIn { name: Text, role: Role }
 pub data Published { entry: EntryNumber }
-pub data InquiryPage { inquiries: List<Inquiry>, has_more: Bool }
+pub data Searched { entries: Int, added: Int, waiting: Int }
+pub data ListedInquiry { id: Id, person: Person, searched: Bool }
+pub data InquiryPage { inquiries: List<ListedInquiry>, has_more: Bool }
 
 pub data PossibleMatch {
   notice: Text,

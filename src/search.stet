@@ -1,7 +1,91 @@
 // Comparing a standing inquiry with the entries that are already published.
+//
+// A search takes many steps, and other requests go on between them. It only covers the entries that
+// were there when it began, since publishing matches the later ones.
 part of state
 
 const entries_per_change = 100  // at startup. One entry can have thousands of surname keys.
+
+// What's saved about one inquiry's searches. An inquiry from before there were any has the default.
+data Searches {
+  has_finished: Bool = false,
+  since: Turn = 0,  // One that began in an earlier turn has been ended by a withdrawal.
+}
+
+fn State.searches_of(self, key: InquiryKey) -> Searches { @searches.get(key) else Searches {} }
+
+// A search that's under way.
+pub type Search {
+  inquiry: InquiryKey,
+  asked: Profile,
+  began_in: Turn,
+  newest: Size,                   // the last entry that it has to compare
+  compared: Size = 0,             // the last that it has compared
+  found: List<EntryNumber> = [],  // its matches that aren't saved yet
+  added: Size = 0,
+}
+
+pub fn Search.has_compared_all(self) -> Bool { @compared >= @newest }
+
+pub fn State.begin_search(self, caseworker: Caseworker, id: Id) -> Search {
+  key: InquiryKey = (caseworker.name, id)
+  if not @inquiries.has(key) { fail no_such_inquiry() }
+
+  Search {
+    inquiry: key,
+    asked: @profiles.get(key) else panic("a standing inquiry has its profile"),
+    began_in: @turn(caseworker.name),
+    newest: newest_number(@entries),
+  }
+}
+
+// Compares `stride` entries at a time, until it has found that many matches or reached the end. An
+// entry never changes, so this needn't be in a change, where it would hold up everyone else's.
+pub fn State.compare_next(
+  self,
+  lexicon: Lexicon,
+  take search: Search,
+  stride: EntryNumber,
+) -> Search {
+  while not search.has_compared_all() and search.found.size < stride {
+    last = min(search.compared + stride, search.newest)
+    search.found.append(@entries_matching(lexicon, search.asked, search.compared + 1, last))
+    search.compared = last
+  }
+
+  search
+}
+
+// Has what the search found begin to wait, unless it's waiting already or was acknowledged.
+pub fn State.save_found(edit self, search: Search) -> Search {
+  (name, id) = search.inquiry
+  if not @inquiries.has(search.inquiry) or @searches_of(search.inquiry).since > search.began_in {
+    fail no_such_inquiry()
+  }
+
+  fresh = search.found.filter(
+    number => not @matches.has((name, id, number)) and not @acknowledged.has((name, id, number))
+  )
+  if not fresh.is_empty() { @start_turn(name) }
+  for number in fresh { @add_match((name, id, number)) }
+  Search { ..search, found: [], added: search.added + fresh.size }
+}
+
+pub fn State.finish_search(edit self, search: Search) -> Searched {
+  require search.has_compared_all()
+
+  added = @save_found(search).added
+  searches = @searches_of(search.inquiry)
+  if not searches.has_finished {
+    @searches.put(search.inquiry, Searches { ..searches, has_finished: true })
+  }
+
+  Searched {
+    entries: newest_number(@entries),
+    added,
+    waiting: @matches.count_under(search.inquiry),
+  }
+}
 
 // ## The index of surnames
 

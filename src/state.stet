@@ -6,7 +6,7 @@ import server/store
 import ./access { Archivist, Caseworker }
 import ./comparison
 import ./profiles { Lexicon, Profile }
-import ./protocol { InquiryPage, Refusal, refusal }
+import ./protocol { InquiryPage, ListedInquiry, Refusal, Searched, refusal }
 import ./records { Entry, EntryNumber, Id, Inquiry, Person, Publication }
 
 // Each caseworker has their own quota, since a shared one would tell them about the others.
@@ -40,6 +40,7 @@ pub type State {
   entries: store.Table<EntryNumber, Publication, store.OnDisk, EntryIndexes> = store.Table(),
   matches: store.Table<MatchKey, Unacknowledged, store.OnDisk> = store.Table(),
   inquiries: store.Table<InquiryKey, Person> = store.Table(),
+  searches: store.Table<InquiryKey, Searches> = store.Table(),
 
   // The same matches, in the order that they're sent. A proof couldn't see into an index on disk.
   queue: store.Table<QueueKey, Mark, store.OnDisk> = store.Table(),
@@ -182,6 +183,8 @@ fn check_surname(person: Person) {
   }
 }
 
+fn no_such_inquiry() -> Refusal { refusal(:not_found, "you have no inquiry with this id") }
+
 // ## Inquiries
 
 // Sending the same inquiry again changes nothing.
@@ -191,7 +194,13 @@ pub fn State.register(edit self, lexicon: Lexicon, caseworker: Caseworker, inqui
   claim if (old self).is_profiled(lexicon) { @is_profiled(lexicon) }
 
   // **Waiting.** It changes no match, no entry and no other inquiry.
-  claim identical(self, State { ..old self, inquiries: @inquiries, profiles: @profiles })
+  claim identical(self, State {
+    ..old self,
+    inquiries: @inquiries,
+    searches: @searches,
+    profiles: @profiles,
+  })
+
   claim @inquiries.differs_only_at(old @inquiries, (caseworker.name, inquiry.id))
 
   // **Size.** It adds no profile of more than 500 codes, since everyone shares the memory.
@@ -230,6 +239,7 @@ pub fn State.register(edit self, lexicon: Lexicon, caseworker: Caseworker, inqui
   }
 
   @inquiries.insert(key, inquiry.person)
+  @searches.put(key, Searches { since: @turn(caseworker.name) })
   @profiles.insert(key, profile)
 }
 
@@ -257,16 +267,22 @@ pub fn State.withdraw_part(edit self, caseworker: Caseworker, id: Id, limit: Siz
   claim if succeeds { result == (@inquiries.row((caseworker.name, id)) is none) }
 
   key: InquiryKey = (caseworker.name, id)
-  if not @inquiries.has(key) { fail refusal(:not_found, "you have no inquiry with this id") }
+  if not @inquiries.has(key) { fail no_such_inquiry() }
 
   waiting = @matches.all().under(key).limit(limit + 1).to_list()
   for ((_, _, number), row) in waiting.first_items(limit) {
     @remove_match((caseworker.name, id, number), row.turn)
   }
 
-  if waiting.size > limit { return false }
+  // Even the first part ends any search, which would otherwise go on adding matches.
+  @start_turn(caseworker.name)
+  if waiting.size > limit {
+    @searches.put(key, Searches { ..@searches_of(key), since: @turn(caseworker.name) })
+    return false
+  }
 
   @inquiries.remove(key)
+  @searches.remove(key)
   @profiles.remove(key)
   true
 }
@@ -333,7 +349,10 @@ pub fn State.restore_profiles(edit self, lexicon: Lexicon, after: InquiryKey?) -
 // Lists a caseworker's inquiries in the order of their ids.
 pub fn State.inquiry_page(self, caseworker: Caseworker, after: Id?) -> InquiryPage {
   // **Privacy.** A caseworker is shown only their own inquiries.
-  claim every inquiry in result.inquiries { @has_inquiry(caseworker, inquiry) }
+  claim every inquiry in result.inquiries {
+    @inquiries.row((caseworker.name, inquiry.id)) == inquiry.person
+      and inquiry.searched == @searches_of((caseworker.name, inquiry.id)).has_finished
+  }
 
   // **Nothing is skipped.** They're the next ones in order, and only a full page has more after it.
   claim every inquiry in result.inquiries { follows(inquiry.id, after) }
@@ -370,8 +389,11 @@ pub fn State.inquiry_page(self, caseworker: Caseworker, after: Id?) -> InquiryPa
   }
 
   InquiryPage {
-    inquiries: rows.first_items(inquiries_per_page)
-      .map((((_, id), person)) => Inquiry { id, person }),
+    inquiries: rows.first_items(inquiries_per_page).map(((key, person)) => ListedInquiry {
+      id: key.1,
+      person,
+      searched: @searches_of(key).has_finished,
+    }),
     has_more: rows.size > inquiries_per_page,
   }
 }
@@ -578,6 +600,8 @@ fn Position.key(self, name: Text) -> QueueKey? {
 pub fn Match.position(self) -> Position { Position { last: (@turn, @number, @inquiry.id) } }
 
 fn State.turn(self, name: Text) -> Turn { @turns.get(name) else 0 }
+
+fn State.start_turn(edit self, name: Text) { @turns.put(name, @turn(name) + 1) }
 
 fn State.add_match(edit self, key: MatchKey) {
   (name, id, number) = key

@@ -9,6 +9,10 @@ fn inquiry(number: Int) -> Inquiry {
   Inquiry { id: number.zero_pad(4), person: Person { surname: "Szwarc" } }
 }
 
+fn listed(number: Int) -> ListedInquiry {
+  ListedInquiry { id: inquiry(number).id, person: inquiry(number).person, searched: false }
+}
+
 test "one caseworker's full quota doesn't affect another" {
   lexicon = samples.lexicon()
   var state = State {}
@@ -35,9 +39,9 @@ test "inquiries are listed 50 at a time, and a page never runs into the next cas
   }
 
   expect state.inquiry_page(ann, none)
-    == InquiryPage { inquiries: List.filled_by(50, i => inquiry(i)), has_more: true }
+    == InquiryPage { inquiries: List.filled_by(50, i => listed(i)), has_more: true }
   expect state.inquiry_page(ann, "0049")
-    == InquiryPage { inquiries: List.filled_by(50, i => inquiry(50 + i)), has_more: false }
+    == InquiryPage { inquiries: List.filled_by(50, i => listed(50 + i)), has_more: false }
   expect state.inquiry_page(ann, "0099") == InquiryPage { inquiries: [], has_more: false }
 }
 

@@ -8,15 +8,16 @@ import server/store
 import ./access { Caseworker, Staff, User }
 import ./delivery
 import ./profiles { Lexicon }
-import ./protocol { Published, Refusal, Reply, Request, SignedIn, refusal }
+import ./protocol { Published, Refusal, Reply, Request, Searched, SignedIn, refusal }
 import ./records { Id, Inquiry }
-import ./state { Match, Position, State, database }
+import ./state { Match, Position, Search, State, database }
 
 // The largest entry fits, even with every byte written as a \u escape.
 const max_line_size = 64 << 10
 const max_sign_in_size = 1 << 10
 const matches_per_batch = 16
 const removals_per_change = 2_000
+const search_stride = 1_000  // so a change adds under twice this many matches
 
 pub const options: listener.Options = listener.Options {
   idle_timeout: 10m,
@@ -34,6 +35,7 @@ pub fn handle_connection(edit connection: listener.Connection, staff: Staff, lex
   claim before State.acknowledge(_, caseworker, _, _) { is_signed_in(caseworker) }
   claim before State.withdraw_part(_, caseworker, _, _) { is_signed_in(caseworker) }
   claim before State.forget_part(_, caseworker, _, _) { is_signed_in(caseworker) }
+  claim before State.begin_search(_, caseworker, _) { is_signed_in(caseworker) }
 
   connection.mark_idle()
   line = connection.read_line(max_sign_in_size)
@@ -208,6 +210,11 @@ fn carry_out(edit session: Session, lexicon: Lexicon, request: Request) -> Reply
       register(lexicon, session.user.as_caseworker(), inquiry)
       :ok
     }
+    :search(asked) => {
+      caseworker = session.user.as_caseworker()
+      search = store.read_state(database.state(), state => state.begin_search(caseworker, asked.id))
+      :searched(run_search(lexicon, search))
+    }
     :list(listing) =>
       :inquiries(database.state().inquiry_page(session.user.as_caseworker(), listing.after))
     :watch => {
@@ -243,14 +250,34 @@ fn register(lexicon: Lexicon, caseworker: Caseworker, inquiry: Inquiry) {
   }
 }
 
+fn run_search(lexicon: Lexicon, take search: Search) -> Searched {
+  var has_begun = false
+  {
+    loop {
+      compared = store.read_state(
+        database.state(),
+        state => state.compare_next(lexicon, search, search_stride),
+      )
+      if compared.has_compared_all() {
+        return database.change(rules.no_caller(), (state, _) => state.finish_search(compared))
+      }
+
+      search = database.change(rules.no_caller(), (state, _) => state.save_found(compared))
+      has_begun = true
+    }
+  } catch error.Error(failure) {
+    fail if has_begun { failure.as_partly_done() } else { failure }
+  }
+}
+
 fn withdraw(caseworker: Caseworker, id: Id) {
   forget(caseworker, id)  // This may be the retry of one that was cut short at its end.
   var has_begun = false
   loop {
-    is_gone = database.change(
-      rules.no_caller(),
-      (state, _) => state.withdraw_part(caseworker, id, removals_per_change),
-    ) catch error.Error(failure) {
+    is_gone = database.change(rules.no_caller(), (state, tx) => {
+      tx.allow_when_full()  // All that it adds is a turn.
+      state.withdraw_part(caseworker, id, removals_per_change)
+    }) catch error.Error(failure) {
       fail if has_begun { failure.as_partly_done() } else { failure }
     }
 
