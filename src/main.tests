@@ -5,7 +5,7 @@ import net
 import tasks
 import server/listener
 import server/scenarios {
-  checkpoint, power_loss, send_sigterm, set_disk_fault, start, wait, write_bytes, write_file,
+  checkpoint, kill, power_loss, send_sigterm, set_disk_fault, start, wait, write_bytes, write_file,
 }
 import ./samples
 
@@ -374,11 +374,11 @@ test "matches wait in order for a caseworker who is away, and each is sent once"
   })
 }
 
-test "an inquiry isn't matched with entries that came before it" {
+test "an inquiry is matched with entries that came before it" {
   with_inquiry(() => {
     expect publish("ida", "line-1", lejb) == published(1)
     expect register("ann", "case-2", lejb) == ok
-    expect watch("ann later").is_empty()
+    expect watch("ann later") == ["case-2/1"]
   })
 }
 
@@ -615,6 +615,118 @@ test "whatever fails, an inquiry is withdrawn with its match or keeps it and goe
     } else {
       expect reply != ok and watch("ann 1") == ["case-1/1", "case-1/2"]
     }
+  })
+}
+
+// ## Searching
+
+const chaja_of_lwow = `{"given_names":["Chaja"],"surname":"Szwarc","places":["Lwów"],`
+  + `"born":{"year":1921,"give_or_take":2}}`
+
+// The one in README.md.
+const report_of_haya = `"report":{"agreements":[`
+  + `{"about":"surname","explanation":"The entry's former surname “Schwartz” sounds like the inquiry's surname “Szwarc”."},`
+  + `{"about":"given_name","explanation":"The entry's given name “Haya” sounds like the inquiry's given name “Chaja”."}`
+  + `],"conflicts":[`
+  + `{"about":"place","explanation":"The entry has “Wien”, but the inquiry has “Lwów”."}`
+  + `],"not_compared":["birth_year"]}}`
+
+fn registering_finds_earlier_entries() {
+  for at, person in [
+    `{"given_names":["Haya"],"surname":"KATZ","former_surnames":["Schwartz"],"places":["Wien"]}`,
+    `{"given_names":["Mosze"],"surname":"Szwarc","places":["Wien"],"born":{"year":1890}}`,
+    `{"given_names":["Хая"],"surname":"Шварц"}`,
+    `{"given_names":["Chaja"],"surname":"Adler"}`,
+  ] {
+    expect publish("ida", "{at + 1}", person) == published(at + 1)
+  }
+
+  lines = register("ann", "a", chaja_of_lwow)
+  expect matches_after(ok, lines) == ["a/1", "a/3"] and lines.lines()[1].ends_with(report_of_haya)
+  expect ask("ann", :list).contains(`"searched":true`)
+}
+
+fn matches_come_as_they_began_to_wait() {
+  expect matches_in(sent_for("5", named("Ch.", "Schwarz")).lines()) == ["a/5"]
+  expect matches_after(ok, register("ann", "b", surnamed("Adler"))) == ["b/4"]
+  expect watch("ann 1") == ["a/1", "a/3", "a/5", "b/4"]
+}
+
+fn an_acknowledgment_is_remembered() {
+  expect acknowledge("ann", "a", 1) == ok
+  expect register("ann", "a", chaja_of_lwow) == ok
+  expect search("ann", "a") == searched(5, 0, 2)
+  expect error_code(acknowledge("ann", "a", 1)) == "not_found"
+  expect receive("ann 1") == ""
+  kill()
+  start([])
+  for connection in ["ann 2", "ida 2"] { sign_in(connection) }
+  expect search("ann 2", "a") == searched(5, 0, 2)
+  expect matches_after(ok, ask("ann 2", :watch)) == ["a/3", "a/5", "b/4"]
+}
+
+fn searches_are_private() {
+  sign_in("bo")
+  expect error_code(search("bo", "a")) == "not_found" and search("bo", "a") == search("bo", "z")
+  expect error_code(search("ida 2", "a")) == "not_allowed"
+  expect register("bo", "a", chaja_of_lwow) == ok
+  expect matches_after(ok, ask("bo", :watch)) == ["a/1", "a/3", "a/5"]
+  expect receive("ann 2") == ""
+}
+
+fn an_id_starts_afresh() {
+  expect withdraw("ann 2", "a") == ok
+  expect matches_after(ok, register("ann 2", "a", surnamed("Szwarc")))
+    == ["a/1", "a/2", "a/3", "a/5"]
+  expect search("ann 2", "a") == searched(5, 0, 4)
+  expect watch("ann 3") == ["b/4", "a/1", "a/2", "a/3", "a/5"]
+}
+
+fn a_search_uses_new_rules() {
+  mosze = `{"given_names":["Mosze"],"surname":"Levin","places":["Gutenau"]}`
+  expect publish("ida 2", "6", mosze) == published(6)
+  expect register("ann 2", "c", `{"given_names":["Sara"],"surname":"Lewin","places":["Dobrowa"]}`)
+    == ok
+  send_sigterm()
+  towns = json.decode<List<List<Text>>>(samples.towns_file) + [["Dobrowa", "Gutenau"]]
+  write_file("towns.json", json.encode(towns))
+  start([])
+  expect watch("ann 4") == ["b/4", "a/1", "a/2", "a/3", "a/5"]
+  lines = search("ann 4", "c")
+  expect matches_after(searched(6, 1, 1), lines) == ["c/6"]
+  expect reports(lines.lines()[1], "surname place", "given_name", "birth_year")
+}
+
+// Sends these without waiting for each reply.
+fn publish_many(first: Int, count: Size, person: Str) {
+  requests = List.filled_by(count, i => publish_request("{first + i}", person))
+  for at, chunk in requests.chunks(500).list() {
+    expect send_and_finish("ida", chunk)
+      == List.filled_by(chunk.size, i => published(first + at * 500 + i))
+  }
+}
+
+fn entries_are_matched_once_during_a_search() {
+  publish_many(7, 3_000, surnamed("Fuchs"))
+  (_, reply) = tasks.all(
+    () => publish_many(3_007, 200, surnamed("Fuchs")),
+    () => register("ann 4", "d", surnamed("Fuks")),
+  )
+  expect (matches_after(ok, reply) + new_matches("ann 4")).sorted()
+    == List.filled_by(3_200, i => "d/{i + 7}").sorted()
+  expect search("ann 4", "d") == searched(3_206, 0, 3_200)
+}
+
+test "searches find earlier entries, through restarts, withdrawals and new rules" {
+  set_time_limit(120s)
+  with_watcher(() => {
+    registering_finds_earlier_entries()
+    matches_come_as_they_began_to_wait()
+    an_acknowledgment_is_remembered()
+    searches_are_private()
+    an_id_starts_afresh()
+    a_search_uses_new_rules()
+    entries_are_matched_once_during_a_search()
   })
 }
 

@@ -240,13 +240,16 @@ fn carry_out(edit session: Session, lexicon: Lexicon, request: Request) -> Reply
 
 fn register(lexicon: Lexicon, caseworker: Caseworker, inquiry: Inquiry) {
   loop {
-    is_saved = database.change(rules.no_caller(), (state, _) => {
-      if not state.forget_part(caseworker, inquiry.id, removals_per_change) { return false }
+    // The search begins in the same change, so that it's of this inquiry and not a later one.
+    begun: Search? = database.change(rules.no_caller(), (state, _) => {
+      if not state.forget_part(caseworker, inquiry.id, removals_per_change) { return none }
       state.register(lexicon, caseworker, inquiry)
-      true
+      some(state.begin_search(caseworker, inquiry.id))
     })
 
-    if is_saved { return }
+    search = begun else continue
+    _ = run_search(lexicon, search) catch error.Error(failure) { fail failure.as_partly_done() }
+    return
   }
 }
 
