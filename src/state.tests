@@ -81,6 +81,19 @@ test "acknowledgments are forgotten in parts, and only once their inquiry is gon
   }
 }
 
+test "the first part of a withdrawal ends a search, and if it's cut short a new one mends it" {
+  (lexicon, ann) = (samples.lexicon(), access.caseworker("ann"))
+  var state = state_with_matches(6)
+  state.acknowledge(ann, "0000", 1)
+  running = state.compare_next(lexicon, state.begin_search(ann, "0000"), 100)
+  expect not state.withdraw_part(ann, "0000", 2)
+  expect state.finish_search(running) fails Refusal { code: :not_found, .. }
+
+  again = state.compare_next(lexicon, state.begin_search(ann, "0000"), 100)
+  expect state.finish_search(again) == Searched { entries: 6, added: 2, waiting: 5 }
+  expect state.all_matches(ann).map(waiting => waiting.number) == [4, 5, 6, 2, 3]
+}
+
 // The proof of `matches_after` takes this on trust. The numbers differ in length, and the ids and
 // the names begin with one another or hold the bytes that might end a part of a key.
 test "from any position, the matches that come next are those with a greater key" {
@@ -389,27 +402,62 @@ type Worker = ann | anna
 type Case = first | second
 type EarlyEntry = Int where 1 <= it <= 3
 
+// A search is begun by `register` or `search`, and gets one match further at each `resume`. So
+// there can be any other steps, and other searches, in the middle of it.
 type Step =
   | register(Worker, Case, Sketch)
+  | search(Worker, Case)
+  | resume
   | publish(Sketch)
   | withdraw(Worker, Case)
   | acknowledge(Worker, Case, EarlyEntry)
+  | restart
+
+data ModelSearch {
+  worker: Worker,
+  case: Case,
+  left: List<Int>,
+  added: Int = 0,
+  is_ended: Bool = false,
+}
 
 data Model {
   inquiries: Map<(Worker, Case), Sketch> = Map(),
   entries: List<Sketch> = [],
   matches: List<(Worker, Int, Case)> = [],
+  acknowledged: List<(Worker, Int, Case)> = [],
+  searched: Set<(Worker, Case)> = Set(),
+  searches: List<ModelSearch> = [],
+  replies: List<Searched?> = [],  // none for a search whose inquiry was withdrawn
 }
 
 fn Model.take_step(edit self, step: Step) {
   match step {
-    :register(worker, case, sketch) => _ = @inquiries.get_or_insert((worker, case), sketch)
+    :register(worker, case, sketch) => {
+      _ = @inquiries.get_or_insert((worker, case), sketch)
+      if @inquiries.get((worker, case))?.person() == sketch.person() {
+        @take_step(:search(worker, case))
+      }
+    }
+    :search(worker, case) => if @inquiries.get((worker, case)) is some(asked) {
+      numbers = List.filled_by(@entries.size, at => at + 1)
+      left = numbers.filter(number => model_matches(asked, @entries[number - 1]))
+      @searches.push(ModelSearch { worker, case, left })
+    }
+    :resume => if not @searches.is_empty() { @resume(@searches.remove(0)) }
+    :restart => @searches.clear()
     :withdraw(worker, case) => {
       @inquiries.swap_remove((worker, case))
+      @searched.swap_remove((worker, case))
       @matches.retain(((owner, _, inquiry)) => (owner, inquiry) != (worker, case))
+      @acknowledged.retain(((owner, _, inquiry)) => (owner, inquiry) != (worker, case))
+      for edit search in @searches {
+        if (search.worker, search.case) == (worker, case) { search.is_ended = true }
+      }
     }
-    :acknowledge(worker, case, entry) =>
-      @matches.retain(waiting => waiting != (worker, Int(entry), case))
+    :acknowledge(worker, case, entry) => if @matches.find((worker, Int(entry), case)) is some(at) {
+      @acknowledged.push(@matches.remove(at))
+    }
     :publish(sketch) => {
       @entries.push(sketch)
       for worker in Worker.all {
@@ -422,23 +470,58 @@ fn Model.take_step(edit self, step: Step) {
   }
 }
 
-fn State.take_step(edit self, lexicon: Lexicon, step: Step, id: Id) {
+fn Model.resume(edit self, take search: ModelSearch) {
+  if search.is_ended { return @replies.push(none) }
+
+  (worker, case) = (search.worker, search.case)
+  if search.left.is_empty() {
+    @searched.add((worker, case))
+    waiting = @matches.count(((owner, _, inquiry)) => (owner, inquiry) == (worker, case))
+    return @replies.push(Searched { entries: @entries.size, added: search.added, waiting })
+  }
+
+  found = (worker, search.left.remove(0), case)
+  if not @matches.has(found) and not @acknowledged.has(found) {
+    @matches.push(found)
+    search.added += 1
+  }
+
+  @searches.push(search)
+}
+
+data Broker { state: State = State {}, searches: List<Search> = [], replies: List<Searched?> = [] }
+
+fn Broker.take_step(edit self, lexicon: Lexicon, step: Step, id: Id) {
   match step {
     :register(worker, case, sketch) => {
-      @register(lexicon, access.caseworker(worker.name), Inquiry {
-        id: case.name,
-        person: sketch.person(),
-      })
+      caseworker = access.caseworker(worker.name)
+      while not @state.forget_part(caseworker, case.name, 1) {}
+      @state.register(lexicon, caseworker, Inquiry { id: case.name, person: sketch.person() })
+      @searches.push(@state.begin_search(caseworker, case.name))
     }
-    :withdraw(worker, case) => while not @withdraw_part(
+    :search(worker, case) =>
+      @searches.push(@state.begin_search(access.caseworker(worker.name), case.name))
+    :resume => if not @searches.is_empty() {
+      search = @state.compare_next(lexicon, @searches.remove(0), 1)
+      if search.found.is_empty() {
+        @replies.push(some(@state.finish_search(search)) catch _ { none })
+      } else {
+        @searches.push(@state.save_found(search) catch _ { return @replies.push(none) })
+      }
+    }
+    :restart => {
+      @searches.clear()
+      @state.restart(lexicon)
+    }
+    :withdraw(worker, case) => while not @state.withdraw_part(
       access.caseworker(worker.name),
       case.name,
       1,
     ) {}
     :acknowledge(worker, case, entry) =>
-      @acknowledge(access.caseworker(worker.name), case.name, entry)
+      @state.acknowledge(access.caseworker(worker.name), case.name, entry)
     :publish(sketch) => {
-      _ = @publish(lexicon, access.archivist("ida"), Entry {
+      _ = @state.publish(lexicon, access.archivist("ida"), Entry {
         id,
         source: "A list",
         person: sketch.person(),
@@ -457,17 +540,42 @@ fn State.all_matches(self, caseworker: Caseworker) -> List<Match> {
   }
 }
 
-test "each caseworker has just the matches that a plain model gives them" (steps: List<Step>) {
+// Few runs would reach a search with several matches by themselves.
+const szwarc = Sketch { surname: :szwarc, former: none, given: none, town: none, year: none }
+
+const busy_opening: List<Step> = [
+  :publish(szwarc),
+  :publish(szwarc),
+  :publish(szwarc),
+  :register(:ann, :first, szwarc),
+  :resume,
+  :register(:ann, :second, szwarc),
+]
+
+test "each caseworker has just the matches that a plain model gives them" (
+  is_busy: Bool,
+  steps: List<Step>,
+) {
   lexicon = samples.lexicon()
-  var state = State {}, model = Model {}
-  for at, step in steps {
+  var broker = Broker {}, model = Model {}
+  for at, step in if is_busy { busy_opening + steps } else { steps } {
     model.take_step(step)
-    state.take_step(lexicon, step, "{at}") catch Refusal { code: :id_taken | :not_found, .. } {}
+    broker.take_step(lexicon, step, "{at}") catch Refusal { code: :id_taken | :not_found, .. } {}
   }
 
+  while not model.searches.is_empty() {
+    model.take_step(:resume)
+    broker.take_step(lexicon, :resume, "none")
+  }
+
+  expect broker.replies == model.replies
   for worker in Worker.all {
+    page = broker.state.inquiry_page(access.caseworker(worker.name), none)
+    expect page.inquiries.filter(listed => listed.searched).map(listed => copy listed.id)
+      == Case.all.filter(case => model.searched.has((worker, case))).map(case => Id(case.name))
+
     expected = model.matches.filter(((owner, _, _)) => owner == worker)
-    found = state.all_matches(access.caseworker(worker.name))
+    found = broker.state.all_matches(access.caseworker(worker.name))
     expect found.size == expected.size
     for at, (_, number, case) in expected {
       expect found[at].number == number and found[at].inquiry.id == case.name
