@@ -730,6 +730,116 @@ test "searches find earlier entries, through restarts, withdrawals and new rules
   })
 }
 
+test "the same lines are sent, whether the inquiry or the entries came first" (
+  asked: Someone,
+  entries: FewPeople,
+) {
+  set_time_limit(120s)
+  var sent = List<Text>()
+  for earlier in 0..=entries.size {
+    with_broker(() => {
+      for user in ["ann", "ida"] { sign_in(user) }
+      for at in 0..=entries.size {
+        if at == earlier { expect register("ann", "a", asked.json) == ok }
+        if at < entries.size {
+          expect publish("ida", "{at}", entries[at].json) == published(at + 1)
+        }
+      }
+
+      sent.push(ask("ann", :watch))
+    })
+  }
+
+  expect sent.all(lines => lines == sent[0])
+}
+
+test "whatever fails, a confirmed inquiry has its matches, and a retry completes it" {
+  with_broker(() => {
+    for user in ["ann", "ida"] { sign_in(user) }
+    for number in 1..=2 {
+      expect publish("ida", "{number}", chaja) == published(number)
+    }
+
+    reply = simulate(() => register("ann", "a", chaja))
+    waiting = watch("ann again")
+    listing = ask("ann again", :list)
+    if listing.contains(`"searched":true`) {
+      expect waiting == ["a/1", "a/2"]
+    } else {
+      expect waiting.is_empty() and reply != ok
+    }
+
+    if error_code(reply) == "try_later" { expect inquiry_ids("ann again").is_empty() }
+    expect waiting + matches_after(ok, register("ann again", "a", chaja)) == ["a/1", "a/2"]
+  })
+}
+
+test "whatever fails in a withdrawal, an acknowledgment lasts just as long as its inquiry" {
+  with_inquiry(() => {
+    expect publish("ida", "line-1", chaja) == published(1)
+    expect acknowledge("ann", "case-1", 1) == ok
+    _ = simulate(() => withdraw("ann", "case-1"))
+    expect watch("ann again").is_empty()
+    is_gone = inquiry_ids("ann again").is_empty()
+    sent = matches_after(ok, register("ann again", "case-1", chaja))
+    expect sent.size == if is_gone { 1 } else { 0 }
+  })
+}
+
+// There are enough entries for a search to take three changes, and the disk makes each take 20 ms.
+fn with_long_search(scene: fn()) {
+  with_broker(() => {
+    publish_many(1, 2_100, surnamed("Fuchs"))
+    for connection in ["ann 0", "ann 1"] { sign_in(connection) }
+    set_disk_fault(:slow(20ms))
+    scene()
+  })
+}
+
+test "two searches at once give every watcher each match once and in order" {
+  set_time_limit(120s)
+  with_long_search(() => {
+    for connection in ["ann 2", "ann 3"] { expect watch(connection).is_empty() }
+    expect tasks.map_index(2, i => register("ann {i}", "a", surnamed("Fuks"))) == [ok, ok]
+    for connection in ["ann 2", "ann 3"] {
+      expect new_matches(connection) == List.filled_by(2_100, i => "a/{i + 1}")
+    }
+  })
+}
+
+test "an inquiry that's withdrawn during a search keeps nothing of it" {
+  set_time_limit(120s)
+  successor = each("Adler", "Fuks")
+  with_long_search(() => {
+    (reply, replies) = tasks.all(
+      () => register("ann 0", "a", surnamed("Fuks")),
+      () => {
+        wait(10ms)
+        send("ann 1", withdraw_request("a") + "\n" + register_request("a", surnamed(successor)))
+      },
+    )
+
+    expect error_code(reply) == "not_found"
+    expect (replies + "\n" + receive("ann 1")).trim_end() == "{ok}\n{ok}"
+    expect watch("ann 2")
+      == List.filled_by(if successor == "Fuks" { 2_100 } else { 0 }, i => "a/{i + 1}")
+  })
+}
+
+test "a search that's cut short leaves its first matches, and sending it again adds the rest" {
+  set_time_limit(120s)
+  with_long_search(() => {
+    _ = write_bytes("ann 0", register_request("a", surnamed("Fuks")) + "\n", 50ms)
+    power_loss()
+    set_disk_fault(:ok)
+    start([])
+    waiting = watch("ann 2")
+    expect 0 < waiting.size < 2_100 and ask("ann 2", :list).contains(`"searched":false`)
+    rest = matches_after(searched(2_100, 2_100 - waiting.size, 2_100), search("ann 2", "a"))
+    expect waiting + rest == List.filled_by(2_100, i => "a/{i + 1}")
+  })
+}
+
 // ## Existing data
 
 // The last broker that couldn't search wrote this. Bo registered "y" and "x", both Kohn. Then came
@@ -812,13 +922,23 @@ table Someone | json: Str {
   lejb        | lejb
 }
 
-type Ask = register(Case, Someone) | list | watch | acknowledge(Case, EarlyEntry) | withdraw(Case)
+type FewPeople = List<Someone> where it.size <= 3
+
+type Ask =
+  | register(Case, Someone)
+  | search(Case)
+  | list
+  | watch
+  | acknowledge(Case, EarlyEntry)
+  | withdraw(Case)
+
 type Step = ask(Caseworker, Ask) | publish(EarlyEntry, Someone) | restart
 type Steps = List<Step> where it.size <= 12
 
 fn Ask.line(self) -> Text {
   match self {
     :register(case, someone) => register_request(case.name, someone.json)
+    :search(case) => search_request(case.name)
     :list => `{"type":"list"}`
     :watch => `{"type":"watch"}`
     :acknowledge(case, entry) => acknowledge_request(case.name, entry)
@@ -858,8 +978,10 @@ fn seen_by(viewer: Caseworker, steps: [Step], has_company: Bool) -> List<Text> {
       probes.append([
         :register(case, :lejb),
         :register(case, :chaja),
+        :search(case),
         :withdraw(case),
         :withdraw(case),
+        :search(case),
         :acknowledge(case, 1),
       ])
     }
