@@ -41,12 +41,12 @@ pub fn compare(asked: Profile, found: Profile) -> Comparison {
 }
 
 // One pair that's alike is enough, since people had several names and lived in several places.
-fn compare_terms(asked: [Term], found: [Term]) -> Outcome {
+pub fn compare_terms(asked: [Term], found: [Term]) -> Outcome {
   if asked.is_empty() or found.is_empty() { return :unknown }
   if asked.any(a => found.any(b => likeness(a, b) is not none)) { :agrees } else { :conflicts }
 }
 
-fn compare_births(asked: Birth?, found: Birth?) -> Outcome {
+pub fn compare_births(asked: Birth?, found: Birth?) -> Outcome {
   a = asked else return :unknown
   b = found else return :unknown
   allowed_gap = a.give_or_take + b.give_or_take + years_of_slack

@@ -120,7 +120,7 @@ fn Lexicon.surnames(self, person: Person) -> List<Term> {
   @terms(:surname, [person.surname]) + @terms(:former_surname, person.former_surnames)
 }
 
-fn Lexicon.terms(self, kind: Kind, names: [Name]) -> List<Term> {
+pub fn Lexicon.terms(self, kind: Kind, names: [Name]) -> List<Term> {
   names.map(name => @term(kind, name)).filter(term => not term.spelling.is_empty())
 }
 

@@ -47,9 +47,10 @@ pub fn State.compare_next(
   take search: Search,
   stride: EntryNumber,
 ) -> Search {
+  var comparer = Comparer(search.asked)
   while not search.has_compared_all() and search.found.size < stride {
     last = min(search.compared + stride, search.newest)
-    search.found.append(@entries_matching(lexicon, search.asked, search.compared + 1, last))
+    search.found.append(@entries_matching(lexicon, edit comparer, search.compared + 1, last))
     search.compared = last
   }
 
@@ -122,20 +123,22 @@ pub fn State.restore_surnames(edit self, lexicon: Lexicon, after: EntryNumber?) 
 fn State.entries_matching(
   self,
   lexicon: Lexicon,
-  asked: Profile,
+  edit comparer: Comparer,
   first: EntryNumber,
   last: EntryNumber,
 ) -> List<EntryNumber> {
   // **Searching.** The index finds just what comparing with every entry would.
-  claim every number in result { first <= number <= last and @answers(lexicon, number, asked) }
-  claim if @is_indexed(lexicon) and asked.has_plain_surnames() {
+  spec asked = (old comparer).asked
+  claim identical(comparer.asked, asked)
+  claim if (old comparer).is_for(lexicon) { comparer.is_for(lexicon) }
+  claim if (old comparer).is_for(lexicon) and @is_indexed(lexicon) and asked.has_plain_surnames() {
     every number: EntryNumber {
-      if first <= number <= last and @answers(lexicon, number, asked) { result.has(number) }
+      result.has(number) == (first <= number <= last and @answers(lexicon, number, asked))
     }
   }
 
   var candidates = Set<EntryNumber>()
-  for surname in asked.surname_keys() {
+  for surname in comparer.asked.surname_keys() {
     for (_, number) in @surnames.all().from((surname, first)).through((surname, last)).keys() {
       candidates.add(number)
     }
@@ -144,9 +147,7 @@ fn State.entries_matching(
   var matching = List<EntryNumber>()
   for number in candidates.keys().sorted() {
     publication = @entries.get(number) else panic("an entry is never removed")
-    if comparison.compare(asked, lexicon.profile(publication.entry.person)).is_possible_match() {
-      matching.push(number)
-    }
+    if comparer.is_possible_match(lexicon, publication.entry.person) { matching.push(number) }
   }
 
   matching

@@ -4,6 +4,7 @@ part privacy, search
 import server/saved_state
 import server/store
 import ./access { Archivist, Caseworker }
+import ./comparer { Comparer }
 import ./comparison
 import ./profiles { Lexicon, Profile }
 import ./protocol { InquiryPage, ListedInquiry, Refusal, Searched, refusal }

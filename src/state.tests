@@ -382,10 +382,10 @@ test "the index finds just the entries that the model does, after a restart too"
   expected = List
     .filled_by(entries.size, at => EntryNumber(at + 1))
     .filter(number => model_matches(asked, entries[number - 1]))
-  profile = lexicon.profile(asked.person())
+  var comparer = Comparer(lexicon.profile(asked.person()))
   for _ in 0..2 {
-    expect state.entries_matching(lexicon, profile, 1, 1_000) == expected
-    expect state.entries_matching(lexicon, profile, 2, 4) == expected.filter(n => 2 <= n <= 4)
+    expect state.entries_matching(lexicon, edit comparer, 1, 1_000) == expected
+    expect state.entries_matching(lexicon, edit comparer, 2, 4) == expected.filter(n => 2 <= n <= 4)
     state.restart(lexicon)
   }
 }
@@ -394,7 +394,8 @@ test "a start indexes every entry, however many there are" {
   lexicon = samples.lexicon()
   var state = state_with_matches(250)
   state.restart(lexicon)
-  expect state.entries_matching(lexicon, lexicon.profile(inquiry(0).person), 1, 250).size == 250
+  var comparer = Comparer(lexicon.profile(inquiry(0).person))
+  expect state.entries_matching(lexicon, edit comparer, 1, 250).size == 250
 }
 
 // One name begins with the other, to show up any lookup by prefix.
