@@ -2,22 +2,15 @@
 //
 // It starts in an empty folder, with the program's path in PROGRAM and a free port in PORT.
 import exec
-import io
 import json
 import net
-import settings
 import tasks
-import server/listener
+import ./broker { as_user, ask, receive, register, require_that, start_broker }
 
-const sounds: [u8] = embed "../rules/sounds.json"
-const towns: [u8] = embed "../rules/towns.json"
 const quota = 5_000
 
 fn main() {
-  port = settings.port("PORT") else panic("PORT isn't set")
-  io.save("sounds.json", sounds)
-  io.save("towns.json", towns)
-
+  port = broker.prepare()
   first = start_broker(port)
   register_full_quota(port)
   publish_largest_entry(port)
@@ -27,55 +20,8 @@ fn main() {
   receive_largest_entry(port)
   work_through_backlog(port)
   withdraw_broad_inquiry(port)
+  search_broad_inquiry(port)
   require_that(exec.stop(second, :term, 10s) is :exited(0), "the broker stops cleanly")
-}
-
-fn require_that(holds: Bool, what: Literal) {
-  if not holds { panic("it isn't so that {what}") }
-}
-
-fn start_broker(port: net.Port) -> exec.Child {
-  program = Env.get("PROGRAM") else panic("PROGRAM isn't set")
-  command = exec.any_program(program, [
-    "--listen=127.0.0.1:{port}",
-    "--data=data",
-    "--sounds=sounds.json",
-    "--towns=towns.json",
-  ])
-  options = exec.Start {
-    output: :pipe,
-    error: :inherit,
-    env: [
-      exec.Variable {
-        name: "CASEWORKERS",
-        value: "ann:ann-0123456789abcdef,bo:bo-0123456789abcdef",
-      },
-      exec.Variable { name: "ARCHIVISTS", value: "ida:ida-0123456789abcdef" },
-    ],
-  }
-
-  :started(broker) = exec.start(command, options) else panic("the broker didn't start")
-  require_that(Exec.stream(broker, :output)?.next() is not none, "the broker starts")
-  broker
-}
-
-fn as_user<E>(port: net.Port, name: Str, work: fn(edit listener.Connection) fails E) {
-  socket = net.connect("127.0.0.1", port)
-  var client = listener.wrap_outgoing(socket.id(), 60s)
-  ask(edit client, `{"type":"sign_in","token":"` + name + `-0123456789abcdef"}`, "signed_in")
-  work(edit client)
-}
-
-fn receive(edit client: listener.Connection) -> Text { client.read_line(1 << 20).utf8_lossy() }
-
-fn ask(edit client: listener.Connection, request: Str, expected: Str) {
-  client.send("{request}\n")
-  reply = receive(edit client)
-  if not reply.contains(expected) { panic("expected {expected}, but got {reply}") }
-}
-
-fn register(id: Str, person: Str) -> Text {
-  `{"type":"register","id":"` + id + `","person":` + person + "}"
 }
 
 // ## The largest entry
@@ -114,6 +60,10 @@ fn receive_largest_entry(port: net.Port) {
     person = message.at("transcription").at("person")
     require_that(person.at("places").item(7).text() == "cj".repeat(100), "names arrive whole")
     require_that(message.at("report").at("agreements").items().count() == 26, "everything agrees")
+
+    ask(edit bo, `{"type":"withdraw","id":"largest"}`, `"ok"`)
+    ask(edit bo, register("largest", largest_person(kz)), `"ok"`)
+    require_that(receive(edit bo) == line, "a search finds it too, with the same report")
   })
 }
 
@@ -167,5 +117,25 @@ fn withdraw_broad_inquiry(port: net.Port) {
     ask(edit bo, `{"type":"withdraw","id":"broad"}`, `"ok"`)
     ask(edit bo, `{"type":"withdraw","id":"broad"}`, `"not_found"`)
     ask(edit bo, `{"type":"acknowledge","inquiry":"broad","entry":5002}`, `"not_found"`)
+  })
+}
+
+// It has more matches than one change adds, and more acknowledgments than one forgets.
+fn search_broad_inquiry(port: net.Port) {
+  request = register("broad", `{"surname":"Blum"}`)
+  search = `{"type":"search","id":"broad"}`
+  as_user(port, "bo", bo => ask(edit bo, request, `"ok"`))
+  _ = tasks.map_index(50, client => as_user(port, "bo", bo => {
+    for i in 0..90 {
+      entry = 3 + client * 90 + i
+      ask(edit bo, `{"type":"acknowledge","inquiry":"broad","entry":` + "{entry}}", `"ok"`)
+    }
+  }))
+
+  as_user(port, "bo", bo => {
+    ask(edit bo, search, `"entries":5002,"added":0,"waiting":500}`)
+    ask(edit bo, `{"type":"withdraw","id":"broad"}`, `"ok"`)
+    ask(edit bo, request, `"ok"`)
+    ask(edit bo, search, `"entries":5002,"added":0,"waiting":5000}`)
   })
 }
