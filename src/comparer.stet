@@ -8,7 +8,11 @@ const max_known = 50_000  // It then starts again, so that a long search doesn't
 
 pub type Comparer { pub readonly asked: Profile, known: Map<(Kind, Name), Outcome> = Map() }
 
-pub fn Comparer.new(take asked: Profile) -> Comparer { Comparer { asked } }
+pub fn Comparer.new(take asked: Profile) -> Comparer {
+  claim identical(result.asked, old asked) and every lexicon: Lexicon { result.is_for(lexicon) }
+
+  Comparer { asked }
+}
 
 pub fn Comparer.is_possible_match(edit self, lexicon: Lexicon, found: Person) -> Bool {
   // **Searching.** It decides just as publishing does.
@@ -17,6 +21,8 @@ pub fn Comparer.is_possible_match(edit self, lexicon: Lexicon, found: Person) ->
     @is_for(lexicon)
       and result == comparison.compare(@asked, lexicon.profile(found)).is_possible_match()
   }
+
+  proof one_kind_at_a_time(lexicon, @asked, found)
 
   if @compare_names(lexicon, :surname, [found.surname]) is not :agrees
       and @compare_names(lexicon, :former_surname, found.former_surnames) is not :agrees {
@@ -38,8 +44,21 @@ pub fn Comparer.is_possible_match(edit self, lexicon: Lexicon, found: Person) ->
 }
 
 fn Comparer.compare_names(edit self, lexicon: Lexicon, kind: Kind, names: [Name]) -> Outcome {
+  claim identical(@asked, old @asked)
+  claim if (old self).is_for(lexicon) { @is_for(lexicon) }
+  claim if (old self).is_for(lexicon) { result == outcome_of_all(lexicon, @asked, kind, names) }
+
+  proof one_name_at_a_time(lexicon, @asked, kind, names)
   var outcome = Outcome.unknown
-  for name in names {
+  for at, name in names {
+    invariant identical(@asked, old @asked) and outcome is not :agrees
+    invariant if (old self).is_for(lexicon) { @is_for(lexicon) }
+    invariant if (old self).is_for(lexicon) {
+      (every done in names[..at] { outcome_of(lexicon, @asked, kind, done) is not :agrees })
+        and (outcome is :unknown)
+          == every done in names[..at] { outcome_of(lexicon, @asked, kind, done) is :unknown }
+    }
+
     match @compare_name(lexicon, kind, name) {
       :agrees => return :agrees
       :conflicts => outcome = :conflicts
@@ -51,6 +70,13 @@ fn Comparer.compare_names(edit self, lexicon: Lexicon, kind: Kind, names: [Name]
 }
 
 fn Comparer.compare_name(edit self, lexicon: Lexicon, kind: Kind, name: Name) -> Outcome {
+  claim identical(@asked, old @asked)
+  claim if (old self).is_for(lexicon) {
+    @is_for(lexicon)
+      and outcome_of(lexicon, @asked, kind, name) returns _
+      and result == outcome_of(lexicon, @asked, kind, name)
+  }
+
   if @known.get((kind, name)) is some(outcome) { return outcome }
 
   outcome = outcome_of(lexicon, @asked, kind, name)
@@ -60,7 +86,9 @@ fn Comparer.compare_name(edit self, lexicon: Lexicon, kind: Kind, name: Name) ->
 }
 
 fn outcome_of(lexicon: Lexicon, asked: Profile, kind: Kind, name: Name) -> Outcome {
-  comparison.compare_terms(terms_like(asked, kind), lexicon.terms(kind, [name]))
+  term = lexicon.term(kind, name)
+  if term.spelling.is_empty() { return :unknown }
+  comparison.compare_terms(terms_like(asked, kind), [term])
 }
 
 fn terms_like(profile: Profile, kind: Kind) -> [Term] {
@@ -73,5 +101,30 @@ fn terms_like(profile: Profile, kind: Kind) -> [Term] {
 
 // Whether all that it remembers is so by these rules.
 pub spec fn Comparer.is_for(self, lexicon: Lexicon) -> Bool {
-  every key, outcome in @known { outcome == outcome_of(lexicon, @asked, key.0, key.1) }
+  every key, outcome in @known {
+    outcome_of(lexicon, @asked, key.0, key.1) returns _
+      and outcome == outcome_of(lexicon, @asked, key.0, key.1)
+  }
+}
+
+// Only claims use this. It isn't a spec function, since they then suppose that it returns.
+fn outcome_of_all(lexicon: Lexicon, asked: Profile, kind: Kind, names: [Name]) -> Outcome {
+  comparison.compare_terms(terms_like(asked, kind), lexicon.terms(kind, names))
+}
+
+proof fn one_name_at_a_time(lexicon: Lexicon, asked: Profile, kind: Kind, names: [Name]) {
+  claim (outcome_of_all(lexicon, asked, kind, names) is :agrees)
+    == any name in names { outcome_of(lexicon, asked, kind, name) is :agrees }
+  claim (outcome_of_all(lexicon, asked, kind, names) is :unknown)
+    == every name in names { outcome_of(lexicon, asked, kind, name) is :unknown }
+}
+
+proof fn one_kind_at_a_time(lexicon: Lexicon, asked: Profile, found: Person) {
+  spec whole = comparison.compare(asked, lexicon.profile(found))
+  claim (whole.surname is :agrees)
+    == (outcome_of_all(lexicon, asked, :surname, [found.surname]) is :agrees
+      or outcome_of_all(lexicon, asked, :former_surname, found.former_surnames) is :agrees)
+  claim whole.given_name == outcome_of_all(lexicon, asked, :given_name, found.given_names)
+  claim whole.place == outcome_of_all(lexicon, asked, :place, found.places)
+  claim whole.birth_year == comparison.compare_births(asked.born, found.born)
 }

@@ -146,6 +146,22 @@ pub proof fn a_shortened_word_never_conflicts(
   (a, b) = (lexicon.profile(asked), lexicon.profile(found))
   prove any term in a.given_names { term.written == names.0 }
   prove any term in b.given_names { term.written == names.1 }
+  if a.given_names.first_where(term => term.written == names.0) is some(x)
+      and b.given_names.first_where(term => term.written == names.1) is some(y) {
+    prove every word in spelling.shortened_words(names.0) { x.shortened_words.words.has(word) }
+    prove every word in spelling.shortened_words(names.1) { y.shortened_words.words.has(word) }
+    prove every word in lexicon.sounds.main_words(names.0) { x.main_words.words.has(word) }
+    prove every word in lexicon.sounds.main_words(names.1) { y.main_words.words.has(word) }
+    prove if shortens_a_word(lexicon, names.0, names.1) {
+      x.shortened_words.begins_any(y.main_words)
+    }
+
+    prove if shortens_a_word(lexicon, names.1, names.0) {
+      y.shortened_words.begins_any(x.main_words)
+    }
+
+    prove likeness(x, y) is not none
+  }
 }
 
 spec fn shortens_a_word(lexicon: Lexicon, short: Name, long: Name) -> Bool {

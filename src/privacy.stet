@@ -11,21 +11,19 @@ fn outcome<T>(request: fn() -> T fails Refusal) -> Outcome<T> {
   :replied(request() catch reason { return :refused(reason) })
 }
 
-// Whether the two have the same entries, and this caseworker has the same inquiries and matches.
+// Whether the two have the same entries, and this caseworker has the same inquiries, searches,
+// matches and acknowledgments.
 spec fn look_alike_to(name: Text, a: State, b: State) -> Bool {
   (every number: EntryNumber { a.entries.row(number) == b.entries.row(number) })
     and a.inquiries.count_in(:under(name)) == b.inquiries.count_in(:under(name))
     and (every id: Id { a.inquiries.row((name, id)) == b.inquiries.row((name, id)) })
     and (every id: Id { a.searches.row((name, id)) == b.searches.row((name, id)) })
-    and a.turns.row(name) == b.turns.row(name)
-    and (every key: MatchKey {
+    and a.turn(name) == b.turn(name)
+    and every key: MatchKey {
       if key.0 == name {
         a.matches.row(key) == b.matches.row(key)
           and a.is_acknowledged(key) == b.is_acknowledged(key)
       }
-    })
-    and every key: QueueKey {
-      if key.0 == name { (a.queue.row(key) is none) == (b.queue.row(key) is none) }
     }
 }
 
@@ -34,6 +32,8 @@ pub type Change =
   | acknowledge(Id, EntryNumber)
   | withdraw_part(Id, Size)
   | forget_part(Id, Size)
+  | save_found(Search)
+  | finish_search(Search)
 
 fn State.apply(edit self, lexicon: Lexicon, caseworker: Caseworker, change: Change) fails Refusal {
   match change {
@@ -41,6 +41,8 @@ fn State.apply(edit self, lexicon: Lexicon, caseworker: Caseworker, change: Chan
     :acknowledge(id, entry) => @acknowledge(caseworker, id, entry)
     :withdraw_part(id, limit) => _ = @withdraw_part(caseworker, id, limit)
     :forget_part(id, limit) => _ = @forget_part(caseworker, id, limit)
+    :save_found(search) => _ = @save_found(caseworker, search)
+    :finish_search(search) => _ = @finish_search(caseworker, search)
   }
 }
 
@@ -60,8 +62,7 @@ pub fn a_change_is_hidden_from_others(
 }
 
 // **Privacy.** A caseworker's change is accepted in both, or refused in the same words.
-// - That a withdrawal removes the same matches from both, in as many parts, is only tested, since
-//   a proof can't see what an index on disk finds.
+// - That a withdrawal removes the same rows from both, in as many parts, is only tested.
 pub fn a_change_tells_nothing(
   edit a: State,
   edit b: State,
@@ -113,6 +114,19 @@ pub fn publishing_keeps_them_alike(
   proof_only(if were_alike and in_a == in_b { look_alike_to(name, a, b) })
 }
 
+// **Privacy.** A search begins in both, or is refused in the same words. What it then finds depends
+// on just its inquiry and the entries, by the claim of `compare_next`, and saving that is a
+// `Change`.
+// - That its reply has the same counts is only tested.
+pub fn searching_tells_nothing(a: State, b: State, caller: Caseworker, id: Id) -> ProofOnly<Bool>
+    fails nothing {
+  claim result
+
+  in_a = outcome(() => a.begin_search(caller, id).began_in)
+  in_b = outcome(() => b.begin_search(caller, id).began_in)
+  proof_only(if look_alike_to(caller.name, a, b) { in_a == in_b })
+}
+
 // **Privacy.** A page of inquiries is the same in both, and so is whether more follow.
 pub fn listing_tells_nothing(a: State, b: State, caller: Caseworker, after: Id?) -> ProofOnly<Bool>
     fails nothing {
@@ -141,9 +155,14 @@ pub fn watching_tells_nothing(
 ) -> ProofOnly<Bool> fails nothing {
   claim result
 
+  spec are_alike = look_alike_to(caller.name, a, b) and a.is_queued() and b.is_queued()
   in_a = a.matches_after(caller, position, limit)
   in_b = b.matches_after(caller, position, limit)
-  prove if look_alike_to(caller.name, a, b) { in_a == in_b } by {
+  prove if are_alike { in_a == in_b } by {
+    prove every key: QueueKey {
+      a.is_in_queue_of(caller, key) == b.is_in_queue_of(caller, key)
+    }
+
     later_a = a.queue.all().after(position.key(caller.name)).rows_left()
     later_b = b.queue.all().after(position.key(caller.name)).rows_left()
     prove every key: QueueKey {
@@ -180,5 +199,5 @@ pub fn watching_tells_nothing(
     prove every i in 0..in_a.size { in_a[i] == in_b[i] }
   }
 
-  proof_only(if look_alike_to(caller.name, a, b) { in_a == in_b })
+  proof_only(if are_alike { in_a == in_b })
 }

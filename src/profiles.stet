@@ -49,6 +49,14 @@ pub fn Lexicon.profile(self, person: Person) -> Profile {
   // **Initials.** Each given name has its shortened words, and each word that they might begin.
   claim every term in result.given_names { @has_all_words(term) }
 
+  // **Searching.** A name's term doesn't depend on the rest of the person.
+  claim identical(
+    result.surnames,
+    @terms(:surname, [person.surname]) + @terms(:former_surname, person.former_surnames),
+  )
+  claim identical(result.given_names, @terms(:given_name, person.given_names))
+  claim identical(result.places, @terms(:place, person.places))
+
   Profile {
     surnames: @surnames(person),
     given_names: @terms(:given_name, person.given_names),
@@ -124,7 +132,7 @@ pub fn Lexicon.terms(self, kind: Kind, names: [Name]) -> List<Term> {
   names.map(name => @term(kind, name)).filter(term => not term.spelling.is_empty())
 }
 
-fn Lexicon.term(self, kind: Kind, name: Name) -> Term {
+pub fn Lexicon.term(self, kind: Kind, name: Name) -> Term {
   key = spelling.key(name)
   is_place = kind is :place
   is_given = kind is :given_name

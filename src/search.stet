@@ -16,7 +16,7 @@ fn State.searches_of(self, key: InquiryKey) -> Searches { @searches.get(key) els
 
 // A search that's under way.
 pub type Search {
-  inquiry: InquiryKey,
+  id: Id,
   asked: Profile,
   began_in: Turn,
   newest: Size,                   // the last entry that it has to compare
@@ -28,11 +28,25 @@ pub type Search {
 pub fn Search.has_compared_all(self) -> Bool { @compared >= @newest }
 
 pub fn State.begin_search(self, caseworker: Caseworker, id: Id) -> Search {
+  // **Searching.** Any standing inquiry can be searched, from the first entry to the last.
+  claim succeeds == (@inquiries.row((caseworker.name, id)) is not none)
+  claim if fails Refusal(reason) { reason == no_such_inquiry() }
+  claim if succeeds {
+    result.id == id
+      and identical(@profiles.row((caseworker.name, id)), some(result.asked))
+      and result.began_in == @turn(caseworker.name)
+      and result.compared == 0
+      and result.found.is_empty()
+      and every number: EntryNumber {
+        if @entries.row(number) is not none { number <= result.newest }
+      }
+  }
+
   key: InquiryKey = (caseworker.name, id)
   if not @inquiries.has(key) { fail no_such_inquiry() }
 
   Search {
-    inquiry: key,
+    id,
     asked: @profiles.get(key) else panic("a standing inquiry has its profile"),
     began_in: @turn(caseworker.name),
     newest: newest_number(@entries),
@@ -47,8 +61,31 @@ pub fn State.compare_next(
   take search: Search,
   stride: EntryNumber,
 ) -> Search {
+  // **Searching.** It finds every match among the entries that it passes, and nothing else.
+  claim identical(result, Search { ..old search, compared: result.compared, found: result.found })
+  claim (old search).compared <= result.compared
+  claim if @is_indexed(lexicon) and (old search).asked.has_plain_surnames() {
+    every number: EntryNumber {
+      result.found.has(number)
+        == ((old search).found.has(number)
+          or ((old search).compared < number <= result.compared
+            and @answers(lexicon, number, (old search).asked)))
+    }
+  }
+
   var comparer = Comparer(search.asked)
   while not search.has_compared_all() and search.found.size < stride {
+    invariant comparer.is_for(lexicon) and identical(comparer.asked, search.asked)
+    invariant (old search).compared <= search.compared
+    invariant if @is_indexed(lexicon) and (old search).asked.has_plain_surnames() {
+      every number: EntryNumber {
+        search.found.has(number)
+          == ((old search).found.has(number)
+            or ((old search).compared < number <= search.compared
+              and @answers(lexicon, number, (old search).asked)))
+      }
+    }
+
     last = min(search.compared + stride, search.newest)
     search.found.append(@entries_matching(lexicon, edit comparer, search.compared + 1, last))
     search.compared = last
@@ -58,34 +95,106 @@ pub fn State.compare_next(
 }
 
 // Has what the search found begin to wait, unless it's waiting already or was acknowledged.
-pub fn State.save_found(edit self, search: Search) -> Search {
-  (name, id) = search.inquiry
-  if not @inquiries.has(search.inquiry) or @searches_of(search.inquiry).since > search.began_in {
+pub fn State.save_found(edit self, caseworker: Caseworker, search: Search) -> Search {
+  claim succeeds == (old self).is_running(caseworker, search)
+  claim if fails { identical(self, old self) }
+  claim if succeeds { @has_saved(old self, caseworker, search) }
+  claim if succeeds {
+    identical(result, Search { ..search, found: [], added: result.added })
+  }
+
+  claim identical(self, State { ..old self, matches: @matches, queue: @queue, turns: @turns })
+  claim if (old self).is_queued() { @is_queued() }
+
+  (name, id) = (caseworker.name, search.id)
+  if not @inquiries.has((name, id)) or @searches_of((name, id)).since > search.began_in {
     fail no_such_inquiry()
   }
 
-  fresh = search.found.filter(
-    number => not @matches.has((name, id, number)) and not @acknowledged.has((name, id, number))
-  )
-  if not fresh.is_empty() { @start_turn(name) }
-  for number in fresh { @add_match((name, id, number)) }
-  Search { ..search, found: [], added: search.added + fresh.size }
+  var added: Size = 0
+  for at, number in search.found {
+    invariant if (old self).is_queued() { @is_queued() }
+    invariant @turns.differs_only_at(old @turns, name)
+    invariant (added > 0) == any done in search.found[..at] { (old self).is_new((name, id, done)) }
+    invariant @turn(name) == (old self).turn(name) + min(added, 1)
+    invariant if added == 0 { identical(self, old self) }
+    invariant every key: MatchKey { @keeps_or_adds(old self, key) }
+    invariant every key: MatchKey {
+      @is_waiting(key)
+        == ((old self).is_waiting(key)
+          or ((key.0, key.1) == (name, id)
+            and search.found[..at].has(key.2)
+            and not @is_acknowledged(key)))
+    }
+
+    if @matches.has((name, id, number)) or @acknowledged.has((name, id, number)) { continue }
+    if added == 0 { @start_turn(name) }
+    @add_match((name, id, number))
+    added += 1
+  }
+
+  Search { ..search, found: [], added: search.added + added }
 }
 
-pub fn State.finish_search(edit self, search: Search) -> Searched {
+// Saves the last of what the search found.
+pub fn State.finish_search(edit self, caseworker: Caseworker, search: Search) -> Searched {
   require search.has_compared_all()
 
-  added = @save_found(search).added
-  searches = @searches_of(search.inquiry)
-  if not searches.has_finished {
-    @searches.put(search.inquiry, Searches { ..searches, has_finished: true })
+  claim succeeds == (old self).is_running(caseworker, search)
+  claim if fails { identical(self, old self) }
+  claim if succeeds { @has_saved(old self, caseworker, search) }
+  claim identical(self, State {
+    ..old self,
+    matches: @matches,
+    queue: @queue,
+    turns: @turns,
+    searches: @searches,
+  })
+
+  claim if (old self).is_queued() { @is_queued() }
+
+  // The inquiry has been searched, and the reply counts all of its waiting matches.
+  claim @searches.differs_only_at(old @searches, (caseworker.name, search.id))
+  claim if succeeds {
+    @searches.row((caseworker.name, search.id))
+        == Searches { ..(old self).searches_of((caseworker.name, search.id)), has_finished: true }
+      and result.waiting == @matches.count_in(:under((caseworker.name, search.id)))
   }
 
-  Searched {
-    entries: newest_number(@entries),
-    added,
-    waiting: @matches.count_under(search.inquiry),
+  added = @save_found(caseworker, search).added
+  key: InquiryKey = (caseworker.name, search.id)
+  searches = @searches_of(key)
+  if not searches.has_finished {
+    @searches.put(key, Searches { ..searches, has_finished: true })
   }
+
+  Searched { entries: newest_number(@entries), added, waiting: @matches.count_under(key) }
+}
+
+// **Withdrawing.** Once a withdrawal has touched its inquiry, a search can never save anything
+// again, whatever any caseworker does next, even if that's to register the same id. Nothing calls
+// this code.
+pub fn a_withdrawn_search_stays_ended(
+  edit state: State,
+  lexicon: Lexicon,
+  owner: Caseworker,
+  search: Search,
+  caller: Caseworker,
+  change: Change,
+) -> ProofOnly<Bool> fails nothing {
+  claim result
+
+  spec has_begun = search.began_in <= state.turn(owner.name)
+  spec was_ended = state.has_ended(owner, search)
+  is_done = outcome(() => state.apply(lexicon, caller, change)) is :replied(_)
+  spec is_withdrawn =
+    is_done and caller.name == owner.name and change is :withdraw_part(id, _) and id == search.id
+  proof_only(
+    if has_begun {
+      search.began_in <= state.turn(owner.name)
+        and if was_ended or is_withdrawn { state.has_ended(owner, search) }
+    }
+  )
 }
 
 // ## The index of surnames
@@ -97,7 +206,15 @@ fn State.index_entry(edit self, number: EntryNumber, keys: Set<Text>) {
       == ((old @surnames).row(key) is not none or (key.1 == number and keys.has(key.0)))
   }
 
-  for key in keys { @surnames.put((key, number), Mark {}) }
+  for surname in keys {
+    invariant every key: (Text, EntryNumber) {
+      (@surnames.row(key) is not none)
+        == ((old @surnames).row(key) is not none
+          or (key.1 == number and keys.has(key.0) and not _rest.has(key.0)))
+    }
+
+    @surnames.put((surname, number), Mark {})
+  }
 }
 
 // Indexes the next few saved entries. Returns the number to go on after, or none once they're all
@@ -112,7 +229,21 @@ pub fn State.restore_surnames(edit self, lexicon: Lexicon, after: EntryNumber?) 
   claim identical(self, State { ..old self, surnames: @surnames })
 
   rows = @entries.all().after(after).limit(entries_per_change).to_list()
-  for (number, publication) in rows {
+  prove every number: EntryNumber {
+    if @entries.row(number) is not none
+        and not (after is some(start) and number <= start)
+        and (rows.size == 0 or number <= rows[rows.size - 1].0) {
+      any row in rows { row.0 == number }
+    }
+  }
+
+  for at, (number, publication) in rows {
+    invariant every other: EntryNumber {
+      if (old self).has_indexed(lexicon, other) { @has_indexed(lexicon, other) }
+    }
+
+    invariant every row in rows[..at] { @has_indexed(lexicon, row.0) }
+
     @index_entry(number, lexicon.surname_keys(publication.entry.person))
   }
 
@@ -137,23 +268,106 @@ fn State.entries_matching(
     }
   }
 
-  var candidates = Set<EntryNumber>()
-  for surname in comparer.asked.surname_keys() {
-    for (_, number) in @surnames.all().from((surname, first)).through((surname, last)).keys() {
-      candidates.add(number)
-    }
-  }
-
+  candidates = @entries_with_any(comparer.asked.surname_keys(), first, last)
   var matching = List<EntryNumber>()
-  for number in candidates.keys().sorted() {
+  for at, number in candidates {
+    invariant identical(comparer.asked, asked)
+    invariant if (old comparer).is_for(lexicon) { comparer.is_for(lexicon) }
+    invariant if (old comparer).is_for(lexicon) {
+      every other: EntryNumber {
+        matching.has(other) == (candidates[..at].has(other) and @answers(lexicon, other, asked))
+      }
+    }
+
     publication = @entries.get(number) else panic("an entry is never removed")
     if comparer.is_possible_match(lexicon, publication.entry.person) { matching.push(number) }
+  }
+
+  prove every number: EntryNumber {
+    if @is_indexed(lexicon)
+        and asked.has_plain_surnames()
+        and first <= number <= last
+        and @answers(lexicon, number, asked) {
+      candidates.has(number)
+    }
+  } by {
+    if @entries.row(number) is some(publication) {
+      comparison.a_match_shares_a_surname_key(asked, lexicon.profile(publication.entry.person))
+    }
   }
 
   matching
 }
 
+// Returns those that are indexed under any of these keys, in order.
+fn State.entries_with_any(
+  self,
+  surnames: Set<Text>,
+  first: EntryNumber,
+  last: EntryNumber,
+) -> List<EntryNumber> {
+  claim every number in result { first <= number <= last }
+  claim every key: (Text, EntryNumber) {
+    if @surnames.row(key) is not none and surnames.has(key.0) and first <= key.1 <= last {
+      result.has(key.1)
+    }
+  }
+
+  var numbers = Set<EntryNumber>()
+  for surname in surnames {
+    invariant every number in numbers { first <= number <= last }
+    invariant every key: (Text, EntryNumber) {
+      if @surnames.row(key) is not none
+          and surnames.has(key.0)
+          and not _rest.has(key.0)
+          and first <= key.1 <= last {
+        numbers.has(key.1)
+      }
+    }
+
+    keys = @surnames.all().from((surname, first)).through((surname, last)).keys()
+    numbers.extend(keys.map(key => key.1))
+  }
+
+  numbers.keys().sorted()
+}
+
 // ## Terms for the claims
+
+// Whether its inquiry stands, and no withdrawal has touched it since the search began.
+spec fn State.is_running(self, caseworker: Caseworker, search: Search) -> Bool {
+  @inquiries.row((caseworker.name, search.id)) is not none
+    and @searches_of((caseworker.name, search.id)).since <= search.began_in
+}
+
+spec fn State.has_ended(self, caseworker: Caseworker, search: Search) -> Bool {
+  not @is_running(caseworker, search) and search.began_in < @turn(caseworker.name)
+}
+
+// Whether each match that the search found is waiting, unless it was acknowledged, and no other has
+// come or gone. Those that are new wait in a new turn.
+spec fn State.has_saved(self, earlier: State, caseworker: Caseworker, search: Search) -> Bool {
+  (every key: MatchKey {
+    @is_waiting(key)
+      == (earlier.is_waiting(key)
+        or ((key.0, key.1) == (caseworker.name, search.id)
+          and search.found.has(key.2)
+          and not earlier.is_acknowledged(key)))
+  })
+    and (every key: MatchKey { @keeps_or_adds(earlier, key) })
+    and @turns.differs_only_at(earlier.turns, caseworker.name)
+    and @turn(caseworker.name)
+      == earlier.turn(caseworker.name)
+        + if any number in search.found { earlier.is_new((caseworker.name, search.id, number)) } {
+          1
+        } else {
+          0
+        }
+}
+
+spec fn State.is_new(self, key: MatchKey) -> Bool {
+  not @is_waiting(key) and not @is_acknowledged(key)
+}
 
 // Whether this entry is a possible match. It doesn't read the index.
 spec fn State.answers(self, lexicon: Lexicon, number: EntryNumber, asked: Profile) -> Bool {
@@ -175,9 +389,9 @@ spec fn State.is_indexed_through(self, lexicon: Lexicon, last: EntryNumber?) -> 
 
 spec fn State.has_indexed(self, lexicon: Lexicon, number: EntryNumber) -> Bool {
   publication = @entries.row(number) else return true
-  every key: Text {
-    if lexicon.profile(publication.entry.person).has_surname_key(key) {
-      @surnames.row((key, number)) is not none
+  if lexicon.profile(publication.entry.person) returns found {
+    every key: Text {
+      if found.has_surname_key(key) { @surnames.row((key, number)) is not none }
     }
   }
 }

@@ -204,6 +204,15 @@ pub fn State.register(edit self, lexicon: Lexicon, caseworker: Caseworker, inqui
 
   claim @inquiries.differs_only_at(old @inquiries, (caseworker.name, inquiry.id))
 
+  // **Searching.** A new inquiry hasn't been searched, and takes over no search of an earlier turn.
+  claim @searches.differs_only_at(old @searches, (caseworker.name, inquiry.id))
+  claim if succeeds and (old @inquiries).row((caseworker.name, inquiry.id)) is none {
+    @searches.row((caseworker.name, inquiry.id))
+      == Searches { has_finished: false, since: @turn(caseworker.name) }
+  } else {
+    identical(self, old self)
+  }
+
   // **Size.** It adds no profile of more than 500 codes, since everyone shares the memory.
   claim every key: InquiryKey {
     if (old @profiles).row(key) is none and @profiles.row(key) is some(added) {
@@ -263,6 +272,16 @@ pub fn State.withdraw_part(edit self, caseworker: Caseworker, id: Id, limit: Siz
 
   claim if (old self).is_queued() { @is_queued() }
 
+  // **Searching.** Each part begins a turn, which ends every search of the inquiry so far.
+  claim identical(@surnames, old @surnames)
+  claim @turns.differs_only_at(old @turns, caseworker.name)
+  claim @searches.differs_only_at(old @searches, (caseworker.name, id))
+  claim if fails { identical(self, old self) }
+  claim if succeeds {
+    @turn(caseworker.name) == (old self).turn(caseworker.name) + 1
+      and (result or @searches_of((caseworker.name, id)).since == @turn(caseworker.name))
+  }
+
   // Any standing inquiry can be withdrawn, and it's gone when this says so.
   claim succeeds == ((old @inquiries).row((caseworker.name, id)) is not none)
   claim if succeeds { result == (@inquiries.row((caseworker.name, id)) is none) }
@@ -270,9 +289,11 @@ pub fn State.withdraw_part(edit self, caseworker: Caseworker, id: Id, limit: Siz
   key: InquiryKey = (caseworker.name, id)
   if not @inquiries.has(key) { fail no_such_inquiry() }
 
-  waiting = @matches.all().under(key).limit(limit + 1).to_list()
-  for ((_, _, number), row) in waiting.first_items(limit) {
-    @remove_match((caseworker.name, id, number), row.turn)
+  waiting = @matches.all().under(key).limit(limit + 1).keys()
+  for (_, _, number) in waiting.first_items(limit) {
+    invariant if (old self).is_queued() { @is_queued() }
+
+    _ = @remove_match((caseworker.name, id, number))
   }
 
   // Even the first part ends any search, which would otherwise go on adding matches.
@@ -450,7 +471,8 @@ pub fn State.publish(
 
   claim if succeeds {
     every key: MatchKey {
-      if (old self).is_waiting(key) { @is_waiting(key) }
+      @keeps_or_adds(old self, key)
+        and (key.2 == result or @is_waiting(key) == (old self).is_waiting(key))
     }
   }
 
@@ -516,6 +538,7 @@ fn newest_number(
 fn State.add_matches(edit self, number: EntryNumber, inquiries: [InquiryKey]) {
   claim identical(self, State { ..old self, matches: @matches, queue: @queue })
   claim if (old self).is_queued() { @is_queued() }
+  claim every key: MatchKey { @keeps_or_adds(old self, key) }
   claim if succeeds {
     every key: MatchKey {
       @is_waiting(key)
@@ -611,10 +634,13 @@ fn State.add_match(edit self, key: MatchKey) {
   @queue.put((name, turn, number, id), Mark {})
 }
 
-fn State.remove_match(edit self, key: MatchKey, turn: Turn) {
+// Returns false if it wasn't waiting.
+fn State.remove_match(edit self, key: MatchKey) -> Bool {
   (name, id, number) = key
+  waiting = @matches.get(key) else return false
   @matches.remove(key)
-  @queue.remove((name, turn, number, id))
+  @queue.remove((name, waiting.turn, number, id))
+  true
 }
 
 // Queues the next few matches that were saved before there was a queue. They're all in turn 0,
@@ -714,14 +740,19 @@ pub fn State.acknowledge(edit self, caseworker: Caseworker, inquiry: Id, entry: 
   claim not @is_waiting((caseworker.name, inquiry, entry))
 
   key: MatchKey = (caseworker.name, inquiry, entry)
-  waiting = @matches.get(key) else fail refusal(:not_found, "you have no such match waiting")
-  @remove_match(key, waiting.turn)
+  if not @remove_match(key) { fail refusal(:not_found, "you have no such match waiting") }
   @acknowledged.put(key, Mark {})
 }
 
 // ## Terms for the claims
 
 spec fn State.is_waiting(self, key: MatchKey) -> Bool { @matches.row(key) is not none }
+
+// Whether this match is as it was, or else is new and waits in its caseworker's latest turn.
+spec fn State.keeps_or_adds(self, earlier: State, key: MatchKey) -> Bool {
+  @matches.row(key) == earlier.matches.row(key)
+    or (not earlier.is_waiting(key) and @matches.row(key)?.turn == @turn(key.0))
+}
 
 spec fn State.is_acknowledged(self, key: MatchKey) -> Bool { @acknowledged.row(key) is not none }
 

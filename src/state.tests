@@ -87,10 +87,10 @@ test "the first part of a withdrawal ends a search, and if it's cut short a new 
   state.acknowledge(ann, "0000", 1)
   running = state.compare_next(lexicon, state.begin_search(ann, "0000"), 100)
   expect not state.withdraw_part(ann, "0000", 2)
-  expect state.finish_search(running) fails Refusal { code: :not_found, .. }
+  expect state.finish_search(ann, running) fails Refusal { code: :not_found, .. }
 
   again = state.compare_next(lexicon, state.begin_search(ann, "0000"), 100)
-  expect state.finish_search(again) == Searched { entries: 6, added: 2, waiting: 5 }
+  expect state.finish_search(ann, again) == Searched { entries: 6, added: 2, waiting: 5 }
   expect state.all_matches(ann).map(waiting => waiting.number) == [4, 5, 6, 2, 3]
 }
 
@@ -135,7 +135,7 @@ fn is_allowed_from(before: State, make_edit: fn(edit State)) -> Bool {
 }
 
 test "the store refuses to change an entry, or to keep a match without its owner's inquiry" {
-  expect is_allowed(state => state.remove_match(("ann", "0000", 1), 0))
+  expect is_allowed(state => _ = state.remove_match(("ann", "0000", 1)))
   expect not is_allowed(
     state => _ = state.entries.update(1, row => row.entry.person.surname = "Schwartz")
   )
@@ -163,7 +163,7 @@ test "the store refuses to change an inquiry, or to save a match without a new e
 
 test "the store refuses to move a match, or to let the queue differ from the matches" {
   expect not is_allowed(state => {
-    state.remove_match(("ann", "0000", 1), 0)
+    _ = state.remove_match(("ann", "0000", 1))
     state.turns.put("ann", 1)
     state.add_match(("ann", "0000", 1))
   })
@@ -490,7 +490,11 @@ fn Model.resume(edit self, take search: ModelSearch) {
   @searches.push(search)
 }
 
-data Broker { state: State = State {}, searches: List<Search> = [], replies: List<Searched?> = [] }
+data Broker {
+  state: State = State {},
+  searches: List<(Worker, Search)> = [],
+  replies: List<Searched?> = [],
+}
 
 fn Broker.take_step(edit self, lexicon: Lexicon, step: Step, id: Id) {
   match step {
@@ -498,16 +502,19 @@ fn Broker.take_step(edit self, lexicon: Lexicon, step: Step, id: Id) {
       caseworker = access.caseworker(worker.name)
       while not @state.forget_part(caseworker, case.name, 1) {}
       @state.register(lexicon, caseworker, Inquiry { id: case.name, person: sketch.person() })
-      @searches.push(@state.begin_search(caseworker, case.name))
+      @searches.push((worker, @state.begin_search(caseworker, case.name)))
     }
     :search(worker, case) =>
-      @searches.push(@state.begin_search(access.caseworker(worker.name), case.name))
+      @searches.push((worker, @state.begin_search(access.caseworker(worker.name), case.name)))
     :resume => if not @searches.is_empty() {
-      search = @state.compare_next(lexicon, @searches.remove(0), 1)
+      (worker, paused) = @searches.remove(0)
+      (caseworker, search) =
+        (access.caseworker(worker.name), @state.compare_next(lexicon, paused, 1))
       if search.found.is_empty() {
-        @replies.push(some(@state.finish_search(search)) catch _ { none })
+        @replies.push(some(@state.finish_search(caseworker, search)) catch _ { none })
       } else {
-        @searches.push(@state.save_found(search) catch _ { return @replies.push(none) })
+        saved = @state.save_found(caseworker, search) catch _ { return @replies.push(none) }
+        @searches.push((worker, saved))
       }
     }
     :restart => {

@@ -36,6 +36,8 @@ pub fn handle_connection(edit connection: listener.Connection, staff: Staff, lex
   claim before State.withdraw_part(_, caseworker, _, _) { is_signed_in(caseworker) }
   claim before State.forget_part(_, caseworker, _, _) { is_signed_in(caseworker) }
   claim before State.begin_search(_, caseworker, _) { is_signed_in(caseworker) }
+  claim before State.save_found(_, caseworker, _) { is_signed_in(caseworker) }
+  claim before State.finish_search(_, caseworker, _) { is_signed_in(caseworker) }
 
   connection.mark_idle()
   line = connection.read_line(max_sign_in_size)
@@ -213,7 +215,7 @@ fn carry_out(edit session: Session, lexicon: Lexicon, request: Request) -> Reply
     :search(asked) => {
       caseworker = session.user.as_caseworker()
       search = store.read_state(database.state(), state => state.begin_search(caseworker, asked.id))
-      :searched(run_search(lexicon, search))
+      :searched(run_search(lexicon, caseworker, search))
     }
     :list(listing) =>
       :inquiries(database.state().inquiry_page(session.user.as_caseworker(), listing.after))
@@ -248,12 +250,18 @@ fn register(lexicon: Lexicon, caseworker: Caseworker, inquiry: Inquiry) {
     })
 
     search = begun else continue
-    _ = run_search(lexicon, search) catch error.Error(failure) { fail failure.as_partly_done() }
+    _ = run_search(lexicon, caseworker, search) catch error.Error(failure) {
+      fail failure.as_partly_done()
+    }
+
     return
   }
 }
 
-fn run_search(lexicon: Lexicon, take search: Search) -> Searched {
+fn run_search(lexicon: Lexicon, caseworker: Caseworker, take search: Search) -> Searched {
+  // **Privacy.** `handle_connection` relies on this.
+  claim before State.save_found(_, owner, _) { owner.name == caseworker.name }
+
   var has_begun = false
   {
     loop {
@@ -262,10 +270,14 @@ fn run_search(lexicon: Lexicon, take search: Search) -> Searched {
         state => state.compare_next(lexicon, search, search_stride),
       )
       if compared.has_compared_all() {
-        return database.change(rules.no_caller(), (state, _) => state.finish_search(compared))
+        return database.change(
+          rules.no_caller(),
+          (state, _) => state.finish_search(caseworker, compared),
+        )
       }
 
-      search = database.change(rules.no_caller(), (state, _) => state.save_found(compared))
+      search =
+        database.change(rules.no_caller(), (state, _) => state.save_found(caseworker, compared))
       has_begun = true
     }
   } catch error.Error(failure) {
