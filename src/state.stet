@@ -110,17 +110,10 @@ pub State is saved_state.Stored {
       tx.keeps_rule("a match begins to wait behind all the others", matches_come_last)
     proved require kept_matches_come_last
 
-    queue_has_the_matches = after.matches.all_changes(
-      before.matches,
-      ((name, id, number), earlier, row) => (row else earlier) is some(waiting)
-        and after.queue.has((name, waiting.turn, number, id)) == (row is not none),
-    )
-      and after.queue.all_changes(
-        before.queue,
-        ((name, turn, number, id), _, row) => (after.matches.get((name, id, number))?.turn == turn)
-          == (row is not none),
-      )
-    tx.guard_rule("the queue has just the matches that are waiting", queue_has_the_matches)
+    // This is proved and never run, since checking it slowed down every change to a match.
+    if not tx.skips_proof {
+      proved require if before.is_queued() { after.is_queued() }
+    }
 
     acknowledgments_last = after.acknowledged.all_changes(
       before.acknowledged,
@@ -648,6 +641,7 @@ fn State.remove_match(edit self, key: MatchKey) -> Bool {
 pub fn State.queue_old_matches(edit self, after: MatchKey?) -> MatchKey? {
   // **Waiting.** It changes nothing but the queue.
   claim identical(self, State { ..old self, queue: @queue })
+  claim if (old self).is_queued() { @is_queued() }
 
   if @queue.size() == @matches.size() { return none }
 

@@ -161,16 +161,12 @@ test "the store refuses to change an inquiry, or to save a match without a new e
   }
 }
 
-test "the store refuses to move a match, or to let the queue differ from the matches" {
+test "the store refuses to move a match" {
   expect not is_allowed(state => {
     _ = state.remove_match(("ann", "0000", 1))
     state.turns.put("ann", 1)
     state.add_match(("ann", "0000", 1))
   })
-
-  expect not is_allowed(state => state.matches.remove(("ann", "0000", 1)))
-  expect not is_allowed(state => state.queue.remove(("ann", 0, 1, "0000")))
-  expect not is_allowed(state => state.queue.put(("ann", 1, 1, "0000"), Mark {}))
 }
 
 test "the store refuses to undo an acknowledgment, or to pass one on to a new inquiry" {
