@@ -85,7 +85,11 @@ fn restore_profiles(lexicon: Lexicon) {
 fn restore_surnames(lexicon: Lexicon) {
   var after: EntryNumber? = none
   loop {
-    after = database.change(rules.no_caller(), (state, _) => state.restore_surnames(lexicon, after))
+    after = database.change(rules.no_caller(), (state, tx) => {
+      tx.allow_when_full()  // or a broker whose inquiries fill its memory couldn't start
+      state.restore_surnames(lexicon, after)
+    })
+
     if after is none { return }
   }
 }

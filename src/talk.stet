@@ -2,6 +2,7 @@
 import error
 import net
 import tasks
+import server/config
 import server/listener
 import server/rules
 import server/store
@@ -204,8 +205,12 @@ fn carry_out(edit session: Session, lexicon: Lexicon, request: Request) -> Reply
     :sign_in(_) => fail refusal(:not_allowed, "you've signed in already")
     :publish(entry) => {
       archivist = session.user.as_archivist()
-      number =
-        database.change(rules.no_caller(), (state, _) => state.publish(lexicon, archivist, entry))
+      is_memory_short = not config.has_memory_for_growth()
+      number = database.change(rules.no_caller(), (state, tx) => {
+        if is_memory_short { tx.allow_when_full() }  // An entry takes little, and only to index it.
+        state.publish(lexicon, archivist, entry)
+      })
+
       :published(Published { entry: number })
     }
     :register(inquiry) => {

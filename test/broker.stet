@@ -19,11 +19,15 @@ pub fn require_that(holds: Bool, what: Literal) {
   if not holds { panic("it isn't so that {what}") }
 }
 
-pub fn start_broker(port: net.Port) -> exec.Child {
+pub fn start_broker(
+  port: net.Port,
+  data: Str = "data",
+  more_env: [exec.Variable] = [],
+) -> exec.Child {
   program = Env.get("PROGRAM") else panic("PROGRAM isn't set")
   command = exec.any_program(program, [
     "--listen=127.0.0.1:{port}",
-    "--data=data",
+    "--data={data}",
     "--sounds=sounds.json",
     "--towns=towns.json",
   ])
@@ -36,7 +40,7 @@ pub fn start_broker(port: net.Port) -> exec.Child {
         value: "ann:ann-0123456789abcdef,bo:bo-0123456789abcdef",
       },
       exec.Variable { name: "ARCHIVISTS", value: "ida:ida-0123456789abcdef" },
-    ],
+    ] + more_env,
   }
 
   :started(child) = exec.start(command, options) else panic("the broker didn't start")

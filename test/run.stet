@@ -22,6 +22,10 @@ fn main() {
   withdraw_broad_inquiry(port)
   search_broad_inquiry(port)
   require_that(exec.stop(second, :term, 10s) is :exited(0), "the broker stops cleanly")
+
+  third = start_broker(port, "small", [exec.Variable { name: "STET_MEMORY", value: "64M" }])
+  work_with_memory_full(port)
+  _ = exec.stop(third, :kill, 10s)
 }
 
 // ## The largest entry
@@ -137,5 +141,26 @@ fn search_broad_inquiry(port: net.Port) {
     ask(edit bo, `{"type":"withdraw","id":"broad"}`, `"ok"`)
     ask(edit bo, request, `"ok"`)
     ask(edit bo, search, `"entries":5002,"added":0,"waiting":5000}`)
+  })
+}
+
+// ## Full memory
+
+fn work_with_memory_full(port: net.Port) {
+  as_user(port, "bo", bo => ask(edit bo, register("small", `{"surname":"Blum"}`), `"ok"`))
+  as_user(port, "ann", ann => {
+    for i in 0..=quota {
+      ann.send(register("{i}", largest_person(kz)) + "\n")
+      reply = receive(edit ann)
+      if reply.contains("try_later") { return }
+      require_that(reply == `{"type":"ok"}`, "inquiries are taken until the memory is full")
+    }
+  })
+
+  request = `{"type":"publish","id":"1","source":"A list","person":{"surname":"Blum"}}`
+  as_user(port, "ida", ida => ask(edit ida, request, `"published"`))
+  as_user(port, "bo", bo => {
+    ask(edit bo, `{"type":"acknowledge","inquiry":"small","entry":1}`, `"ok"`)
+    ask(edit bo, `{"type":"withdraw","id":"small"}`, `"ok"`)
   })
 }
