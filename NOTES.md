@@ -49,7 +49,7 @@ None.
 - A search's `entries` and `waiting` are counted as it finishes. So they include what was published
   during it, and `added` doesn't.
 - A connection is sent no matches while its own search runs. They follow the reply.
-- A `register` or a `search` that fails once it has saved something gets `unconfirmed`. The inquiry
+- A `register` or a `search` that fails once it may have saved something gets `unconfirmed`. The inquiry
   then stands, and gets new entries.
 - Inquiries belong to a caseworker's name, and go on collecting matches while that name has no token.
 - A withdrawal that's cut short may have removed some of the matches while the inquiry still stands.

@@ -1,9 +1,9 @@
 # Family Tracing Name Watch
 
 A broker for caseworkers who trace families that were separated in the Holocaust. Caseworkers
-register standing inquiries. As archivists publish newly transcribed entries, the broker sends each
-possible match to its caseworker, with the agreements and conflicts spelled out. Everyone in the
-examples and the tests is invented.
+register standing inquiries, and archivists publish newly transcribed entries. Whichever came first,
+the broker sends each possible match to its caseworker, with the agreements and conflicts spelled
+out. Everyone in the examples and the tests is invented.
 
 ## Running it
 
@@ -13,6 +13,11 @@ examples and the tests is invented.
 
 Each variable has `name:token` pairs, separated by commas. Make real tokens from 16 random bytes. The
 protocol isn't encrypted, and nor is the data folder, so use a tunnel to reach it from elsewhere.
+
+A data folder from before there were searches opens with all its entries, inquiries and waiting
+matches, in their order. Its inquiries show `"searched":false`, and aren't searched until asked.
+Earlier acknowledgments weren't kept, so a search may bring those matches back once. The earlier
+broker can't open the folder again, so keep a copy if you may need to go back.
 
 ## The protocol
 
@@ -48,11 +53,12 @@ Each `watch` sends it again, until she acknowledges it:
 | `type` | From | Fields | Reply |
 |-|-|-|-|
 | `sign_in` | anyone, first | `token` | `signed_in`, with `name` and `role` |
-| `register` | a caseworker | `id`, `person` | `ok` |
-| `list` | a caseworker | optional `after`, an id | `inquiries`, 50 at a time, with `has_more` |
-| `watch` | a caseworker | | `ok`, then each waiting match, oldest first, then new ones as they come |
+| `register` | a caseworker | `id`, `person` | `ok`, once the inquiry has been searched |
+| `search` | a caseworker | `id` | `searched`, with `entries`, `added` and `waiting` |
+| `list` | a caseworker | optional `after`, an id | `inquiries`, 50 at a time, with `has_more`. Each says if it's been `searched` |
+| `watch` | a caseworker | | `ok`, then each waiting match, longest waiting first, then new ones as they come |
 | `acknowledge` | a caseworker | `inquiry`, `entry` | `ok` |
-| `withdraw` | a caseworker | `id` | `ok`. The inquiry's waiting matches go too, even unread ones |
+| `withdraw` | a caseworker | `id` | `ok`. The inquiry's waiting matches go too, even unread ones, and its acknowledgments |
 | `publish` | an archivist | `id`, `source`, `person`, optional `notes` | `published`, with the `entry` number |
 
 - A `person` needs a `surname`, and may have `given_names`, `former_surnames`, `places` (up to 8 of
@@ -67,12 +73,32 @@ Each `watch` sends it again, until she acknowledges it:
   `nc -N` does, is sent the rest of its waiting matches, and then the connection is closed.
 - A refusal is `{"type":"error","code":…,"message":…}`. src/protocol.stet explains the codes.
 
+## Searching
+
+A search compares a standing inquiry with every published entry, by the rules now loaded. Each
+possible match then waits like any other, unless it's already waiting or was acknowledged. Every
+`register` searches, even one that's sent again. After the rule files improve, Ann can also send:
+
+    {"type":"search","id":"case-1"}
+
+    {"type":"searched","entries":20000,"added":2,"waiting":7}
+
+Every entry up to the number `entries` has been compared, `added` matches began to wait because of
+this request, and the inquiry now has `waiting` in all.
+
+- The reply comes once the search is finished and on disk, and `list` shows `"searched":true` from
+  then on. One that's cut short may leave some of its matches, and sending it again completes it.
+- Matches are sent in the order in which they began to wait, to each connection that's watching. One
+  search's go by entry number, and one entry's by inquiry id.
+- An acknowledgment is remembered for as long as its inquiry stands. An id that's withdrawn and
+  registered again starts afresh.
+- If an inquiry is withdrawn during a search, it keeps nothing of it, and the request that was
+  searching gets `not_found`.
+
 ## What matches
 
 A surname has to agree, current or former on either side. Then either a given name agrees too, or at
 most one of the given name, the place and the birth year conflicts. What's missing never conflicts.
-
-A new inquiry doesn't search the entries that are already published. It only gets later ones.
 
 - **Names** agree if they have the same letters, whatever the case and accents, or share a sound
   code, as a whole or in any word.
@@ -91,7 +117,8 @@ list is a branch, and `""` is silence. A code keeps its first `code_length` digi
 such as "van" don't count as words by themselves. Both files are samples, to replace with your own.
 
 No table finds every spelling. These sound rules still miss some, such as "Иаков" for Jakob, and have
-none for Hebrew script. Have them checked by someone who knows the languages.
+none for Hebrew script. Have them checked by someone who knows the languages. Only ' and ’ are taken
+for apostrophes. ‘ ends a word, so "Ben Ya‘akov" misses Jakob.
 
 An accent counts only if the file has it. A rule such as "šč" fits those letters as they're written.
 Where none does, they're tried without their accents, apart from any letter that has its own rule.
@@ -119,13 +146,14 @@ are about calls that return.
   that are further apart than both margins and two years never agree.
 
 **4. Privacy.**
-- Proved: a connection reads and changes inquiries and matches only for the caseworker who signed in
-  on it. Nobody else's inquiries or matches make any difference to their pages of inquiries, to
-  their next matches, to which matches an entry gives them, or to whether a change of theirs is
-  refused and in what words. An archivist's entry number or refusal is worked out from the entries
-  alone. The proof is in src/privacy.stet, and stops at what the saved state answers.
-- Only tested: signing in, how many parts a withdrawal takes, and that the bytes on the wire are the
-  same too.
+- Proved: a connection lists, searches and changes inquiries, and reads and changes matches, only
+  for the caseworker who signed in on it. Nobody else's inquiries, matches, searches or
+  acknowledgments make any difference to their pages of inquiries, to their next matches, to which
+  matches an entry or a search gives them, or to whether a search or a change of theirs is refused
+  and in what words. An archivist's entry number or refusal is worked out from the entries alone.
+  The proof is in src/privacy.stet, and stops at what the saved state answers.
+- Only tested: signing in, how many parts a withdrawal takes, the counts in a search's reply, and
+  that the bytes on the wire are the same too.
 - Not hidden: how long a reply takes, and a refusal for want of memory or disk, which everyone
   shares. An entry that matches many inquiries is slower to publish.
 
@@ -143,16 +171,18 @@ are about calls that return.
   how many conflicts a match may have.
 
 **6. Waiting.**
-- Proved: publishing, registering and restoring the profiles remove no match. Acknowledging removes
-  just the one that the request names, and withdrawing only those of its inquiry. Once the broker
-  has started, only a request changes anything. A match is only saved along with its entry, whose
-  number is higher than any before it. The lookups of inquiries and of matches give the next ones in
-  order and skip none, and each match of a batch is written to the connection.
+- Proved: publishing, registering, searching and the steps at startup remove no match. Acknowledging
+  removes just the one that the request names, and withdrawing only those of its inquiry. Once the
+  broker has started, only a request changes anything. Matches are sent from a queue, and every
+  change keeps that to just the ones that are waiting. A match never moves in it, and only joins it
+  with an entry whose number is higher than any before, or in a later turn than any before. The
+  lookups of inquiries and of that queue give the next ones in order and skip none, and each match
+  of a batch is written to the connection.
 - Checked at every change: a saved match is for a standing inquiry of its own caseworker's, so a
   withdrawal leaves none behind.
 - Only tested: that the store resumes right after the last match that was sent, waking a watcher and
   fetching batch after batch, sending the rest at the end of a client's input, recognizing an entry
-  that's sent again, and surviving crashes.
+  that's sent again, filling the queue from an older folder, and surviving crashes.
 
 **7. Initials.**
 - Proved: if a word that was found to be shortened, in any given name on either side, begins a word
@@ -164,10 +194,31 @@ are about calls that return.
 - Only tested, by examples and by models of the rules. Another test compares the shipped sound rules
   with the first ones on short words, and finds that no reading is lost.
 
+**9. Whichever came first.**
+- Proved: a search begins with its inquiry's profile, before the first entry, and aims for the last.
+  Among the entries that it passes, it finds just those that publishing would have matched, provided
+  that each entry is indexed. Publishing keeps that so, and the steps that make the index at startup
+  skip none. Saving what it found has just those begin to wait that weren't waiting or acknowledged.
+  A report is made from the inquiry and the entry as it's sent, however the match was found. Once a
+  withdrawal has touched an inquiry, no change by a caseworker lets an earlier search save anything.
+- Checked on every call: a search doesn't finish until it has passed its last entry.
+- Only tested: that startup and a search run all of their steps, with other requests between them,
+  the order of one search's matches, and the `entries` and `added` of its reply.
+
+**10. Acknowledgments.**
+- Proved: acknowledging a match records it, and no change removes that record while the inquiry
+  stands. No change has a match with an earlier entry begin to wait if it has such a record. A new
+  inquiry has none.
+- Only tested: that a withdrawal goes on until they're all forgotten, and surviving crashes.
+
+**11. Other people's searches and acknowledgments.**
+- Proved: nothing that a caseworker does changes another's inquiries, matches, their order, searches
+  or acknowledgments, or any entry. Rule 4 has the rest, and what isn't hidden.
+
 It's also proved that no inquiry is registered with over 500 codes among all its names, and that a
-valid inquiry, entry, acknowledgment or withdrawal is accepted, unless its id is taken or not found,
-it has too many codes or the caseworker's quota is full. That it then passes the two checks that are
-made at every change is only tested.
+valid inquiry, entry, search, acknowledgment or withdrawal is accepted, unless its id is taken or not
+found, it has too many codes or the caseworker's quota is full. That it then passes the two checks
+that are made at every change is only tested.
 
 ## What it costs
 
@@ -178,5 +229,24 @@ start. With names made of ligatures that stand for many letters, it was 800 MB a
 names of 66 initials each take about 220 MB more than they otherwise would, and held up an entry
 like them for 0.4 s. Names that are made to branch at every letter take 0.6 s for one person.
 
+With 200,000 entries, of which half had one surname:
+
+| | Time | Others waited at most |
+|-|-|-|
+| Registering, with 100 matches and a rare surname | 0.01 s | 0.005 s |
+| The same with the common surname, so that 100,000 are compared | 0.4 s | 0.01 s |
+| Registering, with 100,000 matches | 3 to 4 s | 0.06 s |
+| Eight of those at once | 24 s | 0.1 s |
+| Withdrawing one of those | 2 s | 0.15 s |
+| Starting | 3 to 5 s | |
+| The first start on an older folder, with 100,000 matches waiting | 5 to 6 s | |
+
+Each start reads every entry, to index its surnames in memory by the rules now loaded. At this
+rate, that's about 20 s and 100 MB for each million. The broker had 55 to 90 MB in all after a
+start, and up to 105 MB while it searched. An entry whose surnames are made to branch takes about
+200 KB and 6 ms at each start. A search takes longer the more entries share a surname's sound with
+it, and the more of their other names are different. slow/search.stet times the first three rows.
+
 The limits allow all that because caseworkers are trusted staff. Once memory is full, nobody can
-register, and an entry that matches very many inquiries resets its archivist's connection.
+register or save a search, and an entry that matches very many inquiries resets its archivist's
+connection. Entries are still taken, and their index goes on growing, so give the broker more.
