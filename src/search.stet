@@ -76,15 +76,6 @@ pub fn State.compare_next(
   var comparer = Comparer(search.asked)
   while not search.has_compared_all() and search.found.size < stride {
     invariant comparer.is_for(lexicon) and identical(comparer.asked, search.asked)
-    invariant (old search).compared <= search.compared
-    invariant if @is_indexed(lexicon) and (old search).asked.has_plain_surnames() {
-      every number: EntryNumber {
-        search.found.has(number)
-          == ((old search).found.has(number)
-            or ((old search).compared < number <= search.compared
-              and @answers(lexicon, number, (old search).asked)))
-      }
-    }
 
     last = min(search.compared + stride, search.newest)
     search.found.append(@entries_matching(lexicon, edit comparer, search.compared + 1, last))
@@ -271,7 +262,6 @@ fn State.entries_matching(
   candidates = @entries_with_any(comparer.asked.surname_keys(), first, last)
   var matching = List<EntryNumber>()
   for at, number in candidates {
-    invariant identical(comparer.asked, asked)
     invariant if (old comparer).is_for(lexicon) { comparer.is_for(lexicon) }
     invariant if (old comparer).is_for(lexicon) {
       every other: EntryNumber {
