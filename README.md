@@ -241,10 +241,10 @@ With 200,000 entries, of which half had one surname:
 | Starting | 3 to 5 s | |
 | The first start on an older folder, with 100,000 matches waiting | 5 to 6 s | |
 
-Each start reads every entry, to index its surnames in memory by the rules now loaded. At this
-rate, that's about 20 s and 100 MB for each million. The broker had 55 to 90 MB in all after a
-start, and up to 105 MB while it searched. An entry whose surnames are made to branch takes about
-200 KB and 6 ms at each start. A search takes longer the more entries share a surname's sound with
+Each start reads every entry, to index its surnames in memory by the rules now loaded. At this rate,
+that's about 20 s and under 100 MB for each million. The broker had 55 to 90 MB in all after a start,
+and up to 105 MB while it searched. An entry with nine long surnames that branch a great deal took
+250 KB, and 6 ms at each start. A search takes longer the more entries share a surname's sound with
 it, and the more of their other names are different. slow/search.stet times the first three rows.
 
 The limits allow all that because caseworkers are trusted staff. Once memory is full, nobody can
