@@ -1,7 +1,11 @@
 # Notes
 
 ## Open questions
-None.
+- **Should a narrow inquiry pass over an entry for want of a date?** Say that the given name
+  conflicts, the place agrees, and either side has no birth year. The ticket for narrow inquiries
+  would pass it over, as the year doesn't agree. But with the right year it would match, so the
+  missing date would cost the match, against rule 3. The rule is kept, and that entry is sent. To
+  pass it over, rule 3 needs an exception.
 
 ## Rules that must always hold
 1. I get every name exactly as it was transcribed.
@@ -20,12 +24,16 @@ None.
    files, whether it or the entries came first.
 10. A match that I acknowledge never comes back, unless I withdraw its inquiry.
 11. Nothing that anyone else is sent depends on my searches or my acknowledgments.
+12. If my inquiry is narrow, each match that I get is one that I'd also get if it weren't, with the
+    same report. If it isn't narrow, nothing is passed over.
 
 ## Other rules
 - An entry is never changed or removed, so a correction is published under a new id. To change an
   inquiry, withdraw it and register it again.
-- An id that's sent again with different details is refused. Acknowledging or withdrawing something
-  a second time gets `not_found`.
+- An id that's sent again with different details is refused, and being narrow is one of them.
+  Acknowledging or withdrawing something a second time gets `not_found`.
+- A narrow inquiry passes over an entry whose given name conflicts, unless the place agrees and the
+  birth year agrees or is missing. A missing place doesn't agree.
 - An inquiry or an entry with no readable surname, current or former, is refused.
 - An archivist isn't told whether an entry matched.
 - A field that the broker doesn't know is refused, and not skipped.
