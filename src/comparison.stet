@@ -74,21 +74,48 @@ pub fn Comparison.is_possible_match(self) -> Bool {
   @surname is :agrees and (@given_name is :agrees or conflicts <= 1)
 }
 
-// A match is still a match if the date is missing from either side, or from both.
-pub proof fn a_missing_date_costs_no_match(asked: Profile, found: Profile) {
-  require compare(asked, found).is_possible_match()
+// An inquiry, prepared for comparing.
+pub data Query { profile: Profile, is_narrow: Bool }
 
-  claim compare(Profile { ..asked, born: none }, found).is_possible_match()
-  claim compare(asked, Profile { ..found, born: none }).is_possible_match()
+pub fn Query.matches(self, found: Profile) -> Bool { @accepts(compare(@profile, found)) }
+
+// People did change their given names, so even a narrow inquiry takes another one if the place and
+// the birth year agree. A missing date will do for that, since it must never cost a match.
+pub fn Query.accepts(self, outcomes: Comparison) -> Bool {
+  // **Narrow inquiries.** Being narrow adds no match, and only loses one to another given name.
+  claim if result { outcomes.is_possible_match() }
+  claim if not @is_narrow or outcomes.given_name is :agrees | :unknown {
+    result == outcomes.is_possible_match()
+  }
+
+  claim if @is_narrow and outcomes.given_name is :conflicts {
+    result
+      == (outcomes.surname is :agrees
+        and outcomes.place is :agrees
+        and outcomes.birth_year is :agrees | :unknown)
+  }
+
+  is_passed_over = @is_narrow
+    and outcomes.given_name is :conflicts
+    and (outcomes.place is not :agrees or outcomes.birth_year is :conflicts)
+  outcomes.is_possible_match() and not is_passed_over
+}
+
+// A match is still a match if the date is missing from either side, or from both.
+pub proof fn a_missing_date_costs_no_match(asked: Query, found: Profile) {
+  require asked.matches(found)
+
+  claim Query { ..asked, profile: Profile { ..asked.profile, born: none } }.matches(found)
+  claim asked.matches(Profile { ..found, born: none })
 }
 
 // If a surname and a given name each share a code with the other side's, no place or date can stop
-// the match. People's names, unlike places, are in no town.
-pub proof fn a_name_that_sounds_alike_is_a_match(asked: Profile, found: Profile) {
-  require share_a_code(asked.surnames, found.surnames)
-  require share_a_code(asked.given_names, found.given_names)
+// the match, and nor can being narrow. People's names, unlike places, are in no town.
+pub proof fn a_name_that_sounds_alike_is_a_match(asked: Query, found: Profile) {
+  require share_a_code(asked.profile.surnames, found.surnames)
+  require share_a_code(asked.profile.given_names, found.given_names)
 
-  claim compare(asked, found).is_possible_match()
+  claim asked.matches(found)
 }
 
 spec fn share_a_code(asked: [Term], found: [Term]) -> Bool {
@@ -104,6 +131,7 @@ spec fn share_a_code(asked: [Term], found: [Term]) -> Bool {
 pub proof fn people_whose_names_sound_alike_match(
   lexicon: Lexicon,
   asked: Person,
+  is_narrow: Bool,
   found: Person,
   surnames: (Name, Name),
   given_names: (Name, Name),
@@ -114,14 +142,14 @@ pub proof fn people_whose_names_sound_alike_match(
   require sound_alike(lexicon, surnames.0, surnames.1)
   require sound_alike(lexicon, given_names.0, given_names.1)
 
-  claim compare(lexicon.profile(asked), lexicon.profile(found)).is_possible_match()
+  claim Query { profile: lexicon.profile(asked), is_narrow }.matches(lexicon.profile(found))
 
   (a, b) = (lexicon.profile(asked), lexicon.profile(found))
   prove any term in a.surnames { term.written == surnames.0 }
   prove any term in b.surnames { term.written == surnames.1 }
   prove any term in a.given_names { term.written == given_names.0 }
   prove any term in b.given_names { term.written == given_names.1 }  // So all four have a term.
-  a_name_that_sounds_alike_is_a_match(a, b)
+  a_name_that_sounds_alike_is_a_match(Query { profile: a, is_narrow }, b)
 }
 
 spec fn sound_alike(lexicon: Lexicon, a: Name, b: Name) -> Bool {

@@ -29,6 +29,37 @@ test "what is and isn't a possible match" {
   }
 }
 
+fn matches_narrowly(asked: Person, found: Person) -> Bool {
+  lexicon = samples.lexicon()
+  Query { profile: lexicon.profile(asked), is_narrow: true }.matches(lexicon.profile(found))
+}
+
+const lejb = Person { ..chaja, given_names: ["Lejb"] }
+
+test "what a narrow inquiry passes over" {
+  late = Birth { year: 1940 }
+  for (found, is_match) in [
+    (lejb, true),
+    (Person { ..lejb, places: ["Wien", "Lemberg"] }, true),
+    (Person { ..lejb, places: ["Wien"] }, false),
+    (Person { ..lejb, places: [] }, false),
+    (Person { ..lejb, places: ["?"] }, false),
+    (Person { ..lejb, born: late }, false),
+    (Person { ..lejb, places: [], born: none }, false),
+    (Person { ..lejb, surname: "Katz", former_surnames: [] }, false),
+    (Person { surname: "Szwarc", given_names: ["Lejb", "S."], places: ["Wien"], born: late }, true),
+    (Person { surname: "Szwarc", given_names: ["?"], places: ["Wien"] }, true),
+    (Person { surname: "Szwarc", places: ["Wien"], born: late }, false),
+  ] {
+    expect matches_narrowly(chaja, found) == is_match
+  }
+}
+
+test "a missing date on either side costs a narrow inquiry no match" {
+  asked = Person { ..chaja, born: each(none, chaja.born) }
+  expect matches_narrowly(asked, Person { ..lejb, born: each(none, lejb.born) })
+}
+
 test "birth years agree within both margins and two years more" {
   for year in 1910..1935 {
     expected: Outcome = if 1915 <= year <= 1927 { :agrees } else { :conflicts }
