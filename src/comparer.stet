@@ -1,14 +1,14 @@
 // Compares one inquiry with many entries. Nearly all the work is in reading a name's sounds, and
 // the same names keep coming up, so this remembers how each one compared.
-import ./comparison { Comparison, Outcome }
+import ./comparison { Comparison, Outcome, Query }
 import ./profiles { Kind, Lexicon, Profile, Term }
 import ./records { Name, Person }
 
 const max_known = 50_000  // It then starts again, so that a long search doesn't fill the memory.
 
-pub type Comparer { pub readonly asked: Profile, known: Map<(Kind, Name), Outcome> = Map() }
+pub type Comparer { pub readonly asked: Query, known: Map<(Kind, Name), Outcome> = Map() }
 
-pub fn Comparer.new(take asked: Profile) -> Comparer {
+pub fn Comparer.new(take asked: Query) -> Comparer {
   claim identical(result.asked, old asked) and every lexicon: Lexicon { result.is_for(lexicon) }
 
   Comparer { asked }
@@ -18,45 +18,49 @@ pub fn Comparer.is_possible_match(edit self, lexicon: Lexicon, found: Person) ->
   // **Searching.** It decides just as publishing does.
   claim identical(@asked, old @asked)
   claim if (old self).is_for(lexicon) {
-    @is_for(lexicon)
-      and result == comparison.compare(@asked, lexicon.profile(found)).is_possible_match()
+    @is_for(lexicon) and result == @asked.matches(lexicon.profile(found))
   }
 
-  proof one_kind_at_a_time(lexicon, @asked, found)
+  proof one_kind_at_a_time(lexicon, @asked.profile, found)
 
   if @compare_names(lexicon, :surname, [found.surname]) is not :agrees
       and @compare_names(lexicon, :former_surname, found.former_surnames) is not :agrees {
     return false
   }
 
-  without_place = Comparison {
+  // The places aren't compared if it's no match even with one that agrees.
+  at_best = Comparison {
     surname: :agrees,
     given_name: @compare_names(lexicon, :given_name, found.given_names),
-    place: :unknown,
-    birth_year: comparison.compare_births(@asked.born, found.born),
+    place: :agrees,
+    birth_year: comparison.compare_births(@asked.profile.born, found.born),
   }
 
-  without_place.is_possible_match()
-    and Comparison {
-      ..without_place,
-      place: @compare_names(lexicon, :place, found.places),
-    }.is_possible_match()
+  if not @asked.accepts(at_best) { return false }
+
+  place = @compare_names(lexicon, :place, found.places)
+  @asked.accepts(Comparison { ..at_best, place })
 }
 
 fn Comparer.compare_names(edit self, lexicon: Lexicon, kind: Kind, names: [Name]) -> Outcome {
   claim identical(@asked, old @asked)
   claim if (old self).is_for(lexicon) { @is_for(lexicon) }
-  claim if (old self).is_for(lexicon) { result == outcome_of_all(lexicon, @asked, kind, names) }
+  claim if (old self).is_for(lexicon) {
+    result == outcome_of_all(lexicon, @asked.profile, kind, names)
+  }
 
-  proof one_name_at_a_time(lexicon, @asked, kind, names)
+  proof one_name_at_a_time(lexicon, @asked.profile, kind, names)
   var outcome = Outcome.unknown
   for at, name in names {
     invariant identical(@asked, old @asked) and outcome is not :agrees
     invariant if (old self).is_for(lexicon) { @is_for(lexicon) }
     invariant if (old self).is_for(lexicon) {
-      (every done in names[..at] { outcome_of(lexicon, @asked, kind, done) is not :agrees })
-        and (outcome is :unknown)
-          == every done in names[..at] { outcome_of(lexicon, @asked, kind, done) is :unknown }
+      (every done in names[..at] {
+        outcome_of(lexicon, @asked.profile, kind, done) is not :agrees
+      })
+        and (outcome is :unknown) == every done in names[..at] {
+          outcome_of(lexicon, @asked.profile, kind, done) is :unknown
+        }
     }
 
     match @compare_name(lexicon, kind, name) {
@@ -73,13 +77,13 @@ fn Comparer.compare_name(edit self, lexicon: Lexicon, kind: Kind, name: Name) ->
   claim identical(@asked, old @asked)
   claim if (old self).is_for(lexicon) {
     @is_for(lexicon)
-      and outcome_of(lexicon, @asked, kind, name) returns _
-      and result == outcome_of(lexicon, @asked, kind, name)
+      and outcome_of(lexicon, @asked.profile, kind, name) returns _
+      and result == outcome_of(lexicon, @asked.profile, kind, name)
   }
 
   if @known.get((kind, name)) is some(outcome) { return outcome }
 
-  outcome = outcome_of(lexicon, @asked, kind, name)
+  outcome = outcome_of(lexicon, @asked.profile, kind, name)
   if @known.size >= max_known { @known.clear() }
   @known[(kind, name)] = outcome
   outcome
@@ -102,8 +106,8 @@ fn terms_like(profile: Profile, kind: Kind) -> [Term] {
 // Whether all that it remembers is so by these rules.
 pub spec fn Comparer.is_for(self, lexicon: Lexicon) -> Bool {
   every key, outcome in @known {
-    outcome_of(lexicon, @asked, key.0, key.1) returns _
-      and outcome == outcome_of(lexicon, @asked, key.0, key.1)
+    outcome_of(lexicon, @asked.profile, key.0, key.1) returns _
+      and outcome == outcome_of(lexicon, @asked.profile, key.0, key.1)
   }
 }
 

@@ -31,12 +31,16 @@ fn Sketch.person(self) -> Person {
   }
 }
 
-test "what it remembers never changes an answer" (asked: Sketch, entries: List<Sketch>) {
+test "what it remembers never changes an answer" (
+  asked: Sketch,
+  is_narrow: Bool,
+  entries: List<Sketch>,
+) {
   lexicon = samples.lexicon()
-  profile = lexicon.profile(asked.person())
-  var comparer = Comparer(profile)
+  query = Query { profile: lexicon.profile(asked.person()), is_narrow }
+  var comparer = Comparer(query)
   for entry in entries {
     expect comparer.is_possible_match(lexicon, entry.person())
-      == comparison.compare(profile, lexicon.profile(entry.person())).is_possible_match()
+      == query.matches(lexicon.profile(entry.person()))
   }
 }

@@ -7,6 +7,7 @@ import server/listener
 import server/scenarios {
   checkpoint, kill, power_loss, send_sigterm, set_disk_fault, start, wait, write_bytes, write_file,
 }
+import ./records { Birth, Name, Person, Year }
 import ./samples
 
 with scenarios
@@ -64,6 +65,21 @@ fn register_request(id: Str, person: Str) -> Text {
 
 fn register(connection: Str, id: Str, person: Str) -> Text {
   send(connection, register_request(id, person))
+}
+
+// `narrow` is the JSON of that field.
+fn register_request_with(narrow: Str, id: Str, person: Str) -> Text {
+  `{"type":"register","id":"` + id + `","person":` + person + `,"narrow":` + narrow + "}"
+}
+
+fn register_with(connection: Str, narrow: Str, id: Str, person: Str) -> Text {
+  send(connection, register_request_with(narrow, id, person))
+}
+
+// The id of each inquiry, and whether it's narrow.
+fn narrowness(connection: Str) -> List<(Text, Bool)> {
+  page = json.parse(send(connection, `{"type":"list"}`))
+  page.at("inquiries").items().map(item => (item.at("id").text(), item.at("narrow").decode<Bool>()))
 }
 
 fn inquiry_ids(connection: Str) -> List<Text> {
@@ -265,6 +281,25 @@ test "of two different inquiries that are sent at once with one id, only one is 
     )
     expect replies.count(reply => reply == ok) == 1
     expect replies.count(reply => error_code(reply) == "id_taken") == 1
+  })
+}
+
+test "being narrow is part of an inquiry, and is kept through a power failure" {
+  with_broker(() => {
+    sign_in("ann")
+    expect register_with("ann", "true", "n", chaja) == ok
+    expect register("ann", "w", chaja) == ok
+    power_loss()
+    start([])
+    sign_in("ann again")
+    expect register_with("ann again", "true", "n", chaja) == ok
+    expect error_code(register_with("ann again", "false", "n", chaja)) == "id_taken"
+    expect error_code(register_with("ann again", "true", "w", chaja)) == "id_taken"
+    for value in ["1", "null", `"true"`] {
+      expect error_code(register_with("ann again", value, "x", chaja)) == "invalid"
+    }
+
+    expect narrowness("ann again") == [("n", true), ("w", false)]
   })
 }
 
@@ -840,6 +875,99 @@ test "a search that's cut short leaves its first matches, and sending it again a
   })
 }
 
+// ## Narrow inquiries
+
+const chaja_of_1921 =
+  `{"given_names":["Chaja"],"surname":"Szwarc","places":["Lwów"],` + `"born":{"year":1921}}`
+
+fn schwarz(given_name: Name?, place: Name?, year: Year?) -> Text {
+  var person = Person { surname: "Schwarz" }
+  if given_name is some(name) { person.given_names = [name] }
+  if place is some(name) { person.places = [name] }
+  if year is some(born) { person.born = Birth { year: born } }
+  json.encode(person)
+}
+
+// Returns the lines of n/1 and n/2.
+fn another_given_name_needs_the_place_and_the_year() -> List<Text> {
+  expect register_with("ann", "true", "n", chaja_of_1921) == ok
+  expect register("ann", "w", chaja_of_1921) == ok
+  first = sent_for("1", schwarz("Haya", "Wien", 1890))
+  second = sent_for("2", schwarz("Mosze", "Lemberg", 1922))
+  lines = first.lines() + second.lines()
+  expect matches_in(lines) == ["n/1", "w/1", "n/2", "w/2"]
+  expect reports(lines[2], "surname place birth_year", "given_name", "")
+  expect lines[2].replace(`"inquiry":"n"`, `"inquiry":"w"`) == lines[3]
+  [lines[0], lines[2]]
+}
+
+// Returns the lines of n/4 and n/6.
+fn what_is_passed_over_never_waits() -> List<Text> {
+  sent = [
+    sent_for("3", schwarz("Mosze", none, 1921)),
+    sent_for("4", schwarz(none, "Wien", 1921)),
+    sent_for("5", schwarz("Mosze", "Wien", 1921)),
+    sent_for("6", schwarz("Ch.", none, 1890)),
+    sent_for("7", schwarz("Mosze", none, none)),
+  ]
+  expect sent.flat_map(lines => matches_in(lines.lines()))
+    == ["w/3", "n/4", "w/4", "n/6", "w/6", "w/7"]
+  expect search("ann", "n") == searched(7, 0, 4)
+  expect error_code(acknowledge("ann", "n", 3)) == "not_found"
+  [sent[1].lines()[0], sent[3].lines()[0]]
+}
+
+fn a_search_passes_over_the_same(sent_to_ann: [Text]) {
+  sign_in("bo")
+  expect register_with("bo", "true", "n", chaja_of_1921) == ok
+  lines = ask("bo", :watch)
+  expect matches_after(ok, lines) == ["n/1", "n/2", "n/4", "n/6"]
+  expect lines == ok + "\n" + sent_to_ann.join("\n")
+}
+
+fn the_other_setting_is_refused() {
+  expect error_code(register("ann", "n", chaja_of_1921)) == "id_taken"
+  expect register_with("ann", "false", "w", chaja_of_1921) == ok
+  expect error_code(register_with("ann", `"yes"`, "x", chaja_of_1921)) == "invalid"
+  expect receive("ann") == ""
+}
+
+fn it_stays_narrow_until_it_is_withdrawn() {
+  kill()
+  start([])
+  for connection in ["ann 1", "ida 1"] { sign_in(connection) }
+  expect narrowness("ann 1") == [("n", true), ("w", false)]
+  expect publish("ida 1", "8", schwarz("Lejb", none, 1920)) == published(8)
+  expect search("ann 1", "n") == searched(8, 0, 4)
+  expect search("ann 1", "w") == searched(8, 0, 7)
+  expect withdraw("ann 1", "n") == ok
+  expect register("ann 1", "n", chaja_of_1921) == ok
+  expect search("ann 1", "n") == searched(8, 0, 7)
+}
+
+test "a narrow inquiry passes over other given names, in new entries and in searches" {
+  with_watcher(() => {
+    first = another_given_name_needs_the_place_and_the_year()
+    second = what_is_passed_over_never_waits()
+    a_search_passes_over_the_same(first + second)
+    the_other_setting_is_refused()
+    it_stays_narrow_until_it_is_withdrawn()
+  })
+}
+
+test "a narrow inquiry gets another given name from its place if either side has no date" {
+  years: List<(Year?, Year?)> = [(1921, none), (none, 1921), (none, none)]
+  (asked, found) = each(years)
+  with_watcher(() => {
+    expect sent_for("1", schwarz("Mosze", "Lemberg", found)) == ""
+    earlier = register_with("ann", "true", "n", schwarz("Chaja", "Lwów", asked))
+    expect matches_after(ok, earlier) == ["n/1"]
+    later = sent_for("2", schwarz("Mosze", "Lemberg", found))
+    expect matches_in(later.lines()) == ["n/2"]
+    expect reports(later, "surname place", "given_name", "birth_year")
+  })
+}
+
 // ## Existing data
 
 // The last broker that couldn't search wrote this. Bo registered "y" and "x", both Kohn. Then came
@@ -865,7 +993,8 @@ test "an old folder's matches wait in their order, ahead of any new one" {
 test "an old folder's inquiry isn't searched until it's asked for" {
   with_old_data(() => {
     listing = `{"type":"inquiries","inquiries":[{"id":"e","person":{"given_names":[],`
-      + `"surname":"Cohen","former_surnames":[],"places":[]},"searched":false}],"has_more":false}`
+      + `"surname":"Cohen","former_surnames":[],"places":[]},"narrow":false,`
+      + `"searched":false}],"has_more":false}`
     expect watch("ann") == ["e/2"]
     expect ask("ann", :list) == listing
     expect matches_after(searched(2, 1, 2), search("ann", "e")) == ["e/1"]
@@ -876,6 +1005,29 @@ test "an old folder's inquiry isn't searched until it's asked for" {
     start([])
     expect watch("ann 2") == ["e/2", "e/1"]
     expect ask("ann 2", :list).contains(`"searched":true`)
+  })
+}
+
+// The last broker that had no narrow inquiries wrote this. Ann registered "e", Chaja Szwarc of
+// Lwów, born 1921. Then came entry 1, Mosze Schwarz, born 1921.
+const journal_before_narrow: [u8] = embed "before_narrow.journal"
+
+test "an old folder's inquiry isn't narrow" {
+  with_broker_on([("data/state.1", journal_before_narrow)], () => {
+    expect watch("ann") == ["e/1"]
+    expect ask("ann", :list)
+      == `{"type":"inquiries","inquiries":[{"id":"e","person":{"given_names":["Chaja"],`
+        + `"surname":"Szwarc","former_surnames":[],"places":["Lwów"],`
+        + `"born":{"year":1921,"give_or_take":0}},"narrow":false,"searched":true}],"has_more":false}`
+    sign_in("ida")
+    person = `{"given_names":["Lejb"],"surname":"Schwarz","born":{"year":1920}}`
+    expect matches_in(sent_for("2", person).lines()) == ["e/2"]
+
+    expect register_with("ann", "true", "n", lejb) == ok
+    power_loss()
+    start([])
+    expect watch("ann again") == ["e/1", "e/2"]
+    expect narrowness("ann again") == [("e", false), ("n", true)]
   })
 }
 

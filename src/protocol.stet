@@ -36,7 +36,7 @@ pub type Role = caseworker | archivist
 pub data SignedIn { name: Text, role: Role }
 pub data Published { entry: EntryNumber }
 pub data Searched { entries: Int, added: Int, waiting: Int }
-pub data ListedInquiry { id: Id, person: Person, searched: Bool }
+pub data ListedInquiry { id: Id, person: Person, narrow: Bool, searched: Bool }
 pub data InquiryPage { inquiries: List<ListedInquiry>, has_more: Bool }
 
 pub data PossibleMatch {

@@ -31,8 +31,8 @@ pub fn Person.has_readable_surname(self) -> Bool {
     or @former_surnames.any(name => not spelling.key(name).is_empty())
 }
 
-// Someone whom a caseworker is looking for.
-pub data Inquiry is Json { id: Id, person: Person }
+// Someone whom a caseworker is looking for. A narrow inquiry passes over most other given names.
+pub data Inquiry is Json { id: Id, person: Person, narrow: Bool = false }
 
 pub type Source = Text where 1 <= it.size <= 1_000, "must be 1 to 1000 bytes"
 pub type Notes = Text where it.size <= 4_000, "may be at most 4000 bytes"

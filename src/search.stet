@@ -17,7 +17,7 @@ fn State.searches_of(self, key: InquiryKey) -> Searches { @searches.get(key) els
 // A search that's under way.
 pub type Search {
   id: Id,
-  asked: Profile,
+  asked: Query,
   began_in: Turn,
   newest: Size,                   // the last entry that it has to compare
   compared: Size = 0,             // the last that it has compared
@@ -64,7 +64,7 @@ pub fn State.compare_next(
   // **Searching.** It finds every match among the entries that it passes, and nothing else.
   claim identical(result, Search { ..old search, compared: result.compared, found: result.found })
   claim (old search).compared <= result.compared
-  claim if @is_indexed(lexicon) and (old search).asked.has_plain_surnames() {
+  claim if @is_indexed(lexicon) and (old search).asked.profile.has_plain_surnames() {
     every number: EntryNumber {
       result.found.has(number)
         == ((old search).found.has(number)
@@ -253,13 +253,15 @@ fn State.entries_matching(
   spec asked = (old comparer).asked
   claim identical(comparer.asked, asked)
   claim if (old comparer).is_for(lexicon) { comparer.is_for(lexicon) }
-  claim if (old comparer).is_for(lexicon) and @is_indexed(lexicon) and asked.has_plain_surnames() {
+  claim if (old comparer).is_for(lexicon)
+      and @is_indexed(lexicon)
+      and asked.profile.has_plain_surnames() {
     every number: EntryNumber {
       result.has(number) == (first <= number <= last and @answers(lexicon, number, asked))
     }
   }
 
-  candidates = @entries_with_any(comparer.asked.surname_keys(), first, last)
+  candidates = @entries_with_any(comparer.asked.profile.surname_keys(), first, last)
   var matching = List<EntryNumber>()
   for at, number in candidates {
     invariant if (old comparer).is_for(lexicon) { comparer.is_for(lexicon) }
@@ -275,14 +277,17 @@ fn State.entries_matching(
 
   prove every number: EntryNumber {
     if @is_indexed(lexicon)
-        and asked.has_plain_surnames()
+        and asked.profile.has_plain_surnames()
         and first <= number <= last
         and @answers(lexicon, number, asked) {
       candidates.has(number)
     }
   } by {
     if @entries.row(number) is some(publication) {
-      comparison.a_match_shares_a_surname_key(asked, lexicon.profile(publication.entry.person))
+      comparison.a_match_shares_a_surname_key(
+        asked.profile,
+        lexicon.profile(publication.entry.person),
+      )
     }
   }
 
@@ -360,9 +365,9 @@ spec fn State.is_new(self, key: MatchKey) -> Bool {
 }
 
 // Whether this entry is a possible match. It doesn't read the index.
-spec fn State.answers(self, lexicon: Lexicon, number: EntryNumber, asked: Profile) -> Bool {
+spec fn State.answers(self, lexicon: Lexicon, number: EntryNumber, asked: Query) -> Bool {
   @entries.row(number) is some(publication)
-    and comparison.compare(asked, lexicon.profile(publication.entry.person)).is_possible_match()
+    and asked.matches(lexicon.profile(publication.entry.person))
 }
 
 // Whether each entry is indexed under all of its surnames' keys, by these rules.

@@ -5,7 +5,7 @@ import server/saved_state
 import server/store
 import ./access { Archivist, Caseworker }
 import ./comparer { Comparer }
-import ./comparison
+import ./comparison { Query }
 import ./profiles { Lexicon, Profile }
 import ./protocol { InquiryPage, ListedInquiry, Refusal, Searched, refusal }
 import ./records { Entry, EntryNumber, Id, Inquiry, Person, Publication }
@@ -33,6 +33,21 @@ type QueueKey = (Text, Turn, EntryNumber, Id)
 // many inquiries.
 data Unacknowledged { turn: Turn = 0 }
 
+data SavedInquiry { person: Person, is_narrow: Bool = false }
+
+SavedInquiry is store.Row {
+  version = 2
+
+  // Before an inquiry could be narrow, just its person was saved.
+  fn upgrade(take person: Person) -> SavedInquiry { SavedInquiry { person } }
+}
+
+fn SavedInquiry.query(self, lexicon: Lexicon) -> Query {
+  claim identical(result.profile, lexicon.profile(@person)) and result.is_narrow == @is_narrow
+
+  Query { profile: lexicon.profile(@person), is_narrow: @is_narrow }
+}
+
 // The row of a table whose keys say all that's needed.
 data Mark {}
 
@@ -40,7 +55,7 @@ pub type State {
   // The entries and the matches have no limit, so they're kept on disk.
   entries: store.Table<EntryNumber, Publication, store.OnDisk, EntryIndexes> = store.Table(),
   matches: store.Table<MatchKey, Unacknowledged, store.OnDisk> = store.Table(),
-  inquiries: store.Table<InquiryKey, Person> = store.Table(),
+  inquiries: store.Table<InquiryKey, SavedInquiry> = store.Table(),
   searches: store.Table<InquiryKey, Searches> = store.Table(),
 
   // The same matches, in the order that they're sent. A proof couldn't see into an index on disk.
@@ -53,7 +68,7 @@ pub type State {
 
   // Each inquiry's profile, and each entry's number under its surnames' keys. These depend on the
   // operator's rules, so each start makes them afresh.
-  profiles: store.Table<InquiryKey, Profile, store.Unsaved, ProfileIndexes> = store.Table(),
+  profiles: store.Table<InquiryKey, Query, store.Unsaved, ProfileIndexes> = store.Table(),
   surnames: store.Table<(Text, EntryNumber), Mark, store.Unsaved> = store.Table(),
 }
 
@@ -71,13 +86,13 @@ EntryIndexes is store.Indexes<EntryNumber, Publication> {
 
 data ProfileIndexes { surname: store.Index<Text> }
 
-ProfileIndexes is store.Indexes<InquiryKey, Profile> {
-  fn add_keys(edit self, _key: InquiryKey, profile: Profile) {
+ProfileIndexes is store.Indexes<InquiryKey, Query> {
+  fn add_keys(edit self, _key: InquiryKey, query: Query) {
     claim every key: Text {
-      @surname.has(key) == ((old @surname).has(key) or profile.has_surname_key(key))
+      @surname.has(key) == ((old @surname).has(key) or query.profile.has_surname_key(key))
     }
 
-    for key in profile.surname_keys() { @surname.add(key) }
+    for key in query.profile.surname_keys() { @surname.add(key) }
   }
 }
 
@@ -209,7 +224,7 @@ pub fn State.register(edit self, lexicon: Lexicon, caseworker: Caseworker, inqui
   // **Size.** It adds no profile of more than 500 codes, since everyone shares the memory.
   claim every key: InquiryKey {
     if (old @profiles).row(key) is none and @profiles.row(key) is some(added) {
-      added.code_count() <= 500
+      added.profile.code_count() <= 500
     }
   }
 
@@ -217,15 +232,16 @@ pub fn State.register(edit self, lexicon: Lexicon, caseworker: Caseworker, inqui
   claim succeeds
     == (inquiry.person.has_readable_surname()
       and match (old @inquiries).row((caseworker.name, inquiry.id)) {
-        some(earlier) => earlier == inquiry.person
+        some(earlier) => earlier.person == inquiry.person and earlier.is_narrow == inquiry.narrow
         none => (old @inquiries).count_in(:under(caseworker.name)) < 5_000
           and lexicon.profile(inquiry.person).code_count() <= 500
       })
 
   check_surname(inquiry.person)
   key: InquiryKey = (caseworker.name, inquiry.id)
+  saved = SavedInquiry { person: inquiry.person, is_narrow: inquiry.narrow }
   if @inquiries.get(key) is some(earlier) {
-    if earlier != inquiry.person {
+    if earlier != saved {
       fail refusal(:id_taken, "you have a different inquiry with this id")
     }
 
@@ -236,14 +252,14 @@ pub fn State.register(edit self, lexicon: Lexicon, caseworker: Caseworker, inqui
     fail refusal(:too_many, "a caseworker may have {max_inquiries} inquiries")
   }
 
-  profile = lexicon.profile(inquiry.person)
-  if profile.code_count() > max_codes {
+  query = saved.query(lexicon)
+  if query.profile.code_count() > max_codes {
     fail refusal(:invalid, "these names can be read in too many ways, so use several inquiries")
   }
 
-  @inquiries.insert(key, inquiry.person)
+  @inquiries.insert(key, saved)
   @searches.put(key, Searches { since: @turn(caseworker.name) })
-  @profiles.insert(key, profile)
+  @profiles.insert(key, query)
 }
 
 // Removes up to `limit` of an inquiry's matches, and the inquiry too once it has none. Returns
@@ -348,14 +364,14 @@ pub fn State.restore_profiles(edit self, lexicon: Lexicon, after: InquiryKey?) -
     }
   }
 
-  for at, (key, person) in rows {
+  for at, (key, saved) in rows {
     invariant every other: InquiryKey {
       if (old self).has_profile(lexicon, other) { @has_profile(lexicon, other) }
     }
 
     invariant every row in rows[..at] { @has_profile(lexicon, row.0) }
 
-    @profiles.put(key, lexicon.profile(person))
+    @profiles.put(key, saved.query(lexicon))
   }
 
   rows.last()?.0
@@ -365,7 +381,8 @@ pub fn State.restore_profiles(edit self, lexicon: Lexicon, after: InquiryKey?) -
 pub fn State.inquiry_page(self, caseworker: Caseworker, after: Id?) -> InquiryPage {
   // **Privacy.** A caseworker is shown only their own inquiries.
   claim every inquiry in result.inquiries {
-    @inquiries.row((caseworker.name, inquiry.id)) == inquiry.person
+    @inquiries.row((caseworker.name, inquiry.id))
+        == SavedInquiry { person: inquiry.person, is_narrow: inquiry.narrow }
       and inquiry.searched == @searches_of((caseworker.name, inquiry.id)).has_finished
   }
 
@@ -404,9 +421,10 @@ pub fn State.inquiry_page(self, caseworker: Caseworker, after: Id?) -> InquiryPa
   }
 
   InquiryPage {
-    inquiries: rows.first_items(inquiries_per_page).map(((key, person)) => ListedInquiry {
+    inquiries: rows.first_items(inquiries_per_page).map(((key, saved)) => ListedInquiry {
       id: key.1,
-      person,
+      person: saved.person,
+      narrow: saved.is_narrow,
       searched: @searches_of(key).has_finished,
     }),
     has_more: rows.size > inquiries_per_page,
@@ -414,7 +432,8 @@ pub fn State.inquiry_page(self, caseworker: Caseworker, after: Id?) -> InquiryPa
 }
 
 spec fn State.has_inquiry(self, caseworker: Caseworker, inquiry: Inquiry) -> Bool {
-  @inquiries.row((caseworker.name, inquiry.id)) == inquiry.person
+  @inquiries.row((caseworker.name, inquiry.id))
+    == SavedInquiry { person: inquiry.person, is_narrow: inquiry.narrow }
 }
 
 // ## Entries
@@ -548,7 +567,9 @@ fn State.inquiries_matching(self, found: Profile) -> List<InquiryKey> {
   // **Matching.** The index finds just what comparing with every profile would.
   claim every key in result { @is_match(key, found) }
   claim every key: InquiryKey {
-    if @is_match(key, found) and @profiles.row(key) is some(asked) and asked.has_plain_surnames() {
+    if @is_match(key, found)
+        and @profiles.row(key) is some(asked)
+        and asked.profile.has_plain_surnames() {
       result.has(key)
     }
   }
@@ -577,29 +598,31 @@ fn State.inquiries_matching(self, found: Profile) -> List<InquiryKey> {
         if @has_surname_key(key, surname) { compared.has(key) or _rest.rows_left().has(key) }
       }
 
-      if compared.add(row.key()) and comparison.compare(row.value(), found).is_possible_match() {
-        matching.push(row.key())
-      }
+      if compared.add(row.key()) and row.value().matches(found) { matching.push(row.key()) }
     }
   }
 
   prove every key: InquiryKey {
-    if @is_match(key, found) and @profiles.row(key) is some(asked) and asked.has_plain_surnames() {
+    if @is_match(key, found)
+        and @profiles.row(key) is some(asked)
+        and asked.profile.has_plain_surnames() {
       compared.has(key)
     }
   } by {
-    if @profiles.row(key) is some(asked) { comparison.a_match_shares_a_surname_key(asked, found) }
+    if @profiles.row(key) is some(asked) {
+      comparison.a_match_shares_a_surname_key(asked.profile, found)
+    }
   }
 
   matching
 }
 
 spec fn State.is_match(self, key: InquiryKey, found: Profile) -> Bool {
-  @profiles.row(key) is some(asked) and comparison.compare(asked, found).is_possible_match()
+  @profiles.row(key) is some(asked) and asked.matches(found)
 }
 
 spec fn State.has_surname_key(self, key: InquiryKey, surname: Text) -> Bool {
-  @profiles.row(key) is some(asked) and asked.has_surname_key(surname)
+  @profiles.row(key) is some(asked) and asked.profile.has_surname_key(surname)
 }
 
 // ## Matches
@@ -707,9 +730,10 @@ pub fn State.matches_after(
         and @entries.row(waiting.number) == waiting.publication
     }
 
-    person = @inquiries.get((caseworker.name, id)) else panic("a match's inquiry is kept")
+    saved = @inquiries.get((caseworker.name, id)) else panic("a match's inquiry is kept")
+    inquiry = Inquiry { id, person: saved.person, narrow: saved.is_narrow }
     publication = @entries.get(number) else panic("an entry is never removed")
-    found.push(Match { inquiry: Inquiry { id, person }, number, publication, turn })
+    found.push(Match { inquiry, number, publication, turn })
   }
 
   found
@@ -765,8 +789,7 @@ spec fn Match.key(self, name: Text) -> QueueKey { (name, @turn, @number, @inquir
 
 // Whether this person is a possible match for the inquiry. It doesn't read the saved profiles.
 spec fn State.asks_about(self, lexicon: Lexicon, key: InquiryKey, found: Person) -> Bool {
-  @inquiries.row(key) is some(asked)
-    and comparison.compare(lexicon.profile(asked), lexicon.profile(found)).is_possible_match()
+  @inquiries.row(key) is some(asked) and asked.query(lexicon).matches(lexicon.profile(found))
 }
 
 // Whether the profiles are just those of the standing inquiries, by these rules.
@@ -784,8 +807,8 @@ spec fn State.is_profiled_through(self, lexicon: Lexicon, last: InquiryKey?) -> 
 }
 
 spec fn State.has_profile(self, lexicon: Lexicon, key: InquiryKey) -> Bool {
-  person = @inquiries.row(key) else return @profiles.row(key) is none
-  lexicon.profile(person) returns _ and identical(@profiles.row(key), some(lexicon.profile(person)))
+  saved = @inquiries.row(key) else return @profiles.row(key) is none
+  saved.query(lexicon) returns _ and identical(@profiles.row(key), some(saved.query(lexicon)))
 }
 
 spec fn follows(id: Id, after: Id?) -> Bool { not (after is some(last) and id <= last) }

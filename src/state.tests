@@ -10,7 +10,12 @@ fn inquiry(number: Int) -> Inquiry {
 }
 
 fn listed(number: Int) -> ListedInquiry {
-  ListedInquiry { id: inquiry(number).id, person: inquiry(number).person, searched: false }
+  ListedInquiry {
+    id: inquiry(number).id,
+    person: inquiry(number).person,
+    narrow: false,
+    searched: false,
+  }
 }
 
 test "one caseworker's full quota doesn't affect another" {
@@ -107,7 +112,7 @@ test "from any position, the matches that come next are those with a greater key
     entry = Entry { id: "{number}", source: "A list", person }
     state.entries.put(number, Publication { archivist: "ida", entry })
     for name in ["an", "ann", "ann\u{0}", "anna"] {
-      state.inquiries.put((name, id), person)
+      state.inquiries.put((name, id), SavedInquiry { person })
       state.queue.put((name, turn, number, id), Mark {})
     }
   }
@@ -150,7 +155,10 @@ test "the store refuses to change an entry, or to keep a match without its owner
 test "the store refuses to change an inquiry, or to save a match without a new entry or turn" {
   expect not is_allowed(state => state.add_match(("ann", "0000", 2)))
   expect not is_allowed(
-    state => _ = state.inquiries.update(("ann", "0000"), row => row.surname = "Blum")
+    state => _ = state.inquiries.update(("ann", "0000"), row => row.person.surname = "Blum")
+  )
+  expect not is_allowed(
+    state => _ = state.inquiries.update(("ann", "0000"), row => row.is_narrow = true)
   )
   for is_new_turn in [false, true] {
     expect is_new_turn == is_allowed(state => {
@@ -298,7 +306,7 @@ test "a saved inquiry that has too many codes by today's rules goes on matching"
   lexicon = samples.lexicon()
   (ann, person) = (access.caseworker("ann"), branching_person())
   var state = State {}
-  state.inquiries.put(("ann", "old"), person)
+  state.inquiries.put(("ann", "old"), SavedInquiry { person })
   _ = state.restore_profiles(lexicon, none)
   state.register(lexicon, ann, Inquiry { id: "old", person })
   _ = state.publish(lexicon, access.archivist("ida"), Entry { id: "1", source: "A list", person })
@@ -378,7 +386,7 @@ test "the index finds just the entries that the model does, after a restart too"
   expected = List
     .filled_by(entries.size, at => EntryNumber(at + 1))
     .filter(number => model_matches(asked, entries[number - 1]))
-  var comparer = Comparer(lexicon.profile(asked.person()))
+  var comparer = Comparer(SavedInquiry { person: asked.person() }.query(lexicon))
   for _ in 0..2 {
     expect state.entries_matching(lexicon, edit comparer, 1, 1_000) == expected
     expect state.entries_matching(lexicon, edit comparer, 2, 4) == expected.filter(n => 2 <= n <= 4)
@@ -390,7 +398,7 @@ test "a start indexes every entry, however many there are" {
   lexicon = samples.lexicon()
   var state = state_with_matches(250)
   state.restart(lexicon)
-  var comparer = Comparer(lexicon.profile(inquiry(0).person))
+  var comparer = Comparer(SavedInquiry { person: inquiry(0).person }.query(lexicon))
   expect state.entries_matching(lexicon, edit comparer, 1, 250).size == 250
 }
 
