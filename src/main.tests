@@ -767,6 +767,7 @@ test "searches find earlier entries, through restarts, withdrawals and new rules
 
 test "the same lines are sent, whether the inquiry or the entries came first" (
   asked: Someone,
+  is_narrow: Bool,
   entries: FewPeople,
 ) {
   set_time_limit(120s)
@@ -775,7 +776,10 @@ test "the same lines are sent, whether the inquiry or the entries came first" (
     with_broker(() => {
       for user in ["ann", "ida"] { sign_in(user) }
       for at in 0..=entries.size {
-        if at == earlier { expect register("ann", "a", asked.json) == ok }
+        if at == earlier {
+          expect register_with("ann", "{is_narrow}", "a", asked.json) == ok
+        }
+
         if at < entries.size {
           expect publish("ida", "{at}", entries[at].json) == published(at + 1)
         }
@@ -968,6 +972,25 @@ test "a narrow inquiry gets another given name from its place if either side has
   })
 }
 
+test "of a narrow and a wide inquiry that are sent at once with one id, one gets its matches" {
+  with_broker(() => {
+    for connection in ["ann 0", "ann 1", "ida"] { sign_in(connection) }
+    (narrow, wide, _) = simulate(
+      only: [],
+      () => tasks.all(
+        () => register_with("ann 0", "true", "a", chaja),
+        () => register("ann 1", "a", chaja),
+        () => publish("ida", "1", schwarz("Mosze", none, none)),
+      ),
+    )
+    is_narrow = narrow == ok
+    (taken, refused) = if is_narrow { (narrow, wide) } else { (wide, narrow) }
+    expect taken == ok and error_code(refused) == "id_taken"
+    expect narrowness("ann 0") == [("a", is_narrow)]
+    expect watch("ann 2") == if is_narrow { [] } else { ["a/1"] }
+  })
+}
+
 // ## Existing data
 
 // The last broker that couldn't search wrote this. Bo registered "y" and "x", both Kohn. Then came
@@ -1072,12 +1095,14 @@ table Someone | json: Str {
   chaja       | chaja
   haya        | `{"given_names":["Haya"],"surname":"Katz","former_surnames":["Schwartz"]}`
   lejb        | lejb
+  mosze       | `{"given_names":["Mosze"],"surname":"Schwarz"}`
 }
 
 type FewPeople = List<Someone> where it.size <= 3
 
 type Ask =
   | register(Case, Someone)
+  | register_narrow(Case, Someone)
   | search(Case)
   | list
   | watch
@@ -1090,6 +1115,7 @@ type Steps = List<Step> where it.size <= 12
 fn Ask.line(self) -> Text {
   match self {
     :register(case, someone) => register_request(case.name, someone.json)
+    :register_narrow(case, someone) => register_request_with("true", case.name, someone.json)
     :search(case) => search_request(case.name)
     :list => `{"type":"list"}`
     :watch => `{"type":"watch"}`
@@ -1130,6 +1156,7 @@ fn seen_by(viewer: Caseworker, steps: [Step], has_company: Bool) -> List<Text> {
       probes.append([
         :register(case, :lejb),
         :register(case, :chaja),
+        :register_narrow(case, :chaja),
         :search(case),
         :withdraw(case),
         :withdraw(case),

@@ -350,17 +350,34 @@ fn Sketch.person(self) -> Person {
 
 fn Sketch.groups(self) -> List<Int> { [@surname.group, (@former else @surname).group] }
 
-fn model_matches(a: Sketch, b: Sketch) -> Bool {
+data Asked { sketch: Sketch, is_narrow: Bool = false }
+
+fn Asked.inquiry(self, id: Id) -> Inquiry {
+  Inquiry { id, person: @sketch.person(), narrow: @is_narrow }
+}
+
+fn model_matches(asked: Asked, b: Sketch) -> Bool {
+  a = asked.sketch
   if not a.groups().any(group => b.groups().has(group)) { return false }
   var conflicts = 0
   if a.given is some(x) and b.given is some(y) {
     if x.group == y.group { return true }
+    if asked.is_narrow { return is_worth_a_look(a, b) }
     conflicts += 1
   }
 
   if a.town is some(x) and b.town is some(y) and x.group != y.group { conflicts += 1 }
   if a.year is some(x) and b.year is some(y) and (x - y).abs() > 2 { conflicts += 1 }
   conflicts < 2
+}
+
+// The place and the birth year both agree, or they would but for a missing date.
+fn is_worth_a_look(a: Sketch, b: Sketch) -> Bool {
+  (some(here), some(there)) = (a.town, b.town) else return false
+  if here.group != there.group { return false }
+
+  (some(x), some(y)) = (a.year, b.year) else return true
+  (x - y).abs() <= 2
 }
 
 // Forgets all that isn't saved, and makes it again as a start does.
@@ -373,7 +390,7 @@ fn State.restart(edit self, lexicon: Lexicon) {
 }
 
 test "the index finds just the entries that the model does, after a restart too" (
-  asked: Sketch,
+  asked: Asked,
   entries: List<Sketch>,
 ) {
   lexicon = samples.lexicon()
@@ -386,12 +403,40 @@ test "the index finds just the entries that the model does, after a restart too"
   expected = List
     .filled_by(entries.size, at => EntryNumber(at + 1))
     .filter(number => model_matches(asked, entries[number - 1]))
-  var comparer = Comparer(SavedInquiry { person: asked.person() }.query(lexicon))
+  saved = SavedInquiry { person: asked.sketch.person(), is_narrow: asked.is_narrow }
+  var comparer = Comparer(saved.query(lexicon))
   for _ in 0..2 {
     expect state.entries_matching(lexicon, edit comparer, 1, 1_000) == expected
     expect state.entries_matching(lexicon, edit comparer, 2, 4) == expected.filter(n => 2 <= n <= 4)
     state.restart(lexicon)
   }
+}
+
+// Few generated pairs would have a surname in common and every other detail.
+test "publishing and searching pass over just what the model does, for every mix of details" {
+  (lexicon, ann) = (samples.lexicon(), access.caseworker("ann"))
+  var sketches = List<Sketch>()
+  for given in [none, some(Given.chaja), some(Given.lejb)] {
+    for town in [none, some(Town.lwow), some(Town.wien)] {
+      for year in [none, some(NearYear(1920)), some(NearYear(1925))] {
+        sketches.push(Sketch { ..szwarc, given, town, year })
+      }
+    }
+  }
+
+  asked = Asked { sketch: each(sketches), is_narrow: each(false, true) }
+  var state = State {}
+  state.register(lexicon, ann, asked.inquiry("a"))
+  if each(false, true) { state.restart(lexicon) }
+  var expected = List<EntryNumber>()
+  for at, sketch in sketches {
+    entry = Entry { id: "{at}", source: "A list", person: sketch.person() }
+    number = state.publish(lexicon, access.archivist("ida"), entry)
+    if model_matches(asked, sketch) { expected.push(number) }
+  }
+
+  expect state.all_matches(ann).map(waiting => waiting.number) == expected
+  expect state.compare_next(lexicon, state.begin_search(ann, "a"), 100).found == expected
 }
 
 test "a start indexes every entry, however many there are" {
@@ -410,7 +455,7 @@ type EarlyEntry = Int where 1 <= it <= 3
 // A search is begun by `register` or `search`, and gets one match further at each `resume`. So
 // there can be any other steps, and other searches, in the middle of it.
 type Step =
-  | register(Worker, Case, Sketch)
+  | register(Worker, Case, Asked)
   | search(Worker, Case)
   | resume
   | publish(Sketch)
@@ -427,7 +472,7 @@ data ModelSearch {
 }
 
 data Model {
-  inquiries: Map<(Worker, Case), Sketch> = Map(),
+  inquiries: Map<(Worker, Case), Asked> = Map(),
   entries: List<Sketch> = [],
   matches: List<(Worker, Int, Case)> = [],
   acknowledged: List<(Worker, Int, Case)> = [],
@@ -438,11 +483,9 @@ data Model {
 
 fn Model.take_step(edit self, step: Step) {
   match step {
-    :register(worker, case, sketch) => {
-      _ = @inquiries.get_or_insert((worker, case), sketch)
-      if @inquiries.get((worker, case))?.person() == sketch.person() {
-        @take_step(:search(worker, case))
-      }
+    :register(worker, case, asked) => {
+      _ = @inquiries.get_or_insert((worker, case), asked)
+      if @inquiries.get((worker, case)) == asked { @take_step(:search(worker, case)) }
     }
     :search(worker, case) => if @inquiries.get((worker, case)) is some(asked) {
       numbers = List.filled_by(@entries.size, at => at + 1)
@@ -502,10 +545,10 @@ data Broker {
 
 fn Broker.take_step(edit self, lexicon: Lexicon, step: Step, id: Id) {
   match step {
-    :register(worker, case, sketch) => {
+    :register(worker, case, asked) => {
       caseworker = access.caseworker(worker.name)
       while not @state.forget_part(caseworker, case.name, 1) {}
-      @state.register(lexicon, caseworker, Inquiry { id: case.name, person: sketch.person() })
+      @state.register(lexicon, caseworker, asked.inquiry(case.name))
       @searches.push((worker, @state.begin_search(caseworker, case.name)))
     }
     :search(worker, case) =>
@@ -559,9 +602,9 @@ const busy_opening: List<Step> = [
   :publish(szwarc),
   :publish(szwarc),
   :publish(szwarc),
-  :register(:ann, :first, szwarc),
+  :register(:ann, :first, Asked { sketch: szwarc }),
   :resume,
-  :register(:ann, :second, szwarc),
+  :register(:ann, :second, Asked { sketch: szwarc }),
 ]
 
 test "each caseworker has just the matches that a plain model gives them" (
@@ -591,7 +634,7 @@ test "each caseworker has just the matches that a plain model gives them" (
     expect found.size == expected.size
     for at, (_, number, case) in expected {
       expect found[at].number == number and found[at].inquiry.id == case.name
-      expect found[at].inquiry.person == model.inquiries.get((worker, case))?.person()
+      expect found[at].inquiry == model.inquiries.get((worker, case))?.inquiry(case.name)
       expect found[at].publication.entry.person == model.entries[number - 1].person()
     }
   }
