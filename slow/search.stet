@@ -21,7 +21,12 @@ fn main() {
   rare = time_search(port, "rare", `{"surname":"Adler"}`, 100)
   sura = `{"given_names":["Sura"],"surname":"Fuks","places":["Wien"],"born":{"year":1920}}`
   common = time_search(port, "common", sura, 100)
-  require_that(rare < 1s and common < 1s, "a hundred matches are found in under a second")
+  narrow =
+    time_search(port, "narrow", `{"given_names":["Sura"],"surname":"Fuks"}`, 100, is_narrow: true)
+  require_that(
+    rare < 1s and common < 1s and narrow < 1s,
+    "a hundred matches are found in under a second",
+  )
   _ = time_search(port, "broad", `{"surname":"Fuks"}`, entries / 2)
   require_that(exec.stop(second, :term, 10s) is :exited(0), "the broker stops cleanly")
 }
@@ -60,11 +65,17 @@ fn publish_all(port: net.Port) {
 }
 
 // Returns how long Ann's registering takes. Ida publishes meanwhile, and mustn't be held up.
-fn time_search(port: net.Port, id: Str, asked: Str, matches: Int) -> Duration {
+fn time_search(
+  port: net.Port,
+  id: Str,
+  asked: Str,
+  matches: Int,
+  is_narrow: Bool = false,
+) -> Duration {
   var longest_wait = 0s
   took = tasks.cancel_when_with(
     edit longest_wait,
-    () => time_registering(port, id, asked, matches),
+    () => time_registering(port, id, register(id, asked, is_narrow), matches),
     longest => keep_publishing(port, id, edit longest) catch _ {},  // It fails when it's canceled.
   )
   Console.print("{id}: {matches} matches in {took}, and Ida waited {longest_wait} at most")
@@ -72,11 +83,11 @@ fn time_search(port: net.Port, id: Str, asked: Str, matches: Int) -> Duration {
   took
 }
 
-fn time_registering(port: net.Port, id: Str, asked: Str, matches: Int) -> Duration {
+fn time_registering(port: net.Port, id: Str, request: Str, matches: Int) -> Duration {
   var took = 0s
   as_user(port, "ann", ann => {
     began = Clock.monotonic()
-    ask(edit ann, register(id, asked), `"ok"`)
+    ask(edit ann, request, `"ok"`)
     took = Clock.monotonic() - began
     ask(edit ann, `{"type":"search","id":"` + id + `"}`, "\"added\":0,\"waiting\":{matches}}")
   })

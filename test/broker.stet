@@ -63,6 +63,7 @@ pub fn ask(edit client: listener.Connection, request: Str, expected: Str) {
   if not reply.contains(expected) { panic("expected {expected}, but got {reply}") }
 }
 
-pub fn register(id: Str, person: Str) -> Text {
-  `{"type":"register","id":"` + id + `","person":` + person + "}"
+pub fn register(id: Str, person: Str, is_narrow: Bool = false) -> Text {
+  setting = if is_narrow { `,"narrow":true` } else { "" }
+  `{"type":"register","id":"` + id + `","person":` + person + setting + "}"
 }

@@ -68,6 +68,10 @@ fn receive_largest_entry(port: net.Port) {
     ask(edit bo, `{"type":"withdraw","id":"largest"}`, `"ok"`)
     ask(edit bo, register("largest", largest_person(kz)), `"ok"`)
     require_that(receive(edit bo) == line, "a search finds it too, with the same report")
+
+    ask(edit bo, `{"type":"withdraw","id":"largest"}`, `"ok"`)
+    ask(edit bo, register("largest", largest_person(kz), is_narrow: true), `"ok"`)
+    require_that(receive(edit bo) == line, "a narrow inquiry gets the same report")
   })
 }
 
