@@ -36,6 +36,7 @@ pub fn Comparer.is_possible_match(edit self, lexicon: Lexicon, found: Person) ->
     birth_year: comparison.compare_births(@asked.profile.born, found.born),
   }
 
+  proof no_place_does_better(@asked, at_best)
   if not @asked.accepts(at_best) { return false }
 
   place = @compare_names(lexicon, :place, found.places)
@@ -114,6 +115,14 @@ pub spec fn Comparer.is_for(self, lexicon: Lexicon) -> Bool {
 // Only claims use this. It isn't a spec function, since they then suppose that it returns.
 fn outcome_of_all(lexicon: Lexicon, asked: Profile, kind: Kind, names: [Name]) -> Outcome {
   comparison.compare_terms(terms_like(asked, kind), lexicon.terms(kind, names))
+}
+
+proof fn no_place_does_better(asked: Query, at_best: Comparison) {
+  require at_best.place is :agrees
+
+  claim every place: Outcome {
+    if asked.accepts(Comparison { ..at_best, place }) { asked.accepts(at_best) }
+  }
 }
 
 proof fn one_name_at_a_time(lexicon: Lexicon, asked: Profile, kind: Kind, names: [Name]) {

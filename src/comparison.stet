@@ -101,6 +101,18 @@ pub fn Query.accepts(self, outcomes: Comparison) -> Bool {
   outcomes.is_possible_match() and not is_passed_over
 }
 
+// **Narrow inquiries.** Each match of a narrow inquiry is a match without that too, and it only
+// misses those whose given name conflicts. Any other inquiry gets every possible match.
+pub proof fn being_narrow_only_passes_over_other_given_names(asked: Profile, found: Profile) {
+  spec outcomes = compare(asked, found)
+  spec narrow = Query { profile: asked, is_narrow: true }.matches(found)
+  spec wide = Query { profile: asked, is_narrow: false }.matches(found)
+  claim wide == outcomes.is_possible_match()
+  claim if narrow { wide }
+  claim (wide and not narrow)
+    == (wide and outcomes.given_name is :conflicts and outcomes.place is :unknown | :conflicts)
+}
+
 // A match is still a match if the date is missing from either side, or from both.
 pub proof fn a_missing_date_costs_no_match(asked: Query, found: Profile) {
   require asked.matches(found)

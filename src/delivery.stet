@@ -3,6 +3,7 @@ import json
 import ./comparison
 import ./profiles { Lexicon }
 import ./protocol { PossibleMatch, Reply }
+import ./records { Inquiry }
 import ./report
 import ./state { Match }
 
@@ -46,4 +47,10 @@ pub fn line(lexicon: Lexicon, waiting: Match) -> Text {
   }
 
   Reply.possible_match(message).line()
+}
+
+// **Narrow inquiries.** A match has the same line either way, and so the same report.
+pub proof fn being_narrow_changes_no_line(lexicon: Lexicon, waiting: Match, narrow: Bool) {
+  spec other = Match { ..waiting, inquiry: Inquiry { ..waiting.inquiry, narrow } }
+  claim line(lexicon, other) == line(lexicon, waiting)
 }
