@@ -16,8 +16,9 @@ protocol isn't encrypted, and nor is the data folder, so use a tunnel to reach i
 
 A data folder from before there were searches opens with all its entries, inquiries and waiting
 matches, in their order. Its inquiries show `"searched":false`, and aren't searched until asked.
-Earlier acknowledgments weren't kept, so a search may bring those matches back once. The earlier
-broker can't open the folder again, so keep a copy if you may need to go back.
+Earlier acknowledgments weren't kept, so a search may bring those matches back once. Inquiries from
+before there were narrow ones show `"narrow":false`. In either case, don't count on the earlier
+broker opening the folder again, and keep a copy if you may need to go back.
 
 ## The protocol
 
@@ -53,9 +54,9 @@ Each `watch` sends it again, until she acknowledges it:
 | `type` | From | Fields | Reply |
 |-|-|-|-|
 | `sign_in` | anyone, first | `token` | `signed_in`, with `name` and `role` |
-| `register` | a caseworker | `id`, `person` | `ok`, once the inquiry has been searched |
+| `register` | a caseworker | `id`, `person`, optional `narrow` | `ok`, once the inquiry has been searched |
 | `search` | a caseworker | `id` | `searched`, with `entries`, `added` and `waiting` |
-| `list` | a caseworker | optional `after`, an id | `inquiries`, 50 at a time, with `has_more`. Each says if it's been `searched` |
+| `list` | a caseworker | optional `after`, an id | `inquiries`, 50 at a time, with `has_more`. Each says if it's `narrow`, and if it's been `searched` |
 | `watch` | a caseworker | | `ok`, then each waiting match, longest waiting first, then new ones as they come |
 | `acknowledge` | a caseworker | `inquiry`, `entry` | `ok` |
 | `withdraw` | a caseworker | `id` | `ok`. The inquiry's waiting matches go too, even unread ones, and its acknowledgments |
@@ -123,6 +124,30 @@ for apostrophes. ‘ ends a word, so "Ben Ya‘akov" misses Jakob.
 An accent counts only if the file has it. A rule such as "šč" fits those letters as they're written.
 Where none does, they're tried without their accents, apart from any letter that has its own rule.
 
+## Narrow inquiries
+
+With a common surname, most leads have another given name. If you're sure of the given name, and
+there are too many leads to read, add `"narrow":true` when you register:
+
+    {"type":"register","id":"case-2","narrow":true,"person":{"given_names":["Chaja"],"surname":"Szwarc","places":["Lwów"],"born":{"year":1921}}}
+
+A narrow inquiry passes over an entry whose given name conflicts, unless the place and the birth
+year both agree. If the place agrees and either side has no birth year, the entry is still sent,
+since a missing date never costs a match. Where the given name agrees or isn't compared, it matches
+as any other inquiry does. This goes for new entries and searches alike, and what's passed over
+isn't sent or counted, so nothing tells you that it was there.
+
+**It can miss the person you're looking for,** if the entry has no place that agrees and they:
+- changed their given name, or were recorded under a false one
+- were listed by a nickname, a translation or a second name that you didn't give
+- had their given name misread, or spelled in a way that the sound rules don't know.
+
+It also misses relatives who are listed without such a place. An inquiry with no place passes over
+every other given name, so give all the given names and places that you know.
+
+Being narrow is part of the inquiry, so its id gets `id_taken` with the other setting. To change it,
+withdraw it and register it again, which forgets its acknowledgments.
+
 ## What's proved, and what isn't
 
 These are numbered as the rules in NOTES.md are. The proofs take the store's library on trust, and
@@ -142,8 +167,8 @@ are about calls that return.
 
 **3. Missing dates.**
 - Proved: if either date is missing, the birth year is reported as not compared. Taking a date away
-  never turns a match into a non-match. Dates that allow a common year never conflict, and dates
-  that are further apart than both margins and two years never agree.
+  never turns a match into a non-match, even for a narrow inquiry. Dates that allow a common year
+  never conflict, and dates that are further apart than both margins and two years never agree.
 
 **4. Privacy.**
 - Proved: a connection lists, searches and changes inquiries, and reads and changes matches, only
@@ -161,10 +186,10 @@ are about calls that return.
 - Proved: every rule in the file is loaded, and a name that has just its letters finds it. No longer
   rule fits as it's written than the one that's used. A name has the code of every choice of
   branches, and its own letters as one more, as a whole and word by word. Two people match if any of
-  their surnames or former surnames share a code and any of their given names do, and never without
-  a surname that agrees. A new entry is saved with a match for each standing inquiry that it could
-  answer, and for no other, provided that each inquiry has its profile. Every request keeps that so,
-  and the steps that make the profiles at startup skip none.
+  their surnames or former surnames share a code and any of their given names do, even for a narrow
+  inquiry, and never without a surname that agrees. A new entry is saved with a match for each
+  standing inquiry that it could answer, and for no other, provided that each inquiry has its
+  profile. Every request keeps that so, and the steps that make the profiles at startup skip none.
 - Checked at every change: no entry is published until there are as many profiles as inquiries.
 - Only tested: that startup runs all of those steps, reducing a name to its letters and words,
   trying a rule without accents, the vowels, the towns, which spellings the shipped rules find, and
@@ -215,6 +240,15 @@ are about calls that return.
 - Proved: nothing that a caseworker does changes another's inquiries, matches, their order, searches
   or acknowledgments, or any entry. Rule 4 has the rest, and what isn't hidden.
 
+**12. Narrow inquiries.**
+- Proved: each match of a narrow inquiry is one that it would get if it weren't narrow, and is sent
+  as the same line. It misses just those whose given name conflicts and whose place doesn't agree.
+  An inquiry that isn't narrow passes over nothing. The setting is saved and listed as the request
+  held it, and an id that's sent again with the other one is refused. Rules 5 and 9 carry this to
+  new entries and to searches.
+- Only tested: reading `narrow` from a request's line, that the refusal is `id_taken`, and that an
+  older folder's inquiries aren't narrow.
+
 It's also proved that no inquiry is registered with over 500 codes among all its names, and that a
 valid inquiry, entry, search, acknowledgment or withdrawal is accepted, unless its id is taken or not
 found, it has too many codes or the caseworker's quota is full. That it then passes the two checks
@@ -235,6 +269,7 @@ With 200,000 entries, of which half had one surname:
 |-|-|-|
 | Registering, with 100 matches and a rare surname | 0.01 s | 0.005 s |
 | The same with the common surname, so that 100,000 are compared | 0.4 s | 0.01 s |
+| The same for a narrow inquiry, which passes over all but 100 | 0.3 s | 0.01 s |
 | Registering, with 100,000 matches | 3 to 4 s | 0.06 s |
 | Eight of those at once | 24 s | 0.1 s |
 | Withdrawing one of those | 2 s | 0.15 s |
@@ -245,7 +280,7 @@ Each start reads every entry, to index its surnames in memory by the rules now l
 that's about 20 s and under 100 MB for each million. The broker had 55 to 90 MB in all after a start,
 and up to 105 MB while it searched. An entry with nine long surnames that branch a great deal took
 250 KB, and 6 ms at each start. A search takes longer the more entries share a surname's sound with
-it, and the more of their other names are different. slow/search.stet times the first three rows.
+it, and the more of their other names are different. slow/search.stet times the first four rows.
 
 The limits allow all that because caseworkers are trusted staff. Once memory is full, nobody can
 register or save a search, and an entry that matches very many inquiries resets its archivist's
