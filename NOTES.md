@@ -30,10 +30,8 @@
 ## Other rules
 - An entry is never changed or removed, so a correction is published under a new id. To change an
   inquiry, withdraw it and register it again.
-- An id that's sent again with different details is refused, and being narrow is one of them.
-  Acknowledging or withdrawing something a second time gets `not_found`.
-- A narrow inquiry passes over an entry whose given name conflicts, unless the place agrees and the
-  birth year agrees or is missing. A missing place doesn't agree.
+- An id that's sent again with different details is refused. Acknowledging or withdrawing something
+  a second time gets `not_found`.
 - An inquiry or an entry with no readable surname, current or former, is refused.
 - An archivist isn't told whether an entry matched.
 - A field that the broker doesn't know is refused, and not skipped.
