@@ -150,109 +150,105 @@ withdraw it and register it again, which forgets its acknowledgments.
 
 ## What's proved, and what isn't
 
-These are numbered as the rules in NOTES.md are. The proofs take the store's library on trust, and
-are about calls that return.
+The rules are numbered as in NOTES.md. The proofs trust the store's library, and don't show that a
+request ever finishes. For every rule, these are only tested:
+- reading a request from its line, and signing in
+- surviving a crash, and opening an older folder
+- that a start runs all of its steps. They prepare each inquiry and entry for matching, which rules 5
+  and 9 rely on. It's proved that the steps skip none, and that every request leaves them prepared.
 
-**1. Names.**
-- Proved: an entry or an inquiry is saved as its request held it, an entry is never changed or
-  removed, and a standing inquiry is never changed. A match is given the saved entry, and its line
-  reads back as exactly that entry. Each agreement about names quotes one from each side that are
-  alike, and each conflict quotes all of that kind that have a letter, just as they were written.
-- Only tested: reading a request from its line, and the rest of the explanations' wording.
+**1. Names arrive as they were transcribed.**
+- Proved: an entry or an inquiry is saved as it was sent, and is never changed. No entry is removed.
+  A match has exactly the saved entry. An agreement about names quotes one from each side that are
+  alike, and a conflict quotes all of that kind that have a letter, just as they were written.
+- Only tested: the rest of the explanations' wording.
 
-**2. Possibilities.**
-- Proved: a match's line is labeled as a possibility and has the notice. Its report has each topic
-  under agreements, conflicts or not compared, as the comparison found it, and under no other.
-- Only tested: the notice's words, and that each name which agrees gets its own finding.
+**2. A match is only a possibility.**
+- Proved: every match is labeled as a possibility and has the notice. Its report has each topic under
+  just one of agreements, conflicts and not compared, as the comparison found it.
+- Only tested: the notice's words, and that each name which agrees gets its own explanation.
 
-**3. Missing dates.**
+**3. A missing date costs nothing.**
 - Proved: if either date is missing, the birth year is reported as not compared. Taking a date away
-  never turns a match into a non-match, even for a narrow inquiry. Dates that allow a common year
-  never conflict, and dates that are further apart than both margins and two years never agree.
+  never loses a match, even for a narrow inquiry. Dates that allow a common year never conflict, and
+  dates that are further apart than both margins and two years never agree.
+- Only tested: that dates within those two extra years agree.
 
-**4. Privacy.**
-- Proved: a connection lists, searches and changes inquiries, and reads and changes matches, only
-  for the caseworker who signed in on it. Nobody else's inquiries, matches, searches or
-  acknowledgments make any difference to their pages of inquiries, to their next matches, to which
-  matches an entry or a search gives them, or to whether a search or a change of theirs is refused
-  and in what words. An archivist's entry number or refusal is worked out from the entries alone.
-  The proof is in src/privacy.stet, and stops at what the saved state answers.
-- Only tested: signing in, how many parts a withdrawal takes, the counts in a search's reply, and
-  that the bytes on the wire are the same too.
+**4. Nobody else learns what you've asked.**
+- Proved: a connection reads and changes only the inquiries and matches of the caseworker who signed
+  in on it. Nothing that other caseworkers have or do makes a difference to your list of inquiries,
+  to your matches, or to whether your request is refused and in what words. An archivist's entry
+  number or refusal depends on the entries alone. The proof is in src/privacy.stet.
+- Only tested: that this also holds for the counts in a search's reply, for a withdrawal's progress,
+  and for the very bytes that are sent.
 - Not hidden: how long a reply takes, and a refusal for want of memory or disk, which everyone
   shares. An entry that matches many inquiries is slower to publish.
 
-**5. Names that sound alike.**
-- Proved: every rule in the file is loaded, and a name that has just its letters finds it. No longer
-  rule fits as it's written than the one that's used. A name has the code of every choice of
-  branches, and its own letters as one more, as a whole and word by word. Two people match if any of
-  their surnames or former surnames share a code and any of their given names do, even for a narrow
-  inquiry, and never without a surname that agrees. A new entry is saved with a match for each
-  standing inquiry that it could answer, and for no other, provided that each inquiry has its
-  profile. Every request keeps that so, and the steps that make the profiles at startup skip none.
-- Checked at every change: no entry is published until there are as many profiles as inquiries.
-- Only tested: that startup runs all of those steps, reducing a name to its letters and words,
-  trying a rule without accents, the vowels, the towns, which spellings the shipped rules find, and
-  how many conflicts a match may have.
+**5. Names that sound alike are found.**
+- Proved: two people match if any of their surnames or former surnames share a sound code and any of
+  their given names do, even for a narrow inquiry. They never match unless a surname agrees. A new
+  entry is saved with a match for each standing inquiry that it matches, and for no other.
+- Proved of the codes: every sound rule in the file is loaded and can be found, and none is used
+  where a longer one fits the letters as they're written. A name gets a code for every choice of
+  branches, and its own letters count as one more. So does each of its words, apart from particles
+  and single letters.
+- Checked at every change: no entry is published until as many inquiries are prepared as are saved.
+- Only tested: which people match when their given names are missing or differ. Also splitting a name
+  into letters and words, trying a rule without accents, the vowels, the towns, and which spellings
+  the shipped rules find.
 
-**6. Waiting.**
-- Proved: publishing, registering, searching and the steps at startup remove no match. Acknowledging
-  removes just the one that the request names, and withdrawing only those of its inquiry. Once the
-  broker has started, only a request changes anything. Matches are sent from a queue, and every
-  change keeps that to just the ones that are waiting. A match never moves in it, and only joins it
-  with an entry whose number is higher than any before, or in a later turn than any before. The
-  lookups of inquiries and of that queue give the next ones in order and skip none, and each match
-  of a batch is written to the connection.
-- Checked at every change: a saved match is for a standing inquiry of its own caseworker's, so a
+**6. A match waits for you.**
+- Proved: only acknowledging a match or withdrawing its inquiry removes it, and nothing expires. The
+  queue that matches are sent from has just the waiting ones. A new match joins at the back, and none
+  moves. Reading a batch from that queue, or a page of inquiries, gives the next ones in order and
+  skips none. Each match of a batch is written to the connection.
+- Checked at every change: a waiting match is for a standing inquiry of its own caseworker's, so a
   withdrawal leaves none behind.
-- Only tested: that the store resumes right after the last match that was sent, waking a watcher and
-  fetching batch after batch, sending the rest at the end of a client's input, recognizing an entry
-  that's sent again, filling the queue from an older folder, and surviving crashes.
+- Only tested: that a watcher is woken and sent batch after batch, each beginning where the last one
+  ended, even once it has finished sending. Also recognizing an entry that's sent again.
 
-**7. Initials.**
-- Proved: if a word that was found to be shortened, in any given name on either side, begins a word
-  of one on the other side that isn't a particle, the given names agree.
+**7. An initial doesn't conflict with its name.**
+- Proved: given names agree if a shortened word on either side begins a word on the other that isn't
+  a particle.
 - Only tested: finding the words, telling which are shortened or are particles, a name that's
   shortened as a whole, and that nothing but a start agrees in these ways.
+- Not covered: an initial in another script or spelling. "Ch." agrees with Chaja, but conflicts with
+  Haya, and the Cyrillic "Х." conflicts with both.
 
-**8. Earlier matches.**
+**8. A new version still finds the same people.**
 - Only tested, by examples and by models of the rules. Another test compares the shipped sound rules
   with the first ones on short words, and finds that no reading is lost.
 
-**9. Whichever came first.**
-- Proved: a search begins with its inquiry's profile, before the first entry, and aims for the last.
-  Among the entries that it passes, it finds just those that publishing would have matched, provided
-  that each entry is indexed. Publishing keeps that so, and the steps that make the index at startup
-  skip none. Saving what it found has just those begin to wait that weren't waiting or acknowledged.
-  A report is made from the inquiry and the entry as it's sent, however the match was found. Once a
-  withdrawal has touched an inquiry, no change by a caseworker lets an earlier search save anything.
-- Checked on every call: a search doesn't finish until it has passed its last entry.
-- Only tested: that startup and a search run all of their steps, with other requests between them,
-  the order of one search's matches, and the `entries` and `added` of its reply.
+**9. It doesn't matter which came first.**
+- Proved: a search starts at the first entry. Among those that it has reached, it finds just the ones
+  that publishing would have matched, and each begins to wait unless it's waiting already or was
+  acknowledged. The report is the same however a match was found. Once a withdrawal has begun, an
+  earlier search of that inquiry can save nothing more.
+- Only tested: that a search goes on to the last entry, with other requests in between, the order of
+  its matches, and the `entries` and `added` of its reply.
 
-**10. Acknowledgments.**
-- Proved: acknowledging a match records it, and no change removes that record while the inquiry
-  stands. No change has a match with an earlier entry begin to wait if it has such a record. A new
-  inquiry has none.
-- Only tested: that a withdrawal goes on until they're all forgotten, and surviving crashes.
+**10. An acknowledged match doesn't come back.**
+- Proved: an acknowledgment is remembered for as long as its inquiry stands, and that match can't
+  begin to wait again meanwhile. A new inquiry has no acknowledgments.
+- Only tested: that a withdrawal goes on until they're all forgotten.
 
-**11. Other people's searches and acknowledgments.**
-- Proved: nothing that a caseworker does changes another's inquiries, matches, their order, searches
-  or acknowledgments, or any entry. Rule 4 has the rest, and what isn't hidden.
+**11. Your searches and acknowledgments affect nobody else.**
+- Proved: nothing that you do changes an entry, or another caseworker's inquiries, matches, order of
+  matches, searches or acknowledgments. Rule 4 has the rest, and what isn't hidden.
 
-**12. Narrow inquiries.**
+**12. A narrow inquiry only leaves matches out.**
 - Proved: each match of a narrow inquiry is one that it would get if it weren't narrow, and is sent
-  as the same line. It misses just those whose given name conflicts and whose place doesn't agree.
-  An inquiry that isn't narrow passes over nothing. The setting is saved and listed as the request
-  held it, and an id that's sent again with the other one is refused. Rules 5 and 9 carry this to
-  new entries and to searches.
-- Only tested: reading `narrow` from a request's line, that the refusal is `id_taken`, and that an
-  older folder's inquiries aren't narrow.
+  as the same line. It leaves out just those where the given name conflicts and the place either
+  conflicts or is missing on one side or both. An inquiry that isn't narrow passes over nothing. This
+  goes for new entries and, as far as rule 9 is proved, for searches. The setting is saved and listed
+  as it was sent, and an id that's sent again with the other one is refused.
+- Only tested: that the refusal is `id_taken`.
 
-It's also proved that no inquiry is registered with over 500 codes among all its names, and that a
-valid inquiry, entry, search, acknowledgment or withdrawal is accepted, unless its id is taken or not
-found, it has too many codes or the caseworker's quota is full. That it then passes the two checks
-that are made at every change is only tested.
+It's also proved that no inquiry is registered with over 500 codes among all its names. And the
+broker's rules accept any valid inquiry, entry, search, acknowledgment or withdrawal, unless its id is
+taken or not found, it has too many codes or the caseworker's quota is full. That it's then saved is
+only tested: it still has to pass the checks of rules 5 and 6, and can be refused for want of memory
+or disk.
 
 ## What it costs
 
