@@ -1225,18 +1225,23 @@ test "a line that isn't JSON, or is too long, closes the connection" {
   })
 }
 
-// Sends these requests and then the end of its input, as `nc -N` does with a file. Returns every
-// line that comes back after the sign-in.
-fn send_and_finish(user: Str, requests: [Text]) -> List<Text> {
+// Sends this and then the end of its input, as `nc -N` does with a file. Returns every line that
+// comes back.
+fn send_file(input: [u8]) -> List<Text> {
   socket = net.connect("127.0.0.1", scenarios.port)
   var client = listener.wrap_outgoing(socket.id(), 10s), lines = List<Text>()
-  for request in [sign_in_request(user)] + requests { client.send("{request}\n") }
+  client.send(input)
   client.flush()
   Net.shutdown(socket.id())
   loop {
-    line = client.read_line(1 << 20) catch :closed { return lines.split_off(1) }
+    line = client.read_line(1 << 20) catch :closed { return lines }
     lines.push(line.utf8_lossy())
   }
+}
+
+// The same for these requests, after a sign-in whose reply is left out.
+fn send_and_finish(user: Str, requests: [Text], last_ending: Str = "\n") -> List<Text> {
+  send_file(([sign_in_request(user)] + requests).join("\n") + last_ending).split_off(1)
 }
 
 test "a watcher that has finished sending still gets the matches that are waiting" {
@@ -1244,6 +1249,22 @@ test "a watcher that has finished sending still gets the matches that are waitin
     expect publish("ida", "line-1", chaja) == published(1)
     lines = send_and_finish("ann", [`{"type":"watch"}`])
     expect lines[0] == ok and matches_in(lines[1..]) == ["case-1/1"]
+  })
+}
+
+test "a last line with no newline is answered" {
+  with_broker(() => {
+    sign_in("ann")
+    expect register("ann", "c", chaja_of_1921) == ok
+    entries = [publish_request("1", chaja), publish_request("2", chaja)]
+    expect send_and_finish("ida", entries, last_ending: "") == [published(1), published(2)]
+
+    third = publish_request("3", chaja)
+    replies = send_and_finish("ida", [third[..third.size - 9]], last_ending: "")
+    expect replies.map(reply => error_code(reply)) == ["not_a_request"]
+
+    lines = send_and_finish("ann", [`{"type":"watch"}`], last_ending: "")
+    expect matches_after(ok, lines.join("\n")) == ["c/1", "c/2"]
   })
 }
 
