@@ -1268,6 +1268,35 @@ test "a last line with no newline is answered" {
   })
 }
 
+// A whole conversation for each kind of place where the broker reads a line.
+fn conversations() -> List<List<Text>> {
+  longest = `{"type":"list"}`.pad_end(64 << 10)
+  [
+    [sign_in_request("ida"), publish_request("2", lejb), publish_request("3", chaja)],
+    [sign_in_request("ann"), Ask.list.line(), longest],
+    [sign_in_request("ann"), Ask.watch.line(), acknowledge_request("case-1", 1), longest],
+  ]
+}
+
+// Returns the replies to this input, and then what a new watcher is sent.
+fn effect_of(input: [u8]) -> List<Text> {
+  var seen = List<Text>()
+  with_inquiry(() => {
+    expect publish("ida", "1", chaja) == published(1)
+    seen = send_file(input).filter(line => not line.contains("possible_match")) + watch("ann 1")
+  })
+
+  seen
+}
+
+test "wherever the input ends, it has the same effect as with a newline there" {
+  set_time_limit(120s)
+  lines = each(conversations())
+  whole = lines[..each(1..=lines.size)].join("\n")
+  input = each(whole, whole[..whole.size - 1], whole + "\r", whole + " ", whole + "\n ")
+  expect effect_of(input) == effect_of(input + "\n")
+}
+
 type Backlog = Int where 0 <= it <= 40  // up to three batches
 type FewAsks = List<Ask> where it.size <= 4
 
