@@ -72,6 +72,7 @@ Each `watch` sends it again, until she acknowledges it:
 - Ids are each user's own. A change is on disk before its reply, and it's safe to send one again.
 - Requests are answered before more matches are sent. A watcher that closes its sending side, as
   `nc -N` does, is sent the rest of its waiting matches, and then the connection is closed.
+- The last line before a client closes its sending side needs no newline.
 - A refusal is `{"type":"error","code":…,"message":…}`. src/protocol.stet explains the codes.
 
 ## Searching

@@ -8,6 +8,7 @@ import server/rules
 import server/store
 import ./access { Caseworker, Staff, User }
 import ./delivery
+import ./lines
 import ./profiles { Lexicon }
 import ./protocol { Published, Refusal, Reply, Request, Searched, SignedIn, refusal }
 import ./records { Id, Inquiry }
@@ -41,7 +42,7 @@ pub fn handle_connection(edit connection: listener.Connection, staff: Staff, lex
   claim before State.finish_search(_, caseworker, _) { is_signed_in(caseworker) }
 
   connection.mark_idle()
-  line = connection.read_line(max_sign_in_size)
+  line = lines.next(edit connection, max_sign_in_size)
   user = sign_in(connection.socket, line, staff) catch reason {
     return connection.send(Reply.error(reason).line())
   }
@@ -99,7 +100,7 @@ fn next_line(
   }
 
   connection.mark_idle()
-  connection.read_line(max_line_size)
+  lines.next(edit connection, max_line_size)
 }
 
 // The matches wait in the store, so a slow client holds up nobody and needs no outbox.
@@ -113,7 +114,12 @@ fn watch_until_line(
   loop {
     news = database.watch(state => not state.matches_after(caseworker, sent, 1).is_empty())
     connection.mark_idle()
-    line = connection.read_line_or(max_line_size, news.key, () => news.is_due()) catch :closed {
+    line = lines.next_or(
+      edit connection,
+      max_line_size,
+      news.key,
+      () => news.is_due(),
+    ) catch :closed {
       // A client that has finished sending may still be reading, and would take silence to mean
       // that nothing has matched.
       while send_next_batch(edit connection, caseworker, edit sent, lexicon) {}
