@@ -1331,3 +1331,66 @@ test "a shutdown doesn't wait for an idle client" {
     expect checkpoint().at - since.at < 1000
   })
 }
+
+// ## Slow readers
+
+// Ann has this many matches waiting for "c", and has sent `watch` but read nothing of its reply.
+fn with_backlog(size: Size, scene: fn(edit listener.Connection)) {
+  with_broker(() => {
+    sign_in("ann")
+    expect register("ann", "c", chaja_of_1921) == ok
+    publish_many(1, size, schwarz("Haya", "Wien", 1921))
+
+    socket = net.connect("127.0.0.1", scenarios.port)
+    var watcher = listener.wrap_outgoing(socket.id(), 10s)
+    tell(edit watcher, sign_in_request("ann"))
+    expect read_lines(edit watcher, 1)[0].contains("signed_in")
+    tell(edit watcher, Ask.watch.line())
+    scene(edit watcher)
+  })
+}
+
+fn tell(edit client: listener.Connection, request: Str) {
+  client.send("{request}\n")
+  client.flush()
+}
+
+fn read_lines(edit client: listener.Connection, count: Size) -> List<Text> {
+  List.filled_by(count, _ => client.read_line(1 << 20).utf8_lossy())
+}
+
+fn search_elsewhere() -> Text { send_and_finish("ann", [search_request("c")])[0] }
+
+fn matches_from(first: Int, last: Int) -> List<Text> {
+  List.filled_by(last - first + 1, i => "c/{first + i}")
+}
+
+test "an acknowledgment is carried out while its watcher reads nothing" {
+  set_time_limit(120s)
+  with_backlog(2_000, watcher => {
+    wait(2s)
+    tell(edit watcher, acknowledge_request("c", 1))
+    wait(2s)
+    expect search_elsewhere() == searched(2_000, 0, 1_999)
+
+    lines = read_lines(edit watcher, 2_002)
+    expect lines[0] == ok
+    expect matches_in(lines.filter(line => line != ok)) == matches_from(1, 2_000)
+  })
+}
+
+test "a watcher can take five seconds over each match of a backlog" {
+  set_time_limit(120s)
+  with_backlog(600, watcher => {
+    expect read_lines(edit watcher, 1) == [ok]
+    for entry in 1..=20 {
+      expect matches_in(read_lines(edit watcher, 1)) == ["c/{entry}"]
+      wait(5s)
+      tell(edit watcher, acknowledge_request("c", entry))
+    }
+
+    expect search_elsewhere() == searched(600, 0, 580)
+    rest = read_lines(edit watcher, 580 + 20)
+    expect matches_in(rest.filter(line => line != ok)) == matches_from(21, 600)
+  })
+}
