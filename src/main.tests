@@ -1394,3 +1394,81 @@ test "a watcher can take five seconds over each match of a backlog" {
     expect matches_in(rest.filter(line => line != ok)) == matches_from(21, 600)
   })
 }
+
+const long_backlog = 200  // over twice what the simulated network holds
+
+type Few = Int where 1 <= it <= 60
+type InBacklog = Int where 1 <= it <= long_backlog
+type Pace = read(Few) | pause | acknowledge(InBacklog) | list | publish
+type Paces = List<Pace> where it.size <= 10
+
+// What a watcher has been sent so far, and what she's owed.
+data Ledger {
+  entries: Int = long_backlog,
+  acknowledged: Set<Int> = Set(),
+  due: List<Text> = [ok],  // the replies to all her requests
+  matches: List<Int> = [],
+  replies: List<Text> = [],
+}
+
+fn Ledger.is_owed_a_match(self) -> Bool {
+  List
+    .filled_by(@entries, i => i + 1)
+    .any(entry => not @acknowledged.has(entry) and not @matches.has(entry))
+}
+
+fn Ledger.read_from(edit self, edit watcher: listener.Connection) {
+  line = watcher.read_line(1 << 20).utf8_lossy()
+  if line.contains("possible_match") {
+    @matches.push(json.parse(line).at("entry").int())
+  } else {
+    @replies.push(line)
+  }
+}
+
+fn Ledger.follow(edit self, edit watcher: listener.Connection, pace: Pace) {
+  match pace {
+    :read(count) => for _ in 0..count {
+      if @is_owed_a_match() { @read_from(edit watcher) }
+    }
+    :pause => wait(3h, jumps: 3)
+    :acknowledge(entry) => {
+      request = acknowledge_request("c", entry)
+      tell(edit watcher, request)
+      @due.push(if @acknowledged.add(entry) { ok } else { send_and_finish("ann", [request])[0] })
+    }
+    :list => {
+      tell(edit watcher, Ask.list.line())
+      @due.append(send_and_finish("ann", [Ask.list.line()]))
+    }
+    :publish => {
+      @entries += 1
+      publish_many(@entries, 1, chaja)
+    }
+  }
+}
+
+test "at any pace, a watcher gets each match and reply in order, and her acknowledgments count" (
+  before_finishing: Paces,
+  pauses_after_finishing: Bool,
+) {
+  set_time_limit(120s)
+  with_backlog(long_backlog, watcher => {
+    var ledger = Ledger {}
+    for pace in before_finishing {
+      ledger.follow(edit watcher, pace)
+      wait(1s)
+      expect search_elsewhere()
+        == searched(ledger.entries, 0, ledger.entries - ledger.acknowledged.size)
+    }
+
+    Net.shutdown(watcher.socket)
+    if pauses_after_finishing { ledger.follow(edit watcher, :pause) }
+    loop {
+      ledger.read_from(edit watcher) catch listener.EndReason(:closed) { break }
+    }
+
+    expect ledger.replies == ledger.due and not ledger.is_owed_a_match()
+    expect ledger.matches == Set.of(ledger.matches).keys().sorted()
+  })
+}
