@@ -26,6 +26,8 @@
 11. Nothing that anyone else is sent depends on my searches or my acknowledgments.
 12. If my inquiry is narrow, each match that I get is one that I'd also get if it weren't, with the
     same report. If it isn't narrow, nothing is passed over.
+13. However slowly I read, each match reaches me in order, my acknowledgments count, and nobody else
+    is held up.
 
 ## Other rules
 - An entry is never changed or removed, so a correction is published under a new id. To change an
@@ -65,4 +67,6 @@
   very end, its id and the numbers that were acknowledged stay until that id is withdrawn or
   registered again.
 - A connection is closed after a failed sign-in, a line that isn't JSON, or ten idle minutes. One
-  that's watching may stay idle forever.
+  that's watching may stay idle forever, even in the middle of a line.
+- Once a watcher has 1 MiB of replies unread, its next request waits until it reads some. The same
+  reply many times in a row counts once, so acknowledging any number of matches never comes to that.

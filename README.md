@@ -70,8 +70,10 @@ Each `watch` sends it again, until she acknowledges it:
   shares. A usual one has about 10, and one with 25 long Polish names has 255. An entry may have
   any number.
 - Ids are each user's own. A change is on disk before its reply, and it's safe to send one again.
-- Requests are answered before more matches are sent. A watcher that closes its sending side, as
-  `nc -N` does, is sent the rest of its waiting matches, and then the connection is closed.
+- A watcher may read as slowly as it likes. Its requests are carried out as they arrive, and each
+  reply comes behind the matches that were already on their way, and before any more.
+- A watcher that closes its sending side, as `nc -N` does, is sent the rest of its waiting matches,
+  and then the connection is closed.
 - The last line before a client closes its sending side needs no newline.
 - A refusal is `{"type":"error","code":…,"message":…}`. src/protocol.stet explains the codes.
 
@@ -202,7 +204,8 @@ request ever finishes. For every rule, these are only tested:
 - Proved: only acknowledging a match or withdrawing its inquiry removes it, and nothing expires. The
   queue that matches are sent from has just the waiting ones. A new match joins at the back, and none
   moves. Reading a batch from that queue, or a page of inquiries, gives the next ones in order and
-  skips none. Each match of a batch is written to the connection.
+  skips none. Each match of a batch goes in the connection's outbox, and a write takes from there
+  only what the system has accepted.
 - Checked at every change: a waiting match is for a standing inquiry of its own caseworker's, so a
   withdrawal leaves none behind.
 - Only tested: that a watcher is woken and sent batch after batch, each beginning where the last one
@@ -244,6 +247,10 @@ request ever finishes. For every rule, these are only tested:
   goes for new entries and, as far as rule 9 is proved, for searches. The setting is saved and listed
   as it was sent, and an id that's sent again with the other one is refused.
 - Only tested: that the refusal is `id_taken`.
+
+**13. You can read as slowly as you like.**
+- Only tested, with pauses of hours: that the connection stays open, acknowledgments count at once,
+  replies come in order and others are served meanwhile. Rule 6 has what's proved of the matches.
 
 It's also proved that no inquiry is registered with over 500 codes among all its names. And the
 broker's rules accept any valid inquiry, entry, search, acknowledgment or withdrawal, unless its id is

@@ -1,28 +1,47 @@
 // Reads a client's lines. The last one needs no newline, since many files end without one.
-import tasks
 import server/listener
+import ./protocol { max_line_size }
 
 pub fn next(edit connection: listener.Connection, max_size: Size) -> List<u8> {
-  connection.read_line(max_size) catch :closed { last(edit connection, max_size) }
+  connection.read_line(max_size) catch :closed {
+    if connection.buffered_size() == 0 { fail listener.EndReason.closed }
+    checked(connection.read_exact(connection.buffered_size()), max_size)
+  }
 }
 
-// Returns none if `test` is true first. It's tried again whenever `key` is woken.
-pub fn next_or(
-  edit connection: listener.Connection,
-  max_size: Size,
-  key: tasks.Notify,
-  test: concurrent nonblocking fn() -> Bool,
-) -> List<u8>? {
-  connection.read_line_or(max_size, key, test) catch :closed { last(edit connection, max_size) }
-}
-
-// Returns what's left once the client has closed its sending side, or fails with :closed if nothing
-// is.
-fn last(edit connection: listener.Connection, max_size: Size) -> List<u8> {
-  if connection.buffered_size() == 0 { fail listener.EndReason.closed }
-
-  rest = connection.read_exact(connection.buffered_size())
-  line = rest.strip_suffix("\r") else rest
+fn checked(before_newline: [u8], max_size: Size) -> List<u8> {
+  line = before_newline.strip_suffix("\r") else before_newline
   if line.size > max_size { fail listener.EndReason.too_long }
   line
+}
+
+// What a watcher has sent. It isn't left in the connection, which allows half a request only so
+// long, since they may not send the rest until they've read more.
+pub type Inbox { bytes: List<u8> = [] }
+
+pub fn Inbox.new() -> Inbox { Inbox {} }
+
+// Whether a line has arrived, or enough of one to show that it's too long.
+pub fn Inbox.has_line(self) -> Bool { @bytes.has('\n') or @bytes.size > max_line_size + "\r".size }
+
+pub fn Inbox.take_line(edit self) -> List<u8> {
+  require @has_line()
+
+  end = @bytes.find_or_end('\n')
+  line = checked(@bytes[..end], max_line_size)
+  @bytes.remove_range(0, end + 1)
+  line
+}
+
+// Fails with :closed once the client has finished sending, and its last line has been taken.
+pub fn Inbox.read_more(edit self, edit connection: listener.Connection) {
+  require not @has_line()
+
+  connection.mark_idle()
+  more = connection.read_some(max_line_size) catch :closed {
+    if @bytes.is_empty() { fail listener.EndReason.closed }
+    copy "\n".bytes
+  }
+
+  @bytes.append(more)
 }

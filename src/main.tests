@@ -1395,6 +1395,60 @@ test "a watcher can take five seconds over each match of a backlog" {
   })
 }
 
+test "half a request isn't timed while its watcher is behind" {
+  set_time_limit(120s)
+  with_backlog(600, watcher => {
+    request = acknowledge_request("c", 1)
+    for piece in request.bytes.chunks(20) {
+      watcher.send(piece)
+      watcher.flush()
+      wait(40s)
+      _ = read_lines(edit watcher, 50)
+    }
+
+    tell(edit watcher, "")
+    expect read_lines(edit watcher, 602 - 150).count(line => line == ok) == 1
+    expect search_elsewhere() == searched(600, 0, 599)
+  })
+}
+
+test "a watcher who is behind gets whole lines, and then why her connection ends" {
+  with_backlog(long_backlog, watcher => {
+    wait(1s)
+    tell(edit watcher, each("HELLO", "x".repeat(66_000)))
+    wait(5m)
+    var lines = List<Text>()
+    loop {
+      lines.append(read_lines(edit watcher, 1) catch :closed { break })
+    }
+
+    expect error_code(lines.pop() else "") == "not_a_request"
+    expect matches_after(ok, lines.join("\n")) == matches_from(1, lines.size - 1)
+  })
+}
+
+test "a shutdown answers a watcher's requests that have arrived" {
+  with_backlog(2, watcher => {
+    expect read_lines(edit watcher, 3)[0] == ok
+    set_disk_fault(:slow(200ms))
+    tell(edit watcher, acknowledge_request("c", 1) + "\n" + acknowledge_request("c", 2))
+    wait(100ms)
+    send_sigterm()
+    expect read_lines(edit watcher, 2) == [ok, ok]
+  })
+}
+
+test "a shutdown doesn't look like the end of a backlog" {
+  with_backlog(long_backlog, watcher => {
+    if each(false, true) { Net.shutdown(watcher.socket) }
+    wait(1s)
+    since = checkpoint()
+    send_sigterm()
+    expect since.exit_codes() == [0]
+    expect read_lines(edit watcher, long_backlog) fails :aborted
+  })
+}
+
 const long_backlog = 200  // over twice what the simulated network holds
 
 type Few = Int where 1 <= it <= 60

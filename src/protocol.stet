@@ -3,6 +3,9 @@ import json { Json }
 import ./records { Entry, EntryNumber, Id, Inquiry, Person }
 import ./report { Report }
 
+// The largest entry fits, even with every byte written as a \u escape.
+pub const max_line_size = 64 << 10
+
 pub type Request =
   | sign_in(SignIn)
   | publish(Entry)

@@ -7,17 +7,14 @@ import server/listener
 import server/rules
 import server/store
 import ./access { Caseworker, Staff, User }
-import ./delivery
 import ./lines
 import ./profiles { Lexicon }
-import ./protocol { Published, Refusal, Reply, Request, Searched, SignedIn, refusal }
+import ./protocol { Published, Refusal, Reply, Request, Searched, SignedIn, max_line_size, refusal }
 import ./records { Id, Inquiry }
-import ./state { Match, Position, Search, State, database }
+import ./state { Search, State, database }
+import ./watcher { Watcher }
 
-// The largest entry fits, even with every byte written as a \u escape.
-const max_line_size = 64 << 10
 const max_sign_in_size = 1 << 10
-const matches_per_batch = 16
 const removals_per_change = 2_000
 const search_stride = 1_000  // so a change adds under twice this many matches
 
@@ -67,115 +64,38 @@ fn welcome(user: User) -> Reply {
   })
 }
 
-// A client that has signed in. `sent` is the last match that it was sent, or none until it watches.
-data Session { user: User, sent: Position? = none }
+// A client that has signed in. Once it watches, all that it's sent goes through `watcher`.
+data Session { user: User, watcher: Watcher? = none }
 
 fn serve_requests(edit connection: listener.Connection, take user: User, lexicon: Lexicon) {
   var session = Session { user }
   loop {
     reply = respond(edit session, lexicon, next_line(edit connection, edit session, lexicon))
-    connection.send(reply.line())
 
     // The client may be speaking another protocol, so its later lines mustn't run as requests.
-    if reply is :error(Refusal { code: :not_a_request, .. }) { return }
+    is_last = reply is :error(Refusal { code: :not_a_request, .. })
+    if edit session.watcher is some(watching) {
+      watching.add_reply(reply.line())
+      if is_last { watching.flush(connection.socket) }
+    } else {
+      connection.send(reply.line())
+    }
+
+    if is_last { return }
   }
 }
 
-// Waits for the client's next line, and meanwhile sends a caseworker who is watching their matches.
 fn next_line(
   edit connection: listener.Connection,
   edit session: Session,
   lexicon: Lexicon,
 ) -> List<u8> {
-  if session.user is :caseworker(caseworker) and edit session.sent is some(sent) {
-    return watch_until_line(
-      edit connection,
-      caseworker,
-      edit sent,
-      lexicon,
-    ) catch error.Error(failure) {
-      Log.line("can't read a caseworker's matches: {failure}")
-      fail listener.EndReason.aborted
-    }
+  if session.user is :caseworker(caseworker) and edit session.watcher is some(watching) {
+    return watching.next_line(edit connection, caseworker, lexicon)
   }
 
   connection.mark_idle()
   lines.next(edit connection, max_line_size)
-}
-
-// The matches wait in the store, so a slow client holds up nobody and needs no outbox.
-fn watch_until_line(
-  edit connection: listener.Connection,
-  caseworker: Caseworker,
-  edit sent: Position,
-  lexicon: Lexicon,
-) -> List<u8> {
-  connection.idle_timeout = forever  // The next match may be years away.
-  loop {
-    news = database.watch(state => not state.matches_after(caseworker, sent, 1).is_empty())
-    connection.mark_idle()
-    line = lines.next_or(
-      edit connection,
-      max_line_size,
-      news.key,
-      () => news.is_due(),
-    ) catch :closed {
-      // A client that has finished sending may still be reading, and would take silence to mean
-      // that nothing has matched.
-      while send_next_batch(edit connection, caseworker, edit sent, lexicon) {}
-      connection.flush()
-      connection.mark_idle()  // or the listener would take it for half a reply, and reset it
-      fail listener.EndReason.closed
-    }
-
-    // Requests go first, or a client that acknowledges as it reads could block in its own write.
-    if line is some(request) { return request }
-    _ = send_next_batch(edit connection, caseworker, edit sent, lexicon)
-  }
-}
-
-// Returns false if no match was waiting.
-fn send_next_batch(
-  edit connection: listener.Connection,
-  caseworker: Caseworker,
-  edit sent: Position,
-  lexicon: Lexicon,
-) -> Bool {
-  batch = store.read_state(
-    database.state(),
-    state => state.matches_after(caseworker, sent, matches_per_batch),
-  )
-  send_matches(edit connection, lexicon, batch, edit sent)
-  not batch.is_empty()
-}
-
-fn send_matches(
-  edit connection: listener.Connection,
-  lexicon: Lexicon,
-  batch: [Match],
-  edit sent: Position,
-) {
-  // **Nothing is skipped.** Each match's line is sent, and the watcher goes on from the last.
-  claim if succeeds {
-    every waiting in batch {
-      any listener.Connection.send(_, line) returned _ {
-        line == delivery.line(lexicon, waiting).bytes
-      }
-    }
-  }
-
-  claim if succeeds {
-    if batch.last() is some(waiting) {
-      sent.last == some((waiting.turn, waiting.number, waiting.inquiry.id))
-    } else {
-      sent == old sent
-    }
-  }
-
-  for waiting in batch {
-    connection.send(delivery.line(lexicon, waiting))
-    sent = waiting.position()
-  }
 }
 
 fn respond(edit session: Session, lexicon: Lexicon, line: [u8]) -> Reply {
@@ -232,7 +152,12 @@ fn carry_out(edit session: Session, lexicon: Lexicon, request: Request) -> Reply
       :inquiries(database.state().inquiry_page(session.user.as_caseworker(), listing.after))
     :watch => {
       _ = session.user.as_caseworker()
-      session.sent = Position {}
+      if edit session.watcher is some(watching) {
+        watching.start_again()
+      } else {
+        session.watcher = Watcher()
+      }
+
       :ok
     }
     :acknowledge(seen) => {

@@ -21,6 +21,7 @@ fn main() {
   work_through_backlog(port)
   withdraw_broad_inquiry(port)
   search_broad_inquiry(port)
+  acknowledge_without_reading(port)
   require_that(exec.stop(second, :term, 10s) is :exited(0), "the broker stops cleanly")
 
   third = start_broker(port, "small", [exec.Variable { name: "STET_MEMORY", value: "64M" }])
@@ -145,6 +146,28 @@ fn search_broad_inquiry(port: net.Port) {
     ask(edit bo, `{"type":"withdraw","id":"broad"}`, `"ok"`)
     ask(edit bo, request, `"ok"`)
     ask(edit bo, search, `"entries":5002,"added":0,"waiting":5000}`)
+  })
+}
+
+// Its 5,000 matches are far more than a socket holds.
+fn acknowledge_without_reading(port: net.Port) {
+  as_user(port, "bo", watcher => {
+    ask(edit watcher, `{"type":"watch"}`, `"ok"`)
+    _ = tasks.sleep(500ms)
+    for entry in 3..103 {
+      watcher.send(`{"type":"acknowledge","inquiry":"broad","entry":` + "{entry}}\n")
+    }
+
+    watcher.flush()
+    as_user(port, "bo", bo => {
+      for _ in 0..300 {
+        bo.send(`{"type":"search","id":"broad"}` + "\n")
+        if receive(edit bo).contains(`"waiting":4900}`) { return }
+        _ = tasks.sleep(100ms)
+      }
+
+      panic("the acknowledgments weren't carried out")
+    })
   })
 }
 
