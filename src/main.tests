@@ -991,6 +991,35 @@ test "of a narrow and a wide inquiry that are sent at once with one id, one gets
   })
 }
 
+// ## Initials by their sound, and towns among other words
+
+// Returns the lines of c/1, c/2 and c/3.
+fn an_initial_agrees_by_its_sound() -> List<Text> {
+  expect register("ann", "c", chaja_of_1921) == ok
+  names: List<Name> = ["Х.", "H.", "Ch.", "R.", "Ha", "Ь."]
+  lines = names.flat_map(
+    name => sent_for(name, schwarz(name, "Wien", 1921)).lines().map(line => Text(line))
+  )
+  expect matches_in(lines) == ["c/1", "c/2", "c/3"]
+  by_sound = "has a word that begins with the same sound as one in"
+  for at, phrase in [by_sound, by_sound, "begins the same way as"] {
+    expect lines[at].contains(
+      "\"The entry's given name “{names[at]}” {phrase} the inquiry's given name “Chaja”.\""
+    )
+  }
+
+  expect register("ann", "a", named("Б.", "Adler")) == ok
+  with_particle = sent_for("7", named("Mosze ben Abram", "Adler"))
+  expect reports(with_particle, "surname", "given_name", "place birth_year")
+  with_name = sent_for("8", named("Mosze Ber", "Adler"))
+  expect reports(with_name, "surname given_name", "", "place birth_year")
+  lines
+}
+
+test "an initial is found in another script or spelling" {
+  with_watcher(() => { _ = an_initial_agrees_by_its_sound() })
+}
+
 // ## Existing data
 
 // The last broker that couldn't search wrote this. Bo registered "y" and "x", both Kohn. Then came
