@@ -140,21 +140,31 @@ test "an apostrophe or a silent mark anywhere in a name makes no difference to h
 
 // ## Shortened words
 
-// Some of these begin others, and some are inside others or at their end.
-table Part | written: Str | bare: Str  | is_particle: Bool {
-  a        | "A"          | "a"        | false
-  abram    | "ABRAM"      | "abram"    | false
-  b        | "b"          | "b"        | false
-  ben      | "ben"        | "ben"      | true
-  benjamin | "Benjamin"   | "benjamin" | false
-  ch       | "Ch"         | "ch"       | false
-  chaja    | "Chaja"      | "chaja"    | false
-  l        | "Ł"          | "l"        | false
-  laja     | "Łaja"       | "laja"     | false
-  lejb     | "Lejb"       | "lejb"     | false
-  n        | "N"          | "n"        | false
-  nee      | "née"        | "nee"      | true
-  ram      | "Ram"        | "ram"      | false
+// Some of these begin others, by letter or by sound, and some are inside others or at their end.
+// The codes were worked out by hand, and "Ь" is silent.
+table Part | written: Str | bare: Str  | codes: Str   | is_particle: Bool {
+  a        | "A"          | "a"        | "0"          | false
+  abram    | "ABRAM"      | "abram"    | "0796"       | false
+  b        | "b"          | "b"        | "7"          | false
+  be       | "Б"          | "б"        | "7"          | false
+  ben      | "ben"        | "ben"      | "76"         | true
+  benjamin | "Benjamin"   | "benjamin" | "7666 76466" | false
+  ch       | "Ch"         | "ch"       | "4 5"        | false
+  cha      | "Č"          | "c"        | "4"          | false
+  chaja    | "Chaja"      | "chaja"    | "41 51"      | false
+  h        | "H"          | "h"        | "5"          | false
+  khaya    | "Хая"        | "хая"      | "5 51"       | false
+  l        | "Ł"          | "l"        | "8"          | false
+  laja     | "Łaja"       | "laja"     | "81"         | false
+  lejb     | "Lejb"       | "lejb"     | "87"         | false
+  m        | "М"          | "м"        | "6"          | false
+  n        | "N"          | "n"        | "6"          | false
+  nee      | "née"        | "nee"      | "6"          | true
+  ram      | "Ram"        | "ram"      | "96"         | false
+  short_i  | "Й"          | "и"        | "1"          | false
+  soft     | "Ь"          | "ь"        | ""           | false
+  sz       | "Sz"         | "sz"       | "4"          | false
+  yosef    | "Yosef"      | "yosef"    | "147"        | false
 }
 
 // What follows a word.
@@ -176,15 +186,24 @@ fn name_from(parts: Parts) -> Name {
 // Whether a shortened word of `short` begins a word of `long` that isn't a particle.
 fn model_begins_a_word(short: Parts, long: Parts) -> Bool {
   short.any(((part, gap)) => {
-    (part.bare.size == 1 or gap.has_period)
+    (part.bare.char_count() == 1 or gap.has_period)
       and long.any(((other, _)) => not other.is_particle and other.bare.starts_with(part.bare))
   })
+}
+
+// The same, by any of the two words' codes.
+fn model_begins_a_sound(short: Parts, long: Parts) -> Bool {
+  starts = short.filter(((part, gap)) => part.bare.char_count() == 1 or gap.has_period)
+  words = long.filter(((part, _)) => not part.is_particle)
+  starts.any(((part, _)) => part.codes.words().any(start => {
+    words.any(((other, _)) => other.codes.words().any(code => code.starts_with(start)))
+  }))
 }
 
 // Whether the whole of `short` is shortened, and begins the whole of `long`.
 fn model_begins_the_name(short: Parts, long: Parts) -> Bool {
   start = short.map(((part, _)) => part.bare).join("")
-  (start.size == 1 or short[short.size - 1].1.has_period)
+  (start.char_count() == 1 or short[short.size - 1].1.has_period)
     and long.map(((part, _)) => part.bare).join("").starts_with(start)
 }
 
@@ -194,17 +213,19 @@ test "given names that don't sound alike agree just if a shortened name or word 
 ) {
   lexicon = samples.lexicon()
   (x, y) = (lexicon.term(:given_name, name_from(a)), lexicon.term(:given_name, name_from(b)))
-  expected: Likeness? = if x.spelling == y.spelling {
-    :same_letters
+  expected: Str? = if x.spelling == y.spelling {
+    "same_letters"
   } else if x.codes.has_any(y.codes) {
-    :sounds_alike
+    "sounds_alike"
   } else if model_begins_the_name(a, b) or model_begins_the_name(b, a) {
-    :same_start
+    "same_start"
   } else if model_begins_a_word(a, b) or model_begins_a_word(b, a) {
-    :same_word_start
+    "same_word_start"
+  } else if model_begins_a_sound(a, b) or model_begins_a_sound(b, a) {
+    "same_first_sound"
   } else {
     none
   }
 
-  expect likeness(x, y) == expected
+  expect likeness(x, y)?.name == expected
 }
