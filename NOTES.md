@@ -17,7 +17,7 @@
 6. A match waits for me until I acknowledge it or withdraw its inquiry, even if I'm away for years
    or the broker loses power.
 7. A given name never conflicts with one that has its initial or its shortened form, in any word,
-   particles aside.
+   by its letters or by its sound, particles aside.
 8. Under the same rule files, a new version of the broker still matches the people that the last
    one did.
 9. Once my inquiry is confirmed, I get the same matches with the same reports, under the same rule
@@ -43,7 +43,7 @@
   initial is enough, so "Chaja M." agrees with "Rywka M.". A particle with a period can be short for
   a name, as "Ben." is for Benjamin.
 - An agreement is explained by the first of these that holds: the same letters, the same town, the
-  sound, the start of the whole name, and the start of a word.
+  sound, the start of the whole name, the start of a word, and the start of a word's sound.
 - A letter that has no sound rule only sounds like itself. One that stands for two, such as "ß", is
   spelled out unless it has a rule of its own, so rules for both "ßt" and "sst" are refused as repeats.
 - The shipped sound rules only gain readings. src/first_sounds.json has the first ones, for the test

@@ -109,7 +109,9 @@ most one of the given name, the place and the birth year conflicts. What's missi
 - **Given names** also agree if one is an initial or a form such as "Ch." that begins the other, or
   if a shortened word of either begins any word of the other but a particle. So "Ch. S." and "S."
   agree with "Chaja Sura". A word is shortened if it has one letter, or if a period comes between it
-  and the next word or the name's end. Surnames and places are never shortened.
+  and the next word or the name's end. It can also begin that word by its sound, if one of its codes
+  begins one of the word's. So "H." and the Cyrillic "Х." agree with Chaja, and the silent "Ь." begins
+  nothing. Surnames and places are never shortened.
 - **Places** agree if they have the same letters, or the table gives them to one town. They also
   agree if they sound alike, unless the table knows them as different towns.
 - **Birth years** agree if they're no further apart than both margins and two years more.
@@ -213,11 +215,10 @@ request ever finishes. For every rule, these are only tested:
 
 **7. An initial doesn't conflict with its name.**
 - Proved: given names agree if a shortened word on either side begins a word on the other that isn't
-  a particle.
+  a particle, by its letters or by any of their sound codes.
 - Only tested: finding the words, telling which are shortened or are particles, a name that's
   shortened as a whole, and that nothing but a start agrees in these ways.
-- Not covered: an initial in another script or spelling. "Ch." agrees with Chaja, but conflicts with
-  Haya, and the Cyrillic "Х." conflicts with both.
+- Not covered: an initial that the sound rules read differently, as "I." is from Yosef.
 
 **8. A new version still finds the same people.**
 - Only tested, by examples and by models of the rules. Another test compares the shipped sound rules

@@ -212,6 +212,41 @@ spec fn shortens_a_word(lexicon: Lexicon, short: Name, long: Name) -> Bool {
     }
 }
 
+// **Initials.** So they do if it begins that word by its sound, in whatever script or spelling.
+pub proof fn a_shortened_sound_never_conflicts(
+  lexicon: Lexicon,
+  asked: Person,
+  found: Person,
+  names: (Name, Name),
+) {
+  require asked.given_names.has(names.0) and found.given_names.has(names.1)
+  require not spelling.key(names.0).is_empty() and not spelling.key(names.1).is_empty()
+  require lexicon.sounds.shortens_a_sound(names.0, names.1)
+    or lexicon.sounds.shortens_a_sound(names.1, names.0)
+
+  claim compare(lexicon.profile(asked), lexicon.profile(found)).given_name is :agrees
+
+  (a, b) = (lexicon.profile(asked), lexicon.profile(found))
+  prove any term in a.given_names { term.written == names.0 }
+  prove any term in b.given_names { term.written == names.1 }
+  if a.given_names.first_where(term => term.written == names.0) is some(x)
+      and b.given_names.first_where(term => term.written == names.1) is some(y) {
+    prove lexicon.sounds.has_shortened_codes(x.shortened_codes.words, names.0)
+    prove lexicon.sounds.has_shortened_codes(y.shortened_codes.words, names.1)
+    prove lexicon.sounds.has_main_codes(x.main_codes.words, names.0)
+    prove lexicon.sounds.has_main_codes(y.main_codes.words, names.1)
+    prove if lexicon.sounds.shortens_a_sound(names.0, names.1) {
+      x.shortened_codes.begins_any(y.main_codes)
+    }
+
+    prove if lexicon.sounds.shortens_a_sound(names.1, names.0) {
+      y.shortened_codes.begins_any(x.main_codes)
+    }
+
+    prove likeness(x, y) is not none
+  }
+}
+
 // This is why the index of surnames misses no match.
 pub proof fn a_match_shares_a_surname_key(asked: Profile, found: Profile) {
   require asked.has_plain_surnames() and found.has_plain_surnames()

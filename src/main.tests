@@ -370,7 +370,7 @@ test "names arrive byte for byte, after a restart too" {
 
 test "a report quotes each name byte for byte" {
   with_inquiry(() => {
-    (surname, given) = (" SZWARC\u{301}\t", "Le[j?]b \"Mu\u{308}\"\n")
+    (surname, given) = (" SZWARC\u{301}\t", "Le[i?]b \"Mu\u{308}\"\n")
     person = `{"surname":` + json.encode(surname) + `,"given_names":` + json.encode([given]) + "}"
     expect publish("ida", "line-1", person) == published(1)
     report = json.parse(send("ann", `{"type":"watch"}`).lines()[1]).at("report")

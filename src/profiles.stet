@@ -27,6 +27,8 @@ pub data Term {
   // Only a given name has these.
   main_words: WordList,
   shortened_words: WordList,
+  main_codes: WordList,
+  shortened_codes: WordList,
 }
 
 // `surnames` has the former ones too. A name with no letters, such as "?", is left out, so that it
@@ -48,6 +50,7 @@ pub fn Lexicon.profile(self, person: Person) -> Profile {
 
   // **Initials.** Each given name has its shortened words, and each word that they might begin.
   claim every term in result.given_names { @has_all_words(term) }
+  claim every term in result.given_names { @has_all_word_codes(term) }
 
   // **Searching.** A name's term doesn't depend on the rest of the person.
   claim identical(
@@ -74,10 +77,18 @@ spec fn Lexicon.has_all_words(self, term: Term) -> Bool {
     and every word in @sounds.main_words(term.written) { term.main_words.words.has(word) }
 }
 
+spec fn Lexicon.has_all_word_codes(self, term: Term) -> Bool {
+  @sounds.has_shortened_codes(term.shortened_codes.words, term.written)
+    and @sounds.has_main_codes(term.main_codes.words, term.written)
+}
+
 // Whether its surnames can only be alike by their letters or their codes.
 pub spec fn Profile.has_plain_surnames(self) -> Bool {
   every term in @surnames {
-    term.towns.is_empty() and not term.is_shortened and term.shortened_words.words.is_empty()
+    term.towns.is_empty()
+      and not term.is_shortened
+      and term.shortened_words.words.is_empty()
+      and term.shortened_codes.words.is_empty()
   }
 }
 
@@ -149,6 +160,8 @@ pub fn Lexicon.term(self, kind: Kind, name: Name) -> Term {
     is_shortened: is_given and (key.char_count() == 1 or ends_in_period(name)),
     main_words: WordList(if is_given { @sounds.main_words(name) } else { [] }),
     shortened_words: WordList(if is_given { spelling.shortened_words(name) } else { [] }),
+    main_codes: WordList(if is_given { @sounds.main_codes(name) } else { [] }),
+    shortened_codes: WordList(if is_given { @sounds.shortened_codes(name) } else { [] }),
   }
 }
 
@@ -164,6 +177,7 @@ pub table Likeness | phrase: Str {
   sounds_alike     | "sounds like"
   same_start       | "begins the same way as"
   same_word_start  | "has a word that begins the same way as one in"
+  same_first_sound | "has a word that begins with the same sound as one in"
 }
 
 pub fn likeness(a: Term, b: Term) -> Likeness? {
@@ -175,7 +189,8 @@ pub fn likeness(a: Term, b: Term) -> Likeness? {
 
   if a.codes.has_any(b.codes) { return :sounds_alike }
   if is_short_for(a, b) or is_short_for(b, a) { return :same_start }
-  if begins_a_word(a, b) or begins_a_word(b, a) { :same_word_start } else { none }
+  if begins_a_word(a, b) or begins_a_word(b, a) { return :same_word_start }
+  if begins_a_sound(a, b) or begins_a_sound(b, a) { :same_first_sound } else { none }
 }
 
 fn is_short_for(short: Term, long: Term) -> Bool {
@@ -184,4 +199,8 @@ fn is_short_for(short: Term, long: Term) -> Bool {
 
 fn begins_a_word(short: Term, long: Term) -> Bool {
   short.shortened_words.begins_any(long.main_words)
+}
+
+fn begins_a_sound(short: Term, long: Term) -> Bool {
+  short.shortened_codes.begins_any(long.main_codes)
 }

@@ -45,11 +45,17 @@ test "only a given name can be shortened" {
     ("Mo Le.", "Mojżesz", none),
     ("B.", "ben Abram", :same_start),
     ("B.", "Mosze ben Abram", none),
+    ("М.", "Maria", :same_first_sound),
+    ("Sz.", "Schmuel", :same_first_sound),
+    ("Й.", "Yosef", :same_first_sound),
+    ("Č.", "Karl", none),
+    ("Ь.", "Chaja", none),
   ])
   check_likenesses(:place, [("N. Targ", "Nowy Sącz", none)])
   check_likenesses(:surname, [
     ("M.", "Moskowicz", none),
     ("M. Blum", "Moskowicz", none),
+    ("Sz.", "Schwarz", none),
     ("Wien", "Vienna", :sounds_alike),
     ("Lemberg", "Lwów", none),
   ])
@@ -213,19 +219,19 @@ test "given names that don't sound alike agree just if a shortened name or word 
 ) {
   lexicon = samples.lexicon()
   (x, y) = (lexicon.term(:given_name, name_from(a)), lexicon.term(:given_name, name_from(b)))
-  expected: Str? = if x.spelling == y.spelling {
-    "same_letters"
+  expected: Likeness? = if x.spelling == y.spelling {
+    :same_letters
   } else if x.codes.has_any(y.codes) {
-    "sounds_alike"
+    :sounds_alike
   } else if model_begins_the_name(a, b) or model_begins_the_name(b, a) {
-    "same_start"
+    :same_start
   } else if model_begins_a_word(a, b) or model_begins_a_word(b, a) {
-    "same_word_start"
+    :same_word_start
   } else if model_begins_a_sound(a, b) or model_begins_a_sound(b, a) {
-    "same_first_sound"
+    :same_first_sound
   } else {
     none
   }
 
-  expect likeness(x, y)?.name == expected
+  expect likeness(x, y) == expected
 }

@@ -101,6 +101,34 @@ pub fn Sounds.main_words(self, name: Str) -> List<Text> {
   spelling.words(name).map(word => spelling.key(word)).filter(key => not @particles.has(key))
 }
 
+// The codes of those same words.
+pub fn Sounds.main_codes(self, name: Str) -> List<Text> {
+  // **Initials.** No other word's are left out.
+  claim @has_main_codes(result, name)
+
+  @audible_codes(spelling.words(name).filter(word => not @particles.has(spelling.key(word))))
+}
+
+// The codes of a name's shortened words. An accent can change a sound, so they keep theirs.
+pub fn Sounds.shortened_codes(self, name: Str) -> List<Text> {
+  claim @has_shortened_codes(result, name)
+
+  @audible_codes(spelling.shortened_with_accents(name))
+}
+
+// An empty code is left out, since it would begin every other.
+fn Sounds.audible_codes(self, words: [Text]) -> List<Text> {
+  claim every word in words { @has_codes_of(result, word) }
+  claim every code in result { not code.is_empty() }
+
+  var audible = List<Text>()
+  for word in words {
+    audible.append(@codes(word).keys().filter(code => not code.is_empty()))
+  }
+
+  audible
+}
+
 // A name's letters count as one more code, since an accent can change all the others, and Kořínek
 // still has to be found by Korinek.
 pub fn Sounds.codes_and_letters(self, name: Str) -> Set<Text> {
@@ -259,6 +287,31 @@ fn first_chars(text: Str, count: Size) -> Text {
 }
 
 // ## Terms for the claims
+
+spec fn Sounds.has_codes_of(self, codes: [Text], word: Str) -> Bool {
+  every code in @codes(word) { code.is_empty() or codes.has(code) }
+}
+
+pub spec fn Sounds.has_main_codes(self, codes: [Text], name: Str) -> Bool {
+  every word in spelling.words(name) {
+    @particles.has(spelling.key(word)) or @has_codes_of(codes, word)
+  }
+}
+
+pub spec fn Sounds.has_shortened_codes(self, codes: [Text], name: Str) -> Bool {
+  every word in spelling.shortened_with_accents(name) { @has_codes_of(codes, word) }
+}
+
+// Whether a code of a shortened word of `short` begins a code of a word of `long`, particles aside.
+pub spec fn Sounds.shortens_a_sound(self, short: Str, long: Str) -> Bool {
+  any start in spelling.shortened_with_accents(short) {
+    any word in spelling.words(long) {
+      not @particles.has(spelling.key(word)) and any first in @codes(start) {
+        any code in @codes(word) { not first.is_empty() and code.starts_with(first) }
+      }
+    }
+  }
+}
 
 // Whether some choice of branches for the letters from `at` on takes `so_far` to `heard`. This
 // follows each branch by itself, and merges none.

@@ -22,12 +22,17 @@ pub fn words(name: Str) -> List<Text> {
   found
 }
 
-// The keys of the words that have one letter, or that a period follows before any other word.
+// The keys of the shortened words.
 pub fn shortened_words(name: Str) -> List<Text> {
+  shortened_with_accents(name).map(word => key(word))
+}
+
+// The words that have one letter, or that a period follows before any other word.
+pub fn shortened_with_accents(name: Str) -> List<Text> {
   initials = words(name).filter(word => word.char_count() == 1)
   pieces = name.split('.').list()
   before_periods = pieces[..pieces.size - 1].filter_map(piece => words(piece).last())
-  (initials + before_periods).map(word => key(word))
+  initials + before_periods
 }
 
 fn is_silent(char: Char) -> Bool {

@@ -1,5 +1,5 @@
-// A name's words in order, so that two lists are compared in one pass. A name can have a hundred,
-// and trying every pair would hold up publishing.
+// A name's words or their codes in order, so that two lists are compared in one pass. A name can
+// have a hundred, and trying every pair would hold up publishing.
 
 pub type WordList { pub readonly words: List<Text> }
   claim @words.is_sorted()
