@@ -1016,8 +1016,47 @@ fn an_initial_agrees_by_its_sound() -> List<Text> {
   lines
 }
 
-test "an initial is found in another script or spelling" {
-  with_watcher(() => { _ = an_initial_agrees_by_its_sound() })
+// Returns the lines of c/9 and c/10.
+fn a_town_is_found_among_other_words() -> List<Text> {
+  places: List<Name> = ["Lemberg [Lwów]", "Poland, Lwów", "Ghetto Litzmannstadt", "Poland"]
+  lines = places.flat_map(place => {
+    helena = Person {
+      given_names: ["Helena"],
+      surname: "Szwarc",
+      places: [place],
+      born: Birth { year: 1921 },
+    }
+
+    sent_for(place, json.encode(helena)).lines().map(line => Text(line))
+  })
+
+  expect matches_in(lines) == ["c/9", "c/10"]
+  expect lines[0].contains(
+    "\"The entry's place “Lemberg [Lwów]” can be the same town as the inquiry's place “Lwów”.\""
+  )
+
+  expect register("ann", "k", `{"surname":"Katz","places":["Brest"]}`) == ok
+  line = sent_for("13", `{"surname":"Katz","places":["Brześć Kujawski, Poland"]}`)
+  expect reports(line, "surname", "place", "given_name birth_year")
+  lines
+}
+
+fn a_narrow_search_finds_the_same(sent_to_ann: [Text]) {
+  undated = sent_for("14", schwarz("Mosze", "Lemberg", none))
+  sign_in("bo")
+  expect register_with("bo", "true", "n", chaja_of_1921) == ok
+  lines = ask("bo", :watch)
+  expect matches_after(ok, lines) == ["n/1", "n/2", "n/3", "n/9", "n/10", "n/14"]
+  expect lines.replace(`"inquiry":"n"`, `"inquiry":"c"`)
+    == "{ok}\n{sent_to_ann.join("\n")}\n{undated}"
+}
+
+test "an initial is found in another script or spelling, and a town among other words" {
+  with_watcher(() => {
+    by_initial = an_initial_agrees_by_its_sound()
+    by_town = a_town_is_found_among_other_words()
+    a_narrow_search_finds_the_same(by_initial + by_town)
+  })
 }
 
 // ## Existing data
