@@ -235,3 +235,79 @@ test "given names that don't sound alike agree just if a shortened name or word 
 
   expect likeness(x, y) == expected
 }
+
+// ## Places
+
+// With the shipped table's towns for each word. Tarnów sounds like Turnov, and Lemburg like
+// Lemberg.
+table Spot | written: Str | towns: Str {
+  lwow     | "Lwów"       | "lviv"
+  lemberg  | "LEMBERG"    | "lviv"
+  lemburg  | "Lemburg"    | ""
+  lvov     | "Львов"      | "lviv"
+  brest    | "Brest"      | "brest"
+  brzesc   | "Brzesc"     | "brest kujawski"
+  kujawski | "Kujawski"   | ""
+  tarnow   | "Tarnów"     | "tarnow"
+  turnov   | "Turnov"     | "turnov"
+  poland   | "Poland"     | ""
+}
+
+table Break   | written: Str | begins_region: Bool {
+  space       | " "          | false
+  dash        | "-"          | false
+  bracket     | " ["         | false
+  comma       | ", "         | true
+  slash       | "/"          | true
+  parenthesis | " ("         | true
+}
+
+type Spots = List<(Spot, Break)> where 1 <= it.size <= 3
+
+fn place_from(spots: Spots) -> Name {
+  spots.map(((spot, gap)) => spot.written + gap.written).join("")
+}
+
+fn model_whole_name(spots: [(Spot, Break)]) -> Set<Text> {
+  match spots {
+    [(only, _)] => Set.of(only.towns.words().map(town => Text(town)))
+    [(:brzesc, _), (:kujawski, _)] => Set.of([Text("kujawski")])
+    else => Set()
+  }
+}
+
+// The towns that have this name, with its region or else without.
+fn model_listed(spots: Spots) -> Set<Text> {
+  whole = model_whole_name(spots)
+  region = spots.find_where(((_, gap)) => gap.begins_region) else return whole
+  if whole.is_empty() { model_whole_name(spots[..region + 1]) } else { whole }
+}
+
+fn model_towns(spots: Spots) -> Set<Text> {
+  var towns = model_listed(spots)
+  if towns.is_empty() {
+    for spot in spots { towns.add_all(model_whole_name([spot])) }
+  }
+
+  towns
+}
+
+test "a place can be any town among its words, which never stops it from sounding alike" (
+  a: Spots,
+  b: Spots,
+) {
+  lexicon = samples.lexicon()
+  (x, y) = (lexicon.term(:place, place_from(a)), lexicon.term(:place, place_from(b)))
+  is_unlisted = model_listed(a).is_empty() or model_listed(b).is_empty()
+  expected: Likeness? = if x.spelling == y.spelling {
+    :same_letters
+  } else if model_towns(a).has_any(model_towns(b)) {
+    :same_town
+  } else if is_unlisted and x.codes.has_any(y.codes) {
+    :sounds_alike
+  } else {
+    none
+  }
+
+  expect likeness(x, y) == expected
+}
