@@ -1,16 +1,10 @@
 # Notes
 
-## Open questions
-- **Should a narrow inquiry pass over an entry for want of a date?** Say that the given name
-  conflicts, the place agrees, and either side has no birth year. The ticket for narrow inquiries
-  would pass it over, as the year doesn't agree. But with the right year it would match, so the
-  missing date would cost the match, against rule 3. The rule is kept, and that entry is sent. To
-  pass it over, rule 3 needs an exception.
-
 ## Rules that must always hold
 1. I get every name exactly as it was transcribed.
 2. Every match that I get says that it's only a possibility.
-3. A missing date never counts as a conflict, and never costs me a match.
+3. A missing date never counts as a conflict, and never costs me a match, even if my inquiry is
+   narrow.
 4. No other caseworker learns what I've asked about, and nor does an archivist.
 5. If an entry has a surname and a given name that sound like the ones I asked about, by any branch
    of the rules and under any former surname, I'm told of it.
@@ -50,7 +44,8 @@
   of that. A new branch can change an agreement's wording, so that "El." sounds like "Eliahu".
 - The limit on sound codes doesn't touch an inquiry that's already saved, even under new rules.
 - Unless the table has the whole of a place, it's looked up without what follows a comma, a slash or
-  an opening parenthesis.
+  an opening parenthesis. Only if that fails are its words looked up, one at a time, so a town's name
+  of several words isn't found among others.
 - The rule files and the tokens are read at startup. New rules apply to every standing inquiry, but
   to earlier entries only once it's searched again. A match that was waiting is still sent, with a
   report by the new rules, and no search removes it.

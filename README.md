@@ -112,8 +112,10 @@ most one of the given name, the place and the birth year conflicts. What's missi
   and the next word or the name's end. It can also begin that word by its sound, if one of its codes
   begins one of the word's. So "H." and the Cyrillic "Х." agree with Chaja, and the silent "Ь." begins
   nothing. Surnames and places are never shortened.
-- **Places** agree if they have the same letters, or the table gives them to one town. They also
-  agree if they sound alike, unless the table knows them as different towns.
+- **Places** agree if they have the same letters, or the table gives them to one town. A place
+  that the table doesn't have can be any town that one of its words names, so "Lemberg [Lwów]" and
+  "Poland, Lwów" agree with Lwów. Places also agree if they sound alike, unless the table has both
+  as different towns.
 - **Birth years** agree if they're no further apart than both margins and two years more.
 
 rules/towns.json has a list of names for each town. rules/sounds.json has rules in the style of
@@ -221,7 +223,8 @@ request ever finishes. For every rule, these are only tested:
 - Not covered: an initial that the sound rules read differently, as "I." is from Yosef.
 
 **8. A new version still finds the same people.**
-- Only tested, by examples and by models of the rules. Another test compares the shipped sound rules
+- Proved: a town that's found among a place's words never stops it from agreeing by sound.
+- The rest is only tested, by examples and by models of the rules. Another test compares the shipped sound rules
   with the first ones on short words, and finds that no reading is lost.
 
 **9. It doesn't matter which came first.**

@@ -133,7 +133,7 @@ pub proof fn a_name_that_sounds_alike_is_a_match(asked: Query, found: Profile) {
 spec fn share_a_code(asked: [Term], found: [Term]) -> Bool {
   any a in asked {
     any b in found {
-      a.towns.is_empty() and any code in a.codes { b.codes.has(code) }
+      not a.is_listed and any code in a.codes { b.codes.has(code) }
     }
   }
 }

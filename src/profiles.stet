@@ -22,6 +22,7 @@ pub data Term {
   spelling: Text,
   codes: Set<Text>,
   towns: Set<TownId>,
+  is_listed: Bool,  // The table has this place, so its towns aren't just guessed from its words.
   is_shortened: Bool,
 
   // Only a given name has these.
@@ -69,7 +70,9 @@ pub fn Lexicon.profile(self, person: Person) -> Profile {
 }
 
 spec fn Lexicon.has_all_codes(self, term: Term) -> Bool {
-  identical(term.codes, @sounds.codes_by_word(term.written)) and term.towns.is_empty()
+  identical(term.codes, @sounds.codes_by_word(term.written))
+    and term.towns.is_empty()
+    and not term.is_listed
 }
 
 spec fn Lexicon.has_all_words(self, term: Term) -> Bool {
@@ -147,6 +150,8 @@ pub fn Lexicon.term(self, kind: Kind, name: Name) -> Term {
   key = spelling.key(name)
   is_place = kind is :place
   is_given = kind is :given_name
+  listed: Set<TownId> = if is_place { @towns.named(name) } else { Set() }
+  is_listed = not listed.is_empty()
   Term {
     written: name,
     kind,
@@ -156,7 +161,8 @@ pub fn Lexicon.term(self, kind: Kind, name: Name) -> Term {
     } else {
       @sounds.codes_by_word(name)
     },
-    towns: if is_place { @towns.named(name) } else { Set() },
+    towns: if is_place and not is_listed { @towns.among_words(name) } else { listed },
+    is_listed,
     is_shortened: is_given and (key.char_count() == 1 or ends_in_period(name)),
     main_words: WordList(if is_given { @sounds.main_words(name) } else { [] }),
     shortened_words: WordList(if is_given { spelling.shortened_words(name) } else { [] }),
@@ -181,11 +187,14 @@ pub table Likeness | phrase: Str {
 }
 
 pub fn likeness(a: Term, b: Term) -> Likeness? {
+  // **Places.** A town that's found among a place's words never takes an agreement away.
+  claim if a.codes.has_any(b.codes) and not (a.is_listed and b.is_listed) { result is not none }
+
   if a.spelling == b.spelling { return :same_letters }
   if a.towns.has_any(b.towns) { return :same_town }
 
   // The table knows these as different towns, however alike they sound.
-  if not a.towns.is_empty() and not b.towns.is_empty() { return none }
+  if a.is_listed and b.is_listed { return none }
 
   if a.codes.has_any(b.codes) { return :sounds_alike }
   if is_short_for(a, b) or is_short_for(b, a) { return :same_start }

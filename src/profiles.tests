@@ -18,6 +18,9 @@ test "places are compared by the table first, and then by sound" {
     ("Lwów, Poland", "Kraków, Poland", none),
     ("Nowy Sącz", "Nowy Targ", none),
     ("Tarnów", "Turnov", none),
+    ("Lwow Poland", "Lwów", :same_town),
+    ("Ghetto Litzmannstadt", "Łódź", :same_town),
+    ("Poland, Lwów", "Poland, Kraków", :sounds_alike),
   ])
 }
 

@@ -19,10 +19,20 @@ pub fn Towns.new(file: TownFile) -> Towns {
   Towns { by_spelling }
 }
 
-// Every town that this place could be.
+// Every town that has this name, with its region or else without.
 pub fn Towns.named(self, place: Str) -> Set<TownId> {
   if @by_spelling.get(spelling.key(place)) is some(towns) { return towns }
   @by_spelling.get(spelling.key(without_region(place))) else Set()
+}
+
+// Every town that one of this place's words is a name of.
+pub fn Towns.among_words(self, place: Str) -> Set<TownId> {
+  var found = Set<TownId>()
+  for word in spelling.words(place) {
+    if @by_spelling.get(spelling.key(word)) is some(towns) { found.add_all(towns) }
+  }
+
+  found
 }
 
 const region_marks = ascii_set(",(/")
