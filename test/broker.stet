@@ -8,6 +8,9 @@ import server/listener
 const sounds: [u8] = embed "../rules/sounds.json"
 const towns: [u8] = embed "../rules/towns.json"
 
+// Besides Ann and Bo, there are this many caseworkers, from "other0" on.
+pub const others = 10
+
 // Writes the rule files, and returns the port to use.
 pub fn prepare() -> net.Port {
   io.save("sounds.json", sounds)
@@ -31,13 +34,14 @@ pub fn start_broker(
     "--sounds=sounds.json",
     "--towns=towns.json",
   ])
+  caseworkers = List.filled_by(others, i => "other{i}") + ["ann", "bo"]
   options = exec.Start {
     output: :pipe,
     error: :inherit,
     env: [
       exec.Variable {
         name: "CASEWORKERS",
-        value: "ann:ann-0123456789abcdef,bo:bo-0123456789abcdef",
+        value: caseworkers.map(name => "{name}:{name}-0123456789abcdef").join(","),
       },
       exec.Variable { name: "ARCHIVISTS", value: "ida:ida-0123456789abcdef" },
     ] + more_env,
