@@ -22,6 +22,7 @@
     same report. If it isn't narrow, nothing is passed over.
 13. However slowly I read, each match reaches me in order, my acknowledgments count, and nobody else
     is held up.
+14. The broker starts on any folder that it wrote, under the same memory limit and rule files.
 
 ## Other rules
 - An entry is never changed or removed, so a correction is published under a new id. To change an
@@ -54,6 +55,8 @@
 - A connection is sent no matches while its own search runs. They follow the reply.
 - A `register` or a `search` that fails once it may have saved something gets `unconfirmed`. The inquiry
   then stands, and gets new entries.
+- With memory full, an entry or an inquiry that's sent again gets its usual reply, and so does a
+  search that finds nothing new.
 - Inquiries belong to a caseworker's name, and go on collecting matches while that name has no token.
 - A withdrawal that's cut short may have removed some of the matches while the inquiry still stands.
   It has ended any search that was running, and forgotten no acknowledgment. A new search brings

@@ -256,6 +256,10 @@ request ever finishes. For every rule, these are only tested:
 - Only tested, with pauses of hours: that the connection stays open, acknowledgments count at once,
   replies come in order and others are served meanwhile. Rule 6 has what's proved of the matches.
 
+**14. A full broker starts again.**
+- Only tested, on the built broker with 64M, filled with usual, long and branching names from many
+  connections at once. The margin comes from measurements, and from the store's documented cache.
+
 It's also proved that no inquiry is registered with over 500 codes among all its names. And the
 broker's rules accept any valid inquiry, entry, search, acknowledgment or withdrawal, unless its id is
 taken or not found, it has too many codes or the caseworker's quota is full. That it's then saved is
@@ -264,7 +268,7 @@ or disk.
 
 ## What it costs
 
-With 100,000 inquiries, the broker took 200 MB, started in a few seconds and published about 900
+With 100,000 inquiries, the broker took 225 MB, started in a few seconds and published about 900
 entries a second. An entry that matched all of them held up other changes for 0.7 s. One
 caseworker's full quota of inquiries with 25 names of 200 bytes took 500 MB, and added 20 s to a
 start. With names made of ligatures that stand for many letters, it was 800 MB and 90 s. Given
@@ -290,6 +294,20 @@ and up to 105 MB while it searched. An entry with nine long surnames that branch
 250 KB, and 6 ms at each start. A search takes longer the more entries share a surname's sound with
 it, and the more of their other names are different. slow/search.stet times the first four rows.
 
-The limits allow all that because caseworkers are trusted staff. Once memory is full, nobody can
-register or save a search, and an entry that matches very many inquiries resets its archivist's
-connection. Entries are still taken, and their index goes on growing, so give the broker more.
+The limits allow all that because caseworkers are trusted staff.
+
+## When memory is full
+
+The broker's limit is the machine's or the container's memory, unless `STET_MEMORY` sets one, as in
+`STET_MEMORY=2G`. It keeps back what it needs to start again. So once 56% of the limit is in use, it
+refuses new inquiries, new entries and a search's new matches, until that has fallen to 53%. With
+64M, that's about 18,000 inquiries or 900,000 short entries.
+
+The refusal is `try_later`, or `unconfirmed` for a search that may have saved something, and says
+that memory is full. Listing, watching, acknowledging and withdrawing go on, and withdrawing makes
+room. Entries are never removed, so in the end the broker needs more. Even before then, an entry that
+matches many thousands of inquiries may not fit, and resets its archivist's connection.
+
+A start can need more than the limit under new rules, or on a folder that an earlier broker filled.
+It then exits with 1, and says that nothing is lost and to raise `STET_MEMORY`. If the limit has been
+cut to less than even the saved inquiries take, it exits with 101 and the runtime's own message.

@@ -1,6 +1,7 @@
 // A broker that sends newly transcribed archive entries to the caseworkers whose inquiries they may
 // answer. README.md describes the protocol.
 import cli
+import error
 import net
 import settings
 import system
@@ -11,6 +12,7 @@ import server/rules
 import server/saved_state
 import server/saved_state_disk
 import ./access { Staff }
+import ./memory
 import ./profiles { Lexicon }
 import ./records { EntryNumber }
 import ./sounds { RuleFile, Sounds }
@@ -44,6 +46,14 @@ fn main() {
   options = cli.read<Options>("name-watch")
   staff = access.staff_from_env()
   lexicon = read_lexicon(options)
+  with memory.Memory = memory.Gauge() {
+    open_and_serve(options, staff, lexicon) catch error.Error { cause: :no_memory, .. } {
+      fail memory.too_little_to_start()
+    }
+  }
+}
+
+fn open_and_serve(options: Options, staff: Staff, lexicon: Lexicon) {
   with saved_state.Store = saved_state_disk.open_in(database, options.data.path(), store_options) {
     database.upkeep().run(() => {
       queue_old_matches()
@@ -85,11 +95,7 @@ fn restore_profiles(lexicon: Lexicon) {
 fn restore_surnames(lexicon: Lexicon) {
   var after: EntryNumber? = none
   loop {
-    after = database.change(rules.no_caller(), (state, tx) => {
-      tx.allow_when_full()  // or a broker whose inquiries fill its memory couldn't start
-      state.restore_surnames(lexicon, after)
-    })
-
+    after = database.change(rules.no_caller(), (state, _) => state.restore_surnames(lexicon, after))
     if after is none { return }
   }
 }

@@ -4,7 +4,7 @@
 // were there when it began, since publishing matches the later ones.
 part of state
 
-const entries_per_change = 100  // at startup. One entry can have thousands of surname keys.
+const entries_per_change = 100  // at most, at startup
 
 // What's saved about one inquiry's searches. An inquiry from before there were any has the default.
 data Searches {
@@ -83,6 +83,14 @@ pub fn State.compare_next(
   }
 
   search
+}
+
+// Whether the search has found any match that isn't waiting and wasn't acknowledged.
+pub fn State.has_new_matches(self, caseworker: Caseworker, search: Search) -> Bool {
+  search.found.any(number => {
+    key: MatchKey = (caseworker.name, search.id, number)
+    not @matches.has(key) and not @acknowledged.has(key)
+  })
 }
 
 // Has what the search found begin to wait, unless it's waiting already or was acknowledged.
@@ -228,6 +236,7 @@ pub fn State.restore_surnames(edit self, lexicon: Lexicon, after: EntryNumber?) 
     }
   }
 
+  var key_count = 0
   for at, (number, publication) in rows {
     invariant every other: EntryNumber {
       if (old self).has_indexed(lexicon, other) { @has_indexed(lexicon, other) }
@@ -235,7 +244,10 @@ pub fn State.restore_surnames(edit self, lexicon: Lexicon, after: EntryNumber?) 
 
     invariant every row in rows[..at] { @has_indexed(lexicon, row.0) }
 
-    @index_entry(number, lexicon.surname_keys(publication.entry.person))
+    keys = lexicon.surname_keys(publication.entry.person)
+    @index_entry(number, keys)
+    key_count += keys.size
+    if key_count >= keys_per_change { return number }
   }
 
   rows.last()?.0

@@ -17,6 +17,11 @@ const inquiries_per_page = 50
 const profiles_per_change = 50
 const old_matches_per_change = 5_000
 
+// A change copies each part of an index that it adds to. So at a start, one ends with the inquiry
+// or the entry that brings it to this many surname keys, or it could need the index's memory twice
+// over.
+const keys_per_change = 250
+
 // A caseworker's name, and their id for the inquiry.
 pub type InquiryKey = (Text, Id)
 
@@ -262,6 +267,10 @@ pub fn State.register(edit self, lexicon: Lexicon, caseworker: Caseworker, inqui
   @profiles.insert(key, query)
 }
 
+pub fn State.is_new_inquiry(self, caseworker: Caseworker, id: Id) -> Bool {
+  not @inquiries.has((caseworker.name, id))
+}
+
 // Removes up to `limit` of an inquiry's matches, and the inquiry too once it has none. Returns
 // whether the inquiry is gone. A broad one can have more matches than one change should remove.
 pub fn State.withdraw_part(edit self, caseworker: Caseworker, id: Id, limit: Size) -> Bool {
@@ -364,6 +373,7 @@ pub fn State.restore_profiles(edit self, lexicon: Lexicon, after: InquiryKey?) -
     }
   }
 
+  var key_count = 0
   for at, (key, saved) in rows {
     invariant every other: InquiryKey {
       if (old self).has_profile(lexicon, other) { @has_profile(lexicon, other) }
@@ -371,7 +381,10 @@ pub fn State.restore_profiles(edit self, lexicon: Lexicon, after: InquiryKey?) -
 
     invariant every row in rows[..at] { @has_profile(lexicon, row.0) }
 
-    @profiles.put(key, saved.query(lexicon))
+    query = saved.query(lexicon)
+    key_count += query.profile.surname_keys().size
+    @profiles.put(key, query)
+    if key_count >= keys_per_change { return key }
   }
 
   rows.last()?.0
@@ -508,6 +521,11 @@ pub fn State.publish(
   @index_entry(number, found.surname_keys())
   @add_matches(number, @inquiries_matching(found))
   number
+}
+
+// It fails if `publish` would.
+pub fn State.is_new_entry(self, archivist: Archivist, entry: Entry) -> Bool {
+  not @entries.has(number_for(@entries, archivist, entry))
 }
 
 // Returns the number that this entry has already, or else the next one. It isn't given the rest of

@@ -2,12 +2,12 @@
 import error
 import net
 import tasks
-import server/config
 import server/listener
 import server/rules
 import server/store
 import ./access { Caseworker, Staff, User }
 import ./lines
+import ./memory
 import ./profiles { Lexicon }
 import ./protocol { Published, Refusal, Reply, Request, Searched, SignedIn, max_line_size, refusal }
 import ./records { Id, Inquiry }
@@ -131,9 +131,10 @@ fn carry_out(edit session: Session, lexicon: Lexicon, request: Request) -> Reply
     :sign_in(_) => fail refusal(:not_allowed, "you've signed in already")
     :publish(entry) => {
       archivist = session.user.as_archivist()
-      is_memory_short = not config.has_memory_for_growth()
-      number = database.change(rules.no_caller(), (state, tx) => {
-        if is_memory_short { tx.allow_when_full() }  // An entry takes little, and only to index it.
+      is_full = memory.is_full()
+      number = database.change(rules.no_caller(), (state, _) => {
+        // This comes first, since just finding an entry's matches can take a lot of memory.
+        if is_full and state.is_new_entry(archivist, entry) { fail memory.full() }
         state.publish(lexicon, archivist, entry)
       })
 
@@ -178,10 +179,14 @@ fn carry_out(edit session: Session, lexicon: Lexicon, request: Request) -> Reply
 
 fn register(lexicon: Lexicon, caseworker: Caseworker, inquiry: Inquiry) {
   loop {
+    is_full = memory.is_full()
+
     // The search begins in the same change, so that it's of this inquiry and not a later one.
     begun: Search? = database.change(rules.no_caller(), (state, _) => {
       if not state.forget_part(caseworker, inquiry.id, removals_per_change) { return none }
+      is_new = state.is_new_inquiry(caseworker, inquiry.id)
       state.register(lexicon, caseworker, inquiry)
+      if is_full and is_new { fail memory.full() }
       some(state.begin_search(caseworker, inquiry.id))
     })
 
@@ -205,15 +210,19 @@ fn run_search(lexicon: Lexicon, caseworker: Caseworker, take search: Search) -> 
         database.state(),
         state => state.compare_next(lexicon, search, search_stride),
       )
+      is_full = memory.is_full()
       if compared.has_compared_all() {
-        return database.change(
-          rules.no_caller(),
-          (state, _) => state.finish_search(caseworker, compared),
-        )
+        return database.change(rules.no_caller(), (state, _) => {
+          if is_full and state.has_new_matches(caseworker, compared) { fail memory.full() }
+          state.finish_search(caseworker, compared)
+        })
       }
 
-      search =
-        database.change(rules.no_caller(), (state, _) => state.save_found(caseworker, compared))
+      search = database.change(rules.no_caller(), (state, _) => {
+        if is_full and state.has_new_matches(caseworker, compared) { fail memory.full() }
+        state.save_found(caseworker, compared)
+      })
+
       has_begun = true
     }
   } catch error.Error(failure) {
@@ -248,10 +257,13 @@ fn forget(caseworker: Caseworker, id: Id) {
 
 fn storage_refusal(failure: error.Error) -> Refusal {
   Log.line("the store failed: {failure}")
-  if failure.had_no_effect() {
-    refusal(:try_later, "the broker can't use its store just now, and nothing was changed")
-  } else {
-    refusal(:unconfirmed, "this may not have been saved, so send it again")
+  match (failure.had_no_effect(), failure.cause is :no_memory) {
+    (true, true) => refusal(:try_later, "the broker's memory is full, so nothing was changed")
+    (true, false) =>
+      refusal(:try_later, "the broker can't use its store just now, and nothing was changed")
+    (false, true) =>
+      refusal(:unconfirmed, "the broker's memory is full, so send this again later to finish it")
+    (false, false) => refusal(:unconfirmed, "this may not have been saved, so send it again")
   }
 }
 

@@ -4,6 +4,7 @@
 // It starts in an empty folder, with the program's path in PROGRAM and a free port in PORT.
 import json
 import net
+import tasks
 import ./broker
 import ./filling { Load }
 
@@ -17,7 +18,12 @@ table Style           | load: Load | pieces: Str          | names: Size | words:
 
 fn main() {
   port = broker.prepare()
-  for style in Style.all { fill_twice(port, style) }
+  tasks.each_index(Style.all.size, at => {
+    fill_twice(
+      net.Port.of(Int(port) + at) else panic("the next few ports are free too"),
+      Style.all[at],
+    )
+  })
 }
 
 fn fill_twice(port: net.Port, style: Style) {

@@ -175,6 +175,8 @@ fn acknowledge_without_reading(port: net.Port) {
 
 fn work_with_memory_full(port: net.Port) {
   as_user(port, "bo", bo => ask(edit bo, register("small", `{"surname":"Blum"}`), `"ok"`))
+  request = `{"type":"publish","id":"1","source":"A list","person":{"surname":"Blum"}}`
+  as_user(port, "ida", ida => ask(edit ida, request, `"published"`))
   as_user(port, "ann", ann => {
     for i in 0..=quota {
       ann.send(register("{i}", largest_person(kz)) + "\n")
@@ -184,8 +186,6 @@ fn work_with_memory_full(port: net.Port) {
     }
   })
 
-  request = `{"type":"publish","id":"1","source":"A list","person":{"surname":"Blum"}}`
-  as_user(port, "ida", ida => ask(edit ida, request, `"published"`))
   as_user(port, "bo", bo => {
     ask(edit bo, `{"type":"acknowledge","inquiry":"small","entry":1}`, `"ok"`)
     ask(edit bo, `{"type":"withdraw","id":"small"}`, `"ok"`)
