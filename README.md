@@ -81,7 +81,11 @@ Each `watch` sends it again, until she acknowledges it:
 
 A search compares a standing inquiry with every published entry, by the rules now loaded. Each
 possible match then waits like any other, unless it's already waiting or was acknowledged. Every
-`register` searches, even one that's sent again. After the rule files improve, Ann can also send:
+`register` searches, even one that's sent again.
+
+**Search each of your inquiries again after this version is installed, and after any new rules.** This
+version finds initials by their sound and towns among other words, but only a search applies that to
+entries that were already published. `list` still shows `"searched":true` meanwhile. Ann sends:
 
     {"type":"search","id":"case-1"}
 
@@ -124,12 +128,31 @@ the sounds of its `letters` at the start of a word, before a vowel and elsewhere
 list is a branch, and `""` is silence. A code keeps its first `code_length` digits, and `particles`
 such as "van" don't count as words by themselves. Both files are samples, to replace with your own.
 
-No table finds every spelling. These sound rules still miss some, such as "Иаков" for Jakob, and have
-none for Hebrew script. Have them checked by someone who knows the languages. Only ' and ’ are taken
-for apostrophes. ‘ ends a word, so "Ben Ya‘akov" misses Jakob.
-
 An accent counts only if the file has it. A rule such as "šč" fits those letters as they're written.
 Where none does, they're tried without their accents, apart from any letter that has its own rule.
+
+## Leads that can be missed
+
+Nothing tells you of these. The first two lose the entry even if all else agrees.
+
+- **A woman's form of a surname.** "Kohnová" misses Kohn, and "Katzówna" misses Katz. Give such forms
+  as former surnames, or have your office add the endings to its sound rules, with a silent branch:
+
+      {"letters": ["ova"], "at_start": ["07"], "before_vowel": ["7"], "elsewhere": ["7", ""]},
+      {"letters": ["owna"], "at_start": ["076"], "before_vowel": ["76"], "elsewhere": ["76", ""]},
+
+- **Swapped names.** An entry that has the surname as its given name is missed, and Hungarian lists
+  put the surname first. Register a second inquiry with the two swapped.
+- **Other spellings.** No table finds them all. These sound rules miss "Иаков" for Jakob, "Лѣвинъ" for
+  Lewin, "Абрамовић" for Abramović, "Авербах" for Auerbach and "Braeuer" for Bräuer, and have none
+  for Hebrew or Greek script. Have them checked by someone who knows the languages.
+- **A particle that's a real name** isn't found among other words, so "Bar-Lev" misses Bar.
+- **Some marks.** Only ' and ’ are apostrophes. ‘ ends a word, so "Ben Ya‘akov" misses Jakob. An
+  ellipsis doesn't shorten a name, so "Ch…" conflicts with Chaja.
+- **A word for what's missing or vague.** "N.N." and "[illegible]" conflict with Chaja, and "Poland"
+  with Lwów, where leaving them out would cost nothing.
+- **A town in a spelling that the table lacks.** "Lemburg" and "Лемберг" conflict with Lwów. A town that
+  isn't in the table isn't found among other words, so "Berlin-Mitte" conflicts with Berlin.
 
 ## Narrow inquiries
 

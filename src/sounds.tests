@@ -124,6 +124,19 @@ test "the shipped rules keep every reading of the first ones that were shipped" 
   }
 }
 
+// These are the rules that README.md suggests.
+test "an office can add women's endings to the shipped rules" {
+  var file = json.decode<RuleFile>(samples.sounds_file)
+  file.rules.append([
+    Rule { letters: ["ova"], at_start: ["07"], before_vowel: ["7"], elsewhere: ["7", ""] },
+    Rule { letters: ["owna"], at_start: ["076"], before_vowel: ["76"], elsewhere: ["76", ""] },
+  ])
+  (shipped, extended) = (samples.sounds(), Sounds(file))
+  for (hers, his) in [("Kohnová", "Kohn"), ("Schwarzová", "Szwarc"), ("Katzówna", "Katz")] {
+    expect sound_alike(extended, hers, his) and not sound_alike(shipped, hers, his)
+  }
+}
+
 test "a name that branches at every letter has few codes" {
   expect samples.sounds().codes("cj".repeat(100)).size < 200
 }
