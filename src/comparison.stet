@@ -185,7 +185,7 @@ pub proof fn a_shortened_word_never_conflicts(
 
   (a, b) = (lexicon.profile(asked), lexicon.profile(found))
   prove any term in a.given_names { term.written == names.0 }
-  prove any term in b.given_names { term.written == names.1 }
+  prove any term in b.given_names { term.written == names.1 }  // So both names have a term.
   if a.given_names.first_where(term => term.written == names.0) is some(x)
       and b.given_names.first_where(term => term.written == names.1) is some(y) {
     prove every word in spelling.shortened_words(names.0) { x.shortened_words.words.has(word) }
@@ -227,8 +227,6 @@ pub proof fn a_shortened_sound_never_conflicts(
   claim compare(lexicon.profile(asked), lexicon.profile(found)).given_name is :agrees
 
   (a, b) = (lexicon.profile(asked), lexicon.profile(found))
-  prove any term in a.given_names { term.written == names.0 }
-  prove any term in b.given_names { term.written == names.1 }
   if a.given_names.first_where(term => term.written == names.0) is some(x)
       and b.given_names.first_where(term => term.written == names.1) is some(y) {
     prove lexicon.sounds.has_shortened_codes(x.shortened_codes.words, names.0)
