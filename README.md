@@ -240,7 +240,7 @@ request ever finishes. For every rule, these are only tested:
 
 **7. An initial doesn't conflict with its name.**
 - Proved: given names agree if a shortened word on either side begins a word on the other that isn't
-  a particle, by its letters or by any of their sound codes.
+  a particle, by its letters or by any sound code that isn't empty.
 - Only tested: finding the words, telling which are shortened or are particles, a name that's
   shortened as a whole, and that nothing but a start agrees in these ways.
 - Not covered: an initial that the sound rules read differently, as "I." is from Yosef.

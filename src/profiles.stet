@@ -147,6 +147,9 @@ pub fn Lexicon.terms(self, kind: Kind, names: [Name]) -> List<Term> {
 }
 
 pub fn Lexicon.term(self, kind: Kind, name: Name) -> Term {
+  // **Places.** A town among its words doesn't make a place count as one that the table has.
+  claim result.is_listed == (kind is :place and not @towns.named(name).is_empty())
+
   key = spelling.key(name)
   is_place = kind is :place
   is_given = kind is :given_name
