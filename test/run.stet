@@ -22,6 +22,7 @@ fn main() {
   withdraw_broad_inquiry(port)
   search_broad_inquiry(port)
   acknowledge_without_reading(port)
+  read_on_after_full_reads(port)
   require_that(exec.stop(second, :term, 10s) is :exited(0), "the broker stops cleanly")
 
   third = start_broker(port, "small", [exec.Variable { name: "STET_MEMORY", value: "64M" }])
@@ -169,6 +170,19 @@ fn acknowledge_without_reading(port: net.Port) {
       panic("the acknowledgments weren't carried out")
     })
   })
+}
+
+// A request that just fills the broker's read mustn't leave it waiting for more.
+fn read_on_after_full_reads(port: net.Port) {
+  for size in [4 << 10, 16 << 10, 64 << 10] {
+    as_user(port, "bo", watcher => {
+      ask(edit watcher, `{"type":"watch"}`, `"ok"`)
+      _ = tasks.sleep(200ms)
+      watcher.send(`{"type":"list"}`.pad_end(size - 1) + "\n")
+      watcher.flush()
+      for _ in 0..4_900 + 1 { _ = receive(edit watcher) }
+    })
+  }
 }
 
 // ## Full memory
