@@ -129,7 +129,9 @@ pub fn Watcher.flush(edit self, socket: net.ConnId) {
 fn wait_to_write(socket: net.ConnId, or_read: Bool) -> Bool {
   to_read: List<net.ConnId> = if or_read { [socket] } else { [] }
   :ready(ready) = Net.wait_for_any(to_read, [socket]) else fail listener.EndReason.aborted
-  or_read and ready.has(0)
+
+  // A socket can seem ready after a read that took just what it had, and the next would then wait.
+  or_read and ready.has(0) and Net.peek(socket) is not :quiet
 }
 
 // Returns false if no match was waiting.
