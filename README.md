@@ -247,8 +247,8 @@ request ever finishes. For every rule, these are only tested:
 
 **8. A new version still finds the same people.**
 - Proved: a town that's found among a place's words never stops it from agreeing by sound.
-- The rest is only tested, by examples and by models of the rules. Another test compares the shipped sound rules
-  with the first ones on short words, and finds that no reading is lost.
+- The rest is only tested, by examples and by models of the rules. Another test compares the shipped
+  sound rules with the first ones on short words, and finds that no reading is lost.
 
 **9. It doesn't matter which came first.**
 - Proved: a search starts at the first entry. Among those that it has reached, it finds just the ones
@@ -295,7 +295,7 @@ With 100,000 inquiries, the broker took 225 MB, started in a few seconds and pub
 entries a second. An entry that matched all of them held up other changes for 0.7 s. One
 caseworker's full quota of inquiries with 25 names of 200 bytes took 500 MB, and added 20 s to a
 start. With names made of ligatures that stand for many letters, it was 800 MB and 90 s. Given
-names of 66 initials each take about 220 MB more than they otherwise would, and held up an entry
+names of 66 initials each take about 420 MB more than they otherwise would, and held up an entry
 like them for 0.4 s. Names that are made to branch at every letter take 0.6 s for one person.
 
 With 200,000 entries, of which half had one surname:
