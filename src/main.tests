@@ -10,6 +10,17 @@ import server/scenarios {
 }
 import ./records { Birth, Name, Person, Year }
 import ./samples
+import ./scenes/helpers/client {
+  acknowledge, inquiry_ids, narrowness, new_matches, publish, publish_many, receive, register,
+  search, send, send_and_finish, send_file, sent_for, sign_in, watch, withdraw,
+}
+import ./scenes/helpers/replies {
+  error_code, matches_after, matches_in, ok, published, reports, searched,
+}
+import ./scenes/helpers/requests {
+  acknowledge_request, list_request, publish_request, register_request, search_request,
+  sign_in_request, watch_request, withdraw_request,
+}
 
 with scenarios
 
@@ -32,112 +43,6 @@ fn with_broker_on(data: [(Str, [u8])], scene: fn()) {
   scenarios.run(main, settings: settings, files: files + data, scene)
 }
 
-// Sends a request on the named connection, which stays open, and returns the lines that come back.
-fn send(connection: Str, request: Str) -> Text {
-  write_bytes(connection, "{request}\n", 10s).bytes().utf8_lossy().trim_end()
-}
-
-fn error_code(reply: Str) -> Text {
-  json.parse(reply).at("code").text() catch _ { "not an error: {reply}" }
-}
-
-fn sign_in_request(user: Str) -> Text {
-  `{"type":"sign_in","token":"` + user + `-0123456789abcdef"}`
-}
-
-// Opens a new connection, for the user that its name begins with.
-fn sign_in(connection: Str) {
-  expect send(connection, sign_in_request(connection.cut(' ').0)).contains("signed_in")
-}
-
-fn publish_request(id: Str, person: Str) -> Text {
-  `{"type":"publish","source":"A list","id":"` + id + `","person":` + person + "}"
-}
-
-fn publish(connection: Str, id: Str, person: Str) -> Text {
-  send(connection, publish_request(id, person))
-}
-
-fn published(number: Int) -> Text { `{"type":"published","entry":` + "{number}}" }
-
-fn register_request(id: Str, person: Str) -> Text {
-  `{"type":"register","id":"` + id + `","person":` + person + "}"
-}
-
-fn register(connection: Str, id: Str, person: Str) -> Text {
-  send(connection, register_request(id, person))
-}
-
-// `narrow` is the JSON of that field.
-fn register_request_with(narrow: Str, id: Str, person: Str) -> Text {
-  `{"type":"register","id":"` + id + `","person":` + person + `,"narrow":` + narrow + "}"
-}
-
-fn register_with(connection: Str, narrow: Str, id: Str, person: Str) -> Text {
-  send(connection, register_request_with(narrow, id, person))
-}
-
-// The id of each inquiry, and whether it's narrow.
-fn narrowness(connection: Str) -> List<(Text, Bool)> {
-  page = json.parse(send(connection, `{"type":"list"}`))
-  page.at("inquiries").items().map(item => (item.at("id").text(), item.at("narrow").decode<Bool>()))
-}
-
-fn inquiry_ids(connection: Str) -> List<Text> {
-  page = json.parse(send(connection, `{"type":"list"}`))
-  page.at("inquiries").items().map(inquiry => inquiry.at("id").text())
-}
-
-fn receive(connection: Str) -> Text {
-  write_bytes(connection, "", 1s).bytes().utf8_lossy().trim_end()
-}
-
-// The inquiry and the entry of each match in these lines, as in "case-1/3".
-fn matches_in(lines: [Str]) -> List<Text> {
-  lines.map(line => {
-    message = json.parse(line)
-    expect message.at("type").text() == "possible_match"
-    "{message.at("inquiry").text()}/{message.at("entry").int()}"
-  })
-}
-
-fn new_matches(connection: Str) -> List<Text> { matches_in(receive(connection).lines()) }
-
-// Signs in and watches, and returns the matches that were waiting.
-fn watch(connection: Str) -> List<Text> {
-  sign_in(connection)
-  lines = send(connection, `{"type":"watch"}`)
-  expect lines.lines()[0] == ok
-  matches_in(lines.lines()[1..])
-}
-
-fn acknowledge_request(inquiry: Str, entry: Int) -> Text {
-  `{"type":"acknowledge","inquiry":"` + inquiry + `","entry":` + "{entry}}"
-}
-
-fn acknowledge(connection: Str, inquiry: Str, entry: Int) -> Text {
-  send(connection, acknowledge_request(inquiry, entry))
-}
-
-fn withdraw_request(id: Str) -> Text { `{"type":"withdraw","id":"` + id + `"}` }
-
-fn withdraw(connection: Str, id: Str) -> Text { send(connection, withdraw_request(id)) }
-
-fn search_request(id: Str) -> Text { `{"type":"search","id":"` + id + `"}` }
-
-fn search(connection: Str, id: Str) -> Text { send(connection, search_request(id)) }
-
-fn searched(entries: Int, added: Int, waiting: Int) -> Text {
-  "\{\"type\":\"searched\",\"entries\":{entries},\"added\":{added},\"waiting\":{waiting}}"
-}
-
-// The matches that follow the first of these lines, which has to be this reply.
-fn matches_after(reply: Str, lines: Str) -> List<Text> {
-  expect lines.lines()[0] == reply
-  matches_in(lines.lines()[1..])
-}
-
-const ok = `{"type":"ok"}`
 const chaja = `{"given_names":["Chaja"],"surname":"Szwarc"}`
 const lejb = `{"given_names":["Lejb"],"surname":"Moskowicz"}`
 
@@ -152,8 +57,8 @@ test "a token gives a name and a role" {
     expect error_code(send("a", sign_in_request("bo"))) == "not_allowed"
     expect error_code(publish("a", "line-1", chaja)) == "not_allowed"
     expect error_code(register("b", "case-1", chaja)) == "not_allowed"
-    expect error_code(send("b", `{"type":"list"}`)) == "not_allowed"
-    expect error_code(send("b", `{"type":"watch"}`)) == "not_allowed"
+    expect error_code(send("b", list_request)) == "not_allowed"
+    expect error_code(send("b", watch_request)) == "not_allowed"
     expect error_code(acknowledge("b", "case-1", 1)) == "not_allowed"
     expect error_code(withdraw("b", "case-1")) == "not_allowed"
     expect error_code(search("b", "case-1")) == "not_allowed"
@@ -288,16 +193,16 @@ test "of two different inquiries that are sent at once with one id, only one is 
 test "being narrow is part of an inquiry, and is kept through a power failure" {
   with_broker(() => {
     sign_in("ann")
-    expect register_with("ann", "true", "n", chaja) == ok
+    expect register("ann", "n", chaja, narrow: "true") == ok
     expect register("ann", "w", chaja) == ok
     power_loss()
     start([])
     sign_in("ann again")
-    expect register_with("ann again", "true", "n", chaja) == ok
-    expect error_code(register_with("ann again", "false", "n", chaja)) == "id_taken"
-    expect error_code(register_with("ann again", "true", "w", chaja)) == "id_taken"
+    expect register("ann again", "n", chaja, narrow: "true") == ok
+    expect error_code(register("ann again", "n", chaja, narrow: "false")) == "id_taken"
+    expect error_code(register("ann again", "w", chaja, narrow: "true")) == "id_taken"
     for value in ["1", "null", `"true"`] {
-      expect error_code(register_with("ann again", value, "x", chaja)) == "invalid"
+      expect error_code(register("ann again", "x", chaja, narrow: value)) == "invalid"
     }
 
     expect narrowness("ann again") == [("n", true), ("w", false)]
@@ -362,7 +267,7 @@ test "names arrive byte for byte, after a restart too" {
     power_loss()
     start([])
     sign_in("ann again")
-    message = json.parse(send("ann again", `{"type":"watch"}`).lines()[1])
+    message = json.parse(send("ann again", watch_request).lines()[1])
     sent = message.at("transcription").at("person")
     expect sent.at("surname").text() == " SZWARĆ"
     expect sent.at("given_names").decode<List<Text>>() == names
@@ -374,7 +279,7 @@ test "a report quotes each name byte for byte" {
     (surname, given) = (" SZWARC\u{301}\t", "Le[i?]b \"Mu\u{308}\"\n")
     person = `{"surname":` + json.encode(surname) + `,"given_names":` + json.encode([given]) + "}"
     expect publish("ida", "line-1", person) == published(1)
-    report = json.parse(send("ann", `{"type":"watch"}`).lines()[1]).at("report")
+    report = json.parse(send("ann", watch_request).lines()[1]).at("report")
     expect report.at("agreements").item(0).at("explanation").text().contains("“{surname}”")
     expect report.at("conflicts").item(0).at("explanation").text().contains("“{given}”")
   })
@@ -496,22 +401,8 @@ fn with_watcher(scene: fn()) {
   })
 }
 
-// Publishes a person, and returns the lines that Ann is sent.
-fn sent_for(id: Str, person: Str) -> Text {
-  expect publish("ida", id, person).contains("published")
-  receive("ann")
-}
-
 fn named(given_name: Str, surname: Str) -> Text {
   `{"given_names":["` + given_name + `"],"surname":"` + surname + `"}`
-}
-
-// Whether a match's report has just these topics under each heading.
-fn reports(line: Str, agreements: Str, conflicts: Str, not_compared: Str) -> Bool {
-  report = json.parse(line).at("report")
-  report.at("agreements").items().map(item => item.at("about").text()).join(" ") == agreements
-    and report.at("conflicts").items().map(item => item.at("about").text()).join(" ") == conflicts
-    and report.at("not_compared").decode<List<Text>>().join(" ") == not_compared
 }
 
 const chaja_sura = `{"given_names":["Chaja Sura"],"surname":"Szwarc","places":["Lwów"]}`
@@ -679,7 +570,7 @@ fn registering_finds_earlier_entries() {
 
   lines = register("ann", "a", chaja_of_lwow)
   expect matches_after(ok, lines) == ["a/1", "a/3"] and lines.lines()[1].ends_with(report_of_haya)
-  expect ask("ann", :list).contains(`"searched":true`)
+  expect send("ann", list_request).contains(`"searched":true`)
 }
 
 fn matches_come_as_they_began_to_wait() {
@@ -698,7 +589,7 @@ fn an_acknowledgment_is_remembered() {
   start([])
   for connection in ["ann 2", "ida 2"] { sign_in(connection) }
   expect search("ann 2", "a") == searched(5, 0, 2)
-  expect matches_after(ok, ask("ann 2", :watch)) == ["a/3", "a/5", "b/4"]
+  expect matches_after(ok, send("ann 2", watch_request)) == ["a/3", "a/5", "b/4"]
 }
 
 fn searches_are_private() {
@@ -706,7 +597,7 @@ fn searches_are_private() {
   expect error_code(search("bo", "a")) == "not_found" and search("bo", "a") == search("bo", "z")
   expect error_code(search("ida 2", "a")) == "not_allowed"
   expect register("bo", "a", chaja_of_lwow) == ok
-  expect matches_after(ok, ask("bo", :watch)) == ["a/1", "a/3", "a/5"]
+  expect matches_after(ok, send("bo", watch_request)) == ["a/1", "a/3", "a/5"]
   expect receive("ann 2") == ""
 }
 
@@ -731,15 +622,6 @@ fn a_search_uses_new_rules() {
   lines = search("ann 4", "c")
   expect matches_after(searched(6, 1, 1), lines) == ["c/6"]
   expect reports(lines.lines()[1], "surname place", "given_name", "birth_year")
-}
-
-// Sends these without waiting for each reply.
-fn publish_many(first: Int, count: Size, person: Str) {
-  requests = List.filled_by(count, i => publish_request("{first + i}", person))
-  for at, chunk in requests.chunks(500).list() {
-    expect send_and_finish("ida", chunk)
-      == List.filled_by(chunk.size, i => published(first + at * 500 + i))
-  }
 }
 
 fn entries_are_matched_once_during_a_search() {
@@ -778,7 +660,7 @@ test "the same lines are sent, whether the inquiry or the entries came first" (
       for user in ["ann", "ida"] { sign_in(user) }
       for at in 0..=entries.size {
         if at == earlier {
-          expect register_with("ann", "{is_narrow}", "a", asked.json) == ok
+          expect register("ann", "a", asked.json, narrow: "{is_narrow}") == ok
         }
 
         if at < entries.size {
@@ -786,7 +668,7 @@ test "the same lines are sent, whether the inquiry or the entries came first" (
         }
       }
 
-      sent.push(ask("ann", :watch))
+      sent.push(send("ann", watch_request))
     })
   }
 
@@ -802,7 +684,7 @@ test "whatever fails, a confirmed inquiry has its matches, and a retry completes
 
     reply = simulate(() => register("ann", "a", chaja))
     waiting = watch("ann again")
-    listing = ask("ann again", :list)
+    listing = send("ann again", list_request)
     if listing.contains(`"searched":true`) {
       expect waiting == ["a/1", "a/2"]
     } else {
@@ -874,7 +756,7 @@ test "a search that's cut short leaves its first matches, and sending it again a
     set_disk_fault(:ok)
     start([])
     waiting = watch("ann 2")
-    expect 0 < waiting.size < 2_100 and ask("ann 2", :list).contains(`"searched":false`)
+    expect 0 < waiting.size < 2_100 and send("ann 2", list_request).contains(`"searched":false`)
     rest = matches_after(searched(2_100, 2_100 - waiting.size, 2_100), search("ann 2", "a"))
     expect waiting + rest == List.filled_by(2_100, i => "a/{i + 1}")
   })
@@ -895,7 +777,7 @@ fn schwarz(given_name: Name?, place: Name?, year: Year?) -> Text {
 
 // Returns the lines of n/1 and n/2.
 fn another_given_name_needs_the_place_and_the_year() -> List<Text> {
-  expect register_with("ann", "true", "n", chaja_of_1921) == ok
+  expect register("ann", "n", chaja_of_1921, narrow: "true") == ok
   expect register("ann", "w", chaja_of_1921) == ok
   first = sent_for("1", schwarz("Haya", "Wien", 1890))
   second = sent_for("2", schwarz("Mosze", "Lemberg", 1922))
@@ -924,16 +806,16 @@ fn what_is_passed_over_never_waits() -> List<Text> {
 
 fn a_search_passes_over_the_same(sent_to_ann: [Text]) {
   sign_in("bo")
-  expect register_with("bo", "true", "n", chaja_of_1921) == ok
-  lines = ask("bo", :watch)
+  expect register("bo", "n", chaja_of_1921, narrow: "true") == ok
+  lines = send("bo", watch_request)
   expect matches_after(ok, lines) == ["n/1", "n/2", "n/4", "n/6"]
   expect lines == ok + "\n" + sent_to_ann.join("\n")
 }
 
 fn the_other_setting_is_refused() {
   expect error_code(register("ann", "n", chaja_of_1921)) == "id_taken"
-  expect register_with("ann", "false", "w", chaja_of_1921) == ok
-  expect error_code(register_with("ann", `"yes"`, "x", chaja_of_1921)) == "invalid"
+  expect register("ann", "w", chaja_of_1921, narrow: "false") == ok
+  expect error_code(register("ann", "x", chaja_of_1921, narrow: `"yes"`)) == "invalid"
   expect receive("ann") == ""
 }
 
@@ -965,7 +847,7 @@ test "a narrow inquiry gets another given name from its place if either side has
   (asked, found) = each(years)
   with_watcher(() => {
     expect sent_for("1", schwarz("Mosze", "Lemberg", found)) == ""
-    earlier = register_with("ann", "true", "n", schwarz("Chaja", "Lwów", asked))
+    earlier = register("ann", "n", schwarz("Chaja", "Lwów", asked), narrow: "true")
     expect matches_after(ok, earlier) == ["n/1"]
     later = sent_for("2", schwarz("Mosze", "Lemberg", found))
     expect matches_in(later.lines()) == ["n/2"]
@@ -979,7 +861,7 @@ test "of a narrow and a wide inquiry that are sent at once with one id, one gets
     (narrow, wide, _) = simulate(
       only: [],
       () => tasks.all(
-        () => register_with("ann 0", "true", "a", chaja),
+        () => register("ann 0", "a", chaja, narrow: "true"),
         () => register("ann 1", "a", chaja),
         () => publish("ida", "1", schwarz("Mosze", none, none)),
       ),
@@ -1045,8 +927,8 @@ fn a_town_is_found_among_other_words() -> List<Text> {
 fn a_narrow_search_finds_the_same(sent_to_ann: [Text]) {
   undated = sent_for("14", schwarz("Mosze", "Lemberg", none))
   sign_in("bo")
-  expect register_with("bo", "true", "n", chaja_of_1921) == ok
-  lines = ask("bo", :watch)
+  expect register("bo", "n", chaja_of_1921, narrow: "true") == ok
+  lines = send("bo", watch_request)
   expect matches_after(ok, lines) == ["n/1", "n/2", "n/3", "n/9", "n/10", "n/14"]
   expect lines.replace(`"inquiry":"n"`, `"inquiry":"c"`)
     == "{ok}\n{sent_to_ann.join("\n")}\n{undated}"
@@ -1088,15 +970,15 @@ test "an old folder's inquiry isn't searched until it's asked for" {
       + `"surname":"Cohen","former_surnames":[],"places":[]},"narrow":false,`
       + `"searched":false}],"has_more":false}`
     expect watch("ann") == ["e/2"]
-    expect ask("ann", :list) == listing
+    expect send("ann", list_request) == listing
     expect matches_after(searched(2, 1, 2), search("ann", "e")) == ["e/1"]
-    expect ask("ann", :list) == listing.replace(`"searched":false`, `"searched":true`)
+    expect send("ann", list_request) == listing.replace(`"searched":false`, `"searched":true`)
     expect watch("ann 1") == ["e/2", "e/1"]
 
     power_loss()
     start([])
     expect watch("ann 2") == ["e/2", "e/1"]
-    expect ask("ann 2", :list).contains(`"searched":true`)
+    expect send("ann 2", list_request).contains(`"searched":true`)
   })
 }
 
@@ -1107,7 +989,7 @@ const journal_before_narrow: [u8] = embed "before_narrow.journal"
 test "an old folder's inquiry isn't narrow" {
   with_broker_on([("data/state.1", journal_before_narrow)], () => {
     expect watch("ann") == ["e/1"]
-    expect ask("ann", :list)
+    expect send("ann", list_request)
       == `{"type":"inquiries","inquiries":[{"id":"e","person":{"given_names":["Chaja"],`
         + `"surname":"Szwarc","former_surnames":[],"places":["Lwów"],`
         + `"born":{"year":1921,"give_or_take":0}},"narrow":false,"searched":true}],"has_more":false}`
@@ -1115,7 +997,7 @@ test "an old folder's inquiry isn't narrow" {
     person = `{"given_names":["Lejb"],"surname":"Schwarz","born":{"year":1920}}`
     expect matches_in(sent_for("2", person).lines()) == ["e/2"]
 
-    expect register_with("ann", "true", "n", lejb) == ok
+    expect register("ann", "n", lejb, narrow: "true") == ok
     power_loss()
     start([])
     expect watch("ann again") == ["e/1", "e/2"]
@@ -1194,8 +1076,8 @@ fn seen_by_others(does_ann_ask: Bool) -> List<Text> {
     if does_ann_ask { expect register("ann", "case-1", chaja) == ok }
     seen = [
       publish("ida", "line-1", chaja),
-      send("bo", `{"type":"watch"}`),
-      send("bo", `{"type":"list"}`),
+      send("bo", watch_request),
+      send("bo", list_request),
       acknowledge("bo", "case-1", 1),
       withdraw("bo", "case-1"),
       register("bo", "case-1", `{"surname":"Schwartz"}`),
@@ -1244,10 +1126,10 @@ type Steps = List<Step> where it.size <= 12
 fn Ask.line(self) -> Text {
   match self {
     :register(case, someone) => register_request(case.name, someone.json)
-    :register_narrow(case, someone) => register_request_with("true", case.name, someone.json)
+    :register_narrow(case, someone) => register_request(case.name, someone.json, narrow: "true")
     :search(case) => search_request(case.name)
-    :list => `{"type":"list"}`
-    :watch => `{"type":"watch"}`
+    :list => list_request
+    :watch => watch_request
     :acknowledge(case, entry) => acknowledge_request(case.name, entry)
     :withdraw(case) => withdraw_request(case.name)
   }
@@ -1329,10 +1211,10 @@ test "another's full page of inquiries and batches of matches don't show either"
         register(viewer, "case-1", chaja),
         publish("ida", "line-1", chaja),
         publish("ida", "line-2", chaja),
-        ask(viewer, :list),
-        ask(viewer, :watch),
+        send(viewer, list_request),
+        send(viewer, watch_request),
         withdraw(viewer, "case-1"),
-        ask(viewer, :watch),
+        send(viewer, watch_request),
       ]
       if has_company { expect watch("{other} 1").size == 120 }
     })
@@ -1354,29 +1236,10 @@ test "a line that isn't JSON, or is too long, closes the connection" {
   })
 }
 
-// Sends this and then the end of its input, as `nc -N` does with a file. Returns every line that
-// comes back.
-fn send_file(input: [u8]) -> List<Text> {
-  socket = net.connect("127.0.0.1", scenarios.port)
-  var client = listener.wrap_outgoing(socket.id(), 10s), lines = List<Text>()
-  client.send(input)
-  client.flush()
-  Net.shutdown(socket.id())
-  loop {
-    line = client.read_line(1 << 20) catch :closed { return lines }
-    lines.push(line.utf8_lossy())
-  }
-}
-
-// The same for these requests, after a sign-in whose reply is left out.
-fn send_and_finish(user: Str, requests: [Text], last_ending: Str = "\n") -> List<Text> {
-  send_file(([sign_in_request(user)] + requests).join("\n") + last_ending).split_off(1)
-}
-
 test "a watcher that has finished sending still gets the matches that are waiting" {
   with_inquiry(() => {
     expect publish("ida", "line-1", chaja) == published(1)
-    lines = send_and_finish("ann", [`{"type":"watch"}`])
+    lines = send_and_finish("ann", [watch_request])
     expect lines[0] == ok and matches_in(lines[1..]) == ["case-1/1"]
   })
 }
@@ -1392,18 +1255,18 @@ test "a last line with no newline is answered" {
     replies = send_and_finish("ida", [third[..third.size - 9]], last_ending: "")
     expect replies.map(reply => error_code(reply)) == ["not_a_request"]
 
-    lines = send_and_finish("ann", [`{"type":"watch"}`], last_ending: "")
+    lines = send_and_finish("ann", [watch_request], last_ending: "")
     expect matches_after(ok, lines.join("\n")) == ["c/1", "c/2"]
   })
 }
 
 // A whole conversation for each kind of place where the broker reads a line.
 fn conversations() -> List<List<Text>> {
-  longest = `{"type":"list"}`.pad_end(64 << 10)
+  longest = list_request.pad_end(64 << 10)
   [
     [sign_in_request("ida"), publish_request("2", lejb), publish_request("3", chaja)],
-    [sign_in_request("ann"), Ask.list.line(), longest],
-    [sign_in_request("ann"), Ask.watch.line(), acknowledge_request("case-1", 1), longest],
+    [sign_in_request("ann"), list_request, longest],
+    [sign_in_request("ann"), watch_request, acknowledge_request("case-1", 1), longest],
   ]
 }
 
@@ -1474,7 +1337,7 @@ fn with_backlog(size: Size, scene: fn(edit listener.Connection)) {
     var watcher = listener.wrap_outgoing(socket.id(), 10s)
     tell(edit watcher, sign_in_request("ann"))
     expect read_lines(edit watcher, 1)[0].contains("signed_in")
-    tell(edit watcher, Ask.watch.line())
+    tell(edit watcher, watch_request)
     scene(edit watcher)
   })
 }
@@ -1621,8 +1484,8 @@ fn Ledger.follow(edit self, edit watcher: listener.Connection, pace: Pace) {
       @due.push(if @acknowledged.add(entry) { ok } else { send_and_finish("ann", [request])[0] })
     }
     :list => {
-      tell(edit watcher, Ask.list.line())
-      @due.append(send_and_finish("ann", [Ask.list.line()]))
+      tell(edit watcher, list_request)
+      @due.append(send_and_finish("ann", [list_request]))
     }
     :publish => {
       @entries += 1
