@@ -8,12 +8,13 @@ import server/listener
 import server/scenarios {
   checkpoint, kill, power_loss, send_sigterm, set_disk_fault, start, wait, write_bytes, write_file,
 }
-import ./records { Birth, Name, Person, Year }
+import ./records { Name, Year }
 import ./samples
 import ./scenes/helpers/client {
   acknowledge, inquiry_ids, narrowness, new_matches, publish, publish_many, receive, register,
   search, send, send_and_finish, send_file, sent_for, sign_in, watch, withdraw,
 }
+import ./scenes/helpers/people { chaja, chaja_of_lwow, lejb, person }
 import ./scenes/helpers/replies {
   error_code, matches_after, matches_in, ok, published, reports, searched,
 }
@@ -42,9 +43,6 @@ fn with_broker_on(data: [(Str, [u8])], scene: fn()) {
   ]
   scenarios.run(main, settings: settings, files: files + data, scene)
 }
-
-const chaja = `{"given_names":["Chaja"],"surname":"Szwarc"}`
-const lejb = `{"given_names":["Lejb"],"surname":"Moskowicz"}`
 
 // ## Signing in
 
@@ -126,10 +124,20 @@ test "an entry is published once, and is kept through a power failure" {
   })
 }
 
+test "a field that's empty or zero is the same as one that's left out" {
+  with_broker(() => {
+    sign_in("ida")
+    in_full = `{"given_names":[],"surname":"Szwarc","former_surnames":[],"places":[],`
+      + `"born":{"year":1921,"give_or_take":0}}`
+    expect publish("ida", "line-1", in_full) == published(1)
+    expect publish("ida", "line-1", person(surname: "Szwarc", born: 1921)) == published(1)
+  })
+}
+
 test "a faulty entry is refused, and the connection stays open" {
   with_broker(() => {
     sign_in("ida")
-    for (person, field) in [
+    for (who, field) in [
       (`{"given_names":["Chaja"]}`, "surname"),
       (`{"surname":""}`, "surname"),
       (`{"surname":"?","former_surnames":["-"]}`, "surname"),
@@ -139,7 +147,7 @@ test "a faulty entry is refused, and the connection stays open" {
       (`{"surname":"Szwarc","born":{"year":1921,"give_or_take":-1}}`, "give_or_take"),
       (`{"surname":"Szwarc","places":["a","b","c","d","e","f","g","h","i"]}`, "places"),
     ] {
-      reply = publish("ida", "line-1", person)
+      reply = publish("ida", "line-1", who)
       expect error_code(reply) == "invalid" and reply.contains(field)
     }
 
@@ -167,7 +175,7 @@ test "each caseworker has their own inquiries, which are kept through a power fa
     expect register("ann", "case-1", chaja) == ok
     expect register("ann", "case-2", chaja) == ok
     expect error_code(register("ann", "case-1", lejb)) == "id_taken"
-    expect error_code(register("ann", "case-3", `{"surname":"?"}`)) == "invalid"
+    expect error_code(register("ann", "case-3", person(surname: "?"))) == "invalid"
     expect register("bo", "case-1", lejb) == ok
 
     power_loss()
@@ -213,8 +221,8 @@ test "an inquiry is refused for the codes of its given names" {
   with_broker(() => {
     sign_in("ann")
     names = List.filled(8, Text("cjrsdcjrsl cjrsmcjrsd"))
-    person = `{"surname":"Lewin","given_names":` + json.encode(names) + "}"
-    expect error_code(register("ann", "g", person)) == "invalid"
+    who = `{"surname":"Lewin","given_names":` + json.encode(names) + "}"
+    expect error_code(register("ann", "g", who)) == "invalid"
   })
 }
 
@@ -233,22 +241,18 @@ test "a match is sent as a possibility, with its agreements and conflicts" {
   with_broker(() => {
     sign_in("ida")
     expect watch("ann").is_empty()
-    expect register(
-      "ann",
-      "case-1",
-      `{"given_names":["Chaja"],"surname":"Szwarc","places":["Lwów"],"born":{"year":1921}}`,
-    ) == ok
+    expect register("ann", "case-1", person("Chaja", "Szwarc", "Lwów", 1921)) == ok
     expect publish("ida", "line-1", lejb) == published(1)
     expect receive("ann") == ""
 
-    person = `{"given_names":["Lejb"],"surname":"KATZ","former_surnames":["Schwartz"],"places":["Lemberg"]}`
-    expect publish("ida", "line-2", person) == published(2)
+    who = person("Lejb", "KATZ", "Lemberg", former_surname: "Schwartz")
+    expect publish("ida", "line-2", who) == published(2)
     expect receive("ann")
       == `{"type":"possible_match",`
         + `"notice":"This is only a possibility. Check the original record before you tell the family.",`
         + `"inquiry":"case-1","entry":2,"archivist":"ida",`
         + `"transcription":{"id":"line-2","source":"A list","person":`
-        + person
+        + who
         + `,"notes":""},`
         + `"report":{"agreements":[`
         + `{"about":"surname","explanation":"The entry's former surname “Schwartz” sounds like the inquiry's surname “Szwarc”."},`
@@ -262,8 +266,8 @@ test "a match is sent as a possibility, with its agreements and conflicts" {
 test "names arrive byte for byte, after a restart too" {
   with_inquiry(() => {
     names: List<Text> = [" cHAJA  ", "Mu\u{308}ller", "Müller", "חיה", "Ry[w?]ka \"R\"\n\\", "?"]
-    person = `{"surname":" SZWARĆ","given_names":` + json.encode(names) + "}"
-    expect publish("ida", "line-1", person) == published(1)
+    who = `{"surname":" SZWARĆ","given_names":` + json.encode(names) + "}"
+    expect publish("ida", "line-1", who) == published(1)
     power_loss()
     start([])
     sign_in("ann again")
@@ -277,8 +281,8 @@ test "names arrive byte for byte, after a restart too" {
 test "a report quotes each name byte for byte" {
   with_inquiry(() => {
     (surname, given) = (" SZWARC\u{301}\t", "Le[i?]b \"Mu\u{308}\"\n")
-    person = `{"surname":` + json.encode(surname) + `,"given_names":` + json.encode([given]) + "}"
-    expect publish("ida", "line-1", person) == published(1)
+    who = person(given, surname)
+    expect publish("ida", "line-1", who) == published(1)
     report = json.parse(send("ann", watch_request).lines()[1]).at("report")
     expect report.at("agreements").item(0).at("explanation").text().contains("“{surname}”")
     expect report.at("conflicts").item(0).at("explanation").text().contains("“{given}”")
@@ -325,14 +329,14 @@ test "an inquiry is matched with entries that came before it" {
 
 test "new rules apply to old inquiries, and a match that was waiting is still sent" {
   with_inquiry(() => {
-    expect publish("ida", "line-1", `{"surname":"Schwartz"}`) == published(1)
+    expect publish("ida", "line-1", person(surname: "Schwartz")) == published(1)
     send_sigterm()
     rule = `{"letters":["s","b"],"at_start":["7"],"before_vowel":["7"],"elsewhere":["7"]}`
     write_file("sounds.json", `{"code_length":2,"vowels":"a","rules":[` + rule + "]}")
     start([])
     sign_in("jan")
-    expect publish("jan", "line-1", `{"surname":"Bzik"}`) == published(2)
-    expect publish("jan", "line-2", `{"surname":"Schwartz"}`) == published(3)
+    expect publish("jan", "line-1", person(surname: "Bzik")) == published(2)
+    expect publish("jan", "line-2", person(surname: "Schwartz")) == published(3)
     expect watch("ann again") == ["case-1/1", "case-1/2"]
   })
 }
@@ -340,9 +344,9 @@ test "new rules apply to old inquiries, and a match that was waiting is still se
 // ﷺ is three bytes that stand for fifteen letters, and a key in the store's index has a limit.
 test "a surname that grows the most when it's normalized still matches" {
   with_inquiry(() => {
-    person = `{"surname":"` + "ﷺ".repeat(66) + `"}`
-    expect register("ann", "case-2", person) == ok
-    expect publish("ida", "line-1", person) == published(1)
+    who = person(surname: "ﷺ".repeat(66))
+    expect register("ann", "case-2", who) == ok
+    expect publish("ida", "line-1", who) == published(1)
     expect watch("ann 1") == ["case-2/1"]
   })
 }
@@ -401,22 +405,12 @@ fn with_watcher(scene: fn()) {
   })
 }
 
-fn named(given_name: Str, surname: Str) -> Text {
-  `{"given_names":["` + given_name + `"],"surname":"` + surname + `"}`
-}
-
-const chaja_sura = `{"given_names":["Chaja Sura"],"surname":"Szwarc","places":["Lwów"]}`
-
-// The place conflicts with Chaja Sura's, so the given name decides whether it's a match.
-fn schwartz_of_wien(given_name: Str) -> Text {
-  `{"given_names":["` + given_name + `"],"surname":"Schwartz","places":["Wien"]}`
-}
-
+// The places conflict, so the given name decides whether it's a match.
 test "a double name is found by the initials of either of its words" {
   with_watcher(() => {
-    expect register("ann", "a", chaja_sura) == ok
+    expect register("ann", "a", person("Chaja Sura", "Szwarc", "Lwów")) == ok
     for at, name in ["Ch. S.", "Ch.S.", "S."] {
-      line = sent_for(name, schwartz_of_wien(name))
+      line = sent_for(name, person(name, "Schwartz", "Wien"))
       expect matches_in(line.lines()) == ["a/{at + 1}"]
       expect reports(line, "surname given_name", "place", "birth_year")
       expect line.contains(
@@ -425,20 +419,23 @@ test "a double name is found by the initials of either of its words" {
       )
     }
 
-    for name in ["R. L.", "Su"] { expect sent_for(name, schwartz_of_wien(name)) == "" }
-    expect sent_for("Хая", schwartz_of_wien("Хая"))
+    for name in ["R. L.", "Su"] {
+      expect sent_for(name, person(name, "Schwartz", "Wien")) == ""
+    }
+
+    expect sent_for("Хая", person("Хая", "Schwartz", "Wien"))
       .contains("The entry's given name “Хая” sounds like the inquiry's given name “Chaja Sura”.")
   })
 }
 
 test "a shortened word is explained differently from a whole name that's shortened" {
   with_watcher(() => {
-    expect register("ann", "b", named("Chaim", "Fuks")) == ok
+    expect register("ann", "b", person("Chaim", "Fuks")) == ok
     for (name, phrase) in [
       ("Ch. Mosze", "has a word that begins the same way as one in"),
       ("Ch.", "begins the same way as"),
     ] {
-      line = sent_for(name, named(name, "Fuchs"))
+      line = sent_for(name, person(name, "Fuchs"))
       expect reports(line, "surname given_name", "", "place birth_year")
       expect line.contains(
         "The entry's given name “{name}” {phrase} the inquiry's given name “Chaim”."
@@ -449,42 +446,40 @@ test "a shortened word is explained differently from a whole name that's shorten
 
 test "an initial doesn't stand for a particle" {
   with_watcher(() => {
-    expect register("ann", "c", named("B.", "Adler")) == ok
-    with_particle = sent_for("line-1", named("Mosze ben Abram", "Adler"))
+    expect register("ann", "c", person("B.", "Adler")) == ok
+    with_particle = sent_for("line-1", person("Mosze ben Abram", "Adler"))
     expect reports(with_particle, "surname", "given_name", "place birth_year")
-    with_name = sent_for("line-2", named("Mosze Ber", "Adler"))
+    with_name = sent_for("line-2", person("Mosze Ber", "Adler"))
     expect reports(with_name, "surname given_name", "", "place birth_year")
   })
 }
 
 test "an initial doesn't stand for a letter inside a name" {
   with_watcher(() => {
-    expect register("ann", "h", named("Chaja", "Katz")) == ok
-    line = sent_for("line-1", named("A.", "Katz"))
+    expect register("ann", "h", person("Chaja", "Katz")) == ok
+    line = sent_for("line-1", person("A.", "Katz"))
     expect reports(line, "surname", "given_name", "place birth_year")
   })
 }
 
-fn surnamed(surname: Str) -> Text { `{"surname":"` + surname + `"}` }
-
 test "a surname is found in another script or spelling" {
   with_watcher(() => {
     for (id, name) in [("d", "Goldstein"), ("e", "Иоффе"), ("f", "Kohn")] {
-      expect register("ann", id, surnamed(name)) == ok
+      expect register("ann", id, person(surname: name)) == ok
     }
 
     for (name, sent) in [("Гольдштейн", "d/1"), ("Jofe", "e/2"), ("Cohen", "f/3")] {
-      expect matches_in(sent_for(name, surnamed(name)).lines()) == [sent]
+      expect matches_in(sent_for(name, person(surname: name)).lines()) == [sent]
     }
 
-    expect sent_for("Goldberg", surnamed("Goldberg")) == ""
+    expect sent_for("Goldberg", person(surname: "Goldberg")) == ""
   })
 }
 
 test "a word of a surname is found across a curly apostrophe" {
   with_watcher(() => {
-    expect register("ann", "i", surnamed("Jakob")) == ok
-    expect matches_in(sent_for("line-1", surnamed("Ben Ya’akov")).lines()) == ["i/1"]
+    expect register("ann", "i", person(surname: "Jakob")) == ok
+    expect matches_in(sent_for("line-1", person(surname: "Ben Ya’akov")).lines()) == ["i/1"]
   })
 }
 
@@ -547,11 +542,11 @@ test "whatever fails, an inquiry is withdrawn with its match or keeps it and goe
 
 // ## Searching
 
-const chaja_of_lwow = `{"given_names":["Chaja"],"surname":"Szwarc","places":["Lwów"],`
-  + `"born":{"year":1921,"give_or_take":2}}`
+// The inquiry, the entry and the report of README.md's example.
+const readme_chaja = person("Chaja", "Szwarc", "Lwów", 1921, give_or_take: 2)
+const readme_haya = person("Haya", "KATZ", "Wien", former_surname: "Schwartz")
 
-// The one in README.md.
-const report_of_haya = `"report":{"agreements":[`
+const readme_report = `"report":{"agreements":[`
   + `{"about":"surname","explanation":"The entry's former surname “Schwartz” sounds like the inquiry's surname “Szwarc”."},`
   + `{"about":"given_name","explanation":"The entry's given name “Haya” sounds like the inquiry's given name “Chaja”."}`
   + `],"conflicts":[`
@@ -559,29 +554,29 @@ const report_of_haya = `"report":{"agreements":[`
   + `],"not_compared":["birth_year"]}}`
 
 fn registering_finds_earlier_entries() {
-  for at, person in [
-    `{"given_names":["Haya"],"surname":"KATZ","former_surnames":["Schwartz"],"places":["Wien"]}`,
-    `{"given_names":["Mosze"],"surname":"Szwarc","places":["Wien"],"born":{"year":1890}}`,
-    `{"given_names":["Хая"],"surname":"Шварц"}`,
-    `{"given_names":["Chaja"],"surname":"Adler"}`,
+  for at, who in [
+    readme_haya,
+    person("Mosze", "Szwarc", "Wien", 1890),
+    person("Хая", "Шварц"),
+    person("Chaja", "Adler"),
   ] {
-    expect publish("ida", "{at + 1}", person) == published(at + 1)
+    expect publish("ida", "{at + 1}", who) == published(at + 1)
   }
 
-  lines = register("ann", "a", chaja_of_lwow)
-  expect matches_after(ok, lines) == ["a/1", "a/3"] and lines.lines()[1].ends_with(report_of_haya)
+  lines = register("ann", "a", readme_chaja)
+  expect matches_after(ok, lines) == ["a/1", "a/3"] and lines.lines()[1].ends_with(readme_report)
   expect send("ann", list_request).contains(`"searched":true`)
 }
 
 fn matches_come_as_they_began_to_wait() {
-  expect matches_in(sent_for("5", named("Ch.", "Schwarz")).lines()) == ["a/5"]
-  expect matches_after(ok, register("ann", "b", surnamed("Adler"))) == ["b/4"]
+  expect matches_in(sent_for("5", person("Ch.", "Schwarz")).lines()) == ["a/5"]
+  expect matches_after(ok, register("ann", "b", person(surname: "Adler"))) == ["b/4"]
   expect watch("ann 1") == ["a/1", "a/3", "a/5", "b/4"]
 }
 
 fn an_acknowledgment_is_remembered() {
   expect acknowledge("ann", "a", 1) == ok
-  expect register("ann", "a", chaja_of_lwow) == ok
+  expect register("ann", "a", readme_chaja) == ok
   expect search("ann", "a") == searched(5, 0, 2)
   expect error_code(acknowledge("ann", "a", 1)) == "not_found"
   expect receive("ann 1") == ""
@@ -596,24 +591,23 @@ fn searches_are_private() {
   sign_in("bo")
   expect error_code(search("bo", "a")) == "not_found" and search("bo", "a") == search("bo", "z")
   expect error_code(search("ida 2", "a")) == "not_allowed"
-  expect register("bo", "a", chaja_of_lwow) == ok
+  expect register("bo", "a", readme_chaja) == ok
   expect matches_after(ok, send("bo", watch_request)) == ["a/1", "a/3", "a/5"]
   expect receive("ann 2") == ""
 }
 
 fn an_id_starts_afresh() {
   expect withdraw("ann 2", "a") == ok
-  expect matches_after(ok, register("ann 2", "a", surnamed("Szwarc")))
+  expect matches_after(ok, register("ann 2", "a", person(surname: "Szwarc")))
     == ["a/1", "a/2", "a/3", "a/5"]
   expect search("ann 2", "a") == searched(5, 0, 4)
   expect watch("ann 3") == ["b/4", "a/1", "a/2", "a/3", "a/5"]
 }
 
 fn a_search_uses_new_rules() {
-  mosze = `{"given_names":["Mosze"],"surname":"Levin","places":["Gutenau"]}`
+  mosze = person("Mosze", "Levin", "Gutenau")
   expect publish("ida 2", "6", mosze) == published(6)
-  expect register("ann 2", "c", `{"given_names":["Sara"],"surname":"Lewin","places":["Dobrowa"]}`)
-    == ok
+  expect register("ann 2", "c", person("Sara", "Lewin", "Dobrowa")) == ok
   send_sigterm()
   towns = json.decode<List<List<Text>>>(samples.towns_file) + [["Dobrowa", "Gutenau"]]
   write_file("towns.json", json.encode(towns))
@@ -625,10 +619,10 @@ fn a_search_uses_new_rules() {
 }
 
 fn entries_are_matched_once_during_a_search() {
-  publish_many(7, 3_000, surnamed("Fuchs"))
+  publish_many(7, 3_000, person(surname: "Fuchs"))
   (_, reply) = tasks.all(
-    () => publish_many(3_007, 200, surnamed("Fuchs")),
-    () => register("ann 4", "d", surnamed("Fuks")),
+    () => publish_many(3_007, 200, person(surname: "Fuchs")),
+    () => register("ann 4", "d", person(surname: "Fuks")),
   )
   expect (matches_after(ok, reply) + new_matches("ann 4")).sorted()
     == List.filled_by(3_200, i => "d/{i + 7}").sorted()
@@ -711,7 +705,7 @@ test "whatever fails in a withdrawal, an acknowledgment lasts just as long as it
 // There are enough entries for a search to take three changes, and the disk makes each take 20 ms.
 fn with_long_search(scene: fn()) {
   with_broker(() => {
-    publish_many(1, 2_100, surnamed("Fuchs"))
+    publish_many(1, 2_100, person(surname: "Fuchs"))
     for connection in ["ann 0", "ann 1"] { sign_in(connection) }
     set_disk_fault(:slow(20ms))
     scene()
@@ -722,7 +716,7 @@ test "two searches at once give every watcher each match once and in order" {
   set_time_limit(120s)
   with_long_search(() => {
     for connection in ["ann 2", "ann 3"] { expect watch(connection).is_empty() }
-    expect tasks.map_index(2, i => register("ann {i}", "a", surnamed("Fuks"))) == [ok, ok]
+    expect tasks.map_index(2, i => register("ann {i}", "a", person(surname: "Fuks"))) == [ok, ok]
     for connection in ["ann 2", "ann 3"] {
       expect new_matches(connection) == List.filled_by(2_100, i => "a/{i + 1}")
     }
@@ -734,10 +728,13 @@ test "an inquiry that's withdrawn during a search keeps nothing of it" {
   successor = each("Adler", "Fuks")
   with_long_search(() => {
     (reply, replies) = tasks.all(
-      () => register("ann 0", "a", surnamed("Fuks")),
+      () => register("ann 0", "a", person(surname: "Fuks")),
       () => {
         wait(10ms)
-        send("ann 1", withdraw_request("a") + "\n" + register_request("a", surnamed(successor)))
+        send(
+          "ann 1",
+          withdraw_request("a") + "\n" + register_request("a", person(surname: successor)),
+        )
       },
     )
 
@@ -751,7 +748,7 @@ test "an inquiry that's withdrawn during a search keeps nothing of it" {
 test "a search that's cut short leaves its first matches, and sending it again adds the rest" {
   set_time_limit(120s)
   with_long_search(() => {
-    _ = write_bytes("ann 0", register_request("a", surnamed("Fuks")) + "\n", 50ms)
+    _ = write_bytes("ann 0", register_request("a", person(surname: "Fuks")) + "\n", 50ms)
     power_loss()
     set_disk_fault(:ok)
     start([])
@@ -764,23 +761,12 @@ test "a search that's cut short leaves its first matches, and sending it again a
 
 // ## Narrow inquiries
 
-const chaja_of_1921 =
-  `{"given_names":["Chaja"],"surname":"Szwarc","places":["Lwów"],` + `"born":{"year":1921}}`
-
-fn schwarz(given_name: Name?, place: Name?, year: Year?) -> Text {
-  var person = Person { surname: "Schwarz" }
-  if given_name is some(name) { person.given_names = [name] }
-  if place is some(name) { person.places = [name] }
-  if year is some(born) { person.born = Birth { year: born } }
-  json.encode(person)
-}
-
 // Returns the lines of n/1 and n/2.
 fn another_given_name_needs_the_place_and_the_year() -> List<Text> {
-  expect register("ann", "n", chaja_of_1921, narrow: "true") == ok
-  expect register("ann", "w", chaja_of_1921) == ok
-  first = sent_for("1", schwarz("Haya", "Wien", 1890))
-  second = sent_for("2", schwarz("Mosze", "Lemberg", 1922))
+  expect register("ann", "n", chaja_of_lwow, narrow: "true") == ok
+  expect register("ann", "w", chaja_of_lwow) == ok
+  first = sent_for("1", person("Haya", "Schwarz", "Wien", 1890))
+  second = sent_for("2", person("Mosze", "Schwarz", "Lemberg", 1922))
   lines = first.lines() + second.lines()
   expect matches_in(lines) == ["n/1", "w/1", "n/2", "w/2"]
   expect reports(lines[2], "surname place birth_year", "given_name", "")
@@ -791,11 +777,11 @@ fn another_given_name_needs_the_place_and_the_year() -> List<Text> {
 // Returns the lines of n/4 and n/6.
 fn what_is_passed_over_never_waits() -> List<Text> {
   sent = [
-    sent_for("3", schwarz("Mosze", none, 1921)),
-    sent_for("4", schwarz(none, "Wien", 1921)),
-    sent_for("5", schwarz("Mosze", "Wien", 1921)),
-    sent_for("6", schwarz("Ch.", none, 1890)),
-    sent_for("7", schwarz("Mosze", none, none)),
+    sent_for("3", person("Mosze", "Schwarz", born: 1921)),
+    sent_for("4", person(none, "Schwarz", "Wien", 1921)),
+    sent_for("5", person("Mosze", "Schwarz", "Wien", 1921)),
+    sent_for("6", person("Ch.", "Schwarz", born: 1890)),
+    sent_for("7", person("Mosze", "Schwarz")),
   ]
   expect sent.flat_map(lines => matches_in(lines.lines()))
     == ["w/3", "n/4", "w/4", "n/6", "w/6", "w/7"]
@@ -806,16 +792,16 @@ fn what_is_passed_over_never_waits() -> List<Text> {
 
 fn a_search_passes_over_the_same(sent_to_ann: [Text]) {
   sign_in("bo")
-  expect register("bo", "n", chaja_of_1921, narrow: "true") == ok
+  expect register("bo", "n", chaja_of_lwow, narrow: "true") == ok
   lines = send("bo", watch_request)
   expect matches_after(ok, lines) == ["n/1", "n/2", "n/4", "n/6"]
   expect lines == ok + "\n" + sent_to_ann.join("\n")
 }
 
 fn the_other_setting_is_refused() {
-  expect error_code(register("ann", "n", chaja_of_1921)) == "id_taken"
-  expect register("ann", "w", chaja_of_1921, narrow: "false") == ok
-  expect error_code(register("ann", "x", chaja_of_1921, narrow: `"yes"`)) == "invalid"
+  expect error_code(register("ann", "n", chaja_of_lwow)) == "id_taken"
+  expect register("ann", "w", chaja_of_lwow, narrow: "false") == ok
+  expect error_code(register("ann", "x", chaja_of_lwow, narrow: `"yes"`)) == "invalid"
   expect receive("ann") == ""
 }
 
@@ -824,11 +810,11 @@ fn it_stays_narrow_until_it_is_withdrawn() {
   start([])
   for connection in ["ann 1", "ida 1"] { sign_in(connection) }
   expect narrowness("ann 1") == [("n", true), ("w", false)]
-  expect publish("ida 1", "8", schwarz("Lejb", none, 1920)) == published(8)
+  expect publish("ida 1", "8", person("Lejb", "Schwarz", born: 1920)) == published(8)
   expect search("ann 1", "n") == searched(8, 0, 4)
   expect search("ann 1", "w") == searched(8, 0, 7)
   expect withdraw("ann 1", "n") == ok
-  expect register("ann 1", "n", chaja_of_1921) == ok
+  expect register("ann 1", "n", chaja_of_lwow) == ok
   expect search("ann 1", "n") == searched(8, 0, 7)
 }
 
@@ -846,10 +832,10 @@ test "a narrow inquiry gets another given name from its place if either side has
   years: List<(Year?, Year?)> = [(1921, none), (none, 1921), (none, none)]
   (asked, found) = each(years)
   with_watcher(() => {
-    expect sent_for("1", schwarz("Mosze", "Lemberg", found)) == ""
-    earlier = register("ann", "n", schwarz("Chaja", "Lwów", asked), narrow: "true")
+    expect sent_for("1", person("Mosze", "Schwarz", "Lemberg", found)) == ""
+    earlier = register("ann", "n", person("Chaja", "Schwarz", "Lwów", asked), narrow: "true")
     expect matches_after(ok, earlier) == ["n/1"]
-    later = sent_for("2", schwarz("Mosze", "Lemberg", found))
+    later = sent_for("2", person("Mosze", "Schwarz", "Lemberg", found))
     expect matches_in(later.lines()) == ["n/2"]
     expect reports(later, "surname place", "given_name", "birth_year")
   })
@@ -863,7 +849,7 @@ test "of a narrow and a wide inquiry that are sent at once with one id, one gets
       () => tasks.all(
         () => register("ann 0", "a", chaja, narrow: "true"),
         () => register("ann 1", "a", chaja),
-        () => publish("ida", "1", schwarz("Mosze", none, none)),
+        () => publish("ida", "1", person("Mosze", "Schwarz")),
       ),
     )
     is_narrow = narrow == ok
@@ -878,10 +864,10 @@ test "of a narrow and a wide inquiry that are sent at once with one id, one gets
 
 // Returns the lines of c/1, c/2 and c/3.
 fn an_initial_agrees_by_its_sound() -> List<Text> {
-  expect register("ann", "c", chaja_of_1921) == ok
+  expect register("ann", "c", chaja_of_lwow) == ok
   names: List<Name> = ["Х.", "H.", "Ch.", "R.", "Ha", "Ь."]
   lines = names.flat_map(
-    name => sent_for(name, schwarz(name, "Wien", 1921)).lines().map(line => Text(line))
+    name => sent_for(name, person(name, "Schwarz", "Wien", 1921)).lines().map(line => Text(line))
   )
   expect matches_in(lines) == ["c/1", "c/2", "c/3"]
   by_sound = "has a word that begins with the same sound as one in"
@@ -891,10 +877,10 @@ fn an_initial_agrees_by_its_sound() -> List<Text> {
     )
   }
 
-  expect register("ann", "a", named("Б.", "Adler")) == ok
-  with_particle = sent_for("7", named("Mosze ben Abram", "Adler"))
+  expect register("ann", "a", person("Б.", "Adler")) == ok
+  with_particle = sent_for("7", person("Mosze ben Abram", "Adler"))
   expect reports(with_particle, "surname", "given_name", "place birth_year")
-  with_name = sent_for("8", named("Mosze Ber", "Adler"))
+  with_name = sent_for("8", person("Mosze Ber", "Adler"))
   expect reports(with_name, "surname given_name", "", "place birth_year")
   lines
 }
@@ -903,14 +889,7 @@ fn an_initial_agrees_by_its_sound() -> List<Text> {
 fn a_town_is_found_among_other_words() -> List<Text> {
   places: List<Name> = ["Lemberg [Lwów]", "Poland, Lwów", "Ghetto Litzmannstadt", "Poland"]
   lines = places.flat_map(place => {
-    helena = Person {
-      given_names: ["Helena"],
-      surname: "Szwarc",
-      places: [place],
-      born: Birth { year: 1921 },
-    }
-
-    sent_for(place, json.encode(helena)).lines().map(line => Text(line))
+    sent_for(place, person("Helena", "Szwarc", place, 1921)).lines().map(line => Text(line))
   })
 
   expect matches_in(lines) == ["c/9", "c/10"]
@@ -918,16 +897,16 @@ fn a_town_is_found_among_other_words() -> List<Text> {
     "\"The entry's place “Lemberg [Lwów]” can be the same town as the inquiry's place “Lwów”.\""
   )
 
-  expect register("ann", "k", `{"surname":"Katz","places":["Brest"]}`) == ok
-  line = sent_for("13", `{"surname":"Katz","places":["Brześć Kujawski, Poland"]}`)
+  expect register("ann", "k", person(surname: "Katz", place: "Brest")) == ok
+  line = sent_for("13", person(surname: "Katz", place: "Brześć Kujawski, Poland"))
   expect reports(line, "surname", "place", "given_name birth_year")
   lines
 }
 
 fn a_narrow_search_finds_the_same(sent_to_ann: [Text]) {
-  undated = sent_for("14", schwarz("Mosze", "Lemberg", none))
+  undated = sent_for("14", person("Mosze", "Schwarz", "Lemberg"))
   sign_in("bo")
-  expect register("bo", "n", chaja_of_1921, narrow: "true") == ok
+  expect register("bo", "n", chaja_of_lwow, narrow: "true") == ok
   lines = send("bo", watch_request)
   expect matches_after(ok, lines) == ["n/1", "n/2", "n/3", "n/9", "n/10", "n/14"]
   expect lines.replace(`"inquiry":"n"`, `"inquiry":"c"`)
@@ -957,7 +936,7 @@ test "an old folder's matches wait in their order, ahead of any new one" {
     power_loss()
     start([])
     sign_in("ida")
-    expect publish("ida", "line-3", surnamed("Kohn")) == published(3)
+    expect publish("ida", "line-3", person(surname: "Kohn")) == published(3)
     expect watch("bo again") == ["x/1", "x/2", "y/2", "x/3", "y/3"]
     expect withdraw("bo again", "x") == ok
     expect watch("bo 1") == ["y/2", "y/3"]
@@ -994,8 +973,8 @@ test "an old folder's inquiry isn't narrow" {
         + `"surname":"Szwarc","former_surnames":[],"places":["Lwów"],`
         + `"born":{"year":1921,"give_or_take":0}},"narrow":false,"searched":true}],"has_more":false}`
     sign_in("ida")
-    person = `{"given_names":["Lejb"],"surname":"Schwarz","born":{"year":1920}}`
-    expect matches_in(sent_for("2", person).lines()) == ["e/2"]
+    who = person("Lejb", "Schwarz", born: 1920)
+    expect matches_in(sent_for("2", who).lines()) == ["e/2"]
 
     expect register("ann", "n", lejb, narrow: "true") == ok
     power_loss()
@@ -1034,7 +1013,7 @@ test "a search that fills the memory says so, and can be finished later" {
   set_time_limit(120s)
   with_long_search(() => {
     (reply, _) = tasks.all(
-      () => register("ann 0", "a", surnamed("Fuks")),
+      () => register("ann 0", "a", person(surname: "Fuks")),
       () => {
         wait(30ms)
         runtime.simulate_memory_shortage(true)
@@ -1044,7 +1023,7 @@ test "a search that fills the memory says so, and can be finished later" {
     expect is_refused_for_memory(search("ann 0", "a"), "unconfirmed")
 
     runtime.simulate_memory_shortage(false)
-    expect register("ann 0", "a", surnamed("Fuks")) == ok
+    expect register("ann 0", "a", person(surname: "Fuks")) == ok
     expect search("ann 0", "a") == searched(2_100, 0, 2_100)
   })
 }
@@ -1080,7 +1059,7 @@ fn seen_by_others(does_ann_ask: Bool) -> List<Text> {
       send("bo", list_request),
       acknowledge("bo", "case-1", 1),
       withdraw("bo", "case-1"),
-      register("bo", "case-1", `{"surname":"Schwartz"}`),
+      register("bo", "case-1", person(surname: "Schwartz")),
       publish("ida", "line-2", chaja),
       receive("bo"),
       acknowledge("bo", "case-1", 2),
@@ -1104,9 +1083,9 @@ type EarlyEntry = Int where 1 <= it <= 3
 
 table Someone | json: Str {
   chaja       | chaja
-  haya        | `{"given_names":["Haya"],"surname":"Katz","former_surnames":["Schwartz"]}`
+  haya        | person("Haya", "Katz", former_surname: "Schwartz")
   lejb        | lejb
-  mosze       | `{"given_names":["Mosze"],"surname":"Schwarz"}`
+  mosze       | person("Mosze", "Schwarz")
 }
 
 type FewPeople = List<Someone> where it.size <= 3
@@ -1247,7 +1226,7 @@ test "a watcher that has finished sending still gets the matches that are waitin
 test "a last line with no newline is answered" {
   with_broker(() => {
     sign_in("ann")
-    expect register("ann", "c", chaja_of_1921) == ok
+    expect register("ann", "c", chaja_of_lwow) == ok
     entries = [publish_request("1", chaja), publish_request("2", chaja)]
     expect send_and_finish("ida", entries, last_ending: "") == [published(1), published(2)]
 
@@ -1330,8 +1309,8 @@ test "a shutdown doesn't wait for an idle client" {
 fn with_backlog(size: Size, scene: fn(edit listener.Connection)) {
   with_broker(() => {
     sign_in("ann")
-    expect register("ann", "c", chaja_of_1921) == ok
-    publish_many(1, size, schwarz("Haya", "Wien", 1921))
+    expect register("ann", "c", chaja_of_lwow) == ok
+    publish_many(1, size, person("Haya", "Schwarz", "Wien", 1921))
 
     socket = net.connect("127.0.0.1", scenarios.port)
     var watcher = listener.wrap_outgoing(socket.id(), 10s)
