@@ -553,92 +553,118 @@ const readme_report = `"report":{"agreements":[`
   + `{"about":"place","explanation":"The entry has “Wien”, but the inquiry has “Lwów”."}`
   + `],"not_compared":["birth_year"]}}`
 
-fn registering_finds_earlier_entries() {
-  for at, who in [
-    readme_haya,
-    person("Mosze", "Szwarc", "Wien", 1890),
-    person("Хая", "Шварц"),
-    person("Chaja", "Adler"),
-  ] {
-    expect publish("ida", "{at + 1}", who) == published(at + 1)
-  }
-
-  lines = register("ann", "a", readme_chaja)
-  expect matches_after(ok, lines) == ["a/1", "a/3"] and lines.lines()[1].ends_with(readme_report)
-  expect send("ann", list_request).contains(`"searched":true`)
-}
-
-fn matches_come_as_they_began_to_wait() {
-  expect matches_in(sent_for("5", person("Ch.", "Schwarz")).lines()) == ["a/5"]
-  expect matches_after(ok, register("ann", "b", person(surname: "Adler"))) == ["b/4"]
-  expect watch("ann 1") == ["a/1", "a/3", "a/5", "b/4"]
-}
-
-fn an_acknowledgment_is_remembered() {
-  expect acknowledge("ann", "a", 1) == ok
-  expect register("ann", "a", readme_chaja) == ok
-  expect search("ann", "a") == searched(5, 0, 2)
-  expect error_code(acknowledge("ann", "a", 1)) == "not_found"
-  expect receive("ann 1") == ""
-  kill()
-  start([])
-  for connection in ["ann 2", "ida 2"] { sign_in(connection) }
-  expect search("ann 2", "a") == searched(5, 0, 2)
-  expect matches_after(ok, send("ann 2", watch_request)) == ["a/3", "a/5", "b/4"]
-}
-
-fn searches_are_private() {
-  sign_in("bo")
-  expect error_code(search("bo", "a")) == "not_found" and search("bo", "a") == search("bo", "z")
-  expect error_code(search("ida 2", "a")) == "not_allowed"
-  expect register("bo", "a", readme_chaja) == ok
-  expect matches_after(ok, send("bo", watch_request)) == ["a/1", "a/3", "a/5"]
-  expect receive("ann 2") == ""
-}
-
-fn an_id_starts_afresh() {
-  expect withdraw("ann 2", "a") == ok
-  expect matches_after(ok, register("ann 2", "a", person(surname: "Szwarc")))
-    == ["a/1", "a/2", "a/3", "a/5"]
-  expect search("ann 2", "a") == searched(5, 0, 4)
-  expect watch("ann 3") == ["b/4", "a/1", "a/2", "a/3", "a/5"]
-}
-
-fn a_search_uses_new_rules() {
-  mosze = person("Mosze", "Levin", "Gutenau")
-  expect publish("ida 2", "6", mosze) == published(6)
-  expect register("ann 2", "c", person("Sara", "Lewin", "Dobrowa")) == ok
-  send_sigterm()
-  towns = json.decode<List<List<Text>>>(samples.towns_file) + [["Dobrowa", "Gutenau"]]
-  write_file("towns.json", json.encode(towns))
-  start([])
-  expect watch("ann 4") == ["b/4", "a/1", "a/2", "a/3", "a/5"]
-  lines = search("ann 4", "c")
-  expect matches_after(searched(6, 1, 1), lines) == ["c/6"]
-  expect reports(lines.lines()[1], "surname place", "given_name", "birth_year")
-}
-
-fn entries_are_matched_once_during_a_search() {
-  publish_many(7, 3_000, person(surname: "Fuchs"))
-  (_, reply) = tasks.all(
-    () => publish_many(3_007, 200, person(surname: "Fuchs")),
-    () => register("ann 4", "d", person(surname: "Fuks")),
-  )
-  expect (matches_after(ok, reply) + new_matches("ann 4")).sorted()
-    == List.filled_by(3_200, i => "d/{i + 7}").sorted()
-  expect search("ann 4", "d") == searched(3_206, 0, 3_200)
-}
-
-test "searches find earlier entries, through restarts, withdrawals and new rules" {
-  set_time_limit(120s)
+// Ann is watching, and has no inquiry yet. Entries 1 and 3 could be README.md's Chaja.
+fn with_four_entries(scene: fn()) {
   with_watcher(() => {
-    registering_finds_earlier_entries()
-    matches_come_as_they_began_to_wait()
-    an_acknowledgment_is_remembered()
-    searches_are_private()
-    an_id_starts_afresh()
-    a_search_uses_new_rules()
-    entries_are_matched_once_during_a_search()
+    for at, who in [
+      readme_haya,
+      person("Mosze", "Szwarc", "Wien", 1890),
+      person("Хая", "Шварц"),
+      person("Chaja", "Adler"),
+    ] {
+      expect publish("ida", "{at + 1}", who) == published(at + 1)
+    }
+
+    scene()
+  })
+}
+
+// She has also asked about Chaja as "a" and Adler as "b", with entry 5 published in between.
+fn with_two_inquiries(scene: fn()) {
+  with_four_entries(() => {
+    expect matches_after(ok, register("ann", "a", readme_chaja)) == ["a/1", "a/3"]
+    expect matches_in(sent_for("5", person("Ch.", "Schwarz")).lines()) == ["a/5"]
+    expect matches_after(ok, register("ann", "b", person(surname: "Adler"))) == ["b/4"]
+    scene()
+  })
+}
+
+test "registering finds earlier entries" {
+  with_four_entries(() => {
+    lines = register("ann", "a", readme_chaja)
+    expect matches_after(ok, lines) == ["a/1", "a/3"] and lines.lines()[1].ends_with(readme_report)
+    expect send("ann", list_request).contains(`"searched":true`)
+  })
+}
+
+test "matches come in the order in which they began to wait" {
+  with_two_inquiries(() => { expect watch("ann 1") == ["a/1", "a/3", "a/5", "b/4"] })
+}
+
+test "no search brings an acknowledged match back, even after a crash" {
+  with_two_inquiries(() => {
+    _ = watch("ann 1")
+    expect acknowledge("ann", "a", 1) == ok
+    expect register("ann", "a", readme_chaja) == ok
+    expect search("ann", "a") == searched(5, 0, 2)
+    expect error_code(acknowledge("ann", "a", 1)) == "not_found"
+    expect receive("ann 1") == ""
+
+    kill()
+    start([])
+    sign_in("ann 2")
+    expect search("ann 2", "a") == searched(5, 0, 2)
+    expect matches_after(ok, send("ann 2", watch_request)) == ["a/3", "a/5", "b/4"]
+  })
+}
+
+test "searches and acknowledgments are each caseworker's own" {
+  with_two_inquiries(() => {
+    expect acknowledge("ann", "a", 1) == ok
+    sign_in("bo")
+    expect error_code(search("bo", "a")) == "not_found" and search("bo", "a") == search("bo", "z")
+    expect error_code(search("ida", "a")) == "not_allowed"
+    expect register("bo", "a", readme_chaja) == ok
+    expect matches_after(ok, send("bo", watch_request)) == ["a/1", "a/3", "a/5"]
+    expect receive("ann") == ""
+  })
+}
+
+test "an id that's withdrawn and registered again starts afresh, between restarts" {
+  with_two_inquiries(() => {
+    expect acknowledge("ann", "a", 1) == ok
+    kill()
+    start([])
+    expect watch("ann 1") == ["a/3", "a/5", "b/4"]
+
+    expect withdraw("ann 1", "a") == ok
+    expect matches_after(ok, register("ann 1", "a", person(surname: "Szwarc")))
+      == ["a/1", "a/2", "a/3", "a/5"]
+    expect search("ann 1", "a") == searched(5, 0, 4)
+    expect watch("ann 2") == ["b/4", "a/1", "a/2", "a/3", "a/5"]
+
+    send_sigterm()
+    start([])
+    expect watch("ann 3") == ["b/4", "a/1", "a/2", "a/3", "a/5"]
+  })
+}
+
+test "new rules reach an earlier entry only by a search" {
+  with_two_inquiries(() => {
+    expect publish("ida", "6", person("Mosze", "Levin", "Gutenau")) == published(6)
+    expect register("ann", "c", person("Sara", "Lewin", "Dobrowa")) == ok
+    send_sigterm()
+    towns = json.decode<List<List<Text>>>(samples.towns_file) + [["Dobrowa", "Gutenau"]]
+    write_file("towns.json", json.encode(towns))
+    start([])
+    expect watch("ann 1") == ["a/1", "a/3", "a/5", "b/4"]
+    lines = search("ann 1", "c")
+    expect matches_after(searched(6, 1, 1), lines) == ["c/6"]
+    expect reports(lines.lines()[1], "surname place", "given_name", "birth_year")
+  })
+}
+
+test "entries that are published during a search are matched once" {
+  set_time_limit(120s)
+  with_two_inquiries(() => {
+    publish_many(6, 3_000, person(surname: "Fuchs"))
+    (_, reply) = tasks.all(
+      () => publish_many(3_006, 200, person(surname: "Fuchs")),
+      () => register("ann", "d", person(surname: "Fuks")),
+    )
+    expect (matches_after(ok, reply) + new_matches("ann")).sorted()
+      == List.filled_by(3_200, i => "d/{i + 6}").sorted()
+    expect search("ann", "d") == searched(3_205, 0, 3_200)
   })
 }
 
