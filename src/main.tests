@@ -8,11 +8,11 @@ import server/listener
 import server/scenarios {
   checkpoint, kill, power_loss, send_sigterm, set_disk_fault, start, wait, write_bytes, write_file,
 }
-import ./records { Name, Year }
+import ./records { Year }
 import ./samples
 import ./scenes/helpers/client {
   acknowledge, inquiry_ids, narrowness, new_matches, publish, publish_many, receive, register,
-  search, send, send_and_finish, send_file, sent_for, sign_in, watch, withdraw,
+  search, send, send_and_finish, send_file, sent_for, sent_for_each, sign_in, watch, withdraw,
 }
 import ./scenes/helpers/people { chaja, chaja_of_lwow, lejb, person }
 import ./scenes/helpers/replies {
@@ -446,7 +446,7 @@ test "a shortened word is explained differently from a whole name that's shorten
 
 test "an initial doesn't stand for a particle" {
   with_watcher(() => {
-    expect register("ann", "c", person("B.", "Adler")) == ok
+    expect register("ann", "c", person(each("B.", "Б."), "Adler")) == ok
     with_particle = sent_for("line-1", person("Mosze ben Abram", "Adler"))
     expect reports(with_particle, "surname", "given_name", "place birth_year")
     with_name = sent_for("line-2", person("Mosze Ber", "Adler"))
@@ -787,70 +787,72 @@ test "a search that's cut short leaves its first matches, and sending it again a
 
 // ## Narrow inquiries
 
-// Returns the lines of n/1 and n/2.
-fn another_given_name_needs_the_place_and_the_year() -> List<Text> {
-  expect register("ann", "n", chaja_of_lwow, narrow: "true") == ok
-  expect register("ann", "w", chaja_of_lwow) == ok
-  first = sent_for("1", person("Haya", "Schwarz", "Wien", 1890))
-  second = sent_for("2", person("Mosze", "Schwarz", "Lemberg", 1922))
-  lines = first.lines() + second.lines()
-  expect matches_in(lines) == ["n/1", "w/1", "n/2", "w/2"]
-  expect reports(lines[2], "surname place birth_year", "given_name", "")
-  expect lines[2].replace(`"inquiry":"n"`, `"inquiry":"w"`) == lines[3]
-  [lines[0], lines[2]]
-}
-
-// Returns the lines of n/4 and n/6.
-fn what_is_passed_over_never_waits() -> List<Text> {
-  sent = [
-    sent_for("3", person("Mosze", "Schwarz", born: 1921)),
-    sent_for("4", person(none, "Schwarz", "Wien", 1921)),
-    sent_for("5", person("Mosze", "Schwarz", "Wien", 1921)),
-    sent_for("6", person("Ch.", "Schwarz", born: 1890)),
-    sent_for("7", person("Mosze", "Schwarz")),
-  ]
-  expect sent.flat_map(lines => matches_in(lines.lines()))
-    == ["w/3", "n/4", "w/4", "n/6", "w/6", "w/7"]
-  expect search("ann", "n") == searched(7, 0, 4)
-  expect error_code(acknowledge("ann", "n", 3)) == "not_found"
-  [sent[1].lines()[0], sent[3].lines()[0]]
-}
-
-fn a_search_passes_over_the_same(sent_to_ann: [Text]) {
-  sign_in("bo")
-  expect register("bo", "n", chaja_of_lwow, narrow: "true") == ok
-  lines = send("bo", watch_request)
-  expect matches_after(ok, lines) == ["n/1", "n/2", "n/4", "n/6"]
-  expect lines == ok + "\n" + sent_to_ann.join("\n")
-}
-
-fn the_other_setting_is_refused() {
-  expect error_code(register("ann", "n", chaja_of_lwow)) == "id_taken"
-  expect register("ann", "w", chaja_of_lwow, narrow: "false") == ok
-  expect error_code(register("ann", "x", chaja_of_lwow, narrow: `"yes"`)) == "invalid"
-  expect receive("ann") == ""
-}
-
-fn it_stays_narrow_until_it_is_withdrawn() {
-  kill()
-  start([])
-  for connection in ["ann 1", "ida 1"] { sign_in(connection) }
-  expect narrowness("ann 1") == [("n", true), ("w", false)]
-  expect publish("ida 1", "8", person("Lejb", "Schwarz", born: 1920)) == published(8)
-  expect search("ann 1", "n") == searched(8, 0, 4)
-  expect search("ann 1", "w") == searched(8, 0, 7)
-  expect withdraw("ann 1", "n") == ok
-  expect register("ann 1", "n", chaja_of_lwow) == ok
-  expect search("ann 1", "n") == searched(8, 0, 7)
-}
-
-test "a narrow inquiry passes over other given names, in new entries and in searches" {
+// Ann has asked about Chaja narrowly as "n" and widely as "w", and has watched seven entries being
+// published. The scene gets the lines that she was sent.
+fn with_narrow_and_wide(scene: fn([Str])) {
   with_watcher(() => {
-    first = another_given_name_needs_the_place_and_the_year()
-    second = what_is_passed_over_never_waits()
-    a_search_passes_over_the_same(first + second)
-    the_other_setting_is_refused()
-    it_stays_narrow_until_it_is_withdrawn()
+    expect register("ann", "n", chaja_of_lwow, narrow: "true") == ok
+    expect register("ann", "w", chaja_of_lwow) == ok
+    sent = sent_for_each([
+      person("Haya", "Schwarz", "Wien", 1890),
+      person("Mosze", "Schwarz", "Lemberg", 1922),
+      person("Mosze", "Schwarz", born: 1921),
+      person(surname: "Schwarz", place: "Wien", born: 1921),
+      person("Mosze", "Schwarz", "Wien", 1921),
+      person("Ch.", "Schwarz", born: 1890),
+      person("Mosze", "Schwarz"),
+    ])
+    scene(sent.lines())
+  })
+}
+
+test "a narrow inquiry gets another given name only with the place and the year" {
+  with_narrow_and_wide(lines => {
+    expect matches_in(lines)
+      == ["n/1", "w/1", "n/2", "w/2", "w/3", "n/4", "w/4", "n/6", "w/6", "w/7"]
+    expect reports(lines[2], "surname place birth_year", "given_name", "")
+    expect lines[2].replace(`"inquiry":"n"`, `"inquiry":"w"`) == lines[3]
+  })
+}
+
+test "what's passed over never waits" {
+  with_narrow_and_wide(_ => {
+    expect search("ann", "n") == searched(7, 0, 4)
+    expect error_code(acknowledge("ann", "n", 3)) == "not_found"
+  })
+}
+
+test "a search passes over the same entries as publishing does" {
+  with_narrow_and_wide(sent_to_ann => {
+    sign_in("bo")
+    expect register("bo", "n", chaja_of_lwow, narrow: "true") == ok
+    lines = send("bo", watch_request)
+    expect matches_after(ok, lines) == ["n/1", "n/2", "n/4", "n/6"]
+    expect lines.lines()[1..] == sent_to_ann.filter(line => line.contains(`"inquiry":"n"`))
+  })
+}
+
+test "an inquiry that's sent again with the other setting is refused, and finds no more" {
+  with_narrow_and_wide(_ => {
+    expect error_code(register("ann", "n", chaja_of_lwow)) == "id_taken"
+    expect register("ann", "w", chaja_of_lwow, narrow: "false") == ok
+    expect error_code(register("ann", "x", chaja_of_lwow, narrow: `"yes"`)) == "invalid"
+    expect receive("ann") == ""
+  })
+}
+
+test "an inquiry stays narrow through a crash, until it's withdrawn" {
+  with_narrow_and_wide(_ => {
+    kill()
+    start([])
+    for connection in ["ann 1", "ida 1"] { sign_in(connection) }
+    expect narrowness("ann 1") == [("n", true), ("w", false)]
+    expect publish("ida 1", "8", person("Lejb", "Schwarz", born: 1920)) == published(8)
+    expect search("ann 1", "n") == searched(8, 0, 4)
+    expect search("ann 1", "w") == searched(8, 0, 7)
+    expect withdraw("ann 1", "n") == ok
+    expect register("ann 1", "n", chaja_of_lwow) == ok
+    expect search("ann 1", "n") == searched(8, 0, 7)
   })
 }
 
@@ -888,62 +890,64 @@ test "of a narrow and a wide inquiry that are sent at once with one id, one gets
 
 // ## Initials by their sound, and towns among other words
 
-// Returns the lines of c/1, c/2 and c/3.
-fn an_initial_agrees_by_its_sound() -> List<Text> {
-  expect register("ann", "c", chaja_of_lwow) == ok
-  names: List<Name> = ["Х.", "H.", "Ch.", "R.", "Ha", "Ь."]
-  lines = names.flat_map(
-    name => sent_for(name, person(name, "Schwarz", "Wien", 1921)).lines().map(line => Text(line))
-  )
-  expect matches_in(lines) == ["c/1", "c/2", "c/3"]
-  by_sound = "has a word that begins with the same sound as one in"
-  for at, phrase in [by_sound, by_sound, "begins the same way as"] {
-    expect lines[at].contains(
-      "\"The entry's given name “{names[at]}” {phrase} the inquiry's given name “Chaja”.\""
-    )
-  }
+// The place conflicts with Chaja of Lwów's, so the given name decides whether each is a match.
+const entries_with_initials =
+  ["Х.", "H.", "Ch.", "R.", "Ha", "Ь."].map(name => person(name, "Schwarz", "Wien", 1921))
 
-  expect register("ann", "a", person("Б.", "Adler")) == ok
-  with_particle = sent_for("7", person("Mosze ben Abram", "Adler"))
-  expect reports(with_particle, "surname", "given_name", "place birth_year")
-  with_name = sent_for("8", person("Mosze Ber", "Adler"))
-  expect reports(with_name, "surname given_name", "", "place birth_year")
-  lines
-}
-
-// Returns the lines of c/9 and c/10.
-fn a_town_is_found_among_other_words() -> List<Text> {
-  places: List<Name> = ["Lemberg [Lwów]", "Poland, Lwów", "Ghetto Litzmannstadt", "Poland"]
-  lines = places.flat_map(place => {
-    sent_for(place, person("Helena", "Szwarc", place, 1921)).lines().map(line => Text(line))
-  })
-
-  expect matches_in(lines) == ["c/9", "c/10"]
-  expect lines[0].contains(
-    "\"The entry's place “Lemberg [Lwów]” can be the same town as the inquiry's place “Lwów”.\""
-  )
-
-  expect register("ann", "k", person(surname: "Katz", place: "Brest")) == ok
-  line = sent_for("13", person(surname: "Katz", place: "Brześć Kujawski, Poland"))
-  expect reports(line, "surname", "place", "given_name birth_year")
-  lines
-}
-
-fn a_narrow_search_finds_the_same(sent_to_ann: [Text]) {
-  undated = sent_for("14", person("Mosze", "Schwarz", "Lemberg"))
-  sign_in("bo")
-  expect register("bo", "n", chaja_of_lwow, narrow: "true") == ok
-  lines = send("bo", watch_request)
-  expect matches_after(ok, lines) == ["n/1", "n/2", "n/3", "n/9", "n/10", "n/14"]
-  expect lines.replace(`"inquiry":"n"`, `"inquiry":"c"`)
-    == "{ok}\n{sent_to_ann.join("\n")}\n{undated}"
-}
-
-test "an initial is found in another script or spelling, and a town among other words" {
+test "an initial is found in another script or spelling" {
   with_watcher(() => {
-    by_initial = an_initial_agrees_by_its_sound()
-    by_town = a_town_is_found_among_other_words()
-    a_narrow_search_finds_the_same(by_initial + by_town)
+    expect register("ann", "c", chaja_of_lwow) == ok
+    sent = sent_for_each(entries_with_initials)
+    expect matches_in(sent.lines()) == ["c/1", "c/2", "c/3"]
+    by_sound = "has a word that begins with the same sound as one in"
+    for at, (name, phrase) in [
+      ("Х.", by_sound),
+      ("H.", by_sound),
+      ("Ch.", "begins the same way as"),
+    ] {
+      expect sent.lines()[at]
+        .contains("\"The entry's given name “{name}” {phrase} the inquiry's given name “Chaja”.\"")
+    }
+  })
+}
+
+// The given name conflicts with Chaja of Lwów's, so the place decides whether each is a match.
+const entries_with_wordy_places = [
+  "Lemberg [Lwów]",
+  "Poland, Lwów",
+  "Ghetto Litzmannstadt",
+  "Poland",
+].map(place => person("Helena", "Szwarc", place, 1921))
+
+test "a town is found among other words" {
+  with_watcher(() => {
+    expect register("ann", "c", chaja_of_lwow) == ok
+    sent = sent_for_each(entries_with_wordy_places)
+    expect matches_in(sent.lines()) == ["c/1", "c/2"]
+    expect sent.lines()[0].contains(
+      "\"The entry's place “Lemberg [Lwów]” can be the same town as the inquiry's place “Lwów”.\""
+    )
+  })
+}
+
+test "a place that the table has isn't taken for a town that one of its words names" {
+  with_watcher(() => {
+    expect register("ann", "k", person(surname: "Katz", place: "Brest")) == ok
+    line = sent_for("1", person(surname: "Katz", place: "Brześć Kujawski, Poland"))
+    expect reports(line, "surname", "place", "given_name birth_year")
+  })
+}
+
+test "a narrow search finds the same initials and towns as publishing does" {
+  with_watcher(() => {
+    expect register("ann", "c", chaja_of_lwow) == ok
+    undated = person("Mosze", "Schwarz", "Lemberg")
+    sent_to_ann = sent_for_each(entries_with_initials + entries_with_wordy_places + [undated])
+    sign_in("bo")
+    expect register("bo", "n", chaja_of_lwow, narrow: "true") == ok
+    lines = send("bo", watch_request)
+    expect matches_after(ok, lines) == ["n/1", "n/2", "n/3", "n/7", "n/8", "n/11"]
+    expect lines.replace(`"inquiry":"n"`, `"inquiry":"c"`) == "{ok}\n{sent_to_ann}"
   })
 }
 

@@ -68,6 +68,12 @@ pub fn sent_for(id: Str, person: Str) -> Text {
   receive("ann")
 }
 
+// The same for each of these people in turn, under ids from "1" on.
+pub fn sent_for_each(people: [Text]) -> Text {
+  sent = List.filled_by(people.size, at => sent_for("{at + 1}", people[at]))
+  sent.filter(lines => not lines.is_empty()).join("\n")
+}
+
 // ## On a connection of its own
 
 // Sends this and then the end of its input, as `nc -N` does with a file. Returns every line that
