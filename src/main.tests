@@ -8,12 +8,12 @@ import server/listener
 import server/scenarios {
   checkpoint, kill, power_loss, send_sigterm, set_disk_fault, start, wait, write_bytes, write_file,
 }
-import ./records { Year }
 import ./samples
 import ./scenes/helpers/client {
   acknowledge, inquiry_ids, narrowness, new_matches, publish, publish_many, receive, register,
-  search, send, send_and_finish, send_file, sent_for, sent_for_each, sign_in, watch, withdraw,
+  search, send, send_and_finish, send_file, sent_for, sign_in, watch, withdraw,
 }
+import ./scenes/helpers/openings { with_inquiry, with_long_search, with_watcher }
 import ./scenes/helpers/people { chaja, chaja_of_lwow, lejb, person }
 import ./scenes/helpers/replies {
   error_code, matches_after, matches_in, ok, published, reports, searched,
@@ -26,9 +26,9 @@ import ./scenes/helpers/requests {
 with scenarios
 
 // Ann and Bo are caseworkers, and Ida and Jan are archivists.
-fn with_broker(scene: fn()) { with_broker_on([], scene) }
+pub fn with_broker(scene: fn()) { with_broker_on([], scene) }
 
-fn with_broker_on(data: [(Str, [u8])], scene: fn()) {
+pub fn with_broker_on(data: [(Str, [u8])], scene: fn()) {
   settings: List<Str> = [
     "CASEWORKERS=ann:ann-0123456789abcdef,bo:bo-0123456789abcdef",
     "ARCHIVISTS=ida:ida-0123456789abcdef,jan:jan-0123456789abcdef",
@@ -198,25 +198,6 @@ test "of two different inquiries that are sent at once with one id, only one is 
   })
 }
 
-test "being narrow is part of an inquiry, and is kept through a power failure" {
-  with_broker(() => {
-    sign_in("ann")
-    expect register("ann", "n", chaja, narrow: "true") == ok
-    expect register("ann", "w", chaja) == ok
-    power_loss()
-    start([])
-    sign_in("ann again")
-    expect register("ann again", "n", chaja, narrow: "true") == ok
-    expect error_code(register("ann again", "n", chaja, narrow: "false")) == "id_taken"
-    expect error_code(register("ann again", "w", chaja, narrow: "true")) == "id_taken"
-    for value in ["1", "null", `"true"`] {
-      expect error_code(register("ann again", "x", chaja, narrow: value)) == "invalid"
-    }
-
-    expect narrowness("ann again") == [("n", true), ("w", false)]
-  })
-}
-
 test "an inquiry is refused for the codes of its given names" {
   with_broker(() => {
     sign_in("ann")
@@ -227,15 +208,6 @@ test "an inquiry is refused for the codes of its given names" {
 }
 
 // ## Matches
-
-// Ann asks about Chaja as case-1, and Ida is ready to publish.
-fn with_inquiry(scene: fn()) {
-  with_broker(() => {
-    for user in ["ann", "ida"] { sign_in(user) }
-    expect register("ann", "case-1", chaja) == ok
-    scene()
-  })
-}
 
 test "a match is sent as a possibility, with its agreements and conflicts" {
   with_broker(() => {
@@ -341,16 +313,6 @@ test "new rules apply to old inquiries, and a match that was waiting is still se
   })
 }
 
-// ﷺ is three bytes that stand for fifteen letters, and a key in the store's index has a limit.
-test "a surname that grows the most when it's normalized still matches" {
-  with_inquiry(() => {
-    who = person(surname: "ﷺ".repeat(66))
-    expect register("ann", "case-2", who) == ok
-    expect publish("ida", "line-1", who) == published(1)
-    expect watch("ann 1") == ["case-2/1"]
-  })
-}
-
 test "every inquiry still matches after a restart, however many there are" {
   with_inquiry(() => {
     sign_in("bo")
@@ -391,95 +353,6 @@ test "whatever fails, a confirmed entry has its match, and a retry doesn't doubl
     sign_in("ida again")
     expect publish("ida again", "line-1", chaja) == published(1)
     expect waiting + new_matches("ann again") == ["case-1/1"]
-  })
-}
-
-// ## Shortened names and other spellings
-
-// Ann is watching, and Ida is ready to publish.
-fn with_watcher(scene: fn()) {
-  with_broker(() => {
-    sign_in("ida")
-    expect watch("ann").is_empty()
-    scene()
-  })
-}
-
-// The places conflict, so the given name decides whether it's a match.
-test "a double name is found by the initials of either of its words" {
-  with_watcher(() => {
-    expect register("ann", "a", person("Chaja Sura", "Szwarc", "Lwów")) == ok
-    for at, name in ["Ch. S.", "Ch.S.", "S."] {
-      line = sent_for(name, person(name, "Schwartz", "Wien"))
-      expect matches_in(line.lines()) == ["a/{at + 1}"]
-      expect reports(line, "surname given_name", "place", "birth_year")
-      expect line.contains(
-        "\"The entry's given name “{name}” has a word that begins the same way as one in the "
-          + "inquiry's given name “Chaja Sura”.\""
-      )
-    }
-
-    for name in ["R. L.", "Su"] {
-      expect sent_for(name, person(name, "Schwartz", "Wien")) == ""
-    }
-
-    expect sent_for("Хая", person("Хая", "Schwartz", "Wien"))
-      .contains("The entry's given name “Хая” sounds like the inquiry's given name “Chaja Sura”.")
-  })
-}
-
-test "a shortened word is explained differently from a whole name that's shortened" {
-  with_watcher(() => {
-    expect register("ann", "b", person("Chaim", "Fuks")) == ok
-    for (name, phrase) in [
-      ("Ch. Mosze", "has a word that begins the same way as one in"),
-      ("Ch.", "begins the same way as"),
-    ] {
-      line = sent_for(name, person(name, "Fuchs"))
-      expect reports(line, "surname given_name", "", "place birth_year")
-      expect line.contains(
-        "The entry's given name “{name}” {phrase} the inquiry's given name “Chaim”."
-      )
-    }
-  })
-}
-
-test "an initial doesn't stand for a particle" {
-  with_watcher(() => {
-    expect register("ann", "c", person(each("B.", "Б."), "Adler")) == ok
-    with_particle = sent_for("line-1", person("Mosze ben Abram", "Adler"))
-    expect reports(with_particle, "surname", "given_name", "place birth_year")
-    with_name = sent_for("line-2", person("Mosze Ber", "Adler"))
-    expect reports(with_name, "surname given_name", "", "place birth_year")
-  })
-}
-
-test "an initial doesn't stand for a letter inside a name" {
-  with_watcher(() => {
-    expect register("ann", "h", person("Chaja", "Katz")) == ok
-    line = sent_for("line-1", person("A.", "Katz"))
-    expect reports(line, "surname", "given_name", "place birth_year")
-  })
-}
-
-test "a surname is found in another script or spelling" {
-  with_watcher(() => {
-    for (id, name) in [("d", "Goldstein"), ("e", "Иоффе"), ("f", "Kohn")] {
-      expect register("ann", id, person(surname: name)) == ok
-    }
-
-    for (name, sent) in [("Гольдштейн", "d/1"), ("Jofe", "e/2"), ("Cohen", "f/3")] {
-      expect matches_in(sent_for(name, person(surname: name)).lines()) == [sent]
-    }
-
-    expect sent_for("Goldberg", person(surname: "Goldberg")) == ""
-  })
-}
-
-test "a word of a surname is found across a curly apostrophe" {
-  with_watcher(() => {
-    expect register("ann", "i", person(surname: "Jakob")) == ok
-    expect matches_in(sent_for("line-1", person(surname: "Ben Ya’akov")).lines()) == ["i/1"]
   })
 }
 
@@ -728,16 +601,6 @@ test "whatever fails in a withdrawal, an acknowledgment lasts just as long as it
   })
 }
 
-// There are enough entries for a search to take three changes, and the disk makes each take 20 ms.
-fn with_long_search(scene: fn()) {
-  with_broker(() => {
-    publish_many(1, 2_100, person(surname: "Fuchs"))
-    for connection in ["ann 0", "ann 1"] { sign_in(connection) }
-    set_disk_fault(:slow(20ms))
-    scene()
-  })
-}
-
 test "two searches at once give every watcher each match once and in order" {
   set_time_limit(120s)
   with_long_search(() => {
@@ -782,172 +645,6 @@ test "a search that's cut short leaves its first matches, and sending it again a
     expect 0 < waiting.size < 2_100 and send("ann 2", list_request).contains(`"searched":false`)
     rest = matches_after(searched(2_100, 2_100 - waiting.size, 2_100), search("ann 2", "a"))
     expect waiting + rest == List.filled_by(2_100, i => "a/{i + 1}")
-  })
-}
-
-// ## Narrow inquiries
-
-// Ann has asked about Chaja narrowly as "n" and widely as "w", and has watched seven entries being
-// published. The scene gets the lines that she was sent.
-fn with_narrow_and_wide(scene: fn([Str])) {
-  with_watcher(() => {
-    expect register("ann", "n", chaja_of_lwow, narrow: "true") == ok
-    expect register("ann", "w", chaja_of_lwow) == ok
-    sent = sent_for_each([
-      person("Haya", "Schwarz", "Wien", 1890),
-      person("Mosze", "Schwarz", "Lemberg", 1922),
-      person("Mosze", "Schwarz", born: 1921),
-      person(surname: "Schwarz", place: "Wien", born: 1921),
-      person("Mosze", "Schwarz", "Wien", 1921),
-      person("Ch.", "Schwarz", born: 1890),
-      person("Mosze", "Schwarz"),
-    ])
-    scene(sent.lines())
-  })
-}
-
-test "a narrow inquiry gets another given name only with the place and the year" {
-  with_narrow_and_wide(lines => {
-    expect matches_in(lines)
-      == ["n/1", "w/1", "n/2", "w/2", "w/3", "n/4", "w/4", "n/6", "w/6", "w/7"]
-    expect reports(lines[2], "surname place birth_year", "given_name", "")
-    expect lines[2].replace(`"inquiry":"n"`, `"inquiry":"w"`) == lines[3]
-  })
-}
-
-test "what's passed over never waits" {
-  with_narrow_and_wide(_ => {
-    expect search("ann", "n") == searched(7, 0, 4)
-    expect error_code(acknowledge("ann", "n", 3)) == "not_found"
-  })
-}
-
-test "a search passes over the same entries as publishing does" {
-  with_narrow_and_wide(sent_to_ann => {
-    sign_in("bo")
-    expect register("bo", "n", chaja_of_lwow, narrow: "true") == ok
-    lines = send("bo", watch_request)
-    expect matches_after(ok, lines) == ["n/1", "n/2", "n/4", "n/6"]
-    expect lines.lines()[1..] == sent_to_ann.filter(line => line.contains(`"inquiry":"n"`))
-  })
-}
-
-test "an inquiry that's sent again with the other setting is refused, and finds no more" {
-  with_narrow_and_wide(_ => {
-    expect error_code(register("ann", "n", chaja_of_lwow)) == "id_taken"
-    expect register("ann", "w", chaja_of_lwow, narrow: "false") == ok
-    expect error_code(register("ann", "x", chaja_of_lwow, narrow: `"yes"`)) == "invalid"
-    expect receive("ann") == ""
-  })
-}
-
-test "an inquiry stays narrow through a crash, until it's withdrawn" {
-  with_narrow_and_wide(_ => {
-    kill()
-    start([])
-    for connection in ["ann 1", "ida 1"] { sign_in(connection) }
-    expect narrowness("ann 1") == [("n", true), ("w", false)]
-    expect publish("ida 1", "8", person("Lejb", "Schwarz", born: 1920)) == published(8)
-    expect search("ann 1", "n") == searched(8, 0, 4)
-    expect search("ann 1", "w") == searched(8, 0, 7)
-    expect withdraw("ann 1", "n") == ok
-    expect register("ann 1", "n", chaja_of_lwow) == ok
-    expect search("ann 1", "n") == searched(8, 0, 7)
-  })
-}
-
-test "a narrow inquiry gets another given name from its place if either side has no date" {
-  years: List<(Year?, Year?)> = [(1921, none), (none, 1921), (none, none)]
-  (asked, found) = each(years)
-  with_watcher(() => {
-    expect sent_for("1", person("Mosze", "Schwarz", "Lemberg", found)) == ""
-    earlier = register("ann", "n", person("Chaja", "Schwarz", "Lwów", asked), narrow: "true")
-    expect matches_after(ok, earlier) == ["n/1"]
-    later = sent_for("2", person("Mosze", "Schwarz", "Lemberg", found))
-    expect matches_in(later.lines()) == ["n/2"]
-    expect reports(later, "surname place", "given_name", "birth_year")
-  })
-}
-
-test "of a narrow and a wide inquiry that are sent at once with one id, one gets its matches" {
-  with_broker(() => {
-    for connection in ["ann 0", "ann 1", "ida"] { sign_in(connection) }
-    (narrow, wide, _) = simulate(
-      only: [],
-      () => tasks.all(
-        () => register("ann 0", "a", chaja, narrow: "true"),
-        () => register("ann 1", "a", chaja),
-        () => publish("ida", "1", person("Mosze", "Schwarz")),
-      ),
-    )
-    is_narrow = narrow == ok
-    (taken, refused) = if is_narrow { (narrow, wide) } else { (wide, narrow) }
-    expect taken == ok and error_code(refused) == "id_taken"
-    expect narrowness("ann 0") == [("a", is_narrow)]
-    expect watch("ann 2") == if is_narrow { [] } else { ["a/1"] }
-  })
-}
-
-// ## Initials by their sound, and towns among other words
-
-// The place conflicts with Chaja of Lwów's, so the given name decides whether each is a match.
-const entries_with_initials =
-  ["Х.", "H.", "Ch.", "R.", "Ha", "Ь."].map(name => person(name, "Schwarz", "Wien", 1921))
-
-test "an initial is found in another script or spelling" {
-  with_watcher(() => {
-    expect register("ann", "c", chaja_of_lwow) == ok
-    sent = sent_for_each(entries_with_initials)
-    expect matches_in(sent.lines()) == ["c/1", "c/2", "c/3"]
-    by_sound = "has a word that begins with the same sound as one in"
-    for at, (name, phrase) in [
-      ("Х.", by_sound),
-      ("H.", by_sound),
-      ("Ch.", "begins the same way as"),
-    ] {
-      expect sent.lines()[at]
-        .contains("\"The entry's given name “{name}” {phrase} the inquiry's given name “Chaja”.\"")
-    }
-  })
-}
-
-// The given name conflicts with Chaja of Lwów's, so the place decides whether each is a match.
-const entries_with_wordy_places = [
-  "Lemberg [Lwów]",
-  "Poland, Lwów",
-  "Ghetto Litzmannstadt",
-  "Poland",
-].map(place => person("Helena", "Szwarc", place, 1921))
-
-test "a town is found among other words" {
-  with_watcher(() => {
-    expect register("ann", "c", chaja_of_lwow) == ok
-    sent = sent_for_each(entries_with_wordy_places)
-    expect matches_in(sent.lines()) == ["c/1", "c/2"]
-    expect sent.lines()[0].contains(
-      "\"The entry's place “Lemberg [Lwów]” can be the same town as the inquiry's place “Lwów”.\""
-    )
-  })
-}
-
-test "a place that the table has isn't taken for a town that one of its words names" {
-  with_watcher(() => {
-    expect register("ann", "k", person(surname: "Katz", place: "Brest")) == ok
-    line = sent_for("1", person(surname: "Katz", place: "Brześć Kujawski, Poland"))
-    expect reports(line, "surname", "place", "given_name birth_year")
-  })
-}
-
-test "a narrow search finds the same initials and towns as publishing does" {
-  with_watcher(() => {
-    expect register("ann", "c", chaja_of_lwow) == ok
-    undated = person("Mosze", "Schwarz", "Lemberg")
-    sent_to_ann = sent_for_each(entries_with_initials + entries_with_wordy_places + [undated])
-    sign_in("bo")
-    expect register("bo", "n", chaja_of_lwow, narrow: "true") == ok
-    lines = send("bo", watch_request)
-    expect matches_after(ok, lines) == ["n/1", "n/2", "n/3", "n/7", "n/8", "n/11"]
-    expect lines.replace(`"inquiry":"n"`, `"inquiry":"c"`) == "{ok}\n{sent_to_ann}"
   })
 }
 
