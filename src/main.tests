@@ -6,21 +6,20 @@ import runtime
 import tasks
 import server/listener
 import server/scenarios {
-  checkpoint, kill, power_loss, send_sigterm, set_disk_fault, start, wait, write_bytes, write_file,
+  checkpoint, power_loss, send_sigterm, set_disk_fault, start, wait, write_bytes, write_file,
 }
 import ./samples
 import ./scenes/helpers/client {
   acknowledge, inquiry_ids, narrowness, new_matches, publish, publish_many, receive, register,
   search, send, send_and_finish, send_file, sent_for, sign_in, watch, withdraw,
 }
-import ./scenes/helpers/openings { with_inquiry, with_long_search, with_watcher }
+import ./scenes/helpers/generated { Ask, Case }
+import ./scenes/helpers/openings { with_inquiry, with_long_search }
 import ./scenes/helpers/people { chaja, chaja_of_lwow, lejb, person }
-import ./scenes/helpers/replies {
-  error_code, matches_after, matches_in, ok, published, reports, searched,
-}
+import ./scenes/helpers/replies { error_code, matches_after, matches_in, ok, published, searched }
 import ./scenes/helpers/requests {
-  acknowledge_request, list_request, publish_request, register_request, search_request,
-  sign_in_request, watch_request, withdraw_request,
+  acknowledge_request, list_request, publish_request, search_request, sign_in_request,
+  watch_request,
 }
 
 with scenarios
@@ -291,14 +290,6 @@ test "matches wait in order for a caseworker who is away, and each is sent once"
   })
 }
 
-test "an inquiry is matched with entries that came before it" {
-  with_inquiry(() => {
-    expect publish("ida", "line-1", lejb) == published(1)
-    expect register("ann", "case-2", lejb) == ok
-    expect watch("ann later") == ["case-2/1"]
-  })
-}
-
 test "new rules apply to old inquiries, and a match that was waiting is still sent" {
   with_inquiry(() => {
     expect publish("ida", "line-1", person(surname: "Schwartz")) == published(1)
@@ -410,241 +401,6 @@ test "whatever fails, an inquiry is withdrawn with its match or keeps it and goe
     } else {
       expect reply != ok and watch("ann 1") == ["case-1/1", "case-1/2"]
     }
-  })
-}
-
-// ## Searching
-
-// The inquiry, the entry and the report of README.md's example.
-const readme_chaja = person("Chaja", "Szwarc", "Lwów", 1921, give_or_take: 2)
-const readme_haya = person("Haya", "KATZ", "Wien", former_surname: "Schwartz")
-
-const readme_report = `"report":{"agreements":[`
-  + `{"about":"surname","explanation":"The entry's former surname “Schwartz” sounds like the inquiry's surname “Szwarc”."},`
-  + `{"about":"given_name","explanation":"The entry's given name “Haya” sounds like the inquiry's given name “Chaja”."}`
-  + `],"conflicts":[`
-  + `{"about":"place","explanation":"The entry has “Wien”, but the inquiry has “Lwów”."}`
-  + `],"not_compared":["birth_year"]}}`
-
-// Ann is watching, and has no inquiry yet. Entries 1 and 3 could be README.md's Chaja.
-fn with_four_entries(scene: fn()) {
-  with_watcher(() => {
-    for at, who in [
-      readme_haya,
-      person("Mosze", "Szwarc", "Wien", 1890),
-      person("Хая", "Шварц"),
-      person("Chaja", "Adler"),
-    ] {
-      expect publish("ida", "{at + 1}", who) == published(at + 1)
-    }
-
-    scene()
-  })
-}
-
-// She has also asked about Chaja as "a" and Adler as "b", with entry 5 published in between.
-fn with_two_inquiries(scene: fn()) {
-  with_four_entries(() => {
-    expect matches_after(ok, register("ann", "a", readme_chaja)) == ["a/1", "a/3"]
-    expect matches_in(sent_for("5", person("Ch.", "Schwarz")).lines()) == ["a/5"]
-    expect matches_after(ok, register("ann", "b", person(surname: "Adler"))) == ["b/4"]
-    scene()
-  })
-}
-
-test "registering finds earlier entries" {
-  with_four_entries(() => {
-    lines = register("ann", "a", readme_chaja)
-    expect matches_after(ok, lines) == ["a/1", "a/3"] and lines.lines()[1].ends_with(readme_report)
-    expect send("ann", list_request).contains(`"searched":true`)
-  })
-}
-
-test "matches come in the order in which they began to wait" {
-  with_two_inquiries(() => { expect watch("ann 1") == ["a/1", "a/3", "a/5", "b/4"] })
-}
-
-test "no search brings an acknowledged match back, even after a crash" {
-  with_two_inquiries(() => {
-    _ = watch("ann 1")
-    expect acknowledge("ann", "a", 1) == ok
-    expect register("ann", "a", readme_chaja) == ok
-    expect search("ann", "a") == searched(5, 0, 2)
-    expect error_code(acknowledge("ann", "a", 1)) == "not_found"
-    expect receive("ann 1") == ""
-
-    kill()
-    start([])
-    sign_in("ann 2")
-    expect search("ann 2", "a") == searched(5, 0, 2)
-    expect matches_after(ok, send("ann 2", watch_request)) == ["a/3", "a/5", "b/4"]
-  })
-}
-
-test "searches and acknowledgments are each caseworker's own" {
-  with_two_inquiries(() => {
-    expect acknowledge("ann", "a", 1) == ok
-    sign_in("bo")
-    expect error_code(search("bo", "a")) == "not_found" and search("bo", "a") == search("bo", "z")
-    expect error_code(search("ida", "a")) == "not_allowed"
-    expect register("bo", "a", readme_chaja) == ok
-    expect matches_after(ok, send("bo", watch_request)) == ["a/1", "a/3", "a/5"]
-    expect receive("ann") == ""
-  })
-}
-
-test "an id that's withdrawn and registered again starts afresh, between restarts" {
-  with_two_inquiries(() => {
-    expect acknowledge("ann", "a", 1) == ok
-    kill()
-    start([])
-    expect watch("ann 1") == ["a/3", "a/5", "b/4"]
-
-    expect withdraw("ann 1", "a") == ok
-    expect matches_after(ok, register("ann 1", "a", person(surname: "Szwarc")))
-      == ["a/1", "a/2", "a/3", "a/5"]
-    expect search("ann 1", "a") == searched(5, 0, 4)
-    expect watch("ann 2") == ["b/4", "a/1", "a/2", "a/3", "a/5"]
-
-    send_sigterm()
-    start([])
-    expect watch("ann 3") == ["b/4", "a/1", "a/2", "a/3", "a/5"]
-  })
-}
-
-test "new rules reach an earlier entry only by a search" {
-  with_two_inquiries(() => {
-    expect publish("ida", "6", person("Mosze", "Levin", "Gutenau")) == published(6)
-    expect register("ann", "c", person("Sara", "Lewin", "Dobrowa")) == ok
-    send_sigterm()
-    towns = json.decode<List<List<Text>>>(samples.towns_file) + [["Dobrowa", "Gutenau"]]
-    write_file("towns.json", json.encode(towns))
-    start([])
-    expect watch("ann 1") == ["a/1", "a/3", "a/5", "b/4"]
-    lines = search("ann 1", "c")
-    expect matches_after(searched(6, 1, 1), lines) == ["c/6"]
-    expect reports(lines.lines()[1], "surname place", "given_name", "birth_year")
-  })
-}
-
-test "entries that are published during a search are matched once" {
-  set_time_limit(120s)
-  with_two_inquiries(() => {
-    publish_many(6, 3_000, person(surname: "Fuchs"))
-    (_, reply) = tasks.all(
-      () => publish_many(3_006, 200, person(surname: "Fuchs")),
-      () => register("ann", "d", person(surname: "Fuks")),
-    )
-    expect (matches_after(ok, reply) + new_matches("ann")).sorted()
-      == List.filled_by(3_200, i => "d/{i + 6}").sorted()
-    expect search("ann", "d") == searched(3_205, 0, 3_200)
-  })
-}
-
-test "the same lines are sent, whether the inquiry or the entries came first" (
-  asked: Someone,
-  is_narrow: Bool,
-  entries: FewPeople,
-) {
-  set_time_limit(120s)
-  var sent = List<Text>()
-  for earlier in 0..=entries.size {
-    with_broker(() => {
-      for user in ["ann", "ida"] { sign_in(user) }
-      for at in 0..=entries.size {
-        if at == earlier {
-          expect register("ann", "a", asked.json, narrow: "{is_narrow}") == ok
-        }
-
-        if at < entries.size {
-          expect publish("ida", "{at}", entries[at].json) == published(at + 1)
-        }
-      }
-
-      sent.push(send("ann", watch_request))
-    })
-  }
-
-  expect sent.all(lines => lines == sent[0])
-}
-
-test "whatever fails, a confirmed inquiry has its matches, and a retry completes it" {
-  with_broker(() => {
-    for user in ["ann", "ida"] { sign_in(user) }
-    for number in 1..=2 {
-      expect publish("ida", "{number}", chaja) == published(number)
-    }
-
-    reply = simulate(() => register("ann", "a", chaja))
-    waiting = watch("ann again")
-    listing = send("ann again", list_request)
-    if listing.contains(`"searched":true`) {
-      expect waiting == ["a/1", "a/2"]
-    } else {
-      expect waiting.is_empty() and reply != ok
-    }
-
-    if error_code(reply) == "try_later" { expect inquiry_ids("ann again").is_empty() }
-    expect waiting + matches_after(ok, register("ann again", "a", chaja)) == ["a/1", "a/2"]
-  })
-}
-
-test "whatever fails in a withdrawal, an acknowledgment lasts just as long as its inquiry" {
-  with_inquiry(() => {
-    expect publish("ida", "line-1", chaja) == published(1)
-    expect acknowledge("ann", "case-1", 1) == ok
-    _ = simulate(() => withdraw("ann", "case-1"))
-    expect watch("ann again").is_empty()
-    is_gone = inquiry_ids("ann again").is_empty()
-    sent = matches_after(ok, register("ann again", "case-1", chaja))
-    expect sent.size == if is_gone { 1 } else { 0 }
-  })
-}
-
-test "two searches at once give every watcher each match once and in order" {
-  set_time_limit(120s)
-  with_long_search(() => {
-    for connection in ["ann 2", "ann 3"] { expect watch(connection).is_empty() }
-    expect tasks.map_index(2, i => register("ann {i}", "a", person(surname: "Fuks"))) == [ok, ok]
-    for connection in ["ann 2", "ann 3"] {
-      expect new_matches(connection) == List.filled_by(2_100, i => "a/{i + 1}")
-    }
-  })
-}
-
-test "an inquiry that's withdrawn during a search keeps nothing of it" {
-  set_time_limit(120s)
-  successor = each("Adler", "Fuks")
-  with_long_search(() => {
-    (reply, replies) = tasks.all(
-      () => register("ann 0", "a", person(surname: "Fuks")),
-      () => {
-        wait(10ms)
-        send(
-          "ann 1",
-          withdraw_request("a") + "\n" + register_request("a", person(surname: successor)),
-        )
-      },
-    )
-
-    expect error_code(reply) == "not_found"
-    expect (replies + "\n" + receive("ann 1")).trim_end() == "{ok}\n{ok}"
-    expect watch("ann 2")
-      == List.filled_by(if successor == "Fuks" { 2_100 } else { 0 }, i => "a/{i + 1}")
-  })
-}
-
-test "a search that's cut short leaves its first matches, and sending it again adds the rest" {
-  set_time_limit(120s)
-  with_long_search(() => {
-    _ = write_bytes("ann 0", register_request("a", person(surname: "Fuks")) + "\n", 50ms)
-    power_loss()
-    set_disk_fault(:ok)
-    start([])
-    waiting = watch("ann 2")
-    expect 0 < waiting.size < 2_100 and send("ann 2", list_request).contains(`"searched":false`)
-    rest = matches_after(searched(2_100, 2_100 - waiting.size, 2_100), search("ann 2", "a"))
-    expect waiting + rest == List.filled_by(2_100, i => "a/{i + 1}")
   })
 }
 
@@ -771,166 +527,6 @@ test "a start that needs more memory says that nothing is lost, and how to give 
   })
 }
 
-// ## Privacy
-
-// Returns all that Bo and Ida are sent, and all that's logged, as they probe for Ann's inquiry.
-fn seen_by_others(does_ann_ask: Bool) -> List<Text> {
-  var seen = List<Text>()
-  with_broker(() => {
-    since = checkpoint()
-    for user in ["ann", "bo", "ida"] { sign_in(user) }
-    if does_ann_ask { expect register("ann", "case-1", chaja) == ok }
-    seen = [
-      publish("ida", "line-1", chaja),
-      send("bo", watch_request),
-      send("bo", list_request),
-      acknowledge("bo", "case-1", 1),
-      withdraw("bo", "case-1"),
-      register("bo", "case-1", person(surname: "Schwartz")),
-      publish("ida", "line-2", chaja),
-      receive("bo"),
-      acknowledge("bo", "case-1", 2),
-      withdraw("bo", "case-1"),
-    ]
-    seen.append(since.log_lines())
-    if does_ann_ask { expect watch("ann 1") == ["case-1/1", "case-1/2"] }
-  })
-
-  seen
-}
-
-test "nobody else can tell that Ann has an inquiry, or can disturb it" {
-  expect seen_by_others(true) == seen_by_others(false)
-}
-
-// There are few of each, so that Ann and Bo often use the same id and ask about the same person.
-type Caseworker = ann | bo
-type Case = first | second
-type EarlyEntry = Int where 1 <= it <= 3
-
-table Someone | json: Str {
-  chaja       | chaja
-  haya        | person("Haya", "Katz", former_surname: "Schwartz")
-  lejb        | lejb
-  mosze       | person("Mosze", "Schwarz")
-}
-
-type FewPeople = List<Someone> where it.size <= 3
-
-type Ask =
-  | register(Case, Someone)
-  | register_narrow(Case, Someone)
-  | search(Case)
-  | list
-  | watch
-  | acknowledge(Case, EarlyEntry)
-  | withdraw(Case)
-
-type Step = ask(Caseworker, Ask) | publish(EarlyEntry, Someone) | restart
-type Steps = List<Step> where it.size <= 12
-
-fn Ask.line(self) -> Text {
-  match self {
-    :register(case, someone) => register_request(case.name, someone.json)
-    :register_narrow(case, someone) => register_request(case.name, someone.json, narrow: "true")
-    :search(case) => search_request(case.name)
-    :list => list_request
-    :watch => watch_request
-    :acknowledge(case, entry) => acknowledge_request(case.name, entry)
-    :withdraw(case) => withdraw_request(case.name)
-  }
-}
-
-fn ask(connection: Str, request: Ask) -> Text { send(connection, request.line()) }
-
-// Returns all that `viewer` and Ida are sent. Unless `has_company`, the other caseworker does
-// nothing.
-fn seen_by(viewer: Caseworker, steps: [Step], has_company: Bool) -> List<Text> {
-  var seen = List<Text>(), restarts = 0
-  with_broker(() => {
-    for user in ["ann", "bo", "ida"] { sign_in("{user} 0") }
-    for step in steps {
-      match step {
-        :ask(caseworker, request) => if caseworker == viewer or has_company {
-          reply = ask("{caseworker.name} {restarts}", request)
-          if caseworker == viewer { seen.push(reply) }
-        }
-        :publish(id, someone) => seen.push(publish("ida {restarts}", "{id}", someone.json))
-        :restart => {
-          power_loss()
-          start([])
-          restarts += 1
-          for user in ["ann", "bo", "ida"] { sign_in("{user} {restarts}") }
-        }
-      }
-
-      seen.push(receive("{viewer.name} {restarts}"))
-    }
-
-    // Whatever the steps were, the viewer ends by looking, and by trying for each kind of refusal.
-    var probes: List<Ask> = [:list, :watch]
-    for case in Case.all {
-      probes.append([
-        :register(case, :lejb),
-        :register(case, :chaja),
-        :register_narrow(case, :chaja),
-        :search(case),
-        :withdraw(case),
-        :withdraw(case),
-        :search(case),
-        :acknowledge(case, 1),
-      ])
-    }
-
-    for probe in probes { seen.push(ask("{viewer.name} {restarts}", probe)) }
-  })
-
-  seen
-}
-
-test "whatever one caseworker does, the others are sent the same bytes" (
-  viewer: Caseworker,
-  steps: Steps,
-) {
-  set_time_limit(120s)
-
-  // Few short runs would reach a match by themselves.
-  opening: List<Step> = [
-    :ask(:ann, :register(:first, :chaja)),
-    :ask(:bo, :register(:first, :haya)),
-    :publish(1, :chaja),
-  ]
-  expect seen_by(viewer, opening + steps, true) == seen_by(viewer, opening + steps, false)
-}
-
-test "another's full page of inquiries and batches of matches don't show either" {
-  (other, viewer) = each(("ann", "bo"), ("bo", "ann"))
-  seen = [true, false].map(has_company => {
-    var lines = List<Text>()
-    with_broker(() => {
-      for user in [other, viewer, "ida"] { sign_in(user) }
-      if has_company {
-        for i in 0..60 { expect register(other, "case-{i}", chaja) == ok }
-      }
-
-      lines = [
-        register(viewer, "case-1", chaja),
-        publish("ida", "line-1", chaja),
-        publish("ida", "line-2", chaja),
-        send(viewer, list_request),
-        send(viewer, watch_request),
-        withdraw(viewer, "case-1"),
-        send(viewer, watch_request),
-      ]
-      if has_company { expect watch("{other} 1").size == 120 }
-    })
-
-    lines
-  })
-
-  expect seen[0] == seen[1]
-}
-
 // ## Connections
 
 test "a line that isn't JSON, or is too long, closes the connection" {
@@ -1005,7 +601,7 @@ test "a client that sends everything and finishes gets each reply, and each matc
   set_time_limit(120s)
   with_broker(() => {
     sign_in("ann")
-    expect ask("ann", :register(:first, :chaja)) == ok
+    expect register("ann", Case.first.name, chaja) == ok
     entries = List.filled_by(backlog, i => publish_request("{i}", chaja))
     expect send_and_finish("ida", entries) == List.filled_by(backlog, i => published(i + 1))
 
