@@ -14,7 +14,7 @@ with scenarios
 // Ann and Bo are caseworkers, and Ida and Jan are archivists.
 pub fn with_broker(scene: fn()) { with_broker_on([], scene) }
 
-pub fn with_broker_on(data: [(Str, [u8])], scene: fn()) {
+fn with_broker_on(data: [(Str, [u8])], scene: fn()) {
   settings: List<Str> = [
     "CASEWORKERS=ann:ann-0123456789abcdef,bo:bo-0123456789abcdef",
     "ARCHIVISTS=ida:ida-0123456789abcdef,jan:jan-0123456789abcdef",

@@ -1,16 +1,18 @@
 // Signing in, and where lines and connections end.
-import server/scenarios { write_bytes }
+import json
+import server/scenarios { wait, write_bytes }
 import ../main { with_broker }
 import ./helpers/client {
-  acknowledge, publish, register, search, send, send_and_finish, send_file, sign_in, watch,
-  withdraw,
+  acknowledge, inquiry_ids, new_matches, publish, register, search, send, send_and_finish,
+  send_file, sign_in, watch, withdraw,
 }
 import ./helpers/generated { Ask, Case }
-import ./helpers/openings { with_inquiry }
-import ./helpers/people { chaja, chaja_of_lwow, lejb }
+import ./helpers/openings { with_inquiry, with_inquiry_as }
+import ./helpers/people { chaja, chaja_of_lwow, lejb, person }
 import ./helpers/replies { error_code, matches_after, matches_in, ok, published }
 import ./helpers/requests {
   acknowledge_request, list_request, publish_request, sign_in_request, watch_request,
+  withdraw_request,
 }
 
 with scenarios
@@ -47,6 +49,15 @@ test "a connection that doesn't begin with a valid token is closed" {
   })
 }
 
+test "a sign-in's line may have 1,024 bytes" {
+  with_inquiry_as("c", () => {
+    expect send("ann 1", sign_in_request("ann").pad_end(1_024)).contains(`"type":"signed_in"`)
+    reply = write_bytes("ann 2", sign_in_request("ann").pad_end(1_025) + "\n", 1s)
+    expect error_code(reply.bytes().utf8_lossy()) == "not_a_request"
+    expect reply.is_closed()
+  })
+}
+
 // ## Lines and connections
 
 test "a line that isn't JSON, or is too long, closes the connection" {
@@ -55,6 +66,32 @@ test "a line that isn't JSON, or is too long, closes the connection" {
     reply = write_bytes("ida", "{each("HELLO", "x".repeat(70_000))}\n\{}\n", 1s)
     expect error_code(reply.bytes().utf8_lossy()) == "not_a_request"
     expect reply.is_closed()
+  })
+}
+
+test "a line may end in a carriage return, and an empty one closes the connection" {
+  with_inquiry_as("c", () => {
+    if each(false, true) { expect send("ann", watch_request) == ok }
+    reply = write_bytes("ann", "{list_request}\r\n\n{withdraw_request("c")}\n", 1s)
+    sent = reply.bytes().utf8_lossy()
+    expect sent.lines().map(line => json.parse(line).at("type").text()) == ["inquiries", "error"]
+    expect error_code(sent.lines()[1]) == "not_a_request" and reply.is_closed()
+    sign_in("ann 1")
+    expect inquiry_ids("ann 1") == ["c"]
+  })
+}
+
+test "ten idle minutes close a connection with no message, unless it's watching" {
+  with_inquiry_as("c", () => {
+    expect send("ann", watch_request) == ok
+    sign_in("bo")
+    wait(9m)
+    expect publish("ida", "1", person(surname: "Adler")) == published(1)
+    wait(2m)
+    expect publish("ida", "2", chaja) == published(2)
+    expect new_matches("ann") == ["c/2"]
+    silence = write_bytes("bo", "", 1s)
+    expect silence.is_closed() and silence.bytes().is_empty()
   })
 }
 

@@ -3,9 +3,11 @@ import json
 import tasks
 import server/scenarios { power_loss, start }
 import ../main { with_broker }
-import ./helpers/client { inquiry_ids, register, sign_in }
+import ./helpers/client { inquiry_ids, register, send, sign_in }
+import ./helpers/openings { with_inquiry_as }
 import ./helpers/people { chaja, lejb, person }
 import ./helpers/replies { error_code, ok }
+import ./helpers/requests { list_request }
 
 with scenarios
 
@@ -45,5 +47,25 @@ test "an inquiry is refused for the codes of its given names" {
     names = List.filled(8, Text("cjrsdcjrsl cjrsmcjrsd"))
     who = `{"surname":"Lewin","given_names":` + json.encode(names) + "}"
     expect error_code(register("ann", "g", who)) == "invalid"
+  })
+}
+
+fn list_request_after(id: Str) -> Text { `{"type":"list","after":"` + id + `"}` }
+
+test "inquiries are listed in the order of their ids' bytes, after any id" {
+  with_inquiry_as("c", () => {
+    for id in ["c9", "c10", "D"] { expect register("ann", id, chaja) == ok }
+    for (request, ids) in [
+      (Text(list_request), "D c c10 c9"),
+      (list_request_after("c"), "c10 c9"),
+      (list_request_after("c2"), "c9"),
+      (list_request_after("z"), ""),
+    ] {
+      page = json.parse(send("ann", request))
+      expect page.at("inquiries").items().map(item => item.at("id").text()).join(" ") == ids
+      expect not page.at("has_more").decode<Bool>()
+    }
+
+    expect error_code(send("ann", list_request_after(""))) == "invalid"
   })
 }

@@ -4,12 +4,13 @@ import tasks
 import server/scenarios { power_loss, send_sigterm, start, wait, write_bytes, write_file }
 import ../main { with_broker }
 import ./helpers/client {
-  acknowledge, inquiry_ids, new_matches, publish, receive, register, send, sign_in, watch, withdraw,
+  acknowledge, inquiry_ids, new_matches, publish, publish_many, receive, register, search, send,
+  sign_in, watch, withdraw,
 }
-import ./helpers/openings { with_inquiry }
+import ./helpers/openings { with_inquiry, with_inquiry_as }
 import ./helpers/people { chaja, lejb, person }
-import ./helpers/replies { error_code, ok, published }
-import ./helpers/requests { watch_request }
+import ./helpers/replies { error_code, matches_after, ok, published, reports, searched }
+import ./helpers/requests { sign_in_request, watch_request }
 
 with scenarios
 
@@ -111,6 +112,31 @@ test "new rules apply to old inquiries, and a match that was waiting is still se
   })
 }
 
+test "a match that new rules wouldn't find goes on waiting, with a report by the new rules" {
+  with_inquiry_as("c", () => {
+    expect register("ann", "k", person("Rywka", "Katz", "Lwów")) == ok
+    expect publish("ida", "1", person("Mosze", "Katz", "Lemberg")) == published(1)
+    write_file("towns.json", "[]")
+    start([])
+    sign_in("ann 1")
+    lines = send("ann 1", watch_request)
+    expect matches_after(ok, lines) == ["k/1"]
+    expect reports(lines.lines()[1], "surname", "given_name place", "birth_year")
+    expect search("ann 1", "k") == searched(1, 0, 1)
+  })
+}
+
+test "an inquiry collects matches while its caseworker has no token" {
+  with_inquiry_as("c", () => {
+    start(["CASEWORKERS=bo:bo-0123456789abcdef"])
+    expect error_code(send("ann 1", sign_in_request("ann"))) == "not_signed_in"
+    publish_many(1, 1, chaja)
+    expect watch("bo").is_empty()
+    start(["CASEWORKERS=ann:ann-0123456789abcdef,bo:bo-0123456789abcdef"])
+    expect watch("ann 2") == ["c/1"]
+  })
+}
+
 test "every inquiry still matches after a restart, however many there are" {
   with_inquiry(() => {
     sign_in("bo")
@@ -170,6 +196,17 @@ test "a match is sent to each new watcher until it's acknowledged" {
     power_loss()
     start([])
     expect watch("ann 2") == ["case-1/1", "case-1/3"]
+  })
+}
+
+test "a second watch on one connection starts again, and doubles no new match" {
+  with_inquiry_as("c", () => {
+    publish_many(1, 3, chaja)
+    expect watch("ann 1") == ["c/1", "c/2", "c/3"]
+    expect acknowledge("ann 1", "c", 2) == ok
+    expect matches_after(ok, send("ann 1", watch_request)) == ["c/1", "c/3"]
+    expect publish("ida", "4", chaja) == published(4)
+    expect new_matches("ann 1") == ["c/4"]
   })
 }
 

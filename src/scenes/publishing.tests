@@ -1,7 +1,8 @@
 // Publishing entries.
 import server/scenarios { power_loss, set_disk_fault, start }
 import ../main { with_broker }
-import ./helpers/client { publish, sign_in }
+import ./helpers/client { publish, send, sign_in }
+import ./helpers/openings { with_inquiry_as }
 import ./helpers/people { chaja, lejb, person }
 import ./helpers/replies { error_code, published }
 
@@ -56,6 +57,24 @@ test "a faulty entry is refused, and the connection stays open" {
     }
 
     expect publish("ida", "line-1", chaja) == published(1)
+  })
+}
+
+fn publish_fields(id: Str, source: Str = "A list", notes: Str = "", surname: Str = "Katz") -> Text {
+  fields = "\"id\":\"{id}\",\"source\":\"{source}\",\"notes\":\"{notes}\""
+  send("ida", `{"type":"publish",` + fields + `,"person":` + person(surname: surname) + "}")
+}
+
+test "limits count bytes" {
+  with_inquiry_as("c", () => {
+    expect error_code(publish_fields("ł".repeat(32) + "a")) == "invalid"
+    expect publish_fields("ł".repeat(32)) == published(1)
+    expect error_code(publish_fields("2", source: "ł".repeat(500) + "a")) == "invalid"
+    expect publish_fields("2", source: "ł".repeat(500)) == published(2)
+    expect error_code(publish_fields("3", notes: "ł".repeat(2_000) + "a")) == "invalid"
+    expect publish_fields("3", notes: "ł".repeat(2_000)) == published(3)
+    expect error_code(publish_fields("4", surname: "ł".repeat(100) + "a")) == "invalid"
+    expect publish_fields("4", surname: "ł".repeat(100)) == published(4)
   })
 }
 

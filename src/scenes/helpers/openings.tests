@@ -5,11 +5,13 @@ import ./client { publish_many, register, sign_in, watch }
 import ./people { chaja, person }
 import ./replies { ok }
 
-// Ann asks about Chaja as case-1, and Ida is ready to publish.
-pub fn with_inquiry(scene: fn()) {
+pub fn with_inquiry(scene: fn()) { with_inquiry_as("case-1", scene) }
+
+// Ann has asked about Chaja under this id, and Ida is ready to publish.
+pub fn with_inquiry_as(id: Str, scene: fn()) {
   with_broker(() => {
     for user in ["ann", "ida"] { sign_in(user) }
-    expect register("ann", "case-1", chaja) == ok
+    expect register("ann", id, chaja) == ok
     scene()
   })
 }
