@@ -4,7 +4,7 @@ import tasks
 import server/scenarios { checkpoint, send_sigterm, start, wait }
 import ./helpers/client { acknowledge, inquiry_ids, publish, register, search, watch, withdraw }
 import ./helpers/openings { with_inquiry, with_long_search }
-import ./helpers/people { chaja, lejb, person }
+import ./helpers/people { chaja, lejb, person, too_many_codes }
 import ./helpers/replies { error_code, ok, published, searched }
 
 with scenarios
@@ -29,6 +29,16 @@ test "with memory full, only what's new is refused" {
 
     runtime.simulate_memory_shortage(false)
     expect publish("ida", "2", chaja) == published(2)
+  })
+}
+
+test "a request that could never be taken isn't told to try later" {
+  with_inquiry(() => {
+    runtime.simulate_memory_shortage(true)
+    expect error_code(publish("ida", "1", person(surname: "?"))) == "invalid"
+    expect error_code(register("ann", "case-2", person(surname: "?"))) == "invalid"
+    expect error_code(register("ann", "case-2", too_many_codes)) == "invalid"
+    expect error_code(register("ann", "case-1", lejb)) == "id_taken"
   })
 }
 

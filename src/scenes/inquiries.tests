@@ -5,7 +5,7 @@ import server/scenarios { power_loss, start }
 import ../main { with_broker }
 import ./helpers/client { inquiry_ids, register, send, sign_in }
 import ./helpers/openings { with_inquiry_as }
-import ./helpers/people { chaja, lejb, person }
+import ./helpers/people { chaja, lejb, person, too_many_codes }
 import ./helpers/replies { error_code, ok }
 import ./helpers/requests { list_request }
 
@@ -44,9 +44,7 @@ test "of two different inquiries that are sent at once with one id, only one is 
 test "an inquiry is refused for the codes of its given names" {
   with_broker(() => {
     sign_in("ann")
-    names = List.filled(8, Text("cjrsdcjrsl cjrsmcjrsd"))
-    who = `{"surname":"Lewin","given_names":` + json.encode(names) + "}"
-    expect error_code(register("ann", "g", who)) == "invalid"
+    expect error_code(register("ann", "g", too_many_codes)) == "invalid"
   })
 }
 

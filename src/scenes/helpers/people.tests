@@ -28,3 +28,8 @@ fn list_of(name: Str) -> Text { "[{json.encode(Text(name))}]" }
 pub const chaja = person("Chaja", "Szwarc")
 pub const chaja_of_lwow = person("Chaja", "Szwarc", "Lwów", 1921)
 pub const lejb = person("Lejb", "Moskowicz")
+
+// The given names can be read in more ways than an inquiry's may.
+pub const too_many_codes = `{"surname":"Lewin","given_names":`
+  + json.encode(List.filled(8, Text("cjrsdcjrsl cjrsmcjrsd")))
+  + "}"
