@@ -25,7 +25,6 @@ pub fn Gauge.record(edit self, is_over: Bool, is_near: Bool) -> Bool {
   @is_full
 }
 
-// Ask this before any change that may add an inquiry, an entry or a match.
 pub fn is_full() -> Bool {
   Memory.record(serving.lasts_past(max_percent, 0), serving.lasts_past(resume_percent, 0))
 }

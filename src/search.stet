@@ -85,12 +85,13 @@ pub fn State.compare_next(
   search
 }
 
-// Whether the search has found any match that isn't waiting and wasn't acknowledged.
+// Whether `save_found` would add anything.
 pub fn State.has_new_matches(self, caseworker: Caseworker, search: Search) -> Bool {
-  search.found.any(number => {
-    key: MatchKey = (caseworker.name, search.id, number)
-    not @matches.has(key) and not @acknowledged.has(key)
-  })
+  search.found.any(number => @is_new_match((caseworker.name, search.id, number)))
+}
+
+fn State.is_new_match(self, key: MatchKey) -> Bool {
+  not @matches.has(key) and not @acknowledged.has(key)
 }
 
 // Has what the search found begin to wait, unless it's waiting already or was acknowledged.
@@ -126,7 +127,7 @@ pub fn State.save_found(edit self, caseworker: Caseworker, search: Search) -> Se
             and not @is_acknowledged(key)))
     }
 
-    if @matches.has((name, id, number)) or @acknowledged.has((name, id, number)) { continue }
+    if not @is_new_match((name, id, number)) { continue }
     if added == 0 { @start_turn(name) }
     @add_match((name, id, number))
     added += 1

@@ -47,6 +47,10 @@ SavedInquiry is store.Row {
   fn upgrade(take person: Person) -> SavedInquiry { SavedInquiry { person } }
 }
 
+fn SavedInquiry.new(inquiry: Inquiry) -> SavedInquiry {
+  SavedInquiry { person: inquiry.person, is_narrow: inquiry.narrow }
+}
+
 fn SavedInquiry.query(self, lexicon: Lexicon) -> Query {
   claim identical(result.profile, lexicon.profile(@person)) and result.is_narrow == @is_narrow
 
@@ -242,15 +246,33 @@ pub fn State.register(edit self, lexicon: Lexicon, caseworker: Caseworker, inqui
           and lexicon.profile(inquiry.person).code_count() <= 500
       })
 
-  check_surname(inquiry.person)
+  query = @query_if_new(lexicon, caseworker, inquiry) else return
   key: InquiryKey = (caseworker.name, inquiry.id)
-  saved = SavedInquiry { person: inquiry.person, is_narrow: inquiry.narrow }
-  if @inquiries.get(key) is some(earlier) {
+  @inquiries.insert(key, SavedInquiry(inquiry))
+  @searches.put(key, Searches { since: @turn(caseworker.name) })
+  @profiles.insert(key, query)
+}
+
+// It fails if `register` would.
+pub fn State.is_new_inquiry(
+  self,
+  lexicon: Lexicon,
+  caseworker: Caseworker,
+  inquiry: Inquiry,
+) -> Bool {
+  @query_if_new(lexicon, caseworker, inquiry) is not none
+}
+
+// Returns none if this inquiry stands already, and fails if it can't be registered.
+fn State.query_if_new(self, lexicon: Lexicon, caseworker: Caseworker, inquiry: Inquiry) -> Query? {
+  check_surname(inquiry.person)
+  saved = SavedInquiry(inquiry)
+  if @inquiries.get((caseworker.name, inquiry.id)) is some(earlier) {
     if earlier != saved {
       fail refusal(:id_taken, "you have a different inquiry with this id")
     }
 
-    return
+    return none
   }
 
   if @inquiries.count_under(caseworker.name) >= max_inquiries {
@@ -262,13 +284,7 @@ pub fn State.register(edit self, lexicon: Lexicon, caseworker: Caseworker, inqui
     fail refusal(:invalid, "these names can be read in too many ways, so use several inquiries")
   }
 
-  @inquiries.insert(key, saved)
-  @searches.put(key, Searches { since: @turn(caseworker.name) })
-  @profiles.insert(key, query)
-}
-
-pub fn State.is_new_inquiry(self, caseworker: Caseworker, id: Id) -> Bool {
-  not @inquiries.has((caseworker.name, id))
+  query
 }
 
 // Removes up to `limit` of an inquiry's matches, and the inquiry too once it has none. Returns

@@ -6,8 +6,8 @@ import server/listener
 import server/rules
 import server/store
 import ./access { Caseworker, Staff, User }
+import ./changes
 import ./lines
-import ./memory
 import ./profiles { Lexicon }
 import ./protocol { Published, Refusal, Reply, Request, Searched, SignedIn, max_line_size, refusal }
 import ./records { Id, Inquiry }
@@ -131,13 +131,10 @@ fn carry_out(edit session: Session, lexicon: Lexicon, request: Request) -> Reply
     :sign_in(_) => fail refusal(:not_allowed, "you've signed in already")
     :publish(entry) => {
       archivist = session.user.as_archivist()
-      is_full = memory.is_full()
-      number = database.change(rules.no_caller(), (state, _) => {
-        // This comes first, since just finding an entry's matches can take a lot of memory.
-        if is_full and state.is_new_entry(archivist, entry) { fail memory.full() }
-        state.publish(lexicon, archivist, entry)
-      })
-
+      number = changes.add(
+        state => state.is_new_entry(archivist, entry),
+        state => state.publish(lexicon, archivist, entry),
+      )
       :published(Published { entry: number })
     }
     :register(inquiry) => {
@@ -179,16 +176,15 @@ fn carry_out(edit session: Session, lexicon: Lexicon, request: Request) -> Reply
 
 fn register(lexicon: Lexicon, caseworker: Caseworker, inquiry: Inquiry) {
   loop {
-    is_full = memory.is_full()
-
     // The search begins in the same change, so that it's of this inquiry and not a later one.
-    begun: Search? = database.change(rules.no_caller(), (state, _) => {
-      if not state.forget_part(caseworker, inquiry.id, removals_per_change) { return none }
-      is_new = state.is_new_inquiry(caseworker, inquiry.id)
-      state.register(lexicon, caseworker, inquiry)
-      if is_full and is_new { fail memory.full() }
-      some(state.begin_search(caseworker, inquiry.id))
-    })
+    begun: Search? = changes.add(
+      state => state.is_new_inquiry(lexicon, caseworker, inquiry),
+      state => {
+        if not state.forget_part(caseworker, inquiry.id, removals_per_change) { return none }
+        state.register(lexicon, caseworker, inquiry)
+        some(state.begin_search(caseworker, inquiry.id))
+      },
+    )
 
     search = begun else continue
     _ = run_search(lexicon, caseworker, search) catch error.Error(failure) {
@@ -210,19 +206,17 @@ fn run_search(lexicon: Lexicon, caseworker: Caseworker, take search: Search) -> 
         database.state(),
         state => state.compare_next(lexicon, search, search_stride),
       )
-      is_full = memory.is_full()
       if compared.has_compared_all() {
-        return database.change(rules.no_caller(), (state, _) => {
-          if is_full and state.has_new_matches(caseworker, compared) { fail memory.full() }
-          state.finish_search(caseworker, compared)
-        })
+        return changes.add(
+          state => state.has_new_matches(caseworker, compared),
+          state => state.finish_search(caseworker, compared),
+        )
       }
 
-      search = database.change(rules.no_caller(), (state, _) => {
-        if is_full and state.has_new_matches(caseworker, compared) { fail memory.full() }
-        state.save_found(caseworker, compared)
-      })
-
+      search = changes.add(
+        state => state.has_new_matches(caseworker, compared),
+        state => state.save_found(caseworker, compared),
+      )
       has_begun = true
     }
   } catch error.Error(failure) {
