@@ -6,7 +6,7 @@ import server/listener
 import server/rules
 import server/store
 import ./access { Caseworker, Staff, User }
-import ./changes
+import ./changes { Changes }
 import ./lines
 import ./profiles { Lexicon }
 import ./protocol { Published, Refusal, Reply, Request, Searched, SignedIn, max_line_size, refusal }
@@ -99,15 +99,21 @@ fn next_line(
 }
 
 fn respond(edit session: Session, lexicon: Lexicon, line: [u8]) -> Reply {
-  carry_out(edit session, lexicon, protocol.parse(line)) catch e {
+  var changes = Changes()
+  carry_out(edit session, edit changes, lexicon, protocol.parse(line)) catch e {
     match e {
       Refusal(reason) => :error(reason)
-      error.Error(failure) => :error(storage_refusal(failure))
+      error.Error(failure) => :error(changes.refusal_for(failure))
     }
   }
 }
 
-fn carry_out(edit session: Session, lexicon: Lexicon, request: Request) -> Reply {
+fn carry_out(
+  edit session: Session,
+  edit changes: Changes,
+  lexicon: Lexicon,
+  request: Request,
+) -> Reply {
   // **Waiting.** A match is only removed by a request to acknowledge it or to withdraw its inquiry.
   claim before State.acknowledge(_, caseworker, inquiry, entry) {
     old session.user == :caseworker(caseworker)
@@ -138,13 +144,13 @@ fn carry_out(edit session: Session, lexicon: Lexicon, request: Request) -> Reply
       :published(Published { entry: number })
     }
     :register(inquiry) => {
-      register(lexicon, session.user.as_caseworker(), inquiry)
+      register(edit changes, lexicon, session.user.as_caseworker(), inquiry)
       :ok
     }
     :search(asked) => {
       caseworker = session.user.as_caseworker()
       search = store.read_state(database.state(), state => state.begin_search(caseworker, asked.id))
-      :searched(run_search(lexicon, caseworker, search))
+      :searched(run_search(edit changes, lexicon, caseworker, search))
     }
     :list(listing) =>
       :inquiries(database.state().inquiry_page(session.user.as_caseworker(), listing.after))
@@ -160,105 +166,82 @@ fn carry_out(edit session: Session, lexicon: Lexicon, request: Request) -> Reply
     }
     :acknowledge(seen) => {
       caseworker = session.user.as_caseworker()
-      database.change(rules.no_caller(), (state, tx) => {
-        tx.allow_when_full()  // It removes more than it adds.
-        state.acknowledge(caseworker, seen.inquiry, seen.entry)
-      })
-
+      changes.remove(state => state.acknowledge(caseworker, seen.inquiry, seen.entry))
       :ok
     }
     :withdraw(withdrawal) => {
-      withdraw(session.user.as_caseworker(), withdrawal.id)
+      withdraw(edit changes, session.user.as_caseworker(), withdrawal.id)
       :ok
     }
   }
 }
 
-fn register(lexicon: Lexicon, caseworker: Caseworker, inquiry: Inquiry) {
+// A withdrawal that was cut short left more acknowledgments under this id than one change forgets.
+type MoreToForget {}
+
+fn register(edit changes: Changes, lexicon: Lexicon, caseworker: Caseworker, inquiry: Inquiry) {
   loop {
     // The search begins in the same change, so that it's of this inquiry and not a later one.
-    begun: Search? = changes.add(
+    search = changes.add(
       state => state.is_new_inquiry(lexicon, caseworker, inquiry),
       state => {
-        if not state.forget_part(caseworker, inquiry.id, removals_per_change) { return none }
-        state.register(lexicon, caseworker, inquiry)
-        some(state.begin_search(caseworker, inquiry.id))
-      },
-    )
+        if not state.forget_part(caseworker, inquiry.id, removals_per_change) {
+          fail MoreToForget {}
+        }
 
-    search = begun else continue
-    _ = run_search(lexicon, caseworker, search) catch error.Error(failure) {
-      fail failure.as_partly_done()
+        state.register(lexicon, caseworker, inquiry)
+        state.begin_search(caseworker, inquiry.id)
+      },
+    ) catch MoreToForget(_) {
+      forget(caseworker, inquiry.id)
+      continue
     }
 
+    _ = run_search(edit changes, lexicon, caseworker, search)
     return
   }
 }
 
-fn run_search(lexicon: Lexicon, caseworker: Caseworker, take search: Search) -> Searched {
+fn run_search(
+  edit changes: Changes,
+  lexicon: Lexicon,
+  caseworker: Caseworker,
+  take search: Search,
+) -> Searched {
   // **Privacy.** `handle_connection` relies on this.
   claim before State.save_found(_, owner, _) { owner.name == caseworker.name }
 
-  var has_begun = false
-  {
-    loop {
-      compared = store.read_state(
-        database.state(),
-        state => state.compare_next(lexicon, search, search_stride),
-      )
-      if compared.has_compared_all() {
-        return changes.add(
-          state => state.has_new_matches(caseworker, compared),
-          state => state.finish_search(caseworker, compared),
-        )
-      }
-
-      search = changes.add(
-        state => state.has_new_matches(caseworker, compared),
-        state => state.save_found(caseworker, compared),
-      )
-      has_begun = true
-    }
-  } catch error.Error(failure) {
-    fail if has_begun { failure.as_partly_done() } else { failure }
-  }
-}
-
-fn withdraw(caseworker: Caseworker, id: Id) {
-  forget(caseworker, id)  // This may be the retry of one that was cut short at its end.
-  var has_begun = false
   loop {
-    is_gone = database.change(rules.no_caller(), (state, tx) => {
-      tx.allow_when_full()  // All that it adds is a turn.
-      state.withdraw_part(caseworker, id, removals_per_change)
-    }) catch error.Error(failure) {
-      fail if has_begun { failure.as_partly_done() } else { failure }
+    compared = store.read_state(
+      database.state(),
+      state => state.compare_next(lexicon, search, search_stride),
+    )
+    if compared.has_compared_all() {
+      return changes.add(
+        state => state.has_new_matches(caseworker, compared),
+        state => state.finish_search(caseworker, compared),
+      )
     }
 
-    if is_gone { break }
-    has_begun = true
+    search = changes.add(
+      state => state.has_new_matches(caseworker, compared),
+      state => state.save_found(caseworker, compared),
+    )
   }
-
-  forget(caseworker, id) catch failure { fail failure.as_partly_done() }
 }
 
+fn withdraw(edit changes: Changes, caseworker: Caseworker, id: Id) {
+  forget(caseworker, id)  // This may be the retry of one that was cut short at its end.
+  while not changes.remove(state => state.withdraw_part(caseworker, id, removals_per_change)) {}
+  forget(caseworker, id)
+}
+
+// No client can see what this clears away, so it doesn't count among a request's `Changes`.
 fn forget(caseworker: Caseworker, id: Id) {
   while not database.change(
     rules.no_caller(),
     (state, _) => state.forget_part(caseworker, id, removals_per_change),
   ) {}
-}
-
-fn storage_refusal(failure: error.Error) -> Refusal {
-  Log.line("the store failed: {failure}")
-  match (failure.had_no_effect(), failure.cause is :no_memory) {
-    (true, true) => refusal(:try_later, "the broker's memory is full, so nothing was changed")
-    (true, false) =>
-      refusal(:try_later, "the broker can't use its store just now, and nothing was changed")
-    (false, true) =>
-      refusal(:unconfirmed, "the broker's memory is full, so send this again later to finish it")
-    (false, false) => refusal(:unconfirmed, "this may not have been saved, so send it again")
-  }
 }
 
 // The listener calls this when it ends a connection.
