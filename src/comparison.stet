@@ -133,7 +133,7 @@ pub proof fn a_name_that_sounds_alike_is_a_match(asked: Query, found: Profile) {
 spec fn share_a_code(asked: [Term], found: [Term]) -> Bool {
   any a in asked {
     any b in found {
-      not a.is_listed and any code in a.codes { b.codes.has(code) }
+      not a.is_listed() and any code in a.codes { b.codes.has(code) }
     }
   }
 }
@@ -186,8 +186,10 @@ pub proof fn a_shortened_word_never_conflicts(
   (a, b) = (lexicon.profile(asked), lexicon.profile(found))
   prove any term in a.given_names { term.written == names.0 }
   prove any term in b.given_names { term.written == names.1 }  // So both names have a term.
-  if a.given_names.first_where(term => term.written == names.0) is some(x)
-      and b.given_names.first_where(term => term.written == names.1) is some(y) {
+  if a.given_names.first_where(term => term.written == names.0) is some(first)
+      and b.given_names.first_where(term => term.written == names.1) is some(second)
+      and first.details is :given_name(x)
+      and second.details is :given_name(y) {
     prove every word in spelling.shortened_words(names.0) { x.shortened_words.words.has(word) }
     prove every word in spelling.shortened_words(names.1) { y.shortened_words.words.has(word) }
     prove every word in lexicon.sounds.main_words(names.0) { x.main_words.words.has(word) }
@@ -200,7 +202,7 @@ pub proof fn a_shortened_word_never_conflicts(
       y.shortened_words.begins_any(x.main_words)
     }
 
-    prove likeness(x, y) is not none
+    prove likeness(first, second) is not none
   }
 }
 
@@ -227,8 +229,10 @@ pub proof fn a_shortened_sound_never_conflicts(
   claim compare(lexicon.profile(asked), lexicon.profile(found)).given_name is :agrees
 
   (a, b) = (lexicon.profile(asked), lexicon.profile(found))
-  if a.given_names.first_where(term => term.written == names.0) is some(x)
-      and b.given_names.first_where(term => term.written == names.1) is some(y) {
+  if a.given_names.first_where(term => term.written == names.0) is some(first)
+      and b.given_names.first_where(term => term.written == names.1) is some(second)
+      and first.details is :given_name(x)
+      and second.details is :given_name(y) {
     prove lexicon.sounds.has_shortened_codes(x.shortened_codes.words, names.0)
     prove lexicon.sounds.has_shortened_codes(y.shortened_codes.words, names.1)
     prove lexicon.sounds.has_main_codes(x.main_codes.words, names.0)
@@ -241,7 +245,7 @@ pub proof fn a_shortened_sound_never_conflicts(
       y.shortened_codes.begins_any(x.main_codes)
     }
 
-    prove likeness(x, y) is not none
+    prove likeness(first, second) is not none
   }
 }
 

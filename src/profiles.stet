@@ -16,21 +16,35 @@ pub table Kind   | label: Str {
 }
 
 // One name of a person or a place. Only `written` is ever shown.
-pub data Term {
-  written: Name,
-  kind: Kind,
-  spelling: Text,
-  codes: Set<Text>,
-  towns: Set<TownId>,
-  is_listed: Bool,  // The table has this place, so its towns aren't just guessed from its words.
-  is_shortened: Bool,
+pub data Term { written: Name, spelling: Text, codes: Set<Text>, details: Details }
 
-  // Only a given name has these.
+// A term's kind, with what only that kind is compared by.
+pub type Details = given_name(Starts) | surname | former_surname | place(Location)
+
+pub fn Term.kind(self) -> Kind {
+  match @details {
+    :given_name(_) => :given_name
+    :surname => :surname
+    :former_surname => :former_surname
+    :place(_) => :place
+  }
+}
+
+// What a given name could be short for, and what could be short for it.
+pub data Starts {
+  is_shortened: Bool,  // as a whole
   main_words: WordList,
   shortened_words: WordList,
   main_codes: WordList,
   shortened_codes: WordList,
 }
+
+pub data Location {
+  towns: Set<TownId>,
+  is_listed: Bool,  // The table has this place, so its towns aren't just guessed from its words.
+}
+
+pub spec fn Term.is_listed(self) -> Bool { @details is :place(location) and location.is_listed }
 
 // `surnames` has the former ones too. A name with no letters, such as "?", is left out, so that it
 // counts as missing and not as a conflict.
@@ -70,29 +84,24 @@ pub fn Lexicon.profile(self, person: Person) -> Profile {
 }
 
 spec fn Lexicon.has_all_codes(self, term: Term) -> Bool {
-  identical(term.codes, @sounds.codes_by_word(term.written))
-    and term.towns.is_empty()
-    and not term.is_listed
+  identical(term.codes, @sounds.codes_by_word(term.written)) and term.details is not :place(_)
 }
 
 spec fn Lexicon.has_all_words(self, term: Term) -> Bool {
-  (every word in spelling.shortened_words(term.written) { term.shortened_words.words.has(word) })
-    and every word in @sounds.main_words(term.written) { term.main_words.words.has(word) }
+  :given_name(starts) = term.details else return false
+  (every word in spelling.shortened_words(term.written) { starts.shortened_words.words.has(word) })
+    and every word in @sounds.main_words(term.written) { starts.main_words.words.has(word) }
 }
 
 spec fn Lexicon.has_all_word_codes(self, term: Term) -> Bool {
-  @sounds.has_shortened_codes(term.shortened_codes.words, term.written)
-    and @sounds.has_main_codes(term.main_codes.words, term.written)
+  :given_name(starts) = term.details else return false
+  @sounds.has_shortened_codes(starts.shortened_codes.words, term.written)
+    and @sounds.has_main_codes(starts.main_codes.words, term.written)
 }
 
 // Whether its surnames can only be alike by their letters or their codes.
 pub spec fn Profile.has_plain_surnames(self) -> Bool {
-  every term in @surnames {
-    term.towns.is_empty()
-      and not term.is_shortened
-      and term.shortened_words.words.is_empty()
-      and term.shortened_codes.words.is_empty()
-  }
+  every term in @surnames { term.details is :surname | :former_surname }
 }
 
 pub spec fn Profile.has_surname_key(self, key: Text) -> Bool {
@@ -147,31 +156,40 @@ pub fn Lexicon.terms(self, kind: Kind, names: [Name]) -> List<Term> {
 }
 
 pub fn Lexicon.term(self, kind: Kind, name: Name) -> Term {
+  claim result.kind() == kind
+
   // **Places.** A town among its words doesn't make a place count as one that the table has.
-  claim result.is_listed == (kind is :place and not @towns.named(name).is_empty())
+  claim result.is_listed() == (kind is :place and not @towns.named(name).is_empty())
 
   key = spelling.key(name)
-  is_place = kind is :place
-  is_given = kind is :given_name
-  listed: Set<TownId> = if is_place { @towns.named(name) } else { Set() }
-  is_listed = not listed.is_empty()
-  Term {
-    written: name,
-    kind,
-    spelling: key,
-    codes: if is_place {
-      @sounds.codes_and_letters(towns.without_region(name))
-    } else {
-      @sounds.codes_by_word(name)
-    },
-    towns: if is_place and not is_listed { @towns.among_words(name) } else { listed },
-    is_listed,
-    is_shortened: is_given and (key.char_count() == 1 or ends_in_period(name)),
-    main_words: WordList(if is_given { @sounds.main_words(name) } else { [] }),
-    shortened_words: WordList(if is_given { spelling.shortened_words(name) } else { [] }),
-    main_codes: WordList(if is_given { @sounds.main_codes(name) } else { [] }),
-    shortened_codes: WordList(if is_given { @sounds.shortened_codes(name) } else { [] }),
+  (codes, details) = match kind {
+    :given_name => (@sounds.codes_by_word(name), Details.given_name(@starts(name, key)))
+    :surname => (@sounds.codes_by_word(name), Details.surname)
+    :former_surname => (@sounds.codes_by_word(name), Details.former_surname)
+    :place =>
+      (@sounds.codes_and_letters(towns.without_region(name)), Details.place(@location(name)))
   }
+
+  Term { written: name, spelling: key, codes, details }
+}
+
+fn Lexicon.starts(self, name: Name, key: Str) -> Starts {
+  Starts {
+    is_shortened: key.char_count() == 1 or ends_in_period(name),
+    main_words: WordList(@sounds.main_words(name)),
+    shortened_words: WordList(spelling.shortened_words(name)),
+    main_codes: WordList(@sounds.main_codes(name)),
+    shortened_codes: WordList(@sounds.shortened_codes(name)),
+  }
+}
+
+fn Lexicon.location(self, place: Name) -> Location {
+  listed = @towns.named(place)
+  if listed.is_empty() {
+    return Location { towns: @towns.among_words(place), is_listed: false }
+  }
+
+  Location { towns: listed, is_listed: true }
 }
 
 // Other marks may follow it, as in "[Ch.]".
@@ -191,28 +209,31 @@ pub table Likeness | phrase: Str {
 
 pub fn likeness(a: Term, b: Term) -> Likeness? {
   // **Places.** A town that's found among a place's words never takes an agreement away.
-  claim if a.codes.has_any(b.codes) and not (a.is_listed and b.is_listed) { result is not none }
+  claim if a.codes.has_any(b.codes) and not (a.is_listed() and b.is_listed()) { result is not none }
 
   if a.spelling == b.spelling { return :same_letters }
-  if a.towns.has_any(b.towns) { return :same_town }
+  if a.details is :place(here) and b.details is :place(there) {
+    if here.towns.has_any(there.towns) { return :same_town }
 
-  // The table knows these as different towns, however alike they sound.
-  if a.is_listed and b.is_listed { return none }
+    // The table knows these as different towns, however alike they sound.
+    if here.is_listed and there.is_listed { return none }
+  }
 
   if a.codes.has_any(b.codes) { return :sounds_alike }
-  if is_short_for(a, b) or is_short_for(b, a) { return :same_start }
-  if begins_a_word(a, b) or begins_a_word(b, a) { return :same_word_start }
-  if begins_a_sound(a, b) or begins_a_sound(b, a) { :same_first_sound } else { none }
+  if a.details is :given_name(x) and b.details is :given_name(y) {
+    if x.is_shortened and b.spelling.starts_with(a.spelling) { return :same_start }
+    if y.is_shortened and a.spelling.starts_with(b.spelling) { return :same_start }
+    if begins_a_word(x, y) or begins_a_word(y, x) { return :same_word_start }
+    if begins_a_sound(x, y) or begins_a_sound(y, x) { return :same_first_sound }
+  }
+
+  none
 }
 
-fn is_short_for(short: Term, long: Term) -> Bool {
-  short.is_shortened and long.spelling.starts_with(short.spelling)
-}
-
-fn begins_a_word(short: Term, long: Term) -> Bool {
+fn begins_a_word(short: Starts, long: Starts) -> Bool {
   short.shortened_words.begins_any(long.main_words)
 }
 
-fn begins_a_sound(short: Term, long: Term) -> Bool {
+fn begins_a_sound(short: Starts, long: Starts) -> Bool {
   short.shortened_codes.begins_any(long.main_codes)
 }

@@ -80,7 +80,7 @@ fn closest_likeness(found: Term, asked: [Term]) -> Text? {
 fn described(term: Term) -> Text {
   claim quotes(result, term)
 
-  "{term.kind.label} “{term.written}”"
+  "{term.kind().label} “{term.written}”"
 }
 
 fn quoted(terms: [Term]) -> Text {
