@@ -190,17 +190,13 @@ pub proof fn a_shortened_word_never_conflicts(
       and b.given_names.first_where(term => term.written == names.1) is some(second)
       and first.details is :given_name(x)
       and second.details is :given_name(y) {
-    prove every word in spelling.shortened_words(names.0) { x.shortened_words.words.has(word) }
-    prove every word in spelling.shortened_words(names.1) { y.shortened_words.words.has(word) }
-    prove every word in lexicon.sounds.main_words(names.0) { x.main_words.words.has(word) }
-    prove every word in lexicon.sounds.main_words(names.1) { y.main_words.words.has(word) }
-    prove if shortens_a_word(lexicon, names.0, names.1) {
-      x.shortened_words.begins_any(y.main_words)
-    }
+    prove every word in spelling.shortened_keys(names.0) { x.shortened_keys.words.has(word) }
+    prove every word in spelling.shortened_keys(names.1) { y.shortened_keys.words.has(word) }
+    prove every word in lexicon.sounds.main_keys(names.0) { x.main_keys.words.has(word) }
+    prove every word in lexicon.sounds.main_keys(names.1) { y.main_keys.words.has(word) }
+    prove if shortens_a_word(lexicon, names.0, names.1) { x.shortened_keys.begins_any(y.main_keys) }
 
-    prove if shortens_a_word(lexicon, names.1, names.0) {
-      y.shortened_words.begins_any(x.main_words)
-    }
+    prove if shortens_a_word(lexicon, names.1, names.0) { y.shortened_keys.begins_any(x.main_keys) }
 
     prove likeness(first, second) is not none
   }
@@ -209,8 +205,8 @@ pub proof fn a_shortened_word_never_conflicts(
 spec fn shortens_a_word(lexicon: Lexicon, short: Name, long: Name) -> Bool {
   not spelling.key(short).is_empty()
     and not spelling.key(long).is_empty()
-    and any start in spelling.shortened_words(short) {
-      any word in lexicon.sounds.main_words(long) { word.starts_with(start) }
+    and any start in spelling.shortened_keys(short) {
+      any word in lexicon.sounds.main_keys(long) { word.starts_with(start) }
     }
 }
 

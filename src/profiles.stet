@@ -33,8 +33,8 @@ pub fn Term.kind(self) -> Kind {
 // What a given name could be short for, and what could be short for it.
 pub data Starts {
   is_shortened: Bool,  // as a whole
-  main_words: WordList,
-  shortened_words: WordList,
+  main_keys: WordList,
+  shortened_keys: WordList,
   main_codes: WordList,
   shortened_codes: WordList,
 }
@@ -89,8 +89,8 @@ spec fn Lexicon.has_all_codes(self, term: Term) -> Bool {
 
 spec fn Lexicon.has_all_words(self, term: Term) -> Bool {
   :given_name(starts) = term.details else return false
-  (every word in spelling.shortened_words(term.written) { starts.shortened_words.words.has(word) })
-    and every word in @sounds.main_words(term.written) { starts.main_words.words.has(word) }
+  (every word in spelling.shortened_keys(term.written) { starts.shortened_keys.words.has(word) })
+    and every word in @sounds.main_keys(term.written) { starts.main_keys.words.has(word) }
 }
 
 spec fn Lexicon.has_all_word_codes(self, term: Term) -> Bool {
@@ -176,8 +176,8 @@ pub fn Lexicon.term(self, kind: Kind, name: Name) -> Term {
 fn Lexicon.starts(self, name: Name, key: Str) -> Starts {
   Starts {
     is_shortened: key.char_count() == 1 or ends_in_period(name),
-    main_words: WordList(@sounds.main_words(name)),
-    shortened_words: WordList(spelling.shortened_words(name)),
+    main_keys: WordList(@sounds.main_keys(name)),
+    shortened_keys: WordList(spelling.shortened_keys(name)),
     main_codes: WordList(@sounds.main_codes(name)),
     shortened_codes: WordList(@sounds.shortened_codes(name)),
   }
@@ -231,7 +231,7 @@ pub fn likeness(a: Term, b: Term) -> Likeness? {
 }
 
 fn begins_a_word(short: Starts, long: Starts) -> Bool {
-  short.shortened_words.begins_any(long.main_words)
+  short.shortened_keys.begins_any(long.main_keys)
 }
 
 fn begins_a_sound(short: Starts, long: Starts) -> Bool {

@@ -71,49 +71,58 @@ pub fn Sounds.new(file: RuleFile) -> Sounds fails RepeatedRule {
   }
 }
 
+// One word of a name. Its `letters` have their accents, and its `key` doesn't.
+data MainWord { letters: Text, key: Text }
+
+// A name's words, apart from particles such as "ben".
+fn Sounds.main_words(self, name: Str) -> List<MainWord> {
+  var words = List<MainWord>()
+  for letters in take spelling.words(name) {
+    key = spelling.key(letters)
+    if not @particles.has(key) { words.push(MainWord { letters, key }) }
+  }
+
+  words
+}
+
 // The codes of a person's name, both as one word and word by word, so that Rosen-Blum is found by
 // Rosenblum and by Blum. A particle such as "van" or an initial says too little to count by itself.
 pub fn Sounds.codes_by_word(self, name: Str) -> Set<Text> {
   // **Sounds.** It has the codes of the whole name, and of each word that counts.
   claim every code in @codes_and_letters(name) { result.has(code) }
   claim every word in spelling.words(name) {
-    if spelling.key(word).char_count() > 1 and not @particles.has(spelling.key(word)) {
+    if spelling.key(word).char_count() > 1 and not @is_particle(word) {
       every code in @codes_and_letters(word) { result.has(code) }
     }
   }
 
   var codes = @codes_and_letters(name)
-  for word in spelling.words(name) {
-    key = spelling.key(word)
-    if key.char_count() > 1 and not @particles.has(key) { codes.add_all(@codes_and_letters(word)) }
+  for word in @main_words(name) {
+    if word.key.char_count() > 1 { codes.add_all(@codes_and_letters(word.letters)) }
   }
 
   codes
 }
 
-// The keys of a name's words, apart from particles such as "ben".
-pub fn Sounds.main_words(self, name: Str) -> List<Text> {
-  // **Initials.** No other word is left out.
-  claim every word in spelling.words(name) {
-    @particles.has(spelling.key(word)) or result.has(spelling.key(word))
-  }
+pub fn Sounds.main_keys(self, name: Str) -> List<Text> {
+  // **Initials.** Only a particle's is left out.
+  claim every word in spelling.words(name) { @is_particle(word) or result.has(spelling.key(word)) }
 
-  spelling.words(name).map(word => spelling.key(word)).filter(key => not @particles.has(key))
+  @main_words(name).map(word => word.key)
 }
 
-// The codes of those same words.
 pub fn Sounds.main_codes(self, name: Str) -> List<Text> {
-  // **Initials.** No other word's are left out.
+  // **Initials.** Only a particle's are left out.
   claim @has_main_codes(result, name)
 
-  @audible_codes(spelling.words(name).filter(word => not @particles.has(spelling.key(word))))
+  @audible_codes(@main_words(name).map(word => word.letters))
 }
 
 // The codes of a name's shortened words. An accent can change a sound, so they keep theirs.
 pub fn Sounds.shortened_codes(self, name: Str) -> List<Text> {
   claim @has_shortened_codes(result, name)
 
-  @audible_codes(spelling.shortened_with_accents(name))
+  @audible_codes(spelling.shortened_words(name))
 }
 
 // An empty code is left out, since it would begin every other.
@@ -288,25 +297,25 @@ fn first_chars(text: Str, count: Size) -> Text {
 
 // ## Terms for the claims
 
+spec fn Sounds.is_particle(self, word: Str) -> Bool { @particles.has(spelling.key(word)) }
+
 spec fn Sounds.has_codes_of(self, codes: [Text], word: Str) -> Bool {
   every code in @codes(word) { code.is_empty() or codes.has(code) }
 }
 
 pub spec fn Sounds.has_main_codes(self, codes: [Text], name: Str) -> Bool {
-  every word in spelling.words(name) {
-    @particles.has(spelling.key(word)) or @has_codes_of(codes, word)
-  }
+  every word in spelling.words(name) { @is_particle(word) or @has_codes_of(codes, word) }
 }
 
 pub spec fn Sounds.has_shortened_codes(self, codes: [Text], name: Str) -> Bool {
-  every word in spelling.shortened_with_accents(name) { @has_codes_of(codes, word) }
+  every word in spelling.shortened_words(name) { @has_codes_of(codes, word) }
 }
 
 // Whether a code of a shortened word of `short` begins a code of a word of `long`, particles aside.
 pub spec fn Sounds.shortens_a_sound(self, short: Str, long: Str) -> Bool {
-  any start in spelling.shortened_with_accents(short) {
+  any start in spelling.shortened_words(short) {
     any word in spelling.words(long) {
-      not @particles.has(spelling.key(word)) and any first in @codes(start) {
+      not @is_particle(word) and any first in @codes(start) {
         any code in @codes(word) { not first.is_empty() and code.starts_with(first) }
       }
     }

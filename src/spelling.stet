@@ -22,18 +22,15 @@ pub fn words(name: Str) -> List<Text> {
   found
 }
 
-// The keys of the shortened words.
-pub fn shortened_words(name: Str) -> List<Text> {
-  shortened_with_accents(name).map(word => key(word))
-}
-
 // The words that have one letter, or that a period follows before any other word.
-pub fn shortened_with_accents(name: Str) -> List<Text> {
+pub fn shortened_words(name: Str) -> List<Text> {
   initials = words(name).filter(word => word.char_count() == 1)
   pieces = name.split('.').list()
   before_periods = pieces[..pieces.size - 1].filter_map(piece => words(piece).last())
   initials + before_periods
 }
+
+pub fn shortened_keys(name: Str) -> List<Text> { shortened_words(name).map(word => key(word)) }
 
 fn is_silent(char: Char) -> Bool {
   char is '\'' | '’' or unicode.category(char) is :nonspacing_mark | :modifier_letter | :format
@@ -43,4 +40,4 @@ expect key(" Łódź ") == "lodz"
 expect key("ROSEN-Blüm") == "rosenblum"
 expect key("[?] ...") == ""
 expect words("Ya'akov  Da\u{328}b-Mu\u{ad}ller") == ["yaakov", "dąb", "muller"]
-expect shortened_words(".Sura [Ch].. Æ Mo Łaj.") == ["ae", "ch", "laj"]
+expect shortened_keys(".Sura [Ch].. Æ Mo Łaj.") == ["ae", "ch", "laj"]
