@@ -1,5 +1,5 @@
-// The saved data, and the rules that every change to it has to follow.
-part privacy, search
+// The saved data. Its parts have the ways to read and change it.
+part privacy, search, store_rules
 
 import server/saved_state
 import server/store
@@ -106,92 +106,6 @@ ProfileIndexes is store.Indexes<InquiryKey, Query> {
 }
 
 pub const database = saved_state.Database<State>.new()
-
-pub State is saved_state.Stored {
-  fn rules(before: State, after: State, edit tx: saved_state.Tx) {
-    entries_are_fixed = after.entries.all_old_rows(before.entries, _ => false)
-    kept_entries_are_fixed =
-      tx.keeps_rule("a published entry is never changed or removed", entries_are_fixed)
-    proved require kept_entries_are_fixed
-
-    // A watcher only looks past the last match that it sent, so it would miss one that came in
-    // earlier, and be sent one again that moved.
-    // The entries are read once and not for each match, which made publishing 15% slower.
-    newest = newest_number(before.entries)
-    is_publishing = after.entries.has(newest + 1)
-    matches_come_last = after.matches.all_changes(
-      before.matches,
-      ((name, _, number), earlier, row) => row is none
-        or (earlier is none
-          and row?.turn == after.turn(name)
-          and (after.turn(name) > before.turn(name) or (is_publishing and number == newest + 1))),
-    )
-      and after.turns.all_changes(
-        before.turns,
-        (name, _, _) => after.turn(name) > before.turn(name),
-      )
-    kept_matches_come_last =
-      tx.keeps_rule("a match begins to wait behind all the others", matches_come_last)
-    proved require kept_matches_come_last
-
-    // This is proved and never run, since checking it slowed down every change to a match.
-    if not tx.skips_proof {
-      proved require if before.is_queued() { after.is_queued() }
-    }
-
-    acknowledgments_last = after.acknowledged.all_changes(
-      before.acknowledged,
-      ((name, id, _), _, row) => row is not none
-        or not (before.inquiries.has((name, id)) and after.inquiries.has((name, id))),
-    )
-    kept_acknowledgments_last =
-      tx.keeps_rule("an acknowledgment lasts as long as its inquiry", acknowledgments_last)
-    proved require kept_acknowledgments_last
-
-    // Nobody can have acknowledged a new entry, so its matches aren't looked up.
-    acknowledged_stay_away = after.matches.all_changes(
-      before.matches,
-      (key, _, row) => row is none or key.2 > newest or not after.acknowledged.has(key),
-    )
-    kept_acknowledged_stay_away =
-      tx.keeps_rule("an acknowledged match never waits again", acknowledged_stay_away)
-    proved require kept_acknowledged_stay_away
-
-    inquiries_start_afresh = after.inquiries.all_changes(
-      before.inquiries,
-      (key, earlier, _) => earlier is not none or after.acknowledged.count_under(key) == 0,
-    )
-    kept_inquiries_start_afresh =
-      tx.keeps_rule("a new inquiry has no acknowledgments", inquiries_start_afresh)
-    proved require kept_inquiries_start_afresh
-
-    matches_have_inquiries = after.matches.all_changes(
-      before.matches,
-      ((name, id, _), _, row) => row is none or after.inquiries.has((name, id)),
-    )
-      and after.inquiries.all_changes(
-        before.inquiries,
-        (key, _, row) => row is not none or after.matches.count_under(key) == 0,
-      )
-    tx.guard_rule("a match is for an inquiry of its own caseworker's", matches_have_inquiries)
-
-    // Its profile and its waiting matches would no longer be about the same person.
-    inquiries_are_fixed = after.inquiries.all_changes(
-      before.inquiries,
-      (_, earlier, row) => earlier is none or row is none,
-    )
-    kept_inquiries_are_fixed =
-      tx.keeps_rule("a standing inquiry is never changed", inquiries_are_fixed)
-    proved require kept_inquiries_are_fixed
-
-    // An inquiry with no profile would miss the entry for good.
-    profiles_are_ready = after.entries.all_changes(
-      before.entries,
-      (_, _, _) => before.profiles.size() == before.inquiries.size(),
-    )
-    tx.guard_rule("an entry isn't published until every inquiry has a profile", profiles_are_ready)
-  }
-}
 
 fn check_surname(person: Person) {
   claim succeeds == person.has_readable_surname()

@@ -128,73 +128,6 @@ test "from any position, the matches that come next are those with a greater key
   }
 }
 
-fn is_allowed(make_edit: fn(edit State)) -> Bool {
-  is_allowed_from(state_with_matches(1), make_edit)
-}
-
-fn is_allowed_from(before: State, make_edit: fn(edit State)) -> Bool {
-  var after = copy before, tx = saved_state.fake_tx("", Moment.epoch())
-  make_edit(edit after)
-  saved_state.run_rules(before, after, edit tx)
-  tx.broken_rule is none
-}
-
-test "the store refuses to change an entry, or to keep a match without its owner's inquiry" {
-  expect is_allowed(state => _ = state.remove_match(("ann", "0000", 1)))
-  expect not is_allowed(
-    state => _ = state.entries.update(1, row => row.entry.person.surname = "Schwartz")
-  )
-  expect not is_allowed(state => {
-    state.turns.put("bo", 1)
-    state.add_match(("bo", "0000", 1))
-  })
-
-  expect not is_allowed(state => state.inquiries.remove(("ann", "0000")))
-}
-
-test "the store refuses to change an inquiry, or to save a match without a new entry or turn" {
-  expect not is_allowed(state => state.add_match(("ann", "0000", 2)))
-  expect not is_allowed(
-    state => _ = state.inquiries.update(("ann", "0000"), row => row.person.surname = "Blum")
-  )
-  expect not is_allowed(
-    state => _ = state.inquiries.update(("ann", "0000"), row => row.is_narrow = true)
-  )
-  for is_new_turn in [false, true] {
-    expect is_new_turn == is_allowed(state => {
-      state.register(samples.lexicon(), access.caseworker("ann"), inquiry(1))
-      if is_new_turn { state.turns.put("ann", 1) }
-      state.add_match(("ann", "0001", 1))
-    })
-  }
-}
-
-test "the store refuses to move a match" {
-  expect not is_allowed(state => {
-    _ = state.remove_match(("ann", "0000", 1))
-    state.turns.put("ann", 1)
-    state.add_match(("ann", "0000", 1))
-  })
-}
-
-test "the store refuses to undo an acknowledgment, or to pass one on to a new inquiry" {
-  (lexicon, ann) = (samples.lexicon(), access.caseworker("ann"))
-  var seen = state_with_matches(1)
-  seen.acknowledge(ann, "0000", 1)
-  expect not is_allowed_from(seen, state => state.acknowledged.remove(("ann", "0000", 1)))
-  expect not is_allowed_from(seen, state => {
-    state.turns.put("ann", 1)
-    state.add_match(("ann", "0000", 1))
-  })
-
-  expect seen.withdraw_part(ann, "0000", 1)
-  expect not is_allowed_from(seen, state => state.register(lexicon, ann, inquiry(0)))
-  expect is_allowed_from(seen, state => {
-    _ = state.forget_part(ann, "0000", 1)
-    state.register(lexicon, ann, inquiry(0))
-  })
-}
-
 test "old matches are all queued, even if a start is cut short" {
   var state = State {}
   for number in 1..=12_000 { state.matches.put(("ann", "a", number), Unacknowledged {}) }
@@ -203,18 +136,6 @@ test "old matches are all queued, even if a start is cut short" {
   while after is not none { after = state.queue_old_matches(after) }
   expect state.queue.count_under(("ann", 0)) == 12_000
   expect state.queue_old_matches(none) is none
-}
-
-test "after a start, the store refuses an entry until the profiles have been restored" {
-  lexicon = samples.lexicon()
-  ida = access.archivist("ida")
-  entry = Entry { id: "late", source: "A list", person: inquiry(0).person }
-  var started = state_with_matches(1)
-  started.profiles.clear()
-  expect not is_allowed_from(started, state => _ = state.publish(lexicon, ida, entry))
-
-  _ = started.restore_profiles(lexicon, none)
-  expect is_allowed_from(started, state => _ = state.publish(lexicon, ida, entry))
 }
 
 // ## The size of an inquiry
