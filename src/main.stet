@@ -14,19 +14,13 @@ import server/saved_state_disk
 import ./access { Staff }
 import ./memory
 import ./profiles { Lexicon }
-import ./records { EntryNumber }
 import ./sounds { RuleFile, Sounds }
-import ./state { InquiryKey, MatchKey, database }
+import ./state { database, first_start_step }
 import ./talk
 import ./towns { TownFile, Towns }
 
 // **Waiting.** Once it has started, only a client's request changes anything, so nothing expires.
-claim never uses saved_state.Database.change except [
-  talk.carry_out,
-  restore_profiles,
-  restore_surnames,
-  queue_old_matches,
-]
+claim never uses saved_state.Database.change except [talk.carry_out, prepare_state]
 
 data Options is cli.Cli {
   listen: net.Address,  // where clients connect
@@ -56,9 +50,7 @@ fn main() {
 fn open_and_serve(options: Options, staff: Staff, lexicon: Lexicon) {
   with saved_state.Store = saved_state_disk.open_in(database, options.data.path(), store_options) {
     database.upkeep().run(() => {
-      queue_old_matches()
-      restore_profiles(lexicon)
-      restore_surnames(lexicon)
+      prepare_state(lexicon)
       serve(options.listen, staff, lexicon)
     })
   }
@@ -76,27 +68,10 @@ fn read_lexicon(options: Options) -> Lexicon {
   Lexicon { sounds, towns: Towns(settings.json_file<TownFile>(options.towns.path())) }
 }
 
-fn queue_old_matches() {
-  var after: MatchKey? = none
-  loop {
-    after = database.change(rules.no_caller(), (state, _) => state.queue_old_matches(after))
-    if after is none { return }
-  }
-}
-
-fn restore_profiles(lexicon: Lexicon) {
-  var after: InquiryKey? = none
-  loop {
-    after = database.change(rules.no_caller(), (state, _) => state.restore_profiles(lexicon, after))
-    if after is none { return }
-  }
-}
-
-fn restore_surnames(lexicon: Lexicon) {
-  var after: EntryNumber? = none
-  loop {
-    after = database.change(rules.no_caller(), (state, _) => state.restore_surnames(lexicon, after))
-    if after is none { return }
+fn prepare_state(lexicon: Lexicon) {
+  var step = first_start_step
+  while step is not :ready {
+    step = database.change(rules.no_caller(), (state, _) => state.continue_start(lexicon, step))
   }
 }
 

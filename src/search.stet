@@ -4,8 +4,6 @@
 // were there when it began, since publishing matches the later ones.
 part of state
 
-const entries_per_change = 100  // at most, at startup
-
 // What's saved about one inquiry's searches. An inquiry from before there were any has the default.
 data Searches {
   has_finished: Bool = false,
@@ -217,43 +215,6 @@ fn State.index_entry(edit self, number: EntryNumber, keys: Set<Text>) {
   }
 }
 
-// Indexes the next few saved entries. Returns the number to go on after, or none once they're all
-// indexed, which has to be before any search.
-pub fn State.restore_surnames(edit self, lexicon: Lexicon, after: EntryNumber?) -> EntryNumber? {
-  // **Searching.** These calls skip no entry.
-  claim if (old self).is_indexed_through(lexicon, after) {
-    if result is none { @is_indexed(lexicon) } else { @is_indexed_through(lexicon, result) }
-  }
-
-  // **Waiting.** A restart changes nothing that's saved.
-  claim identical(self, State { ..old self, surnames: @surnames })
-
-  rows = @entries.all().after(after).limit(entries_per_change).to_list()
-  prove every number: EntryNumber {
-    if @entries.row(number) is not none
-        and not (after is some(start) and number <= start)
-        and (rows.size == 0 or number <= rows[rows.size - 1].0) {
-      any row in rows { row.0 == number }
-    }
-  }
-
-  var key_count = 0
-  for at, (number, publication) in rows {
-    invariant every other: EntryNumber {
-      if (old self).has_indexed(lexicon, other) { @has_indexed(lexicon, other) }
-    }
-
-    invariant every row in rows[..at] { @has_indexed(lexicon, row.0) }
-
-    keys = lexicon.surname_keys(publication.entry.person)
-    @index_entry(number, keys)
-    key_count += keys.size
-    if key_count >= keys_per_change { return number }
-  }
-
-  rows.last()?.0
-}
-
 // Returns the entries from `first` to `last` that could answer this inquiry, in order.
 fn State.entries_matching(
   self,
@@ -386,13 +347,6 @@ spec fn State.answers(self, lexicon: Lexicon, number: EntryNumber, asked: Query)
 // Whether each entry is indexed under all of its surnames' keys, by these rules.
 spec fn State.is_indexed(self, lexicon: Lexicon) -> Bool {
   every number: EntryNumber { @has_indexed(lexicon, number) }
-}
-
-// The same, but for the entries that come after `last`. With none, it's true at each start.
-spec fn State.is_indexed_through(self, lexicon: Lexicon, last: EntryNumber?) -> Bool {
-  every number: EntryNumber {
-    if last is some(end) and number <= end { @has_indexed(lexicon, number) }
-  }
 }
 
 spec fn State.has_indexed(self, lexicon: Lexicon, number: EntryNumber) -> Bool {

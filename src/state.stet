@@ -1,5 +1,5 @@
 // The saved data. Its parts have the ways to read and change it.
-part privacy, search, store_rules
+part privacy, search, startup, store_rules
 
 import server/saved_state
 import server/store
@@ -14,13 +14,6 @@ import ./records { Entry, EntryNumber, Id, Inquiry, Person, Publication }
 const max_inquiries = 5_000
 const max_codes = 500  // in one inquiry. 25 long Polish names have about half as many.
 const inquiries_per_page = 50
-const profiles_per_change = 50
-const old_matches_per_change = 5_000
-
-// A change copies each part of an index that it adds to. So at a start, one ends with the inquiry
-// or the entry that brings it to this many surname keys, or it could need the index's memory twice
-// over.
-const keys_per_change = 250
 
 // A caseworker's name, and their id for the inquiry.
 pub type InquiryKey = (Text, Id)
@@ -281,43 +274,6 @@ pub fn State.forget_part(edit self, caseworker: Caseworker, id: Id, limit: Size)
   }
 
   @acknowledged.count_under(key) == 0
-}
-
-// Makes the profiles of the next few saved inquiries. Returns the key to go on after, or none once
-// they're all made, which has to be before any entry is published.
-pub fn State.restore_profiles(edit self, lexicon: Lexicon, after: InquiryKey?) -> InquiryKey? {
-  // **Matching.** These calls skip no inquiry.
-  claim if (old self).is_profiled_through(lexicon, after) {
-    if result is none { @is_profiled(lexicon) } else { @is_profiled_through(lexicon, result) }
-  }
-
-  // **Waiting.** A restart changes nothing that's saved.
-  claim identical(self, State { ..old self, profiles: @profiles })
-
-  rows = @inquiries.all().after(after).limit(profiles_per_change).to_list()
-  prove every key: InquiryKey {
-    if @inquiries.row(key) is not none
-        and not (after is some(start) and key <= start)
-        and (rows.size == 0 or key <= rows[rows.size - 1].0) {
-      any row in rows { row.0 == key }
-    }
-  }
-
-  var key_count = 0
-  for at, (key, saved) in rows {
-    invariant every other: InquiryKey {
-      if (old self).has_profile(lexicon, other) { @has_profile(lexicon, other) }
-    }
-
-    invariant every row in rows[..at] { @has_profile(lexicon, row.0) }
-
-    query = saved.query(lexicon)
-    key_count += query.profile.surname_keys().size
-    @profiles.put(key, query)
-    if key_count >= keys_per_change { return key }
-  }
-
-  rows.last()?.0
 }
 
 // Lists a caseworker's inquiries in the order of their ids.
@@ -607,20 +563,6 @@ fn State.remove_match(edit self, key: MatchKey) -> Bool {
   true
 }
 
-// Queues the next few matches that were saved before there was a queue. They're all in turn 0,
-// which keeps their order. Returns the key to go on after, or none once they're all there.
-pub fn State.queue_old_matches(edit self, after: MatchKey?) -> MatchKey? {
-  // **Waiting.** It changes nothing but the queue.
-  claim identical(self, State { ..old self, queue: @queue })
-  claim if (old self).is_queued() { @is_queued() }
-
-  if @queue.size() == @matches.size() { return none }
-
-  rows = @matches.all().after(after).limit(old_matches_per_change).to_list()
-  for ((name, id, number), row) in rows { @queue.put((name, row.turn, number, id), Mark {}) }
-  rows.last()?.0
-}
-
 // Returns a caseworker's next matches. A new match always comes after the position of any earlier
 // one.
 pub fn State.matches_after(
@@ -743,15 +685,6 @@ spec fn State.asks_about(self, lexicon: Lexicon, key: InquiryKey, found: Person)
 // Whether the profiles are just those of the standing inquiries, by these rules.
 spec fn State.is_profiled(self, lexicon: Lexicon) -> Bool {
   every key: InquiryKey { @has_profile(lexicon, key) }
-}
-
-// The same, but for the inquiries that come after `last`. With none, it's true at each start.
-spec fn State.is_profiled_through(self, lexicon: Lexicon, last: InquiryKey?) -> Bool {
-  every key: InquiryKey {
-    if @inquiries.row(key) is none or (last is some(end) and key <= end) {
-      @has_profile(lexicon, key)
-    }
-  }
 }
 
 spec fn State.has_profile(self, lexicon: Lexicon, key: InquiryKey) -> Bool {

@@ -128,16 +128,6 @@ test "from any position, the matches that come next are those with a greater key
   }
 }
 
-test "old matches are all queued, even if a start is cut short" {
-  var state = State {}
-  for number in 1..=12_000 { state.matches.put(("ann", "a", number), Unacknowledged {}) }
-  _ = state.queue_old_matches(none)
-  var after = state.queue_old_matches(none)
-  while after is not none { after = state.queue_old_matches(after) }
-  expect state.queue.count_under(("ann", 0)) == 12_000
-  expect state.queue_old_matches(none) is none
-}
-
 // ## The size of an inquiry
 
 // Polish names branch the most, and this has as many of them as an inquiry may.
@@ -305,9 +295,8 @@ fn is_worth_a_look(a: Sketch, b: Sketch) -> Bool {
 fn State.restart(edit self, lexicon: Lexicon) {
   @profiles.clear()
   @surnames.clear()
-  var key = @restore_profiles(lexicon, none), number = @restore_surnames(lexicon, none)
-  while key is not none { key = @restore_profiles(lexicon, key) }
-  while number is not none { number = @restore_surnames(lexicon, number) }
+  var step = first_start_step
+  while step is not :ready { step = @continue_start(lexicon, step) }
 }
 
 test "the index finds just the entries that the model does, after a restart too" (
@@ -358,14 +347,6 @@ test "publishing and searching pass over just what the model does, for every mix
 
   expect state.all_matches(ann).map(waiting => waiting.number) == expected
   expect state.compare_next(lexicon, state.begin_search(ann, "a"), 100).found == expected
-}
-
-test "a start indexes every entry, however many there are" {
-  lexicon = samples.lexicon()
-  var state = state_with_matches(250)
-  state.restart(lexicon)
-  var comparer = Comparer(SavedInquiry { person: inquiry(0).person }.query(lexicon))
-  expect state.entries_matching(lexicon, edit comparer, 1, 250).size == 250
 }
 
 // One name begins with the other, to show up any lookup by prefix.
