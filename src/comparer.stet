@@ -6,22 +6,22 @@ import ./records { Name, Person }
 
 const max_known = 50_000  // It then starts again, so that a long search doesn't fill the memory.
 
-pub type Comparer { pub readonly asked: Query, known: Map<(Kind, Name), Outcome> = Map() }
+pub type Comparer { pub readonly query: Query, known: Map<(Kind, Name), Outcome> = Map() }
 
-pub fn Comparer.new(take asked: Query) -> Comparer {
-  claim identical(result.asked, old asked) and every lexicon: Lexicon { result.is_for(lexicon) }
+pub fn Comparer.new(take query: Query) -> Comparer {
+  claim identical(result.query, old query) and every lexicon: Lexicon { result.is_for(lexicon) }
 
-  Comparer { asked }
+  Comparer { query }
 }
 
 pub fn Comparer.is_possible_match(edit self, lexicon: Lexicon, found: Person) -> Bool {
   // **Searching.** It decides just as publishing does.
-  claim identical(@asked, old @asked)
+  claim identical(@query, old @query)
   claim if (old self).is_for(lexicon) {
-    @is_for(lexicon) and result == @asked.matches(lexicon.profile(found))
+    @is_for(lexicon) and result == @query.matches(lexicon.profile(found))
   }
 
-  proof one_kind_at_a_time(lexicon, @asked.profile, found)
+  proof one_kind_at_a_time(lexicon, @query.profile, found)
 
   if @compare_names(lexicon, :surname, [found.surname]) is not :agrees
       and @compare_names(lexicon, :former_surname, found.former_surnames) is not :agrees {
@@ -33,34 +33,34 @@ pub fn Comparer.is_possible_match(edit self, lexicon: Lexicon, found: Person) ->
     surname: :agrees,
     given_name: @compare_names(lexicon, :given_name, found.given_names),
     place: :agrees,
-    birth_year: comparison.compare_births(@asked.profile.born, found.born),
+    birth_year: comparison.compare_births(@query.profile.born, found.born),
   }
 
-  proof no_place_does_better(@asked, at_best)
-  if not @asked.accepts(at_best) { return false }
+  proof no_place_does_better(@query, at_best)
+  if not @query.accepts(at_best) { return false }
 
   place = @compare_names(lexicon, :place, found.places)
-  @asked.accepts(Comparison { ..at_best, place })
+  @query.accepts(Comparison { ..at_best, place })
 }
 
 fn Comparer.compare_names(edit self, lexicon: Lexicon, kind: Kind, names: [Name]) -> Outcome {
-  claim identical(@asked, old @asked)
+  claim identical(@query, old @query)
   claim if (old self).is_for(lexicon) { @is_for(lexicon) }
   claim if (old self).is_for(lexicon) {
-    result == outcome_of_all(lexicon, @asked.profile, kind, names)
+    result == outcome_of_all(lexicon, @query.profile, kind, names)
   }
 
-  proof one_name_at_a_time(lexicon, @asked.profile, kind, names)
+  proof one_name_at_a_time(lexicon, @query.profile, kind, names)
   var outcome = Outcome.unknown
   for at, name in names {
-    invariant identical(@asked, old @asked) and outcome is not :agrees
+    invariant identical(@query, old @query) and outcome is not :agrees
     invariant if (old self).is_for(lexicon) { @is_for(lexicon) }
     invariant if (old self).is_for(lexicon) {
       (every done in names[..at] {
-        outcome_of(lexicon, @asked.profile, kind, done) is not :agrees
+        outcome_of(lexicon, @query.profile, kind, done) is not :agrees
       })
         and (outcome is :unknown) == every done in names[..at] {
-          outcome_of(lexicon, @asked.profile, kind, done) is :unknown
+          outcome_of(lexicon, @query.profile, kind, done) is :unknown
         }
     }
 
@@ -75,16 +75,16 @@ fn Comparer.compare_names(edit self, lexicon: Lexicon, kind: Kind, names: [Name]
 }
 
 fn Comparer.compare_name(edit self, lexicon: Lexicon, kind: Kind, name: Name) -> Outcome {
-  claim identical(@asked, old @asked)
+  claim identical(@query, old @query)
   claim if (old self).is_for(lexicon) {
     @is_for(lexicon)
-      and outcome_of(lexicon, @asked.profile, kind, name) returns _
-      and result == outcome_of(lexicon, @asked.profile, kind, name)
+      and outcome_of(lexicon, @query.profile, kind, name) returns _
+      and result == outcome_of(lexicon, @query.profile, kind, name)
   }
 
   if @known.get((kind, name)) is some(outcome) { return outcome }
 
-  outcome = outcome_of(lexicon, @asked.profile, kind, name)
+  outcome = outcome_of(lexicon, @query.profile, kind, name)
   if @known.size >= max_known { @known.clear() }
   @known[(kind, name)] = outcome
   outcome
@@ -107,8 +107,8 @@ fn terms_like(profile: Profile, kind: Kind) -> [Term] {
 // Whether all that it remembers is so by these rules.
 pub spec fn Comparer.is_for(self, lexicon: Lexicon) -> Bool {
   every key, outcome in @known {
-    outcome_of(lexicon, @asked.profile, key.0, key.1) returns _
-      and outcome == outcome_of(lexicon, @asked.profile, key.0, key.1)
+    outcome_of(lexicon, @query.profile, key.0, key.1) returns _
+      and outcome == outcome_of(lexicon, @query.profile, key.0, key.1)
   }
 }
 
@@ -117,11 +117,11 @@ fn outcome_of_all(lexicon: Lexicon, asked: Profile, kind: Kind, names: [Name]) -
   comparison.compare_terms(terms_like(asked, kind), lexicon.terms(kind, names))
 }
 
-proof fn no_place_does_better(asked: Query, at_best: Comparison) {
+proof fn no_place_does_better(query: Query, at_best: Comparison) {
   require at_best.place is :agrees
 
   claim every place: Outcome {
-    if asked.accepts(Comparison { ..at_best, place }) { asked.accepts(at_best) }
+    if query.accepts(Comparison { ..at_best, place }) { query.accepts(at_best) }
   }
 }
 

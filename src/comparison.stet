@@ -1,4 +1,5 @@
 // Decides what agrees between an inquiry and an entry, and whether they're a possible match.
+// Here and elsewhere, `asked` and `found` are the inquiry's and the entry's side of the same thing.
 import ./profiles { Lexicon, Profile, Term, likeness }
 import ./records { Birth, Name, Person }
 import ./spelling
@@ -114,20 +115,20 @@ pub proof fn being_narrow_only_passes_over_other_given_names(asked: Profile, fou
 }
 
 // A match is still a match if the date is missing from either side, or from both.
-pub proof fn a_missing_date_costs_no_match(asked: Query, found: Profile) {
-  require asked.matches(found)
+pub proof fn a_missing_date_costs_no_match(query: Query, found: Profile) {
+  require query.matches(found)
 
-  claim Query { ..asked, profile: Profile { ..asked.profile, born: none } }.matches(found)
-  claim asked.matches(Profile { ..found, born: none })
+  claim Query { ..query, profile: Profile { ..query.profile, born: none } }.matches(found)
+  claim query.matches(Profile { ..found, born: none })
 }
 
 // If a surname and a given name each share a code with the other side's, no place or date can stop
 // the match, and nor can being narrow. People's names, unlike places, are in no town.
-pub proof fn a_name_that_sounds_alike_is_a_match(asked: Query, found: Profile) {
-  require share_a_code(asked.profile.surnames, found.surnames)
-  require share_a_code(asked.profile.given_names, found.given_names)
+pub proof fn a_name_that_sounds_alike_is_a_match(query: Query, found: Profile) {
+  require share_a_code(query.profile.surnames, found.surnames)
+  require share_a_code(query.profile.given_names, found.given_names)
 
-  claim asked.matches(found)
+  claim query.matches(found)
 }
 
 spec fn share_a_code(asked: [Term], found: [Term]) -> Bool {

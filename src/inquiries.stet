@@ -10,16 +10,16 @@ fn no_such_inquiry() -> Refusal { refusal(:not_found, "you have no inquiry with 
 
 // Sending the same inquiry again changes nothing.
 pub fn State.register(edit self, lexicon: Lexicon, caseworker: Caseworker, inquiry: Inquiry) {
-  // **Matching.** The inquiry is saved as it was sent, and with its profile.
+  // **Matching.** The inquiry is saved as it was sent, and with its query.
   claim if succeeds { @has_inquiry(caseworker, inquiry) }
-  claim if (old self).is_profiled(lexicon) { @is_profiled(lexicon) }
+  claim if (old self).has_queries(lexicon) { @has_queries(lexicon) }
 
   // **Waiting.** It changes no match, no entry and no other inquiry.
   claim identical(self, State {
     ..old self,
     inquiries: @inquiries,
     searches: @searches,
-    profiles: @profiles,
+    queries: @queries,
   })
 
   claim @inquiries.differs_only_at(old @inquiries, (caseworker.name, inquiry.id))
@@ -33,9 +33,9 @@ pub fn State.register(edit self, lexicon: Lexicon, caseworker: Caseworker, inqui
     identical(self, old self)
   }
 
-  // **Size.** It adds no profile of more than 500 codes, since everyone shares the memory.
+  // **Size.** It adds no query of more than 500 codes, since everyone shares the memory.
   claim every key: InquiryKey {
-    if (old @profiles).row(key) is none and @profiles.row(key) is some(added) {
+    if (old @queries).row(key) is none and @queries.row(key) is some(added) {
       added.profile.code_count() <= 500
     }
   }
@@ -53,7 +53,7 @@ pub fn State.register(edit self, lexicon: Lexicon, caseworker: Caseworker, inqui
   key: InquiryKey = (caseworker.name, inquiry.id)
   @inquiries.insert(key, SavedInquiry(inquiry))
   @searches.put(key, Searches { since: @turn(caseworker.name) })
-  @profiles.insert(key, query)
+  @queries.insert(key, query)
 }
 
 // It fails if `register` would.
@@ -93,9 +93,9 @@ fn State.query_if_new(self, lexicon: Lexicon, caseworker: Caseworker, inquiry: I
 // Removes up to `limit` of an inquiry's matches, and the inquiry too once it has none. Returns
 // whether the inquiry is gone. A broad one can have more matches than one change should remove.
 pub fn State.withdraw_part(edit self, caseworker: Caseworker, id: Id, limit: Size) -> Bool {
-  // **Matching.** An inquiry keeps its profile for as long as it stands.
+  // **Matching.** An inquiry keeps its query for as long as it stands.
   claim every lexicon: Lexicon {
-    if (old self).is_profiled(lexicon) { @is_profiled(lexicon) }
+    if (old self).has_queries(lexicon) { @has_queries(lexicon) }
   }
 
   // **Waiting.** It changes no entry, no acknowledgment, no other inquiry and no other inquiry's
@@ -142,7 +142,7 @@ pub fn State.withdraw_part(edit self, caseworker: Caseworker, id: Id, limit: Siz
 
   @inquiries.remove(key)
   @searches.remove(key)
-  @profiles.remove(key)
+  @queries.remove(key)
   true
 }
 

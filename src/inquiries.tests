@@ -172,7 +172,7 @@ test "a saved inquiry that has too many codes by today's rules goes on matching"
   (ann, person) = (access.caseworker("ann"), branching_person())
   var state = State {}
   state.inquiries.put(("ann", "old"), SavedInquiry { person })
-  _ = state.restore_profiles(lexicon, none)
+  _ = state.restore_queries(lexicon, none)
   state.register(lexicon, ann, Inquiry { id: "old", person })
   _ = state.publish(lexicon, access.archivist("ida"), Entry { id: "1", source: "A list", person })
   expect state.all_matches(ann).size == 1

@@ -1,7 +1,7 @@
 // Keeps back enough memory for the broker to start again on what it has saved.
 //
 // The store takes no more rows once 75% of the limit is in use, even at a start. A start makes the
-// same profiles and index again, but reads every entry to do so, which can fill another eighth with
+// same queries and index again, but reads every entry to do so, which can fill another eighth with
 // the store's cache. The rest of the margin is for requests that are let in together.
 import error
 import serving

@@ -108,7 +108,7 @@ pub fn publishing_keeps_them_alike(
 ) -> ProofOnly<Bool> fails nothing {
   claim result
 
-  spec were_alike = look_alike_to(name, a, b) and a.is_profiled(lexicon) and b.is_profiled(lexicon)
+  spec were_alike = look_alike_to(name, a, b) and a.has_queries(lexicon) and b.has_queries(lexicon)
   in_a = a.publish(lexicon, caller, entry) catch _ { return proof_only(true) }
   in_b = b.publish(lexicon, caller, entry) catch _ { return proof_only(true) }
   proof_only(if were_alike and in_a == in_b { look_alike_to(name, a, b) })

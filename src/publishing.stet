@@ -24,7 +24,7 @@ pub fn State.publish(
   }
 
   // **Matching.** A new entry gets a match for each inquiry that it could answer, and for no other.
-  claim if succeeds and (old self).is_profiled(lexicon) and (old @entries).row(result) is none {
+  claim if succeeds and (old self).has_queries(lexicon) and (old @entries).row(result) is none {
     every key: MatchKey {
       @is_waiting(key)
         == ((old self).is_waiting(key)
@@ -132,12 +132,12 @@ fn State.add_matches(edit self, number: EntryNumber, inquiries: [InquiryKey]) {
 fn State.inquiries_matching(self, found: Profile) -> List<InquiryKey> {
   proved require found.has_plain_surnames()
 
-  // **Matching.** The index finds just what comparing with every profile would.
+  // **Matching.** The index finds just what comparing with every query would.
   claim every key in result { @is_match(key, found) }
   claim every key: InquiryKey {
     if @is_match(key, found)
-        and @profiles.row(key) is some(asked)
-        and asked.profile.has_plain_surnames() {
+        and @queries.row(key) is some(query)
+        and query.profile.has_plain_surnames() {
       result.has(key)
     }
   }
@@ -158,7 +158,7 @@ fn State.inquiries_matching(self, found: Profile) -> List<InquiryKey> {
     }
 
     spec earlier = compared
-    for row in @profiles.all_with_key(it => it.surname, surname) {
+    for row in @queries.all_with_key(it => it.surname, surname) {
       invariant every key in matching { @is_match(key, found) }
 
       invariant every key in earlier { compared.has(key) }
@@ -172,13 +172,13 @@ fn State.inquiries_matching(self, found: Profile) -> List<InquiryKey> {
 
   prove every key: InquiryKey {
     if @is_match(key, found)
-        and @profiles.row(key) is some(asked)
-        and asked.profile.has_plain_surnames() {
+        and @queries.row(key) is some(query)
+        and query.profile.has_plain_surnames() {
       compared.has(key)
     }
   } by {
-    if @profiles.row(key) is some(asked) {
-      comparison.a_match_shares_a_surname_key(asked.profile, found)
+    if @queries.row(key) is some(query) {
+      comparison.a_match_shares_a_surname_key(query.profile, found)
     }
   }
 
@@ -187,15 +187,15 @@ fn State.inquiries_matching(self, found: Profile) -> List<InquiryKey> {
 
 // ## Terms for the claims
 
-// Whether this person is a possible match for the inquiry. It doesn't read the saved profiles.
+// Whether this person is a possible match for the inquiry. It doesn't read the saved queries.
 spec fn State.asks_about(self, lexicon: Lexicon, key: InquiryKey, found: Person) -> Bool {
-  @inquiries.row(key) is some(asked) and asked.query(lexicon).matches(lexicon.profile(found))
+  @inquiries.row(key) is some(saved) and saved.query(lexicon).matches(lexicon.profile(found))
 }
 
 spec fn State.is_match(self, key: InquiryKey, found: Profile) -> Bool {
-  @profiles.row(key) is some(asked) and asked.matches(found)
+  @queries.row(key) is some(query) and query.matches(found)
 }
 
 spec fn State.has_surname_key(self, key: InquiryKey, surname: Text) -> Bool {
-  @profiles.row(key) is some(asked) and asked.profile.has_surname_key(surname)
+  @queries.row(key) is some(query) and query.profile.has_surname_key(surname)
 }

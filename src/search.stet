@@ -15,7 +15,7 @@ fn State.searches_of(self, key: InquiryKey) -> Searches { @searches.get(key) els
 // A search that's under way.
 pub type Search {
   id: Id,
-  asked: Query,
+  query: Query,
   began_in: Turn,
   newest: Size,                   // the last entry that it has to compare
   compared: Size = 0,             // the last that it has compared
@@ -31,7 +31,7 @@ pub fn State.begin_search(self, caseworker: Caseworker, id: Id) -> Search {
   claim if fails Refusal(reason) { reason == no_such_inquiry() }
   claim if succeeds {
     result.id == id
-      and identical(@profiles.row((caseworker.name, id)), some(result.asked))
+      and identical(@queries.row((caseworker.name, id)), some(result.query))
       and result.began_in == @turn(caseworker.name)
       and result.compared == 0
       and result.found.is_empty()
@@ -45,7 +45,7 @@ pub fn State.begin_search(self, caseworker: Caseworker, id: Id) -> Search {
 
   Search {
     id,
-    asked: @profiles.get(key) else panic("a standing inquiry has its profile"),
+    query: @queries.get(key) else panic("a standing inquiry has its query"),
     began_in: @turn(caseworker.name),
     newest: newest_number(@entries),
   }
@@ -62,18 +62,18 @@ pub fn State.compare_next(
   // **Searching.** It finds every match among the entries that it passes, and nothing else.
   claim identical(result, Search { ..old search, compared: result.compared, found: result.found })
   claim (old search).compared <= result.compared
-  claim if @is_indexed(lexicon) and (old search).asked.profile.has_plain_surnames() {
+  claim if @is_indexed(lexicon) and (old search).query.profile.has_plain_surnames() {
     every number: EntryNumber {
       result.found.has(number)
         == ((old search).found.has(number)
           or ((old search).compared < number <= result.compared
-            and @answers(lexicon, number, (old search).asked)))
+            and @answers(lexicon, number, (old search).query)))
     }
   }
 
-  var comparer = Comparer(search.asked)
+  var comparer = Comparer(search.query)
   while not search.has_compared_all() and search.found.size < stride {
-    invariant comparer.is_for(lexicon) and identical(comparer.asked, search.asked)
+    invariant comparer.is_for(lexicon) and identical(comparer.query, search.query)
 
     last = min(search.compared + stride, search.newest)
     search.found.append(@entries_matching(lexicon, edit comparer, search.compared + 1, last))
@@ -224,24 +224,24 @@ fn State.entries_matching(
   last: EntryNumber,
 ) -> List<EntryNumber> {
   // **Searching.** The index finds just what comparing with every entry would.
-  spec asked = (old comparer).asked
-  claim identical(comparer.asked, asked)
+  spec query = (old comparer).query
+  claim identical(comparer.query, query)
   claim if (old comparer).is_for(lexicon) { comparer.is_for(lexicon) }
   claim if (old comparer).is_for(lexicon)
       and @is_indexed(lexicon)
-      and asked.profile.has_plain_surnames() {
+      and query.profile.has_plain_surnames() {
     every number: EntryNumber {
-      result.has(number) == (first <= number <= last and @answers(lexicon, number, asked))
+      result.has(number) == (first <= number <= last and @answers(lexicon, number, query))
     }
   }
 
-  candidates = @entries_with_any(comparer.asked.profile.surname_keys(), first, last)
+  candidates = @entries_with_any(comparer.query.profile.surname_keys(), first, last)
   var matching = List<EntryNumber>()
   for at, number in candidates {
     invariant if (old comparer).is_for(lexicon) { comparer.is_for(lexicon) }
     invariant if (old comparer).is_for(lexicon) {
       every other: EntryNumber {
-        matching.has(other) == (candidates[..at].has(other) and @answers(lexicon, other, asked))
+        matching.has(other) == (candidates[..at].has(other) and @answers(lexicon, other, query))
       }
     }
 
@@ -251,15 +251,15 @@ fn State.entries_matching(
 
   prove every number: EntryNumber {
     if @is_indexed(lexicon)
-        and asked.profile.has_plain_surnames()
+        and query.profile.has_plain_surnames()
         and first <= number <= last
-        and @answers(lexicon, number, asked) {
+        and @answers(lexicon, number, query) {
       candidates.has(number)
     }
   } by {
     if @entries.row(number) is some(publication) {
       comparison.a_match_shares_a_surname_key(
-        asked.profile,
+        query.profile,
         lexicon.profile(publication.entry.person),
       )
     }
@@ -339,9 +339,9 @@ spec fn State.is_new(self, key: MatchKey) -> Bool {
 }
 
 // Whether this entry is a possible match. It doesn't read the index.
-spec fn State.answers(self, lexicon: Lexicon, number: EntryNumber, asked: Query) -> Bool {
+spec fn State.answers(self, lexicon: Lexicon, number: EntryNumber, query: Query) -> Bool {
   @entries.row(number) is some(publication)
-    and asked.matches(lexicon.profile(publication.entry.person))
+    and query.matches(lexicon.profile(publication.entry.person))
 }
 
 // Whether each entry is indexed under all of its surnames' keys, by these rules.

@@ -13,7 +13,7 @@ const keys_per_change = 250
 // How far a start has come. Each step holds the key to go on after.
 pub type StartStep =
   | queue_old_matches(MatchKey?)
-  | restore_profiles(InquiryKey?)
+  | restore_queries(InquiryKey?)
   | restore_surnames(EntryNumber?)
   | ready
 
@@ -22,20 +22,15 @@ pub const first_start_step = StartStep.queue_old_matches(none)
 // Does one change's worth of this step, and returns what to do next.
 pub fn State.continue_start(edit self, lexicon: Lexicon, step: StartStep) -> StartStep {
   // **Waiting.** A start changes no entry, inquiry, match or acknowledgment.
-  claim identical(self, State {
-    ..old self,
-    queue: @queue,
-    profiles: @profiles,
-    surnames: @surnames,
-  })
+  claim identical(self, State { ..old self, queue: @queue, queries: @queries, surnames: @surnames })
 
   match step {
     :queue_old_matches(after) => match @queue_old_matches(after) {
       some(last) => :queue_old_matches(last)
-      none => :restore_profiles(none)
+      none => :restore_queries(none)
     }
-    :restore_profiles(after) => match @restore_profiles(lexicon, after) {
-      some(last) => :restore_profiles(last)
+    :restore_queries(after) => match @restore_queries(lexicon, after) {
+      some(last) => :restore_queries(last)
       none => :restore_surnames(none)
     }
     :restore_surnames(after) => match @restore_surnames(lexicon, after) {
@@ -60,16 +55,16 @@ pub fn State.queue_old_matches(edit self, after: MatchKey?) -> MatchKey? {
   rows.last()?.0
 }
 
-// Makes the profiles of the next few saved inquiries. Returns the key to go on after, or none once
+// Makes the queries of the next few saved inquiries. Returns the key to go on after, or none once
 // they're all made, which has to be before any entry is published.
-pub fn State.restore_profiles(edit self, lexicon: Lexicon, after: InquiryKey?) -> InquiryKey? {
+pub fn State.restore_queries(edit self, lexicon: Lexicon, after: InquiryKey?) -> InquiryKey? {
   // **Matching.** These calls skip no inquiry.
-  claim if (old self).is_profiled_through(lexicon, after) {
-    if result is none { @is_profiled(lexicon) } else { @is_profiled_through(lexicon, result) }
+  claim if (old self).has_queries_through(lexicon, after) {
+    if result is none { @has_queries(lexicon) } else { @has_queries_through(lexicon, result) }
   }
 
   // **Waiting.** A restart changes nothing that's saved.
-  claim identical(self, State { ..old self, profiles: @profiles })
+  claim identical(self, State { ..old self, queries: @queries })
 
   rows = @inquiries.all().after(after).limit(inquiries_per_change).to_list()
   prove every key: InquiryKey {
@@ -83,14 +78,14 @@ pub fn State.restore_profiles(edit self, lexicon: Lexicon, after: InquiryKey?) -
   var key_count = 0
   for at, (key, saved) in rows {
     invariant every other: InquiryKey {
-      if (old self).has_profile(lexicon, other) { @has_profile(lexicon, other) }
+      if (old self).has_query(lexicon, other) { @has_query(lexicon, other) }
     }
 
-    invariant every row in rows[..at] { @has_profile(lexicon, row.0) }
+    invariant every row in rows[..at] { @has_query(lexicon, row.0) }
 
     query = saved.query(lexicon)
     key_count += query.profile.surname_keys().size
-    @profiles.put(key, query)
+    @queries.put(key, query)
     if key_count >= keys_per_change { return key }
   }
 
@@ -136,11 +131,11 @@ pub fn State.restore_surnames(edit self, lexicon: Lexicon, after: EntryNumber?) 
 
 // ## Terms for the claims
 
-// `is_profiled`, but for the inquiries after `last`. With none, it's true at each start.
-spec fn State.is_profiled_through(self, lexicon: Lexicon, last: InquiryKey?) -> Bool {
+// `has_queries`, but for the inquiries after `last`. With none, it's true at each start.
+spec fn State.has_queries_through(self, lexicon: Lexicon, last: InquiryKey?) -> Bool {
   every key: InquiryKey {
     if @inquiries.row(key) is none or (last is some(end) and key <= end) {
-      @has_profile(lexicon, key)
+      @has_query(lexicon, key)
     }
   }
 }

@@ -63,9 +63,9 @@ pub type State {
   // cut short can't bring a match back.
   acknowledged: store.Table<MatchKey, Mark, store.OnDisk> = store.Table(),
 
-  // Each inquiry's profile, and each entry's number under its surnames' keys. These depend on the
+  // Each inquiry's query, and each entry's number under its surnames' keys. These depend on the
   // operator's rules, so each start makes them afresh.
-  profiles: store.Table<InquiryKey, Query, store.Unsaved, ProfileIndexes> = store.Table(),
+  queries: store.Table<InquiryKey, Query, store.Unsaved, QueryIndexes> = store.Table(),
   surnames: store.Table<(Text, EntryNumber), Mark, store.Unsaved> = store.Table(),
 }
 
@@ -81,9 +81,9 @@ EntryIndexes is store.Indexes<EntryNumber, Publication> {
   }
 }
 
-data ProfileIndexes { surname: store.Index<Text> }
+data QueryIndexes { surname: store.Index<Text> }
 
-ProfileIndexes is store.Indexes<InquiryKey, Query> {
+QueryIndexes is store.Indexes<InquiryKey, Query> {
   fn add_keys(edit self, _key: InquiryKey, query: Query) {
     claim every key: Text {
       @surname.has(key) == ((old @surname).has(key) or query.profile.has_surname_key(key))
@@ -127,12 +127,12 @@ spec fn State.is_queued(self) -> Bool {
   }
 }
 
-// Whether the profiles are just those of the standing inquiries, by these rules.
-spec fn State.is_profiled(self, lexicon: Lexicon) -> Bool {
-  every key: InquiryKey { @has_profile(lexicon, key) }
+// Whether the queries are just those of the standing inquiries, by these rules.
+spec fn State.has_queries(self, lexicon: Lexicon) -> Bool {
+  every key: InquiryKey { @has_query(lexicon, key) }
 }
 
-spec fn State.has_profile(self, lexicon: Lexicon, key: InquiryKey) -> Bool {
-  saved = @inquiries.row(key) else return @profiles.row(key) is none
-  saved.query(lexicon) returns _ and identical(@profiles.row(key), some(saved.query(lexicon)))
+spec fn State.has_query(self, lexicon: Lexicon, key: InquiryKey) -> Bool {
+  saved = @inquiries.row(key) else return @queries.row(key) is none
+  saved.query(lexicon) returns _ and identical(@queries.row(key), some(saved.query(lexicon)))
 }

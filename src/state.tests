@@ -88,7 +88,7 @@ fn is_worth_a_look(a: Sketch, b: Sketch) -> Bool {
 
 // Forgets all that isn't saved, and makes it again as a start does.
 fn State.restart(edit self, lexicon: Lexicon) {
-  @profiles.clear()
+  @queries.clear()
   @surnames.clear()
   var step = first_start_step
   while step is not :ready { step = @continue_start(lexicon, step) }

@@ -14,7 +14,7 @@ pub State is saved_state.Stored {
     inquiries_start_afresh(before, after, edit tx)
     matches_have_inquiries(before, after, edit tx)
     inquiries_are_fixed(before, after, edit tx)
-    profiles_are_ready(before, after, edit tx)
+    queries_are_ready(before, after, edit tx)
 
     // This is proved and never run, since checking it slowed down every change to a match.
     if not tx.skips_proof {
@@ -95,7 +95,7 @@ fn matches_have_inquiries(before: State, after: State, edit tx: saved_state.Tx) 
   tx.guard_rule("a match is for an inquiry of its own caseworker's", holds)
 }
 
-// A changed inquiry's profile and its waiting matches would no longer be about the same person.
+// A changed inquiry's query and its waiting matches would no longer be about the same person.
 fn inquiries_are_fixed(before: State, after: State, edit tx: saved_state.Tx) {
   holds = after.inquiries.all_changes(
     before.inquiries,
@@ -105,11 +105,11 @@ fn inquiries_are_fixed(before: State, after: State, edit tx: saved_state.Tx) {
   proved require kept
 }
 
-// An inquiry with no profile would miss the entry for good.
-fn profiles_are_ready(before: State, after: State, edit tx: saved_state.Tx) {
+// An inquiry with no query would miss the entry for good.
+fn queries_are_ready(before: State, after: State, edit tx: saved_state.Tx) {
   holds = after.entries.all_changes(
     before.entries,
-    (_, _, _) => before.profiles.size() == before.inquiries.size(),
+    (_, _, _) => before.queries.size() == before.inquiries.size(),
   )
-  tx.guard_rule("an entry isn't published until every inquiry has a profile", holds)
+  tx.guard_rule("an entry isn't published until every inquiry has a query", holds)
 }

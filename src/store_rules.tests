@@ -67,14 +67,14 @@ test "the store refuses to undo an acknowledgment, or to pass one on to a new in
   })
 }
 
-test "after a start, the store refuses an entry until the profiles have been restored" {
+test "after a start, the store refuses an entry until the queries have been restored" {
   lexicon = samples.lexicon()
   ida = access.archivist("ida")
   entry = Entry { id: "late", source: "A list", person: inquiry(0).person }
   var started = state_with_matches(1)
-  started.profiles.clear()
+  started.queries.clear()
   expect not is_allowed_from(started, state => _ = state.publish(lexicon, ida, entry))
 
-  _ = started.restore_profiles(lexicon, none)
+  _ = started.restore_queries(lexicon, none)
   expect is_allowed_from(started, state => _ = state.publish(lexicon, ida, entry))
 }

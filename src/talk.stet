@@ -147,9 +147,10 @@ fn carry_out(
       register(edit changes, lexicon, session.user.as_caseworker(), inquiry)
       :ok
     }
-    :search(asked) => {
+    :search(wanted) => {
       caseworker = session.user.as_caseworker()
-      search = store.read_state(database.state(), state => state.begin_search(caseworker, asked.id))
+      search =
+        store.read_state(database.state(), state => state.begin_search(caseworker, wanted.id))
       :searched(run_search(edit changes, lexicon, caseworker, search))
     }
     :list(listing) =>
