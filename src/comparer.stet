@@ -14,7 +14,7 @@ pub fn Comparer.new(take query: Query) -> Comparer {
   Comparer { query }
 }
 
-pub fn Comparer.is_possible_match(edit self, lexicon: Lexicon, found: Person) -> Bool {
+pub fn Comparer.matches(edit self, lexicon: Lexicon, found: Person) -> Bool {
   // **Searching.** It decides just as publishing does.
   claim identical(@query, old @query)
   claim if (old self).is_for(lexicon) {

@@ -40,7 +40,7 @@ test "what it remembers never changes an answer" (
   query = Query { profile: lexicon.profile(asked.person()), is_narrow }
   var comparer = Comparer(query)
   for entry in entries {
-    expect comparer.is_possible_match(lexicon, entry.person())
+    expect comparer.matches(lexicon, entry.person())
       == query.matches(lexicon.profile(entry.person()))
   }
 }

@@ -18,17 +18,17 @@ pub fn State.register(edit self, lexicon: Lexicon, caseworker: Caseworker, inqui
   claim identical(self, State {
     ..old self,
     inquiries: @inquiries,
-    searches: @searches,
+    search_statuses: @search_statuses,
     queries: @queries,
   })
 
   claim @inquiries.differs_only_at(old @inquiries, (caseworker.name, inquiry.id))
 
   // **Searching.** A new inquiry hasn't been searched, and takes over no search of an earlier turn.
-  claim @searches.differs_only_at(old @searches, (caseworker.name, inquiry.id))
+  claim @search_statuses.differs_only_at(old @search_statuses, (caseworker.name, inquiry.id))
   claim if succeeds and (old @inquiries).row((caseworker.name, inquiry.id)) is none {
-    @searches.row((caseworker.name, inquiry.id))
-      == Searches { has_finished: false, since: @turn(caseworker.name) }
+    @search_statuses.row((caseworker.name, inquiry.id))
+      == SearchStatus { has_finished: false, since: @turn(caseworker.name) }
   } else {
     identical(self, old self)
   }
@@ -52,7 +52,7 @@ pub fn State.register(edit self, lexicon: Lexicon, caseworker: Caseworker, inqui
   query = @query_if_new(lexicon, caseworker, inquiry) else return
   key: InquiryKey = (caseworker.name, inquiry.id)
   @inquiries.insert(key, SavedInquiry(inquiry))
-  @searches.put(key, Searches { since: @turn(caseworker.name) })
+  @search_statuses.put(key, SearchStatus { since: @turn(caseworker.name) })
   @queries.insert(key, query)
 }
 
@@ -112,11 +112,11 @@ pub fn State.withdraw_part(edit self, caseworker: Caseworker, id: Id, limit: Siz
   // **Searching.** Each part begins a turn, which ends every search of the inquiry so far.
   claim identical(@surnames, old @surnames)
   claim @turns.differs_only_at(old @turns, caseworker.name)
-  claim @searches.differs_only_at(old @searches, (caseworker.name, id))
+  claim @search_statuses.differs_only_at(old @search_statuses, (caseworker.name, id))
   claim if fails { identical(self, old self) }
   claim if succeeds {
     @turn(caseworker.name) == (old self).turn(caseworker.name) + 1
-      and (result or @searches_of((caseworker.name, id)).since == @turn(caseworker.name))
+      and (result or @search_status((caseworker.name, id)).since == @turn(caseworker.name))
   }
 
   // Any standing inquiry can be withdrawn, and it's gone when this says so.
@@ -136,12 +136,12 @@ pub fn State.withdraw_part(edit self, caseworker: Caseworker, id: Id, limit: Siz
   // Even the first part ends any search, which would otherwise go on adding matches.
   @start_turn(caseworker.name)
   if waiting.size > limit {
-    @searches.put(key, Searches { ..@searches_of(key), since: @turn(caseworker.name) })
+    @search_statuses.put(key, SearchStatus { ..@search_status(key), since: @turn(caseworker.name) })
     return false
   }
 
   @inquiries.remove(key)
-  @searches.remove(key)
+  @search_statuses.remove(key)
   @queries.remove(key)
   true
 }
@@ -178,7 +178,7 @@ pub fn State.inquiry_page(self, caseworker: Caseworker, after: Id?) -> InquiryPa
   claim every inquiry in result.inquiries {
     @inquiries.row((caseworker.name, inquiry.id))
         == SavedInquiry { person: inquiry.person, is_narrow: inquiry.narrow }
-      and inquiry.searched == @searches_of((caseworker.name, inquiry.id)).has_finished
+      and inquiry.searched == @search_status((caseworker.name, inquiry.id)).has_finished
   }
 
   // **Nothing is skipped.** They're the next ones in order, and only a full page has more after it.
@@ -220,7 +220,7 @@ pub fn State.inquiry_page(self, caseworker: Caseworker, after: Id?) -> InquiryPa
       id: key.1,
       person: saved.person,
       narrow: saved.is_narrow,
-      searched: @searches_of(key).has_finished,
+      searched: @search_status(key).has_finished,
     }),
     has_more: rows.size > inquiries_per_page,
   }

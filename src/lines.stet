@@ -5,14 +5,17 @@ import ./protocol { max_line_size }
 pub fn next(edit connection: listener.Connection, max_size: Size) -> List<u8> {
   connection.read_line(max_size) catch :closed {
     if connection.buffered_size() == 0 { fail listener.EndReason.closed }
-    checked(connection.read_exact(connection.buffered_size()), max_size)
+    rest = connection.read_exact(connection.buffered_size())
+    line = copy without_carriage_return(rest)
+    check_size(line, max_size)
+    line
   }
 }
 
-fn checked(before_newline: [u8], max_size: Size) -> List<u8> {
-  line = before_newline.strip_suffix("\r") else before_newline
+fn without_carriage_return(line: [u8]) -> [u8] { line.strip_suffix("\r") else line }
+
+fn check_size(line: [u8], max_size: Size) {
   if line.size > max_size { fail listener.EndReason.too_long }
-  line
 }
 
 // What a watcher has sent. It isn't left in the connection, which allows half a request only so
@@ -28,7 +31,8 @@ pub fn Inbox.take_line(edit self) -> List<u8> {
   require @has_line()
 
   end = @bytes.find_or_end('\n')
-  line = checked(@bytes[..end], max_line_size)
+  line = copy without_carriage_return(@bytes[..end])
+  check_size(line, max_line_size)
   @bytes.remove_range(0, end + 1)
   line
 }

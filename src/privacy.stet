@@ -5,9 +5,9 @@
 // requests gets the same reply or refusal in both, and each change leaves the two looking alike.
 part of state
 
-type Outcome<T> = replied(T) | refused(Refusal)
+type Response<T> = replied(T) | refused(Refusal)
 
-fn outcome<T>(request: fn() -> T fails Refusal) -> Outcome<T> {
+fn response_to<T>(request: fn() -> T fails Refusal) -> Response<T> {
   :replied(request() catch reason { return :refused(reason) })
 }
 
@@ -17,7 +17,9 @@ spec fn look_alike_to(name: Text, a: State, b: State) -> Bool {
   (every number: EntryNumber { a.entries.row(number) == b.entries.row(number) })
     and a.inquiries.count_in(:under(name)) == b.inquiries.count_in(:under(name))
     and (every id: Id { a.inquiries.row((name, id)) == b.inquiries.row((name, id)) })
-    and (every id: Id { a.searches.row((name, id)) == b.searches.row((name, id)) })
+    and (every id: Id {
+      a.search_statuses.row((name, id)) == b.search_statuses.row((name, id))
+    })
     and a.turn(name) == b.turn(name)
     and every key: MatchKey {
       if key.0 == name {
@@ -73,8 +75,8 @@ pub fn a_change_tells_nothing(
   claim result
 
   spec were_alike = look_alike_to(caller.name, a, b)
-  in_a = outcome(() => a.apply(lexicon, caller, change))
-  in_b = outcome(() => b.apply(lexicon, caller, change))
+  in_a = response_to(() => a.apply(lexicon, caller, change))
+  in_b = response_to(() => b.apply(lexicon, caller, change))
   proof_only(
     if were_alike {
       in_a == in_b
@@ -93,8 +95,8 @@ pub fn publishing_tells_nothing(
 ) -> Bool fails nothing {
   claim result
 
-  from_entries_alone = outcome(() => number_for(state.entries, caller, entry))
-  outcome(() => state.publish(lexicon, caller, entry)) == from_entries_alone
+  from_entries_alone = response_to(() => number_for(state.entries, caller, entry))
+  response_to(() => state.publish(lexicon, caller, entry)) == from_entries_alone
 }
 
 // **Privacy.** Which matches an entry gives a caseworker doesn't depend on anyone else's inquiries.
@@ -122,8 +124,8 @@ pub fn searching_tells_nothing(a: State, b: State, caller: Caseworker, id: Id) -
     fails nothing {
   claim result
 
-  in_a = outcome(() => a.begin_search(caller, id).began_in)
-  in_b = outcome(() => b.begin_search(caller, id).began_in)
+  in_a = response_to(() => a.begin_search(caller, id).began_in)
+  in_b = response_to(() => b.begin_search(caller, id).began_in)
   proof_only(if look_alike_to(caller.name, a, b) { in_a == in_b })
 }
 

@@ -5,12 +5,14 @@
 part of state
 
 // What's saved about one inquiry's searches. An inquiry from before there were any has the default.
-data Searches {
+data SearchStatus {
   has_finished: Bool = false,
   since: Turn = 0,  // One that began in an earlier turn has been ended by a withdrawal.
 }
 
-fn State.searches_of(self, key: InquiryKey) -> Searches { @searches.get(key) else Searches {} }
+fn State.search_status(self, key: InquiryKey) -> SearchStatus {
+  @search_statuses.get(key) else SearchStatus {}
+}
 
 // A search that's under way.
 pub type Search {
@@ -105,7 +107,7 @@ pub fn State.save_found(edit self, caseworker: Caseworker, search: Search) -> Se
   claim if (old self).is_queued() { @is_queued() }
 
   (name, id) = (caseworker.name, search.id)
-  if not @inquiries.has((name, id)) or @searches_of((name, id)).since > search.began_in {
+  if not @inquiries.has((name, id)) or @search_status((name, id)).since > search.began_in {
     fail no_such_inquiry()
   }
 
@@ -146,24 +148,25 @@ pub fn State.finish_search(edit self, caseworker: Caseworker, search: Search) ->
     matches: @matches,
     queue: @queue,
     turns: @turns,
-    searches: @searches,
+    search_statuses: @search_statuses,
   })
 
   claim if (old self).is_queued() { @is_queued() }
 
   // The inquiry has been searched, and the reply counts all of its waiting matches.
-  claim @searches.differs_only_at(old @searches, (caseworker.name, search.id))
+  claim @search_statuses.differs_only_at(old @search_statuses, (caseworker.name, search.id))
   claim if succeeds {
-    @searches.row((caseworker.name, search.id))
-        == Searches { ..(old self).searches_of((caseworker.name, search.id)), has_finished: true }
-      and result.waiting == @matches.count_in(:under((caseworker.name, search.id)))
+    @search_statuses.row((caseworker.name, search.id)) == SearchStatus {
+      ..(old self).search_status((caseworker.name, search.id)),
+      has_finished: true,
+    } and result.waiting == @matches.count_in(:under((caseworker.name, search.id)))
   }
 
   added = @save_found(caseworker, search).added
   key: InquiryKey = (caseworker.name, search.id)
-  searches = @searches_of(key)
-  if not searches.has_finished {
-    @searches.put(key, Searches { ..searches, has_finished: true })
+  status = @search_status(key)
+  if not status.has_finished {
+    @search_statuses.put(key, SearchStatus { ..status, has_finished: true })
   }
 
   Searched { entries: newest_number(@entries), added, waiting: @matches.count_under(key) }
@@ -184,7 +187,7 @@ pub fn a_withdrawn_search_stays_ended(
 
   spec has_begun = search.began_in <= state.turn(owner.name)
   spec was_ended = state.has_ended(owner, search)
-  is_done = outcome(() => state.apply(lexicon, caller, change)) is :replied(_)
+  is_done = response_to(() => state.apply(lexicon, caller, change)) is :replied(_)
   spec is_withdrawn =
     is_done and caller.name == owner.name and change is :withdraw_part(id, _) and id == search.id
   proof_only(
@@ -246,7 +249,7 @@ fn State.entries_matching(
     }
 
     publication = @entries.get(number) else panic("an entry is never removed")
-    if comparer.is_possible_match(lexicon, publication.entry.person) { matching.push(number) }
+    if comparer.matches(lexicon, publication.entry.person) { matching.push(number) }
   }
 
   prove every number: EntryNumber {
@@ -306,7 +309,7 @@ fn State.entries_with_any(
 // Whether its inquiry stands, and no withdrawal has touched it since the search began.
 spec fn State.is_running(self, caseworker: Caseworker, search: Search) -> Bool {
   @inquiries.row((caseworker.name, search.id)) is not none
-    and @searches_of((caseworker.name, search.id)).since <= search.began_in
+    and @search_status((caseworker.name, search.id)).since <= search.began_in
 }
 
 spec fn State.has_ended(self, caseworker: Caseworker, search: Search) -> Bool {

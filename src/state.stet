@@ -53,7 +53,7 @@ pub type State {
   entries: store.Table<EntryNumber, Publication, store.OnDisk, EntryIndexes> = store.Table(),
   matches: store.Table<MatchKey, Unacknowledged, store.OnDisk> = store.Table(),
   inquiries: store.Table<InquiryKey, SavedInquiry> = store.Table(),
-  searches: store.Table<InquiryKey, Searches> = store.Table(),
+  search_statuses: store.Table<InquiryKey, SearchStatus> = store.Table(),
 
   // The same matches, in the order that they're sent. A proof couldn't see into an index on disk.
   queue: store.Table<QueueKey, Mark, store.OnDisk> = store.Table(),
@@ -69,7 +69,10 @@ pub type State {
   surnames: store.Table<(Text, EntryNumber), Mark, store.Unsaved> = store.Table(),
 }
 
-pub State is store.Tables { matches as store.key_version(2, by: inquiry_first) }
+pub State is store.Tables {
+  matches as store.key_version(2, by: inquiry_first)
+  search_statuses as "searches"
+}
 
 fn inquiry_first(key: (Text, EntryNumber, Id)) -> MatchKey? { (key.0, key.2, key.1) }
 
