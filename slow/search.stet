@@ -1,12 +1,15 @@
-// Times searches of 200,000 entries against the limits that README.md gives. Run it in an empty
-// folder, with the built broker's path in PROGRAM and a free port in PORT.
+// Times searches of 200,000 entries, for the table in README.md. Run it in an empty folder, with
+// the built broker's path in PROGRAM and a free port in PORT.
 import exec
 import net
 import tasks
-import ../test/broker { as_user, ask, register, require_that, start_broker }
+import ../test/broker { as_user, ask, publish, register, require_that, start_broker }
 
 const entries = 200_000
 const publishers = 100
+
+// This is the script's own alarm, well above the measured times. The broker promises no limit.
+const too_slow = 1s
 
 fn main() {
   port = broker.prepare()
@@ -24,8 +27,8 @@ fn main() {
   narrow =
     time_search(port, "narrow", `{"given_names":["Sura"],"surname":"Fuks"}`, 100, is_narrow: true)
   require_that(
-    rare < 1s and common < 1s and narrow < 1s,
-    "a hundred matches are found in under a second",
+    rare < too_slow and common < too_slow and narrow < too_slow,
+    "a hundred matches are found quickly",
   )
   _ = time_search(port, "broad", `{"surname":"Fuks"}`, entries / 2)
   require_that(exec.stop(second, :term, 10s) is :exited(0), "the broker stops cleanly")
@@ -52,10 +55,6 @@ fn person(number: Int) -> Text {
     + "\"places\":[\"{invented(number % 2_999)}\"],\"born\":\{\"year\":{1870 + number % 71}}}"
 }
 
-fn publish(id: Str, someone: Str) -> Text {
-  `{"type":"publish","source":"A list","id":"` + id + `","person":` + someone + "}"
-}
-
 fn publish_all(port: net.Port) {
   _ = tasks.map_index(publishers, client => as_user(port, "ida", ida => {
     for number in client..entries by publishers {
@@ -79,7 +78,7 @@ fn time_search(
     longest => keep_publishing(port, id, edit longest) catch _ {},  // It fails when it's canceled.
   )
   Console.print("{id}: {matches} matches in {took}, and Ida waited {longest_wait} at most")
-  require_that(longest_wait < 1s, "a search holds up nobody for a second")
+  require_that(longest_wait < too_slow, "a search holds up nobody for long")
   took
 }
 

@@ -71,3 +71,8 @@ pub fn register(id: Str, person: Str, is_narrow: Bool = false) -> Text {
   setting = if is_narrow { `,"narrow":true` } else { "" }
   `{"type":"register","id":"` + id + `","person":` + person + setting + "}"
 }
+
+pub fn publish(id: Str, person: Str, source: Str = "A list", notes: Str = "") -> Text {
+  more = if notes.is_empty() { Text("") } else { `,"notes":"` + notes + `"` }
+  `{"type":"publish","id":"` + id + `","source":"` + source + `","person":` + person + more + "}"
+}

@@ -3,7 +3,7 @@ import exec
 import net
 import tasks
 import server/listener
-import ./broker { as_user, ask, receive, register, require_that, start_broker }
+import ./broker { as_user, ask, publish, receive, register, require_that, start_broker }
 
 const small = [exec.Variable { name: "STET_MEMORY", value: "64M" }]
 const clients = 40
@@ -23,10 +23,6 @@ pub fn start_small(port: net.Port, data: Str) -> exec.Child {
 
   as_user(port, "ida", ida => ask(edit ida, publish("first", rywka), `"published"`))
   child
-}
-
-fn publish(id: Str, person: Str) -> Text {
-  `{"type":"publish","source":"A list","id":"` + id + `","person":` + person + "}"
 }
 
 pub type Load = inquiries | entries
@@ -62,6 +58,13 @@ fn send_until_refused(
     )
     reply = receive(edit client)
     if not reply.contains(`"type":"error"`) {
+      is_taken = if load is :entries {
+        reply.contains(`"published"`)
+      } else {
+        reply == `{"type":"ok"}`
+      }
+
+      require_that(is_taken, "a request is either taken or refused")
       last_taken = Clock.monotonic()
     } else if Clock.monotonic() - last_taken >= patience {
       return reply
@@ -93,13 +96,13 @@ pub fn restart(take child: exec.Child, port: net.Port, data: Str, by_kill: Bool)
   next
 }
 
-// Ann acknowledges her match and Bo withdraws his inquiry, and then the broker is stopped.
+// Ann acknowledges her match, she and Bo withdraw their inquiries, and then the broker is stopped.
 pub fn finish(take child: exec.Child, port: net.Port) {
-  as_user(
-    port,
-    "ann",
-    ann => ask(edit ann, `{"type":"acknowledge","inquiry":"r","entry":1}`, `"ok"`),
-  )
+  as_user(port, "ann", ann => {
+    ask(edit ann, `{"type":"acknowledge","inquiry":"r","entry":1}`, `"ok"`)
+    ask(edit ann, `{"type":"withdraw","id":"r"}`, `"ok"`)
+  })
+
   as_user(port, "bo", bo => ask(edit bo, `{"type":"withdraw","id":"r"}`, `"ok"`))
   _ = exec.stop(child, :kill, 10s)
 }

@@ -5,7 +5,8 @@ import exec
 import json
 import net
 import tasks
-import ./broker { as_user, ask, receive, register, require_that, start_broker }
+import ./broker { as_user, ask, publish, receive, register, require_that, start_broker }
+import ./filling
 
 const quota = 5_000
 
@@ -25,9 +26,7 @@ fn main() {
   read_on_after_full_reads(port)
   require_that(exec.stop(second, :term, 10s) is :exited(0), "the broker stops cleanly")
 
-  third = start_broker(port, "small", [exec.Variable { name: "STET_MEMORY", value: "64M" }])
-  work_with_memory_full(port)
-  _ = exec.stop(third, :kill, 10s)
+  fill_with_largest_inquiries(port)
 }
 
 // ## The largest entry
@@ -37,11 +36,11 @@ fn main() {
 const cj = `\u0063\u006a`
 const kz = `\u006b\u007a`
 
-// A JSON string of this many bytes.
-fn escaped(size: Size, pair: Str = cj) -> Text { "\"" + pair.repeat(size / 2) + "\"" }
+// What goes between the quotes of a JSON string of this many bytes.
+fn escaped(size: Size, pair: Str = cj) -> Text { pair.repeat(size / 2) }
 
 fn largest_person(pair: Str) -> Text {
-  name = escaped(200, pair)
+  name = "\"{escaped(200, pair)}\""
   names = "[" + List.filled(8, name).join(",") + "]"
   "\{\"given_names\":{names},\"surname\":{name},\"former_surnames\":{names},\"places\":{names},"
     + `"born":{"year":2100,"give_or_take":100}}`
@@ -53,8 +52,7 @@ fn publish_largest_entry(port: net.Port) {
     ask(edit bo, register("largest", largest_person(kz)), `"ok"`)
   })
 
-  fields = "\"id\":{escaped(64)},\"source\":{escaped(1_000)},\"notes\":{escaped(4_000)}"
-  request = `{"type":"publish",` + fields + `,"person":` + largest_person(cj) + "}"
+  request = publish(escaped(64), largest_person(cj), escaped(1_000), notes: escaped(4_000))
   as_user(port, "ida", ida => ask(edit ida, request, `"published"`))
 }
 
@@ -90,7 +88,7 @@ fn register_full_quota(port: net.Port) {
 
 // Ann acknowledges each match as it arrives, so both sides write at once.
 fn work_through_backlog(port: net.Port) {
-  request = `{"type":"publish","id":"1","source":"A list","person":{"surname":"Schwartz"}}`
+  request = publish("1", `{"surname":"Schwartz"}`)
   as_user(port, "ida", ida => ask(edit ida, request, `"published"`))
   as_user(port, "ann", ann => {
     ask(edit ann, `{"type":"watch"}`, `"ok"`)
@@ -117,9 +115,7 @@ fn withdraw_broad_inquiry(port: net.Port) {
   as_user(port, "bo", bo => ask(edit bo, register("broad", person), `"ok"`))
   _ = tasks.map_index(50, client => as_user(port, "ida", ida => {
     for i in 0..100 {
-      request =
-        `{"type":"publish","source":"A list","person":` + person + ",\"id\":\"{client}-{i}\"}"
-      ask(edit ida, request, `"published"`)
+      ask(edit ida, publish("{client}-{i}", person), `"published"`)
     }
   }))
 
@@ -187,21 +183,10 @@ fn read_on_after_full_reads(port: net.Port) {
 
 // ## Full memory
 
-fn work_with_memory_full(port: net.Port) {
-  as_user(port, "bo", bo => ask(edit bo, register("small", `{"surname":"Blum"}`), `"ok"`))
-  request = `{"type":"publish","id":"1","source":"A list","person":{"surname":"Blum"}}`
-  as_user(port, "ida", ida => ask(edit ida, request, `"published"`))
-  as_user(port, "ann", ann => {
-    for i in 0..=quota {
-      ann.send(register("{i}", largest_person(kz)) + "\n")
-      reply = receive(edit ann)
-      if reply.contains("try_later") { return }
-      require_that(reply == `{"type":"ok"}`, "inquiries are taken until the memory is full")
-    }
-  })
-
-  as_user(port, "bo", bo => {
-    ask(edit bo, `{"type":"acknowledge","inquiry":"small","entry":1}`, `"ok"`)
-    ask(edit bo, `{"type":"withdraw","id":"small"}`, `"ok"`)
-  })
+// There's no restart, so memory is still full as `finish` acknowledges and withdraws.
+fn fill_with_largest_inquiries(port: net.Port) {
+  child = filling.start_small(port, "small")
+  refusals = filling.fill(port, :inquiries, 0s, () => largest_person(kz))
+  filling.finish(child, port)
+  filling.require_full(refusals)
 }
