@@ -86,6 +86,21 @@ pub fn a_change_tells_nothing(
   )
 }
 
+// **Privacy.** With memory full, this answer decides a `register`'s refusal. It's the same in both.
+pub fn being_new_tells_nothing(
+  a: State,
+  b: State,
+  lexicon: Lexicon,
+  caller: Caseworker,
+  inquiry: Inquiry,
+) -> ProofOnly<Bool> fails nothing {
+  claim result
+
+  in_a = response_to(() => a.is_new_inquiry(lexicon, caller, inquiry))
+  in_b = response_to(() => b.is_new_inquiry(lexicon, caller, inquiry))
+  proof_only(if look_alike_to(caller.name, a, b) { in_a == in_b })
+}
+
 // **Privacy.** An archivist's number or refusal is worked out from the entries alone.
 pub fn publishing_tells_nothing(
   edit state: State,

@@ -76,6 +76,11 @@ data MainWord { letters: Text, key: Text }
 
 // A name's words, apart from particles such as "ben".
 fn Sounds.main_words(self, name: Str) -> List<MainWord> {
+  claim every word in spelling.words(name) {
+    @is_particle(word)
+      or any kept in result { kept.letters == word and kept.key == spelling.key(word) }
+  }
+
   var words = List<MainWord>()
   for letters in take spelling.words(name) {
     key = spelling.key(letters)
@@ -97,7 +102,14 @@ pub fn Sounds.codes_by_word(self, name: Str) -> Set<Text> {
   }
 
   var codes = @codes_and_letters(name)
-  for word in @main_words(name) {
+  words = @main_words(name)
+  for at, word in words {
+    invariant every done in words[..at] {
+      if done.key.char_count() > 1 {
+        every code in @codes_and_letters(done.letters) { codes.has(code) }
+      }
+    }
+
     if word.key.char_count() > 1 { codes.add_all(@codes_and_letters(word.letters)) }
   }
 

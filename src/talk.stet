@@ -30,6 +30,7 @@ pub fn handle_connection(edit connection: listener.Connection, staff: Staff, lex
   // **Privacy.** Whatever is read or changed for a caseworker is for the one who signed in here.
   claim before State.inquiry_page(_, caseworker, _) { is_signed_in(caseworker) }
   claim before State.matches_after(_, caseworker, _, _) { is_signed_in(caseworker) }
+  claim before State.is_new_inquiry(_, _, caseworker, _) { is_signed_in(caseworker) }
   claim before State.register(_, _, caseworker, _) { is_signed_in(caseworker) }
   claim before State.acknowledge(_, caseworker, _, _) { is_signed_in(caseworker) }
   claim before State.withdraw_part(_, caseworker, _, _) { is_signed_in(caseworker) }
