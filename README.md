@@ -154,6 +154,14 @@ Nothing tells you of these. The first two lose the entry even if all else agrees
 - **A town in a spelling that the table lacks.** "Lemburg" and "Лемберг" conflict with Lwów. A town that
   isn't in the table isn't found among other words, so "Berlin-Mitte" conflicts with Berlin.
 
+## False leads
+
+- **A transcriber's words count as surnames.** "Katz [sic]" matches "Szwarc [sic]", and
+  "Katz z domu Adler" matches "Szwarc z domu Blum". Put such remarks in `notes`, and a maiden name in
+  `former_surnames`.
+- **A country that comes first is taken for the town.** A report says that "Poland, Lwów" sounds like
+  "Poland, Kraków". Put the town first.
+
 ## Narrow inquiries
 
 With a common surname, most leads have another given name. If you're sure of the given name, and

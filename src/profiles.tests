@@ -64,6 +64,14 @@ test "only a given name can be shortened" {
   ])
 }
 
+// README.md warns of these false leads.
+test "a transcriber's word counts as a surname" {
+  check_likenesses(:surname, [
+    ("Katz [sic]", "Szwarc [sic]", :sounds_alike),
+    ("Katz z domu Adler", "Szwarc z domu Blum", :sounds_alike),
+  ])
+}
+
 test "a word is recognized without its accents, even one that has a sound rule of its own" {
   check_likenesses(:surname, [("geb. Kořínek", "Korinek", :sounds_alike)])
   check_likenesses(:given_name, [("Bedřich Josef", "Bedrich", :sounds_alike)])
