@@ -1,39 +1,54 @@
 # Family Tracing Name Watch
 
-A broker for caseworkers who trace families that were separated in the Holocaust. Caseworkers
-register standing inquiries, and archivists publish newly transcribed entries. Whichever came first,
-the broker sends each possible match to its caseworker, with the agreements and conflicts spelled
-out. Everyone in the examples and the tests is invented.
+This is a broker for caseworkers who trace families that were separated in the Holocaust. A
+caseworker registers a standing inquiry about a person, and archivists publish entries as they
+transcribe them. Whichever came first, the broker sends each possible match to its caseworker, even
+if the spelling has changed or a date is uncertain, and spells out what agrees and what conflicts.
 
-## Running it
+A match is only a possibility, and silence doesn't mean that there's no record. Read
+[Leads that can be missed](#leads-that-can-be-missed) before you rely on it. Everyone in the
+examples and the tests is invented.
 
-    stet build
-    export CASEWORKERS=ann:ann-0123456789abcdef ARCHIVISTS=ida:ida-0123456789abcdef
-    tmp/main --listen 127.0.0.1:7000 --data data --sounds rules/sounds.json --towns rules/towns.json
+## A first match
 
-Each variable has `name:token` pairs, separated by commas. Make real tokens from 16 random bytes. The
-protocol isn't encrypted, and nor is the data folder, so use a tunnel to reach it from elsewhere.
+Build the broker, and start it from this folder. Ann is a caseworker, and Ida is an archivist.
 
-A data folder from before there were searches opens with all its entries, inquiries and waiting
-matches, in their order. Its inquiries show `"searched":false`, and aren't searched until asked.
-Earlier acknowledgments weren't kept, so a search may bring those matches back once. Inquiries from
-before there were narrow ones show `"narrow":false`. In either case, don't count on the earlier
-broker opening the folder again, and keep a copy if you may need to go back.
+```sh
+stet build
+export CASEWORKERS=ann:ann-0123456789abcdef ARCHIVISTS=ida:ida-0123456789abcdef
+tmp/main --listen 127.0.0.1:7000 --data data --sounds rules/sounds.json --towns rules/towns.json
+```
 
-## The protocol
+It warns that the data folder is new and has no backup, and then says that it's listening. Each
+message is one line of JSON over TCP, so bash in a second terminal will do as a client. Ann connects,
+asks about Chaja Szwarc and watches for matches. She gets `signed_in`, and then `ok` twice.
 
-Each message is one line of JSON over TCP, so `nc 127.0.0.1 7000` will do as a client. Ann sends:
+```bash
+exec 3<>/dev/tcp/127.0.0.1/7000
+cat >&3 <<'END'
+{"type":"sign_in","token":"ann-0123456789abcdef"}
+{"type":"register","id":"case-1","person":{"given_names":["Chaja"],"surname":"Szwarc","places":["Lwów"],"born":{"year":1921,"give_or_take":2}}}
+{"type":"watch"}
+END
+head -n 3 <&3
+```
 
-    {"type":"sign_in","token":"ann-0123456789abcdef"}
-    {"type":"register","id":"case-1","person":{"given_names":["Chaja"],"surname":"Szwarc","places":["Lwów"],"born":{"year":1921,"give_or_take":2}}}
-    {"type":"watch"}
+Ida publishes an entry on a connection of her own. She gets `signed_in`, and then `published`.
 
-Ida, on her own connection, sends:
+```bash
+exec 4<>/dev/tcp/127.0.0.1/7000
+cat >&4 <<'END'
+{"type":"sign_in","token":"ida-0123456789abcdef"}
+{"type":"publish","id":"list-4/17","source":"Transport list 4, line 17","person":{"given_names":["Haya"],"surname":"KATZ","former_surnames":["Schwartz"],"places":["Wien"]}}
+END
+head -n 2 <&4
+```
 
-    {"type":"sign_in","token":"ida-0123456789abcdef"}
-    {"type":"publish","id":"list-4/17","source":"Transport list 4, line 17","person":{"given_names":["Haya"],"surname":"KATZ","former_surnames":["Schwartz"],"places":["Wien"]}}
+Ann now has a match to read. It comes on one line, which is laid out here for reading.
 
-Ann is then sent this, on one line:
+```bash
+head -n 1 <&3
+```
 
     {"type":"possible_match",
      "notice":"This is only a possibility. Check the original record before you tell the family.",
@@ -47,9 +62,22 @@ Ann is then sent this, on one line:
        "conflicts":[{"about":"place","explanation":"The entry has “Wien”, but the inquiry has “Lwów”."}],
        "not_compared":["birth_year"]}}
 
-Each `watch` sends it again, until she acknowledges it:
+Each `watch` sends it again, until she acknowledges it.
 
-    {"type":"acknowledge","inquiry":"case-1","entry":1}
+```bash
+echo '{"type":"acknowledge","inquiry":"case-1","entry":1}' >&3
+head -n 1 <&3
+```
+
+Stop the broker with Ctrl-C. It remembers her acknowledgment, so give it a new `--data` folder if you
+want to run the example again.
+
+For real use, list your staff in the two variables as `name:token` pairs with commas between them,
+and make each token from 16 random bytes. The broker reads the tokens and the rule files when it
+starts. Neither the data folder nor the protocol is encrypted, so use a tunnel to reach it from
+another machine.
+
+## Requests
 
 | `type` | From | Fields | Reply |
 |-|-|-|-|
@@ -64,18 +92,31 @@ Each `watch` sends it again, until she acknowledges it:
 
 - A `person` needs a `surname`, and may have `given_names`, `former_surnames`, `places` (up to 8 of
   each) and `born`. Leave out what isn't known, since a word such as "unknown" is taken for a name.
-- A name may have 200 bytes, an id 64, a source 1,000, notes 4,000 and a line 64 KiB. A year is from
-  1800 to 2100, give or take up to 100. A caseworker may have 5,000 inquiries.
+- The sign-in's line may have 1 KiB, and any later line 64 KiB. A name may have 200 bytes, an id 64, a
+  source 1,000 and notes 4,000. A year is from 1800 to 2100, give or take up to 100.
 - A new inquiry's names may have 500 sound codes between them, since each takes memory that everyone
-  shares. A usual one has about 10, and one with 25 long Polish names has 255. An entry may have
-  any number.
+  shares. A code is one way to pronounce a name. A usual inquiry has about 10, and one with 25 long
+  Polish names has 255. An entry may have any number.
 - Ids are each user's own. A change is on disk before its reply, and it's safe to send one again.
 - A watcher may read as slowly as it likes. Its requests are carried out as they arrive, and each
   reply comes behind the matches that were already on their way, and before any more.
 - A watcher that closes its sending side, as `nc -N` does, is sent the rest of its waiting matches,
-  and then the connection is closed.
-- The last line before a client closes its sending side needs no newline.
-- A refusal is `{"type":"error","code":…,"message":…}`. src/protocol.stet explains the codes.
+  and then the connection is closed. A client's last line needs no newline.
+- A connection that's idle for ten minutes is closed with no message, unless it's watching.
+
+A refusal is `{"type":"error","code":…,"message":…}`, with one of these codes.
+
+| `code` | Meaning |
+|-|-|
+| `not_a_request` | The line isn't JSON, or is too long. The connection is closed. |
+| `not_signed_in` | The first request wasn't a sign-in with a valid token. The connection is closed, as it is whenever its first line is refused. |
+| `not_allowed` | The request isn't for your role, or you've signed in already. |
+| `invalid` | A field is missing, unknown or out of range, no surname or former surname has a letter, or an inquiry has too many sound codes. |
+| `id_taken` | You've used this id for a different inquiry or entry. |
+| `not_found` | You have no such inquiry or waiting match, perhaps because you've already withdrawn or acknowledged it. |
+| `too_many` | You have 5,000 inquiries, which is as many as a caseworker may. |
+| `try_later` | Nothing was done. Memory is full, the disk can't be used, there are too many connections, or too many wrong tokens have come from your address. |
+| `unconfirmed` | Some or all of the change may have been saved. Send it again to finish it. |
 
 ## Searching
 
@@ -83,9 +124,9 @@ A search compares a standing inquiry with every published entry, by the rules no
 possible match then waits like any other, unless it's already waiting or was acknowledged. Every
 `register` searches, even one that's sent again.
 
-**Search each of your inquiries again after this version is installed, and after any new rules.** This
-version finds initials by their sound and towns among other words, but only a search applies that to
-entries that were already published. `list` still shows `"searched":true` meanwhile. Ann sends:
+**Search each of your inquiries again after the rule files change or the broker is upgraded.** Either
+may find more, but only a search applies that to entries that were already published. Nothing
+reminds you, and `list` still shows `"searched":true` meanwhile. This is a search and its reply:
 
     {"type":"search","id":"case-1"}
 
@@ -146,6 +187,7 @@ Nothing tells you of these. The first two lose the entry even if all else agrees
 - **Other spellings.** No table finds them all. These sound rules miss "Иаков" for Jakob, "Лѣвинъ" for
   Lewin, "Абрамовић" for Abramović, "Авербах" for Auerbach and "Braeuer" for Bräuer, and have none
   for Hebrew or Greek script. Have them checked by someone who knows the languages.
+- **An initial that the sound rules read differently.** "I." conflicts with Yosef.
 - **A particle that's a real name** isn't found among other words, so "Bar-Lev" misses Bar.
 - **Some marks.** Only ' and ’ are apostrophes. ‘ ends a word, so "Ben Ya‘akov" misses Jakob. An
   ellipsis doesn't shorten a name, so "Ch…" conflicts with Chaja.
@@ -186,120 +228,79 @@ every other given name, so give all the given names and places that you know.
 Being narrow is part of the inquiry, so its id gets `id_taken` with the other setting. To change it,
 withdraw it and register it again, which forgets its acknowledgments.
 
-## What's proved, and what isn't
+## What's proved, and what's only tested
 
-The rules are numbered as in NOTES.md. The proofs trust the store's library, and don't show that a
-request ever finishes. For every rule, these are only tested:
-- reading a request from its line, and signing in
-- surviving a crash, and opening an older folder
-- that a start runs all of its steps. They prepare each inquiry and entry for matching, which rules 5
-  and 9 rely on. It's proved that the steps skip none, and that every request leaves them prepared.
+`stet prove` shows that what's called proved here holds for every input, and `stet test --scripts`
+tries the rest on examples, generated inputs and simulated failures. The proofs trust the library
+that stores the data, and don't show that a request ever finishes.
 
-**1. Names arrive as they were transcribed.**
-- Proved: an entry or an inquiry is saved as it was sent, and is never changed. No entry is removed.
-  A match has exactly the saved entry. An agreement about names quotes one from each side that are
-  alike, and a conflict quotes all of that kind that have a letter, just as they were written.
-- Only tested: the rest of the explanations' wording.
+Reading a request, signing in, surviving a crash and opening an older folder are only tested. So is
+the fact that a start runs all of its steps, which prepare the inquiries and entries for matching.
+It's proved that those steps skip none of them, and that every request leaves them prepared.
 
-**2. A match is only a possibility.**
-- Proved: every match is labeled as a possibility and has the notice. Its report has each topic under
-  just one of agreements, conflicts and not compared, as the comparison found it.
-- Only tested: the notice's words, and that each name which agrees gets its own explanation.
+**Names arrive as they were transcribed.** It's proved that an entry or an inquiry is saved as it was
+sent and never changed, that no entry is removed, and that a match carries exactly the saved entry.
+It's also proved that a report quotes both sides' names as they were written. The rest of its wording
+is only tested, and so is that each name which agrees gets an explanation.
 
-**3. A missing date costs nothing.**
-- Proved: if either date is missing, the birth year is reported as not compared. Taking a date away
-  never loses a match, even for a narrow inquiry. Dates that allow a common year never conflict, and
-  dates that are further apart than both margins and two years never agree.
-- Only tested: that dates within those two extra years agree.
+**A match is only a possibility.** It's proved that every match is labeled so and carries the notice,
+and that its report puts each topic under the one heading that the comparison found. The notice's
+words are only tested.
 
-**4. Nobody else learns what you've asked.**
-- Proved: a connection reads and changes only the inquiries and matches of the caseworker who signed
-  in on it. Nothing that other caseworkers have or do makes a difference to your list of inquiries,
-  to your matches, or to whether your request is refused and in what words. An archivist's entry
-  number or refusal depends on the entries alone. The proof is in src/privacy.stet.
-- Only tested: that this also holds for the counts in a search's reply, for a withdrawal's progress,
-  and for the very bytes that are sent.
-- Not hidden: how long a reply takes, and a refusal for want of memory or disk, which everyone
-  shares. An entry that matches many inquiries is slower to publish.
+**A missing date costs nothing.** It's proved that a missing date is reported as not compared, and
+never loses a match, even for a narrow inquiry. It's also proved that dates which allow a common year
+never conflict, and that those further apart than both margins and two years never agree. That dates
+within those two years agree is only tested.
 
-**5. Names that sound alike are found.**
-- Proved: two people match if any of their surnames or former surnames share a sound code and any of
-  their given names do, even for a narrow inquiry. They never match unless a surname agrees. A new
-  entry is saved with a match for each standing inquiry that it matches, and for no other.
-- Proved of the codes: every sound rule in the file is loaded and can be found, and none is used
-  where a longer one fits the letters as they're written. A name gets a code for every choice of
-  branches, and its own letters count as one more. So does each of its words, apart from particles
-  and single letters.
-- Checked at every change: no entry is published until as many inquiries are prepared as are saved.
-- Only tested: which people match when their given names are missing or differ. Also splitting a name
-  into letters and words, trying a rule without accents, the vowels, the towns, and which spellings
-  the shipped rules find.
+**Nobody else learns what you've asked.** It's proved that a connection reads and changes only its own
+caseworker's inquiries and matches. It's also proved that other caseworkers make no difference to your
+list, your matches or your refusals, and that an archivist's reply depends on the entries alone. The
+same is only tested of a search's counts, a withdrawal's progress and the very bytes that are sent.
+The broker doesn't hide a shortage of memory or disk, or how long a reply takes, and an entry that
+matches many inquiries is slower to publish.
 
-**6. A match waits for you.**
-- Proved: only acknowledging a match or withdrawing its inquiry removes it, and nothing expires. The
-  queue that matches are sent from has just the waiting ones. A new match joins at the back, and none
-  moves. Reading a batch from that queue, or a page of inquiries, gives the next ones in order and
-  skips none. Each match of a batch goes in the connection's outbox, and a write takes from there
-  only what the system has accepted.
-- Checked at every change: a waiting match is for a standing inquiry of its own caseworker's, so a
-  withdrawal leaves none behind.
-- Only tested: that a watcher is woken and sent batch after batch, each beginning where the last one
-  ended, even once it has finished sending. Also recognizing an entry that's sent again.
+**Names that sound alike are found.** It's proved that two people match if a surname and a given name
+each share a sound code with the other's, and never unless a surname agrees. It's proved that every
+sound rule is loaded, that none is used where a longer one fits the letters as written, and that a
+name gets a code for every choice of branches. So does each of its words, apart from particles and
+single letters. It's also proved that a shortened word agrees with a word that it begins, by letters
+or by sound and particles aside, and that a town among a place's words never stops it from agreeing
+by sound. Splitting names into words, telling which are shortened, accents, vowels, the table of towns
+and the spellings that the shipped rules find are only tested. So is which people match when their
+given names are missing or differ.
 
-**7. An initial doesn't conflict with its name.**
-- Proved: given names agree if a shortened word on either side begins a word on the other that isn't
-  a particle, by its letters or by any sound code that isn't empty.
-- Only tested: finding the words, telling which are shortened or are particles, a name that's
-  shortened as a whole, and that nothing but a start agrees in these ways.
-- Not covered: an initial that the sound rules read differently, as "I." is from Yosef.
+**It doesn't matter which came first.** It's proved that a new entry is saved with a match for just the
+inquiries that it matches. It's also proved that a search begins at the first entry and finds the same
+matches, with the same reports, among those that it has reached, and that it saves nothing once a
+withdrawal has begun. That it goes on to the last entry is only tested, as are the order of its
+matches and the `entries` and `added` of its reply.
 
-**8. A new version still finds the same people.**
-- Proved: a town that's found among a place's words never stops it from agreeing by sound.
-- The rest is only tested, by examples and by models of the rules. Another test compares the shipped
-  sound rules with the first ones on short words, and finds that no reading is lost.
+**A match waits until you acknowledge it.** It's proved that only an acknowledgment or a withdrawal
+removes a match, that a new one joins the back of your queue, and that each batch from that queue has
+the next ones in order and is all passed on for sending. It's also proved that an acknowledged match
+can't come back while its inquiry stands, and that a new inquiry has no acknowledgments. Waking a
+watcher, sending batch after batch to a slow reader, recognizing an entry that's sent again, and
+forgetting all of a withdrawn inquiry's acknowledgments are only tested.
 
-**9. It doesn't matter which came first.**
-- Proved: a search starts at the first entry. Among those that it has reached, it finds just the ones
-  that publishing would have matched, and each begins to wait unless it's waiting already or was
-  acknowledged. The report is the same however a match was found. Once a withdrawal has begun, an
-  earlier search of that inquiry can save nothing more.
-- Only tested: that a search goes on to the last entry, with other requests in between, the order of
-  its matches, and the `entries` and `added` of its reply.
+**A narrow inquiry only leaves matches out.** It's proved that it leaves out just those whose given
+name conflicts and whose place conflicts or is missing, and gets the same line for each of the rest.
+It's also proved that the setting is saved and listed as it was sent, and that the other setting is
+refused under the same id. That the refusal is `id_taken` is only tested.
 
-**10. An acknowledged match doesn't come back.**
-- Proved: an acknowledgment is remembered for as long as its inquiry stands, and that match can't
-  begin to wait again meanwhile. A new inquiry has no acknowledgments.
-- Only tested: that a withdrawal goes on until they're all forgotten.
+**A valid request is accepted.** It's proved that the broker's rules accept one unless its id is taken
+or not found, a new inquiry has over 500 codes or the quota is full. Saving it is only tested, and can
+fail for want of memory or disk. Two rules aren't proved, but are checked at every change: a match is
+for a standing inquiry of its own caseworker's, and no entry is published until as many inquiries are
+prepared as are saved.
 
-**11. Your searches and acknowledgments affect nobody else.**
-- Proved: nothing that you do changes an entry, or another caseworker's inquiries, matches, order of
-  matches, searches or acknowledgments. Rule 4 has the rest, and what isn't hidden.
-
-**12. A narrow inquiry only leaves matches out.**
-- Proved: each match of a narrow inquiry is one that it would get if it weren't narrow, and is sent
-  as the same line. It leaves out just those where the given name conflicts and the place either
-  conflicts or is missing on one side or both. An inquiry that isn't narrow passes over nothing. This
-  goes for new entries and, as far as rule 9 is proved, for searches. The setting is saved and listed
-  as it was sent, and an id that's sent again with the other one is refused.
-- Only tested: that the refusal is `id_taken`.
-
-**13. You can read as slowly as you like.**
-- Only tested, with pauses of hours: that the connection stays open, acknowledgments count at once,
-  replies come in order and others are served meanwhile. Rule 6 has what's proved of the matches.
-
-**14. A full broker starts again.**
-- Only tested, on the built broker with 64M, filled with usual, long and branching names from many
-  connections at once. The margin comes from measurements, and from the store's documented cache.
-
-It's also proved that no inquiry is registered with over 500 codes among all its names. And the
-broker's rules accept any valid inquiry, entry, search, acknowledgment or withdrawal, unless its id is
-taken or not found, it has too many codes or the caseworker's quota is full. That it's then saved is
-only tested: it still has to pass the checks of rules 5 and 6, and can be refused for want of memory
-or disk.
+**A full broker starts again.** This is only tested, on the built broker with 64M of memory, filled
+with usual, long and branching names from many connections at once.
 
 ## What it costs
 
-With 100,000 inquiries, the broker took 225 MB, started in a few seconds and published about 900
+These are measurements from one machine, and not promises.
+
+With 100,000 inquiries, the broker took 170 MB, started in a few seconds and published about 900
 entries a second. An entry that matched all of them held up other changes for 0.7 s. One
 caseworker's full quota of inquiries with 25 names of 200 bytes took 500 MB, and added 20 s to a
 start. With names made of ligatures that stand for many letters, it was 800 MB and 90 s. Given
@@ -332,7 +333,9 @@ The limits allow all that because caseworkers are trusted staff.
 The broker's limit is the machine's or the container's memory, unless `STET_MEMORY` sets one, as in
 `STET_MEMORY=2G`. It keeps back what it needs to start again. So once 56% of the limit is in use, it
 refuses new inquiries, new entries and a search's new matches, until that has fallen to 53%. With
-64M, that's about 18,000 inquiries or 900,000 short entries.
+64M, that's about 21,000 inquiries, or 900,000 entries that all have one short surname. The number of
+entries depends on their surnames. With eleven ordinary ones, and a former surname on every third
+entry, the first refusal came at about 474,000.
 
 The refusal is `try_later`, or `unconfirmed` for a search that may have saved something, and says
 that memory is full. Listing, watching, acknowledging and withdrawing go on, and withdrawing makes
@@ -342,3 +345,11 @@ matches many thousands of inquiries may not fit, and resets its archivist's conn
 A start can need more than the limit under new rules, or on a folder that an earlier broker filled.
 It then exits with 1, and says that nothing is lost and to raise `STET_MEMORY`. If the limit has been
 cut to less than even the saved inquiries take, it exits with 101 and the runtime's own message.
+
+## Older data folders
+
+A folder that was written before the broker could search opens with all its entries, inquiries and
+waiting matches, in their order. Its inquiries show `"searched":false`, and aren't searched until you
+ask. Its acknowledgments weren't kept, so a search may bring those matches back once. Inquiries from
+before there were narrow ones show `"narrow":false`. In either case, don't count on the earlier
+broker opening the folder again, and keep a copy if you may need to go back.
